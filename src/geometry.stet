@@ -1,0 +1,71 @@
+// Places in a piece, and how drawers and leaves move them. Every length is in whole millimetres.
+
+// Seen from the front, x runs to the right, y runs to the back, and z runs up from the floor.
+pub data Point { x: Int, y: Int, z: Int }
+
+pub table Direction | x: Int | y: Int | z: Int {
+  left              | -1     | 0      | 0
+  right             | 1      | 0      | 0
+  front             | 0      | -1     | 0
+  back              | 0      | 1      | 0
+  down              | 0      | 0      | -1
+  up                | 0      | 0      | 1
+}
+
+pub fn Direction.is_level(self) -> Bool { @z == 0 }
+
+// Returns 1 for the same direction, -1 for the opposite one, and 0 for one at right angles.
+pub fn Direction.alignment(self, other: Direction) -> Int {
+  @x * other.x + @y * other.y + @z * other.z
+}
+
+pub fn Point.shifted(self, direction: Direction, distance: Int) -> Point {
+  Point {
+    x: @x + direction.x * distance,
+    y: @y + direction.y * distance,
+    z: @z + direction.z * distance,
+  }
+}
+
+// Returns how far this point lies past `origin`, measured in the given direction.
+pub fn Point.distance_past(self, origin: Point, direction: Direction) -> Int {
+  (@x - origin.x) * direction.x + (@y - origin.y) * direction.y + (@z - origin.z) * direction.z
+}
+
+// A box that's square to the axes. It may have no size, and then it marks a point.
+pub data Block { low: Point, high: Point }
+
+pub fn Block.between(a: Point, b: Point) -> Block {
+  Block {
+    low: Point { x: min(a.x, b.x), y: min(a.y, b.y), z: min(a.z, b.z) },
+    high: Point { x: max(a.x, b.x), y: max(a.y, b.y), z: max(a.z, b.z) },
+  }
+}
+
+pub fn Block.floor_area(self) -> Int { (@high.x - @low.x) * (@high.y - @low.y) }
+pub fn Block.volume(self) -> Int { @floor_area() * (@high.z - @low.z) }
+
+// A leaf that points `from` its hinge when it's shut points `toward` after a quarter turn.
+pub data Swing { hinge: Point, from: Direction, toward: Direction }
+
+fn Swing.quarter_turn(self, point: Point) -> Point {
+  along = point.distance_past(@hinge, @from)
+  across = point.distance_past(@hinge, @toward)
+  point.shifted(@from, -across - along).shifted(@toward, along - across)
+}
+
+// How a part gets from shut to open.
+pub type Motion = slide(Direction, Int) | quarter_turn(Swing) | half_turn(Swing)
+
+fn Motion.move_point(self, point: Point) -> Point {
+  match self {
+    :slide(direction, distance) => point.shifted(direction, distance)
+    :quarter_turn(swing) => swing.quarter_turn(point)
+    :half_turn(swing) => swing.quarter_turn(swing.quarter_turn(point))
+  }
+}
+
+// Returns where a block of the shut part is once the part is open.
+pub fn Motion.move(self, block: Block) -> Block {
+  Block.between(@move_point(block.low), @move_point(block.high))
+}
