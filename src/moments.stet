@@ -1,0 +1,121 @@
+// The moment that holds a piece down about one edge, and the push that overcomes it.
+//
+// A moment is in micrograms times a `lever`, which keeps it exact. It's positive if it holds the
+// piece down, and negative if it pulls the piece over.
+import ./footprint { Edge }
+import ./geometry { Block, Point }
+import ./piece { Newtons, Weight }
+
+// Standard gravity is 9.80665 m/s2, so a microgram weighs `gravity / gravity_scale` tenths of a
+// newton.
+const gravity = 980_665
+const gravity_scale = 10_000_000_000_000
+
+spec fn exact_inset(edge: Edge, point: Point) -> Int {
+  (edge.to.x - edge.from.x) * (point.y - edge.from.y)
+    - (edge.to.y - edge.from.y) * (point.x - edge.from.x)
+}
+
+pub spec fn exact_lever(edge: Edge, place: Block) -> Int {
+  exact_inset(edge, place.low) + exact_inset(edge, place.high)
+}
+
+// Returns how far the place's centre is inside the edge, times twice the edge's length.
+pub fn lever(edge: Edge, place: Block) -> Int {
+  claim result == exact_lever(edge, place)
+
+  edge.inset(place.low) + edge.inset(place.high)
+}
+
+pub spec fn exact_moment(weight: Weight, edge: Edge) -> Int {
+  if weight.kind == :load and exact_lever(edge, weight.place) >= 0 { return 0 }
+  weight.micrograms * exact_lever(edge, weight.place)
+}
+
+pub spec fn exact_total(weights: [Weight], edge: Edge) -> Int {
+  weights.sum(weight => exact_moment(weight, edge))
+}
+
+// A load can't be relied on to hold the piece down, so it only counts where it overhangs.
+pub fn counts_against(weight: Weight, edge: Edge) -> Bool {
+  weight.kind != :load or lever(edge, weight.place) < 0
+}
+
+pub fn total(weights: [Weight], edge: Edge) -> i128 {
+  claim result == exact_total(weights, edge)
+
+  var sum: i128 = 0
+  for at, weight in weights {
+    invariant sum == exact_total(weights[..at], edge)
+
+    if counts_against(weight, edge) { sum += i128(weight.micrograms) * lever(edge, weight.place) }
+  }
+
+  sum
+}
+
+// Whichever loads are taken off, the real moment is never less than the one that's counted.
+pub proof fn no_load_is_relied_on(weights: [Weight], is_present: [Bool], edge: Edge) {
+  require is_present.size == weights.size
+  require every at, weight in weights {
+    weight.micrograms >= 0 and (is_present[at] or weight.kind == :load)
+  }
+
+  claim exact_total(weights, edge) <= range_list(0, weights.size).sum(at => if is_present[at] {
+    weights[at].micrograms * exact_lever(edge, weights[at].place)
+  } else {
+    0
+  })
+}
+
+// It's rounded up, which can only make a tipping push smaller.
+fn length_in_micrometres(edge: Edge) -> Int {
+  claim result >= 0 and result * result >= edge.length_squared() * 1_000_000
+  claim result == 0 or (result - 1) * (result - 1) < edge.length_squared() * 1_000_000
+
+  squared = edge.length_squared() * 1_000_000
+  root = squared.isqrt()
+  if root * root == squared { root } else { root + 1 }
+}
+
+// The moment of a tenth of a newton at this height, times `gravity`.
+fn leverage(edge: Edge, height: Int) -> i128 {
+  i128(height) * 2 * length_in_micrometres(edge) * (gravity_scale / 1000)
+}
+
+// A push of so many tenths of a newton, square to the edge, doesn't overcome the moment. Both sides
+// are squared, since a slanted edge's length is a square root.
+pub spec fn withstands(moment: Int, edge: Edge, tenths: Int, height: Int) -> Bool {
+  holding = moment * gravity
+  tipping = tenths * height * 2 * gravity_scale
+  (run, rise) = (edge.to.x - edge.from.x, edge.to.y - edge.from.y)
+  moment >= 0 and holding * holding >= tipping * tipping * (run * run + rise * rise)
+}
+
+// Returns the push that balances the moment, rounded down. It's negative if the piece falls with no
+// push at all.
+pub fn tipping_push(moment: i128, edge: Edge, height: Int) -> Newtons {
+  require height > 0 and edge.length_squared() > 0
+  claim result.units * leverage(edge, height)
+    <= moment * gravity
+    < (result.units + 1) * leverage(edge, height)
+  claim if result >= 0 { withstands(moment, edge, result.units, height) }
+
+  tenths = Int((moment * gravity).floor_div(leverage(edge, height)))
+  spec length = length_in_micrometres(edge)
+  prove if tenths >= 0 { withstands(moment, edge, tenths, height) } by {
+    compare_squares(
+      moment * gravity,
+      tenths * height * 2 * (gravity_scale / 1000),
+      length,
+      edge.length_squared() * 1_000_000,
+    )
+  }
+
+  Newtons.units(tenths)
+}
+
+proof fn compare_squares(large: Int, factor: Int, root: Int, square: Int) {
+  require factor >= 0 and root >= 0 and large >= factor * root and root * root >= square
+  claim large * large >= factor * factor * square
+}

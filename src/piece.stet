@@ -1,0 +1,35 @@
+// A piece of furniture, as the checks see it.
+import ./combinations { Interlocks }
+import ./geometry { Block, Motion }
+
+pub type Newtons = Decimal(1)
+
+// A cubic millimetre at 1 kg/m3 weighs a microgram, so every board's mass is a whole number.
+pub const micrograms_per_gram = 1_000_000
+
+// Boards and fittings are always there, but a load may be taken off.
+pub type Kind = board | fitting | load
+
+// Its mass is spread evenly through its place.
+pub data Weight { name: Text, kind: Kind, micrograms: Int, place: Block }
+
+// A drawer or a leaf, with all that it carries in each of its two positions.
+pub data Part { name: Text, shut: List<Weight>, open: List<Weight>, interlocks: Interlocks = [] }
+
+// A level push, from any direction, at a height in millimetres.
+pub data Push { force: Newtons, height: Int } where force > 0 and height > 0
+
+pub data Piece {
+  feet: List<Block>,
+  body: List<Weight>,  // everything that doesn't move
+  parts: List<Part>,
+  push: Push,  // what the piece has to resist
+}
+
+pub fn Part.new(name: Str, motion: Motion, shut: [Weight]) -> Part {
+  Part {
+    name,
+    shut,
+    open: shut.map(weight => Weight { ..weight, place: motion.move(weight.place) }),
+  }
+}
