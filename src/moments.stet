@@ -92,6 +92,11 @@ pub spec fn withstands(moment: Int, edge: Edge, tenths: Int, height: Int) -> Boo
   moment >= 0 and holding * holding >= tipping * tipping * (run * run + rise * rise)
 }
 
+// The push balances the moment, to the tenth of a newton below.
+pub spec fn balances(moment: Int, edge: Edge, tenths: Int, height: Int) -> Bool {
+  tenths * leverage(edge, height) <= moment * gravity < (tenths + 1) * leverage(edge, height)
+}
+
 // Returns the push that balances the moment, rounded down. It's negative if the piece falls with no
 // push at all.
 pub fn tipping_push(moment: i128, edge: Edge, height: Int) -> Newtons {
@@ -118,4 +123,28 @@ pub fn tipping_push(moment: i128, edge: Edge, height: Int) -> Newtons {
 proof fn compare_squares(large: Int, factor: Int, root: Int, square: Int) {
   require factor >= 0 and root >= 0 and large >= factor * root and root * root >= square
   claim large * large >= factor * factor * square
+}
+
+// What withstands a push also withstands a gentler one, and so does a greater moment.
+pub proof fn withstands_less(
+  moment: Int,
+  greater: Int,
+  edge: Edge,
+  tenths: Int,
+  gentler: Int,
+  height: Int,
+) {
+  require withstands(moment, edge, tenths, height) and moment <= greater and 0 <= gentler <= tenths
+  claim withstands(greater, edge, gentler, height)
+
+  (run, rise) = (edge.to.x - edge.from.x, edge.to.y - edge.from.y)
+  squares_keep_order(moment, greater, gravity, 1)
+  squares_keep_order(gentler, tenths, height * 2 * gravity_scale, run * run + rise * rise)
+}
+
+proof fn squares_keep_order(small: Int, large: Int, inner: Int, outer: Int) {
+  require 0 <= small <= large and outer >= 0
+  claim (small * inner) * (small * inner) * outer <= (large * inner) * (large * inner) * outer
+  prove small * small <= large * large
+  prove inner * inner * outer >= 0
 }

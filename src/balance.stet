@@ -1,0 +1,132 @@
+// Balances every combination about every edge, and finds the worst.
+import ./combinations { Combination }
+import ./footprint { Edge }
+import ./moments { exact_total }
+import ./piece { Newtons, Part, Piece, Weight }
+
+// The combination that tips most easily over one edge.
+pub data Tipping { edge: Edge, open: Combination, moment: i128, push: Newtons }
+
+// What opening a part adds to the moment.
+pub spec fn exact_change(parts: [Part], number: Int, edge: Edge) -> Int {
+  part = parts.get(number) else return 0
+  exact_total(part.open, edge) - exact_total(part.shut, edge)
+}
+
+// The moment that holds the piece down when just these parts are open.
+pub spec fn holding(body: [Weight], parts: [Part], open: [Int], edge: Edge) -> Int {
+  exact_total(body, edge)
+    + parts.sum(part => exact_total(part.shut, edge))
+    + open.sum(number => exact_change(parts, number, edge))
+}
+
+// A push of this size doesn't tip any of the combinations over any of the edges.
+pub spec fn all_withstand(
+  body: [Weight],
+  parts: [Part],
+  combinations: [Combination],
+  edges: [Edge],
+  tenths: Int,
+  height: Int,
+) -> Bool {
+  every edge in edges {
+    every open in combinations {
+      moments.withstands(holding(body, parts, open, edge), edge, tenths, height)
+    }
+  }
+}
+
+// Of combinations that tie, this takes the first, which has no part open that needn't be.
+fn weakest(piece: Piece, combinations: [Combination], edge: Edge) -> Tipping {
+  claim result.edge == edge and combinations.has(result.open)
+  claim result.moment == holding(piece.body, piece.parts, result.open, edge)
+  claim every open in combinations {
+    result.moment <= holding(piece.body, piece.parts, open, edge)
+  }
+
+  claim moments.balances(result.moment, edge, result.push.units, piece.push.height)
+  claim every tenths in 0..=result.push.units {
+    every open in combinations {
+      moments.withstands(
+        holding(piece.body, piece.parts, open, edge),
+        edge,
+        tenths,
+        piece.push.height,
+      )
+    }
+  }
+
+  var all_shut = moments.total(piece.body, edge), changes = List<i128>()
+  for at, part in piece.parts {
+    invariant all_shut
+      == exact_total(piece.body, edge) + piece.parts[..at].sum(each => exact_total(each.shut, edge))
+    invariant changes.size == at
+      and every number in 0..at { changes[number] == exact_change(piece.parts, number, edge) }
+
+    shut = moments.total(part.shut, edge)
+    all_shut += shut
+    changes.push(moments.total(part.open, edge) - shut)
+  }
+
+  var worst = 0, least = moment_when(combinations[0], all_shut, changes)
+  for at in 1..combinations.size {
+    moment = moment_when(combinations[at], all_shut, changes)
+    if moment < least {
+      worst = at
+      least = moment
+    }
+  }
+
+  push = moments.tipping_push(least, edge, piece.push.height)
+  prove every tenths in 0..=push.units {
+    every open in combinations {
+      moments.withstands(
+        holding(piece.body, piece.parts, open, edge),
+        edge,
+        tenths,
+        piece.push.height,
+      )
+    }
+  } by {
+    moments.withstands_less(
+      least,
+      holding(piece.body, piece.parts, open, edge),
+      edge,
+      push.units,
+      tenths,
+      piece.push.height,
+    )
+  }
+
+  Tipping { edge, open: combinations[worst], moment: least, push }
+}
+
+fn moment_when(open: [Int], all_shut: i128, changes: [i128]) -> i128 {
+  var moment = all_shut
+  for number in open { moment += changes[number] }
+  moment
+}
+
+pub data Balance { by_edge: List<Tipping>, worst: Tipping }
+
+pub fn check(piece: Piece, combinations: [Combination], edges: [Edge]) -> Balance {
+  claim result.by_edge.size == edges.size and result.by_edge.has(result.worst)
+  claim edges.has(result.worst.edge) and combinations.has(result.worst.open)
+  claim result.worst.moment
+    == holding(piece.body, piece.parts, result.worst.open, result.worst.edge)
+  claim moments.balances(
+    result.worst.moment, result.worst.edge, result.worst.push.units, piece.push.height,
+  )
+
+  // No combination tips over any edge with a smaller push than the worst one's.
+  claim every tenths in 0..=result.worst.push.units {
+    all_withstand(piece.body, piece.parts, combinations, edges, tenths, piece.push.height)
+  }
+
+  by_edge = edges.map(edge => weakest(piece, combinations, edge))
+  worst = by_edge.min_by(tipping => tipping.push) else panic("an outline has edges")
+  Balance { worst, by_edge }
+}
+
+// A push that exactly balances the piece counts as tipping it.
+pub fn Tipping.resists(self, force: Newtons) -> Bool { @push > force }
