@@ -20,6 +20,7 @@ pub data Part { name: Text, shut: List<Weight>, open: List<Weight>, interlocks: 
 pub data Push { force: Newtons, height: Int } where force > 0 and height > 0
 
 pub data Piece {
+  name: Text,
   feet: List<Block>,
   body: List<Weight>,  // everything that doesn't move
   parts: List<Part>,

@@ -21,6 +21,7 @@ pub fn drawer(name: Str, direction: Direction, travel: Int, weight: Weight) -> P
 // It weighs 50 kg, stands on 600 x 400 mm, and has to resist 100 N at a metre.
 pub fn cabinet(take parts: List<Part> = []) -> Piece {
   Piece {
+    name: "Cabinet",
     feet: [area(0, 0, 600, 400)],
     body: [kilograms_at(:board, 50, 300, 200)],
     parts,

@@ -1,0 +1,73 @@
+import ./geometry { Point }
+
+// It has four lines, so a test's own lines start at the fifth.
+const stool = """
+  push: 50 N
+  material radiata pine: 500 kg/m3
+  foot: 300 x 200 at 0 0
+  board seat: radiata pine 300 x 200 x 20 at 0 0 400
+  """
+
+fn refusal(text: Str) -> Text {
+  _ = read(text) catch e {
+    return if e.line is some(line) { "{line}: {e.message}" } else { e.message }
+  }
+
+  "accepted"
+}
+
+fn refusal_of(lines: Str) -> Text { refusal("{stool}\n{lines}") }
+
+test "a board's mass comes from its size and its timber" {
+  place = Block { low: Point { x: 0, y: 0, z: 400 }, high: Point { x: 300, y: 200, z: 420 } }
+  expect read(stool).body == [Weight { name: "seat", kind: :board, micrograms: 600_000_000, place }]
+}
+
+test "the push is at the top of the boards, unless a height is given" {
+  expect read("{stool}\nload lamp: 1 kg at 0 0 900").push == Push { force: 50, height: 420 }
+  expect read(stool.replace("50 N", "44.5 N at 300")).push == Push { force: 44.5, height: 300 }
+}
+
+test "fittings and loads have a mass and a place" {
+  body = read("{stool}\nfitting bolt: 0.025 kg at 1 2 3\nload the cat: 4 kg at -5 6 420").body
+  expect body[1..].map(each => "{each.kind} {each.name} {each.micrograms} {each.place.low.x}")
+    == ["fitting bolt 25000000 1", "load the cat 4000000000 -5"]
+}
+
+test "comments, spacing and a Windows editor's habits make no difference" {
+  messy = "\u{feff}# A stool\r\n\r\n" + stool.replace(" ", " \t").replace("\n", "  # note\r\n  ")
+  expect read(messy) == read(stool)
+}
+
+test "a line of the wrong shape is refused, with the right one" {
+  expect refusal_of("foot: 40 40") == "5: expected foot: WIDTH x DEPTH at X Y"
+  expect refusal_of("load: 4 kg at 0 0 0") == "5: expected load NAME: MASS kg at X Y Z"
+  expect refusal_of("load cat: 4 lb at 0 0 0") == "5: expected load NAME: MASS kg at X Y Z"
+  expect refusal_of("board leg: 1 x 1 x 1 at 0 0 0") == "5: expected {Keyword.board.form}"
+  expect refusal_of(each("shelf: 1", ": 1")).starts_with("5: a line must start with one of: piece")
+  expect refusal_of("piece: a\u{1b}[2J") == "5: this line has a control character in it"
+}
+
+test "a number out of range is refused" {
+  expect refusal_of("foot: 4.5 x 40 at 0 0")
+    == `5: a width must be a whole number from 0 to 10000 mm, not "4.5"`
+  expect refusal_of("load cat: 4 kg at 0 0 -1")
+    == `5: Z must be a whole number from 0 to 10000 mm, not "-1"`
+  expect refusal_of("load cat: {each("0", "-4", "0.0001", "1e30")} kg at 0 0 0")
+    .starts_with("5: a mass must be 0.001 to 10000 kg")
+  expect refusal_of("material oak: 0.7 kg/m3").starts_with("5: a density must be")
+  expect refusal("push: 0 N").starts_with("1: a push must be 0.1 to 10000 N")
+  expect refusal("push: 1 N at 0").starts_with("1: a height must be")
+  expect refusal_of("board slab: radiata pine 10000 x 10000 x 10000 at 0 0 0")
+    == "5: this takes the piece over 10000 kg; check the units"
+}
+
+test "nothing may be unknown, missing or given twice" {
+  expect refusal_of("board leg: oak 1 x 1 x 1 at 0 0 0")
+    == `5: no material named "oak" comes before this line`
+  expect refusal_of("material radiata pine: 9 kg/m3") == `5: "radiata pine" already has a density`
+  expect refusal_of("push: 9 N") == "5: the push has already been given"
+  expect refusal_of("piece: a\npiece: b") == "6: the piece already has a name"
+  keyword = each(Keyword.push, Keyword.foot, Keyword.board)
+  expect refusal(stool.replace(keyword.name, "#")).starts_with("there's no {keyword.name}; add")
+}

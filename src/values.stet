@@ -1,0 +1,68 @@
+// Reads the numbers and places in a description. Their ranges are far beyond any furniture. They
+// catch slips of unit, and keep the exact arithmetic from overflowing.
+import ./geometry { Block, Point }
+import ./piece { Newtons, micrograms_per_gram }
+
+pub const max_length = 10_000
+pub const max_kilograms = 10_000
+const max_density = 25_000
+const max_newtons = 10_000
+
+type Kilograms = Decimal(3)
+
+// What's wrong with one line, in words for its author.
+pub data Mistake { message: Text }
+
+fn whole_number(word: Str, what: Str, low: Int, high: Int, unit: Str) -> Int {
+  if word.to_int() is some(number) and low <= number <= high { return number }
+  fail Mistake {
+    message: "{what} must be a whole number from {low} to {high} {unit}, not \"{word}\"",
+  }
+}
+
+pub fn length(word: Str, what: Str, least: Int) -> Int {
+  whole_number(word, what, least, max_length, "mm")
+}
+
+pub fn density(word: Str) -> Int { whole_number(word, "a density", 1, max_density, "kg/m3") }
+
+pub fn micrograms(word: Str) -> Int {
+  if Kilograms.read(word) is some(mass) and 0 < mass <= max_kilograms {
+    return mass.units * micrograms_per_gram
+  }
+
+  fail Mistake {
+    message: "a mass must be 0.001 to {max_kilograms} kg, to three places at most, not \"{word}\"",
+  }
+}
+
+pub fn force(word: Str) -> Newtons {
+  if Newtons.read(word) is some(newtons) and 0 < newtons <= max_newtons { return newtons }
+  fail Mistake {
+    message: "a push must be 0.1 to {max_newtons} N, to one place at most, not \"{word}\"",
+  }
+}
+
+pub fn point(x: Str, y: Str, z: Str) -> Point {
+  Point { x: length(x, "X", -max_length), y: length(y, "Y", -max_length), z: length(z, "Z", 0) }
+}
+
+// Reads "WIDTH x DEPTH x HEIGHT at X Y Z". Returns none if the words have another shape.
+pub fn block(words: [Str]) -> Block? {
+  [width, "x", depth, "x", height, "at", x, y, z] = words else return none
+  low = point(x, y, z)
+  high = low
+    .shifted(:right, length(width, "a width", 1))
+    .shifted(:back, length(depth, "a depth", 1))
+    .shifted(:up, length(height, "a height", 1))
+  Block { low, high }
+}
+
+// Reads "WIDTH x DEPTH at X Y". A castor or a glide touches at a point, so a size may be 0.
+pub fn floor_patch(words: [Str]) -> Block? {
+  [width, "x", depth, "at", x, y] = words else return none
+  low = point(x, y, "0")
+  high =
+    low.shifted(:right, length(width, "a width", 0)).shifted(:back, length(depth, "a depth", 0))
+  Block { low, high }
+}
