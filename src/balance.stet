@@ -130,3 +130,5 @@ pub fn check(piece: Piece, combinations: [Combination], edges: [Edge]) -> Balanc
 
 // A push that exactly balances the piece counts as tipping it.
 pub fn Tipping.resists(self, force: Newtons) -> Bool { @push > force }
+
+pub fn Tipping.needs_no_push(self) -> Bool { @moment <= 0 }

@@ -11,6 +11,10 @@ import ./piece { Newtons, Weight }
 const gravity = 980_665
 const gravity_scale = 10_000_000_000_000
 
+pub fn micrograms_weighing(force: Newtons) -> Int {
+  Int(i128(force.units) * gravity_scale / gravity)
+}
+
 spec fn exact_inset(edge: Edge, point: Point) -> Int {
   (edge.to.x - edge.from.x) * (point.y - edge.from.y)
     - (edge.to.y - edge.from.y) * (point.x - edge.from.x)

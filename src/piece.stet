@@ -34,3 +34,17 @@ pub fn Part.new(name: Str, motion: Motion, shut: [Weight]) -> Part {
     open: shut.map(weight => Weight { ..weight, place: motion.move(weight.place) }),
   }
 }
+
+// Returns all that's in the piece when just these parts are open.
+pub fn Piece.weights_when(self, open: [Int]) -> List<Weight> {
+  var weights = copy @body
+  for number, part in @parts {
+    weights.extend(if open.has(number) { part.open } else { part.shut })
+  }
+
+  weights
+}
+
+pub fn Piece.empty_micrograms(self) -> Int {
+  @weights_when([]).filter(weight => weight.kind != :load).sum(weight => weight.micrograms)
+}

@@ -1,0 +1,76 @@
+// Puts an assessment into words.
+import unicode
+import ./assessment { Assessment }
+import ./balance { Tipping }
+import ./moments
+import ./piece { Newtons, Piece, micrograms_per_gram }
+
+type Kilograms = Decimal(1)
+
+pub fn write(piece: Piece, found: Assessment) -> Text {
+  sections = [summary(piece, found), outline(piece, found), worst(piece, found.balance.worst)]
+  sections.join("\n")
+}
+
+fn summary(piece: Piece, found: Assessment) -> Text {
+  push = "a push of {piece.push.force.text().without_trailing_zeros()} N at {piece.push.height} mm above the floor"
+  verdict = if found.passes(piece) { "PASSES: it resists" } else { "FAILS: it doesn't resist" }
+  """
+    {piece.name}
+    {verdict} {push}.
+    It weighs {kilograms(piece.empty_micrograms())} empty. Checked {found.combinations.size.with_noun("combination", "combinations")} of open and shut parts.
+
+    """
+}
+
+fn outline(piece: Piece, found: Assessment) -> Text {
+  var rows: List<List<Text>> = [["Edge", "From", "To", "Tips with", "Open"]]
+  for tipping in found.balance.by_edge {
+    edge = tipping.edge
+    rows.push([
+      edge.side(),
+      "({edge.from.x}, {edge.from.y})",
+      "({edge.to.x}, {edge.to.y})",
+      if tipping.needs_no_push() { "no push" } else { "{tipping.push} N" },
+      open_parts(piece, tipping),
+    ])
+  }
+
+  section(
+    "Footprint outline",
+    unicode.format_table(rows, [:left, :left, :left, :right]).lines().map(line => "{line}"),
+  )
+}
+
+fn worst(piece: Piece, tipping: Tipping) -> Text {
+  side = tipping.edge.side()
+  section("Worst arrangement", [
+    "Open: {open_parts(piece, tipping)}",
+    if tipping.needs_no_push() {
+      "It falls to the {side} with no push at all."
+    } else {
+      "It tips to the {side} with a push of {felt(tipping.push)}."
+    },
+  ])
+}
+
+fn section(title: Str, lines: [Text]) -> Text {
+  "{title}\n" + lines.map(line => "  {line}\n").join("")
+}
+
+fn open_parts(piece: Piece, tipping: Tipping) -> Text {
+  listed(tipping.open.map(number => piece.parts[number].name))
+}
+
+fn listed(names: [Text]) -> Text {
+  if names.is_empty() { "nothing" } else { names.join(", ") }
+}
+
+fn kilograms(micrograms: Int) -> Text {
+  "{Kilograms.units(micrograms / (100 * micrograms_per_gram))} kg"
+}
+
+// A luggage scale is the force gauge that a shed is likely to have.
+fn felt(force: Newtons) -> Text {
+  "{force} N ({kilograms(moments.micrograms_weighing(force))} on a luggage scale)"
+}
