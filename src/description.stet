@@ -1,7 +1,7 @@
 // Reads the text that describes a piece. Each line is "KEYWORD NAME: DETAILS", and README.md lists
 // them.
-import ./geometry { Block }
-import ./piece { Kind, Newtons, Piece, Push, Weight, micrograms_per_gram }
+import ./geometry { Block, Motion }
+import ./piece { Kind, Newtons, Part, Piece, Push, Weight, micrograms_per_gram }
 import ./values { Mistake }
 
 // Why a description can't be used. It has no line if the fault is in the whole.
@@ -15,6 +15,10 @@ table Keyword | form: Str {
   board       | "board NAME: MATERIAL WIDTH x DEPTH x HEIGHT at X Y Z"
   fitting     | "fitting NAME: MASS kg at X Y Z"
   load        | "load NAME: MASS kg at X Y Z"
+  drawer      | "drawer NAME: slides DISTANCE to DIRECTION"
+  leaf        | "leaf NAME: hinge at X Y Z swings DIRECTION to DIRECTION"
+  end         | "end, on a line by itself"
+  interlock   | "interlock: NAME, NAME, ..."
 }
 
 data Line { keyword: Keyword, name: Text, details: Str }
@@ -45,6 +49,43 @@ fn Line.needed_name(self) -> Text {
 
 fn tidy(name: Str) -> Text { name.words().list().join(" ") }
 
+// A drawer or a leaf whose `end` hasn't been reached.
+data PartDraft {
+  name: Text,
+  motion: Motion,
+  carried: List<Weight> = [],    // placed with the part shut
+  when_open: List<Weight> = [],  // placed with the part open
+}
+
+// These refusals catch a swing that's written the wrong way round, which could swing a leaf inward
+// and so pass a piece that tips.
+fn PartDraft.finish(self) -> Part {
+  boards = @carried.filter(weight => weight.kind == :board)
+  if boards.is_empty() { fail Mistake { message: "\"{@name}\" has no boards" } }
+  if @motion is :quarter_turn(swing) | :half_turn(swing) {
+    var moment: i128 = 0
+    for board in boards {
+      for corner in [board.place.low, board.place.high] {
+        moment += i128(board.micrograms) * corner.distance_past(swing.hinge, swing.from)
+      }
+    }
+
+    if moment <= 0 {
+      fail Mistake {
+        message: "\"{@name}\" doesn't point {swing.from.name} from its hinge when it's shut",
+      }
+    }
+  }
+
+  if boards.any(board => @motion.move(board.place).low.z < 0) {
+    fail Mistake { message: "\"{@name}\" would open through the floor" }
+  }
+
+  var part = Part(@name, @motion, @carried)
+  part.open.extend(@when_open)
+  part
+}
+
 // What has been read so far.
 type Draft {
   name: Text? = none,
@@ -53,10 +94,17 @@ type Draft {
   densities: Map<Text, Int> = Map(),
   feet: List<Block> = [],
   body: List<Weight> = [],
+  parts: Map<Text, Part> = Map(),
+  current_part: PartDraft? = none,
+  interlock_count: Int = 0,
   micrograms: Int = 0,
 }
 
 fn Draft.add(edit self, line: Line) {
+  if @current_part is some(part) and line.keyword is not :board | :fitting | :load | :end {
+    fail Mistake { message: "\"{part.name}\" needs an end before this line" }
+  }
+
   words = line.details.words().list()
   match line.keyword {
     :piece => @set_name(line)
@@ -64,8 +112,12 @@ fn Draft.add(edit self, line: Line) {
     :material => @add_material(line, words)
     :foot => @feet.push(values.floor_patch(words) else fail line.misshapen())
     :board => @add_board(line, words)
-    :fitting => @add_mass(line, words, :fitting)
-    :load => @add_mass(line, words, :load)
+    :fitting => @add_weight(line.point_mass(words, :fitting))
+    :load => @add_load(line, words)
+    :drawer => @start_part(line, values.slide(words) else fail line.misshapen())
+    :leaf => @start_part(line, values.swing(words) else fail line.misshapen())
+    :end => @end_part(line)
+    :interlock => @add_interlock(line)
   }
 }
 
@@ -111,32 +163,83 @@ fn Draft.add_board(edit self, line: Line, words: [Str]) {
   @add_weight(Weight { name, kind: :board, micrograms: place.volume() * density, place })
 }
 
-fn Draft.add_mass(edit self, line: Line, words: [Str], kind: Kind) {
-  [mass, "kg", "at", x, y, z] = words else fail line.misshapen()
+fn Line.point_mass(self, words: [Str], kind: Kind) -> Weight {
+  [mass, "kg", "at", x, y, z] = words else fail @misshapen()
   at = values.point(x, y, z)
   place = Block { low: at, high: at }
-  @add_weight(Weight { name: line.needed_name(), kind, micrograms: values.micrograms(mass), place })
+  Weight { name: @needed_name(), kind, micrograms: values.micrograms(mass), place }
+}
+
+fn Draft.add_load(edit self, line: Line, words: [Str]) {
+  if words.last_items(2) is not ["when", "open"] {
+    return @add_weight(line.point_mass(words, :load))
+  }
+
+  load = line.point_mass(words[..words.size - 2], :load)
+  @count_mass(load)
+  edit part = @current_part
+    else fail Mistake { message: "\"when open\" is only for a load in a drawer or on a leaf" }
+  part.when_open.push(load)
 }
 
 fn Draft.add_weight(edit self, take weight: Weight) {
+  @count_mass(weight)
+  if edit @current_part is some(part) { part.carried.push(weight) } else { @body.push(weight) }
+}
+
+fn Draft.count_mass(edit self, weight: Weight) {
   @micrograms += weight.micrograms
   if @micrograms > values.max_kilograms * 1000 * micrograms_per_gram {
     fail Mistake { message: "this takes the piece over {values.max_kilograms} kg; check the units" }
   }
-
-  @body.push(weight)
 }
 
-// Returns none if there are no boards.
+fn Draft.start_part(edit self, line: Line, motion: Motion) {
+  name = line.needed_name()
+  if @parts.has(name) {
+    fail Mistake { message: "there's already a part named \"{name}\"" }
+  }
+
+  @current_part = PartDraft { name, motion }
+}
+
+fn Draft.end_part(edit self, line: Line) {
+  if not line.name.is_empty() or not line.details.is_blank() { fail line.misshapen() }
+  part = @current_part.take() else fail Mistake { message: "there's no drawer or leaf to end" }
+  @parts[part.name] = part.finish()
+}
+
+fn Draft.add_interlock(edit self, line: Line) {
+  names = line.details.split(',').map(name => tidy(name))
+  if names.size < 2 { fail line.misshapen() }
+  for name in names {
+    edit part = @parts.get(name)
+      else fail Mistake { message: "no drawer or leaf named \"{name}\" comes before this line" }
+    if part.interlocks.has(@interlock_count) {
+      fail Mistake { message: "\"{name}\" is listed twice" }
+    }
+
+    part.interlocks.push(@interlock_count)
+  }
+
+  @interlock_count += 1
+}
+
+// Returns the greatest height that a board reaches, open or shut, or none if there are no boards.
 fn Draft.highest_board(self) -> Int? {
-  @body.filter(weight => weight.kind == :board).map(board => board.place.high.z).max()
+  weights = @body + @parts.values().flat_map(part => part.shut + part.open)
+  weights.filter(weight => weight.kind == :board).map(board => board.place.high.z).max()
 }
 
 fn Draft.finish(self) -> Piece {
+  if @current_part is some(part) {
+    fail Invalid { line: none, message: "\"{part.name}\" has no end" }
+  }
+
   top = @highest_board() else fail lacking(:board)
   if @feet.is_empty() { fail lacking(:foot) }
   push = Push { force: @force else fail lacking(:push), height: @push_height else top }
-  Piece { name: @name else "The piece", feet: @feet, body: @body, parts: [], push }
+  Piece { name: @name else "The piece", feet: @feet, body: @body, parts: @parts.values(), push }
 }
 
 fn lacking(keyword: Keyword) -> Invalid {

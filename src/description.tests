@@ -71,3 +71,60 @@ test "nothing may be unknown, missing or given twice" {
   keyword = each(Keyword.push, Keyword.foot, Keyword.board)
   expect refusal(stool.replace(keyword.name, "#")).starts_with("there's no {keyword.name}; add")
 }
+
+// It takes three lines.
+fn tray(name: Str) -> Text {
+  "drawer {name}: slides 150 to front\nboard base: radiata pine 200 x 200 x 10 at 50 0 380\nend\n"
+}
+
+fn flap(swings: Str, at: Str = "0 0 420") -> Text {
+  "leaf flap: hinge at 0 0 420 swings {swings}\nboard flap: radiata pine 300 x 200 x 20 at {at}\nend"
+}
+
+test "a drawer carries its loads, and some are only there when it's open" {
+  loads = "load socks: 1 kg at 150 100 390\nload cat: 4 kg at 150 -150 390 when open\nend"
+  piece = read("{stool}\n{tray("tray").replace("end", loads)}")
+  expect piece.body.size == 1
+  expect piece.parts[0].shut.map(weight => weight.place.low.y) == [0, 100]
+  expect piece.parts[0].open.map(weight => weight.place.low.y) == [-150, -50, -150]
+}
+
+test "a raised lid lifts the push, and a flipped one lies outside" {
+  expect read("{stool}\n{flap("right to up")}").push.height == 720
+  expect read("{stool}\n{flap("right to up to left")}").parts[0].open[0].place.low
+    == Point { x: -300, y: 0, z: 400 }
+}
+
+test "interlocks name their parts" {
+  trays = ["top one", "b", "c", "d"].map(name => tray(name)).join("")
+  piece = read("{stool}\n{trays}interlock: top  one,b\ninterlock: d, b")
+  expect piece.parts.map(part => part.interlocks) == [[0], [0, 1], [], [1]]
+  expect refusal_of("{tray("a")}interlock: a") == "8: expected interlock: NAME, NAME, ..."
+  expect refusal_of("{tray("a")}interlock: a, a") == `8: "a" is listed twice`
+  expect refusal_of("{tray("a")}interlock: a, b")
+    == `8: no drawer or leaf named "b" comes before this line`
+}
+
+test "a part needs its own name, some boards and an end" {
+  expect refusal_of(tray("a") + tray("a")) == `8: there's already a part named "a"`
+  expect refusal_of("drawer a: slides 9 to left\nend") == `6: "a" has no boards`
+  expect refusal_of(tray("a").replace("end", "")) == `"a" has no end`
+  expect refusal_of(tray("a").replace("end\n", tray("b"))) == `7: "a" needs an end before this line`
+  expect refusal_of("end") == "5: there's no drawer or leaf to end"
+  expect refusal_of("load cat: 4 kg at 0 0 0 when open").starts_with(`5: "when open" is only for`)
+}
+
+test "a motion that can't be meant is refused" {
+  expect refusal_of("drawer a: slides 9 to up").starts_with("5: a drawer must slide to left")
+  expect refusal_of("drawer a: slides 9 to north").starts_with("5: a direction must be")
+  expect refusal_of(flap("right to left")).starts_with("5: each step of a swing must be a quarter")
+  expect refusal_of(flap("right to up to back")).starts_with("5: a half turn must end opposite")
+  expect refusal_of(flap("left to up"))
+    == `7: "flap" doesn't point left from its hinge when it's shut`
+  expect refusal_of(flap("right to down", "200 0 420")) == `7: "flap" would open through the floor`
+}
+
+test "a door's half turn is refused, since its worst position would go unchecked" {
+  expect refusal_of(flap("right to front to left"))
+    == "5: this leaf sticks out furthest half way; write swings right to front"
+}

@@ -72,3 +72,33 @@ test "a reader that goes away ends the tool with 141" with scenarios {
     expect process.wait_for_exit(1m) == 141
   })
 }
+
+// Each drawer weighs 1 kg. Its centre is 200 mm inside the front edge, or 100 mm outside when open.
+fn with_drawers(count: Int) -> Text {
+  var text = copy plinth
+  for number in 1..=count {
+    text += "\ndrawer d{number}: slides 300 to front"
+    text += "\nboard tray: cork 500 x 400 x 25 at 50 0 500\nend"
+  }
+
+  text
+}
+
+test "open drawers tip a piece that an interlock saves" with scenarios {
+  with_tool(() => {
+    free = run_command("-", input: with_drawers(5))
+    expect free.exit_code == 1 and free.stdout.contains("Checked 32 combinations")
+    expect free.stdout.contains("Open: d1, d2, d3, d4, d5\n") and free.stdout.contains("of 89.2 N")
+
+    locked = run_command("-", input: with_drawers(5) + "\ninterlock: d1, d2, d3, d4, d5")
+    expect locked.exit_code == 0 and locked.stdout.contains("Checked 6 combinations")
+  })
+}
+
+test "a piece with too many combinations is refused" with scenarios {
+  with_tool(() => {
+    expect run_command("-", input: with_drawers(17)) == refused(
+      "-: there are more than 65,536 combinations of open and shut parts, which is too many to check"
+    )
+  })
+}

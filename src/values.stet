@@ -1,6 +1,6 @@
 // Reads the numbers and places in a description. Their ranges are far beyond any furniture. They
 // catch slips of unit, and keep the exact arithmetic from overflowing.
-import ./geometry { Block, Point }
+import ./geometry { Block, Direction, Motion, Point, Swing }
 import ./piece { Newtons, micrograms_per_gram }
 
 pub const max_length = 10_000
@@ -65,4 +65,52 @@ pub fn floor_patch(words: [Str]) -> Block? {
   high =
     low.shifted(:right, length(width, "a width", 0)).shifted(:back, length(depth, "a depth", 0))
   Block { low, high }
+}
+
+fn direction(word: Str) -> Direction {
+  Direction.from_name(word) else fail Mistake {
+    message: "a direction must be left, right, front, back, up or down, not \"{word}\"",
+  }
+}
+
+// Reads "slides DISTANCE to DIRECTION".
+pub fn slide(words: [Str]) -> Motion? {
+  ["slides", distance, "to", toward] = words else return none
+  if not direction(toward).is_level() {
+    fail Mistake { message: "a drawer must slide to left, right, front or back" }
+  }
+
+  :slide(direction(toward), length(distance, "a drawer's travel", 1))
+}
+
+// Reads "hinge at X Y Z swings DIRECTION to DIRECTION", with a third direction for a half turn.
+pub fn swing(words: [Str]) -> Motion? {
+  ["hinge", "at", x, y, z, "swings", from, "to", toward, ..] = words else return none
+  turn = Swing { hinge: point(x, y, z), from: direction(from), toward: direction(toward) }
+  if turn.from.alignment(turn.toward) != 0 {
+    fail Mistake {
+      message: "each step of a swing must be a quarter turn, as in right to up to left",
+    }
+  }
+
+  match words[9..] {
+    [] => :quarter_turn(turn)
+    ["to", last] => half_turn(turn, direction(last))
+    else => none
+  }
+}
+
+fn half_turn(turn: Swing, last: Direction) -> Motion {
+  if turn.from.alignment(last) != -1 {
+    fail Mistake { message: "a half turn must end opposite to where it starts" }
+  }
+
+  // Only the ends of a swing are checked, so this one could pass and still tip as it's opened.
+  if turn.toward.is_level() {
+    fail Mistake {
+      message: "this leaf sticks out furthest half way; write swings {turn.from.name} to {turn.toward.name}",
+    }
+  }
+
+  :half_turn(turn)
 }
