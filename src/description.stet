@@ -1,7 +1,7 @@
 // Reads the text that describes a piece. Each line is "KEYWORD NAME: DETAILS", and README.md lists
 // them.
 import ./geometry { Block, Motion }
-import ./piece { Kind, Newtons, Part, Piece, Push, Weight, micrograms_per_gram }
+import ./piece { Friction, Kind, Newtons, Part, Piece, Push, Weight, micrograms_per_gram }
 import ./values { Mistake }
 
 // Why a description can't be used. It has no line if the fault is in the whole.
@@ -10,6 +10,7 @@ pub data Invalid { line: Int?, message: Text }
 table Keyword | form: Str {
   piece       | "piece: NAME"
   push        | "push: FORCE N, or push: FORCE N at HEIGHT"
+  friction    | "friction: COEFFICIENT"
   material    | "material NAME: DENSITY kg/m3"
   foot        | "foot: WIDTH x DEPTH at X Y"
   board       | "board NAME: MATERIAL WIDTH x DEPTH x HEIGHT at X Y Z"
@@ -91,6 +92,7 @@ type Draft {
   name: Text? = none,
   force: Newtons? = none,
   push_height: Int? = none,
+  friction: Friction? = none,
   densities: Map<Text, Int> = Map(),
   feet: List<Block> = [],
   body: List<Weight> = [],
@@ -109,6 +111,7 @@ fn Draft.add(edit self, line: Line) {
   match line.keyword {
     :piece => @set_name(line)
     :push => @set_push(line, words)
+    :friction => @set_friction(line, words)
     :material => @add_material(line, words)
     :foot => @feet.push(values.floor_patch(words) else fail line.misshapen())
     :board => @add_board(line, words)
@@ -137,6 +140,15 @@ fn Draft.set_push(edit self, line: Line, words: [Str]) {
     }
     else => fail line.misshapen()
   }
+}
+
+fn Draft.set_friction(edit self, line: Line, words: [Str]) {
+  [coefficient] = words else fail line.misshapen()
+  if @friction is not none {
+    fail Mistake { message: "the friction has already been given" }
+  }
+
+  @friction = values.friction(coefficient)
 }
 
 fn Draft.add_material(edit self, line: Line, words: [Str]) {
@@ -239,7 +251,14 @@ fn Draft.finish(self) -> Piece {
   top = @highest_board() else fail lacking(:board)
   if @feet.is_empty() { fail lacking(:foot) }
   push = Push { force: @force else fail lacking(:push), height: @push_height else top }
-  Piece { name: @name else "The piece", feet: @feet, body: @body, parts: @parts.values(), push }
+  Piece {
+    name: @name else "The piece",
+    feet: @feet,
+    body: @body,
+    parts: @parts.values(),
+    push,
+    friction: @friction else piece.timber_on_a_hard_floor,
+  }
 }
 
 fn lacking(keyword: Keyword) -> Invalid {

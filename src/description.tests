@@ -128,3 +128,9 @@ test "a door's half turn is refused, since its worst position would go unchecked
   expect refusal_of(flap("right to front to left"))
     == "5: this leaf sticks out furthest half way; write swings right to front"
 }
+
+test "friction has a default, a range and one line" {
+  expect read(stool).friction == 0.4 and read("{stool}\nfriction: .65").friction == 0.65
+  expect refusal_of("friction: {each("0", "2.01", "0.333")}").starts_with("5: friction must be")
+  expect refusal_of("friction: 1\nfriction: 1") == "6: the friction has already been given"
+}

@@ -33,7 +33,9 @@ test "a piece that passes gets its report, and exits with 0" with scenarios {
 
     Worst arrangement
       Open: nothing
+      Overhanging loads: nothing
       It tips to the front with a push of 94.1 N (9.5 kg on a luggage scale).
+      It tips first. Sliding takes 188.2 N, with friction of 0.40.
 
     """
   with_tool(() => {
@@ -100,5 +102,13 @@ test "a piece with too many combinations is refused" with scenarios {
     expect run_command("-", input: with_drawers(17)) == refused(
       "-: there are more than 65,536 combinations of open and shut parts, which is too many to check"
     )
+  })
+}
+
+test "sliding first is reported, and doesn't make a piece pass" with scenarios {
+  with_tool(() => {
+    result = run_command("-", input: plinth.replace("90 N", "100 N\nfriction: 0.1"))
+    expect result.exit_code == 1
+    expect result.stdout.contains("It slides first, unless a foot catches. Sliding takes 47.0 N")
   })
 }

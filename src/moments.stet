@@ -11,6 +11,10 @@ import ./piece { Newtons, Weight }
 const gravity = 980_665
 const gravity_scale = 10_000_000_000_000
 
+pub fn weight_of(micrograms: Int) -> Newtons {
+  Newtons.units(Int(i128(micrograms) * gravity / gravity_scale))
+}
+
 pub fn micrograms_weighing(force: Newtons) -> Int {
   Int(i128(force.units) * gravity_scale / gravity)
 }

@@ -4,6 +4,11 @@ import ./geometry { Block, Motion }
 
 pub type Newtons = Decimal(1)
 
+// The coefficient of friction between the feet and the floor.
+pub type Friction = Decimal(2)
+
+pub const timber_on_a_hard_floor: Friction = 0.4
+
 // A cubic millimetre at 1 kg/m3 weighs a microgram, so every board's mass is a whole number.
 pub const micrograms_per_gram = 1_000_000
 
@@ -25,6 +30,7 @@ pub data Piece {
   body: List<Weight>,  // everything that doesn't move
   parts: List<Part>,
   push: Push,  // what the piece has to resist
+  friction: Friction = timber_on_a_hard_floor,
 }
 
 pub fn Part.new(name: Str, motion: Motion, shut: [Weight]) -> Part {

@@ -4,6 +4,7 @@ import ./assessment { Assessment }
 import ./balance { Tipping }
 import ./moments
 import ./piece { Newtons, Piece, micrograms_per_gram }
+import ./sliding
 
 type Kilograms = Decimal(1)
 
@@ -43,15 +44,25 @@ fn outline(piece: Piece, found: Assessment) -> Text {
 }
 
 fn worst(piece: Piece, tipping: Tipping) -> Text {
-  side = tipping.edge.side()
-  section("Worst arrangement", [
+  loads = sliding.weights_in(piece, tipping).filter(weight => weight.kind == :load)
+  arrangement: List<Text> = [
     "Open: {open_parts(piece, tipping)}",
-    if tipping.needs_no_push() {
-      "It falls to the {side} with no push at all."
-    } else {
-      "It tips to the {side} with a push of {felt(tipping.push)}."
-    },
-  ])
+    "Overhanging loads: {listed(loads.map(load => load.name))}",
+  ]
+  section("Worst arrangement", arrangement + how_it_goes(piece, tipping))
+}
+
+fn how_it_goes(piece: Piece, tipping: Tipping) -> List<Text> {
+  side = tipping.edge.side()
+  if tipping.needs_no_push() { return ["It falls to the {side} with no push at all."] }
+
+  tips = "It tips to the {side} with a push of {felt(tipping.push)}."
+  slides = "Sliding takes {sliding.push(piece, tipping)} N, with friction of {piece.friction}."
+  if sliding.comes_first(piece, tipping) {
+    [tips, "It slides first, unless a foot catches. {slides}"]
+  } else {
+    [tips, "It tips first. {slides}"]
+  }
 }
 
 fn section(title: Str, lines: [Text]) -> Text {

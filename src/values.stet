@@ -1,7 +1,7 @@
 // Reads the numbers and places in a description. Their ranges are far beyond any furniture. They
 // catch slips of unit, and keep the exact arithmetic from overflowing.
 import ./geometry { Block, Direction, Motion, Point, Swing }
-import ./piece { Newtons, micrograms_per_gram }
+import ./piece { Friction, Newtons, micrograms_per_gram }
 
 pub const max_length = 10_000
 pub const max_kilograms = 10_000
@@ -41,6 +41,11 @@ pub fn force(word: Str) -> Newtons {
   fail Mistake {
     message: "a push must be 0.1 to {max_newtons} N, to one place at most, not \"{word}\"",
   }
+}
+
+pub fn friction(word: Str) -> Friction {
+  if Friction.read(word) is some(coefficient) and 0 < coefficient <= 2 { return coefficient }
+  fail Mistake { message: "friction must be 0.01 to 2, to two places at most, not \"{word}\"" }
 }
 
 pub fn point(x: Str, y: Str, z: Str) -> Point {
