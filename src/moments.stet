@@ -4,7 +4,7 @@
 // piece down, and negative if it pulls the piece over.
 import ./footprint { Edge }
 import ./geometry { Block, Point }
-import ./piece { Newtons, Weight }
+import ./piece { Newtons, Push, Weight }
 
 // Standard gravity is 9.80665 m/s2, so a microgram weighs `gravity / gravity_scale` tenths of a
 // newton.
@@ -126,6 +126,12 @@ pub fn tipping_push(moment: i128, edge: Edge, height: Int) -> Newtons {
   }
 
   Newtons.units(tenths)
+}
+
+// Returns the least moment whose tipping push is more than this push.
+pub fn least_to_resist(push: Push, edge: Edge) -> i128 {
+  needed = (push.force.units + 1) * leverage(edge, push.height)
+  needed.div_round(gravity, :ceiling) else panic("gravity is positive")
 }
 
 proof fn compare_squares(large: Int, factor: Int, root: Int, square: Int) {

@@ -31,6 +31,7 @@ pub data Piece {
   parts: List<Part>,
   push: Push,  // what the piece has to resist
   friction: Friction = timber_on_a_hard_floor,
+  space: Space? = none,
 }
 
 pub fn Part.new(name: Str, motion: Motion, shut: [Weight]) -> Part {
@@ -54,3 +55,13 @@ pub fn Piece.weights_when(self, open: [Int]) -> List<Weight> {
 pub fn Piece.empty_micrograms(self) -> Int {
   @weights_when([]).filter(weight => weight.kind != :load).sum(weight => weight.micrograms)
 }
+
+// Where ballast may go, and what it would be made of. The density is in kg/m3.
+pub data Space { name: Text, place: Block, material: Text, density: Int }
+  where density > 0
+    and place.low.x < place.high.x
+    and place.low.y < place.high.y
+    and place.low.z < place.high.z
+
+// Returns the most ballast that the space holds, in micrograms.
+pub fn Space.capacity(self) -> Int { @place.volume() * @density }

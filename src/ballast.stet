@@ -1,0 +1,86 @@
+// Sizes the ballast that makes a piece resist its push.
+import ./balance { Balance, Tipping }
+import ./combinations { Combination }
+import ./footprint { Edge }
+import ./geometry { Block, Point }
+import ./moments
+import ./piece { Piece, Space, Weight, micrograms_per_gram }
+
+// Ballast is weighed out in steps of 100 g.
+const step_micrograms = 100 * micrograms_per_gram
+
+pub type Advice =
+  | add(ballast: Weight, worst: Tipping)  // `worst` is with the ballast in
+  | too_much(micrograms: i128)            // at least this much is needed, and it doesn't fit
+  | badly_placed(Edge)                    // the space isn't inside this edge, so no amount would do
+
+// The ballast lies within the space, and is no denser there than its material.
+pub spec fn fits(ballast: Weight, space: Space) -> Bool {
+  (low, high) = (ballast.place.low, ballast.place.high)
+  low == space.place.low
+    and high.x == space.place.high.x
+    and high.y == space.place.high.y
+    and low.z <= high.z <= space.place.high.z
+    and 0
+      <= ballast.micrograms
+      <= (high.x - low.x) * (high.y - low.y) * (high.z - low.z) * space.density
+}
+
+// Spreads the ballast over the floor of the space. Returns none if it would overflow.
+fn fill(space: Space, micrograms: i128) -> Weight? {
+  require micrograms >= 0
+  claim (result is none) == (micrograms > space.capacity())
+  claim if result is some(ballast) { fits(ballast, space) and ballast.micrograms == micrograms }
+
+  if micrograms > space.capacity() { return none }
+  depth = Int(micrograms).ceil_div(space.place.floor_area() * space.density)
+  place = Block {
+    low: space.place.low,
+    high: Point { ..space.place.high, z: space.place.low.z + depth },
+  }
+
+  Weight { name: space.material, kind: :fitting, micrograms: Int(micrograms), place }
+}
+
+// Returns how many steps of ballast this edge needs, or none if ballast there can't help it.
+fn steps_needed(piece: Piece, space: Space, tipping: Tipping) -> i128? {
+  if tipping.resists(piece.push.force) { return 0 }
+  lever = moments.lever(tipping.edge, space.place)
+  if lever <= 0 { return none }
+  shortfall = moments.least_to_resist(piece.push, tipping.edge) - tipping.moment
+  shortfall.div_round(i128(lever) * step_micrograms, :ceiling) else panic("the lever is positive")
+}
+
+// Finds the least ballast that's enough. `bare` is the piece's balance without any.
+pub fn size(
+  piece: Piece,
+  space: Space,
+  combinations: [Combination],
+  edges: [Edge],
+  bare: Balance,
+) -> Advice {
+  claim if result is :add(ballast, _) {
+    fits(ballast, space)
+      and balance.all_withstand(
+        piece.body + [ballast],
+        piece.parts,
+        combinations,
+        edges,
+        piece.push.force.units,
+        piece.push.height,
+      )
+  }
+
+  var steps: i128 = 0
+  for tipping in bare.by_edge {
+    needed = steps_needed(piece, space, tipping) else return :badly_placed(tipping.edge)
+    steps = max(steps, needed)
+  }
+
+  micrograms = steps * step_micrograms
+  ballast = fill(space, micrograms) else return :too_much(micrograms)
+
+  // Ballast that overhangs an edge can tip the piece that way, so everything is checked afresh.
+  worst = balance.check(Piece { ..piece, body: piece.body + [ballast] }, combinations, edges).worst
+  if worst.resists(piece.push.force) { :add(ballast, worst) } else { :badly_placed(worst.edge) }
+}
