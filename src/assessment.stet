@@ -1,18 +1,76 @@
 // Everything that the command finds out about a piece.
-import ./balance { Balance }
+import ./balance { Balance, all_withstand }
+import ./ballast
 import ./combinations { Combination }
-import ./footprint
+import ./footprint { Edge }
 import ./piece { Piece }
 
-pub data Assessment { combinations: List<Combination>, balance: Balance }
+pub data Assessment {
+  combinations: List<Combination>,
+  edges: List<Edge>,
+  balance: Balance,
+  remedies: Remedies?,  // none if the piece passes as it is
+}
+
+// Each remedy is enough by itself.
+pub data Remedies {
+  ballast: ballast.Advice?,  // none if the piece has no space for it
+}
+
+pub fn Assessment.passes(self) -> Bool { @remedies is none }
 
 pub type Refusal = too_many_combinations | feet_in_a_line
 
 pub fn assess(piece: Piece) -> Assessment {
+  // The claims below are about every allowed combination, and the outline of the piece's own feet.
+  claim if succeeds {
+    result.combinations
+        == combinations.allowed(piece.parts.map(part => part.interlocks), piece.parts.size)
+      and footprint.is_outline(result.edges, footprint.corners_of(piece.feet))
+  }
+
+  claim (fails :too_many_combinations)
+    == (combinations.allowed(piece.parts.map(part => part.interlocks), piece.parts.size).size
+      > 65_536)
+
+  claim if succeeds {
+    result.passes() == (result.balance.worst.push > piece.push.force)
+  }
+
+  claim if succeeds {
+    every tenths in 0..=result.balance.worst.push.units {
+      all_withstand(
+        piece.body, piece.parts, result.combinations, result.edges, tenths, piece.push.height,
+      )
+    }
+  }
+
+  claim if succeeds
+      and result.remedies is some(remedies)
+      and remedies.ballast is some(:add(weight, _)) {
+    piece.space is some(space)
+      and ballast.fits(weight, space)
+      and all_withstand(
+        piece.body + [weight],
+        piece.parts,
+        result.combinations,
+        result.edges,
+        piece.push.force.units,
+        piece.push.height,
+      )
+  }
+
   combinations = combinations.list(piece.parts.map(part => part.interlocks))
     else fail Refusal.too_many_combinations
   edges = footprint.outline(piece.feet) else fail Refusal.feet_in_a_line
-  Assessment { balance: balance.check(piece, combinations, edges), combinations }
-}
+  bare = balance.check(piece, combinations, edges)
+  if bare.worst.resists(piece.push.force) {
+    return Assessment { combinations, edges, balance: bare, remedies: none }
+  }
 
-pub fn Assessment.passes(self, piece: Piece) -> Bool { @balance.worst.resists(piece.push.force) }
+  remedies = Remedies {
+    ballast: piece.space.map(space => ballast.size(piece, space, combinations, edges, bare)),
+  }
+
+  Assessment { combinations, edges, balance: bare, remedies }
+}

@@ -1,7 +1,7 @@
 // Reads the text that describes a piece. Each line is "KEYWORD NAME: DETAILS", and README.md lists
 // them.
 import ./geometry { Block, Motion }
-import ./piece { Friction, Kind, Newtons, Part, Piece, Push, Weight, micrograms_per_gram }
+import ./piece { Friction, Kind, Newtons, Part, Piece, Push, Space, Weight, micrograms_per_gram }
 import ./values { Mistake }
 
 // Why a description can't be used. It has no line if the fault is in the whole.
@@ -20,6 +20,7 @@ table Keyword | form: Str {
   leaf        | "leaf NAME: hinge at X Y Z swings DIRECTION to DIRECTION"
   end         | "end, on a line by itself"
   interlock   | "interlock: NAME, NAME, ..."
+  ballast     | "ballast NAME: MATERIAL WIDTH x DEPTH x HEIGHT at X Y Z"
 }
 
 data Line { keyword: Keyword, name: Text, details: Str }
@@ -99,6 +100,7 @@ type Draft {
   parts: Map<Text, Part> = Map(),
   current_part: PartDraft? = none,
   interlock_count: Int = 0,
+  space: Space? = none,
   micrograms: Int = 0,
 }
 
@@ -121,6 +123,7 @@ fn Draft.add(edit self, line: Line) {
     :leaf => @start_part(line, values.swing(words) else fail line.misshapen())
     :end => @end_part(line)
     :interlock => @add_interlock(line)
+    :ballast => @set_space(line, words)
   }
 }
 
@@ -158,19 +161,21 @@ fn Draft.add_material(edit self, line: Line, words: [Str]) {
   @densities[name] = values.density(density)
 }
 
+data Solid { material: Text, density: Int, place: Block }
+
 // Reads "MATERIAL WIDTH x DEPTH x HEIGHT at X Y Z", where the material's name may be several words.
-fn Draft.density_and_place(self, line: Line, words: [Str]) -> (Int, Block) {
+fn Draft.read_solid(self, line: Line, words: [Str]) -> Solid {
   place_words = 9
   if words.size <= place_words { fail line.misshapen() }
   place = values.block(words.last_items(place_words)) else fail line.misshapen()
   material = words[..words.size - place_words].join(" ")
   density = @densities.get(material)
     else fail Mistake { message: "no material named \"{material}\" comes before this line" }
-  (density, place)
+  Solid { material, density, place }
 }
 
 fn Draft.add_board(edit self, line: Line, words: [Str]) {
-  (density, place) = @density_and_place(line, words)
+  Solid { density, place, .. } = @read_solid(line, words)
   name = line.needed_name()
   @add_weight(Weight { name, kind: :board, micrograms: place.volume() * density, place })
 }
@@ -237,10 +242,24 @@ fn Draft.add_interlock(edit self, line: Line) {
   @interlock_count += 1
 }
 
-// Returns the greatest height that a board reaches, open or shut, or none if there are no boards.
-fn Draft.highest_board(self) -> Int? {
+fn Draft.set_space(edit self, line: Line, words: [Str]) {
+  if @space is not none {
+    fail Mistake { message: "there's already a space for ballast" }
+  }
+
+  solid = @read_solid(line, words)
+  @space = Space {
+    name: line.needed_name(),
+    place: solid.place,
+    material: solid.material,
+    density: solid.density,
+  }
+}
+
+// Returns every board, in each position that it can take.
+fn Draft.boards(self) -> List<Weight> {
   weights = @body + @parts.values().flat_map(part => part.shut + part.open)
-  weights.filter(weight => weight.kind == :board).map(board => board.place.high.z).max()
+  weights.filter(weight => weight.kind == :board)
 }
 
 fn Draft.finish(self) -> Piece {
@@ -248,7 +267,13 @@ fn Draft.finish(self) -> Piece {
     fail Invalid { line: none, message: "\"{part.name}\" has no end" }
   }
 
-  top = @highest_board() else fail lacking(:board)
+  boards = @boards()
+  if @space is some(space)
+      and boards.first_where(board => board.place.overlaps(space.place)) is some(board) {
+    fail Invalid { line: none, message: "the board \"{board.name}\" is in the space for ballast" }
+  }
+
+  top = boards.map(board => board.place.high.z).max() else fail lacking(:board)
   if @feet.is_empty() { fail lacking(:foot) }
   push = Push { force: @force else fail lacking(:push), height: @push_height else top }
   Piece {
@@ -258,6 +283,7 @@ fn Draft.finish(self) -> Piece {
     parts: @parts.values(),
     push,
     friction: @friction else piece.timber_on_a_hard_floor,
+    space: @space,
   }
 }
 

@@ -134,3 +134,11 @@ test "friction has a default, a range and one line" {
   expect refusal_of("friction: {each("0", "2.01", "0.333")}").starts_with("5: friction must be")
   expect refusal_of("friction: 1\nfriction: 1") == "6: the friction has already been given"
 }
+
+test "there's one space for ballast, which no board is in, open or shut" {
+  space = "ballast base: radiata pine 300 x 100 x 400 at 0"
+  expect refusal_of("{space} 0 0") == "accepted"
+  expect refusal_of("{space} 0 1") == `the board "seat" is in the space for ballast`
+  expect refusal_of("{space} -100 0\n{tray("a")}") == `the board "base" is in the space for ballast`
+  expect refusal_of("{space} 0 0\n{space} 100 0") == "6: there's already a space for ballast"
+}

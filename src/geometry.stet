@@ -43,7 +43,15 @@ pub fn Block.between(a: Point, b: Point) -> Block {
 }
 
 pub fn Block.floor_area(self) -> Int { (@high.x - @low.x) * (@high.y - @low.y) }
-pub fn Block.volume(self) -> Int { @floor_area() * (@high.z - @low.z) }
+pub fn Block.height(self) -> Int { @high.z - @low.z }
+pub fn Block.volume(self) -> Int { @floor_area() * @height() }
+
+// Blocks that only touch don't overlap.
+pub fn Block.overlaps(self, other: Block) -> Bool {
+  max(@low.x, other.low.x) < min(@high.x, other.high.x)
+    and max(@low.y, other.low.y) < min(@high.y, other.high.y)
+    and max(@low.z, other.low.z) < min(@high.z, other.high.z)
+}
 
 // A leaf that points `from` its hinge when it's shut points `toward` after a quarter turn.
 pub data Swing { hinge: Point, from: Direction, toward: Direction }

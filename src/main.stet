@@ -33,7 +33,7 @@ fn read_text(file: cli.FileOrDash) -> Text {
 fn check(file: cli.FileOrDash) -> (Text, Bool) {
   piece = description.read(read_text(file))
   found = assessment.assess(piece)
-  (report.write(piece, found), found.passes(piece))
+  (report.write(piece, found), found.passes())
 }
 
 fn explain(refusal: Refusal) -> Text {

@@ -112,3 +112,24 @@ test "sliding first is reported, and doesn't make a piece pass" with scenarios {
     expect result.stdout.contains("It slides first, unless a foot catches. Sliding takes 47.0 N")
   })
 }
+
+// The plinth has 9.6 kg m, and needs 10.21 kg m for this push.
+fn ballast_report(space: Str) -> Text {
+  piece = "{plinth.replace("90 N", "100 N at 1000")}\nmaterial sand: 1500 kg/m3\n{space}"
+  run_command("-", input: piece).stdout
+}
+
+test "a piece that fails is told what ballast would do, or why none would" with scenarios {
+  with_tool(() => {
+    expect ballast_report("ballast the tray: sand 200 x 200 x 60 at 200 100 1000").contains("""
+      To pass with ballast
+        Fix 3.1 kg of sand in the tray, spread evenly, 52 mm deep.
+        The space holds 3.6 kg. It then takes 100.2 N to tip, to the front.
+      """)
+    expect ballast_report("ballast the tray: sand 200 x 200 x 50 at 200 100 1000")
+      .contains("It won't fit. At least 3.1 kg is needed, and the tray holds 3.0 kg of sand.")
+    expect ballast_report("ballast the box: sand 200 x 200 x 900 at 200 400 0")
+      .contains("No amount in the box will do, as its centre isn't inside the back edge.")
+    expect ballast_report("").contains("No space is described.")
+  })
+}

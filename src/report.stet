@@ -2,20 +2,27 @@
 import unicode
 import ./assessment { Assessment }
 import ./balance { Tipping }
+import ./ballast
 import ./moments
 import ./piece { Newtons, Piece, micrograms_per_gram }
 import ./sliding
 
-type Kilograms = Decimal(1)
-
 pub fn write(piece: Piece, found: Assessment) -> Text {
-  sections = [summary(piece, found), outline(piece, found), worst(piece, found.balance.worst)]
+  var sections: List<Text> = [
+    summary(piece, found),
+    outline(piece, found),
+    worst(piece, found.balance.worst),
+  ]
+  if found.remedies is some(remedies) {
+    sections.push(section("To pass with ballast", ballast_advice(piece, remedies.ballast)))
+  }
+
   sections.join("\n")
 }
 
 fn summary(piece: Piece, found: Assessment) -> Text {
   push = "a push of {piece.push.force.text().without_trailing_zeros()} N at {piece.push.height} mm above the floor"
-  verdict = if found.passes(piece) { "PASSES: it resists" } else { "FAILS: it doesn't resist" }
+  verdict = if found.passes() { "PASSES: it resists" } else { "FAILS: it doesn't resist" }
   """
     {piece.name}
     {verdict} {push}.
@@ -65,6 +72,27 @@ fn how_it_goes(piece: Piece, tipping: Tipping) -> List<Text> {
   }
 }
 
+fn ballast_advice(piece: Piece, found: ballast.Advice?) -> List<Text> {
+  (some(space), some(advice)) =
+    (piece.space, found) else return ["No space is described. Add a ballast line to have it sized."]
+  match advice {
+    :add(weight, worst) => [
+      "Fix {kilograms(weight.micrograms)} of {weight.name} in {space.name}, spread evenly, {weight.place.height()} mm deep.",
+      "The space holds {kilograms(space.capacity())}. {then_tips(worst)}",
+    ]
+    :too_much(micrograms) => [
+      "It won't fit. At least {kilograms(micrograms)} is needed, and {space.name} holds {kilograms(space.capacity())} of {space.material}.",
+    ]
+    :badly_placed(edge) => [
+      "No amount in {space.name} will do, as its centre isn't inside the {edge.side()} edge.",
+    ]
+  }
+}
+
+fn then_tips(worst: Tipping) -> Text {
+  "It then takes {worst.push} N to tip, to the {worst.edge.side()}."
+}
+
 fn section(title: Str, lines: [Text]) -> Text {
   "{title}\n" + lines.map(line => "  {line}\n").join("")
 }
@@ -77,8 +105,10 @@ fn listed(names: [Text]) -> Text {
   if names.is_empty() { "nothing" } else { names.join(", ") }
 }
 
-fn kilograms(micrograms: Int) -> Text {
-  "{Kilograms.units(micrograms / (100 * micrograms_per_gram))} kg"
+// It's rounded down to 100 g.
+fn kilograms(micrograms: i128) -> Text {
+  tenths = micrograms / (100 * micrograms_per_gram)
+  "{tenths / 10}.{tenths % 10} kg"
 }
 
 // A luggage scale is the force gauge that a shed is likely to have.
