@@ -4,6 +4,7 @@ import ./ballast
 import ./combinations { Combination }
 import ./footprint { Edge }
 import ./piece { Piece }
+import ./wider_feet { Widened }
 
 pub data Assessment {
   combinations: List<Combination>,
@@ -15,6 +16,7 @@ pub data Assessment {
 // Each remedy is enough by itself.
 pub data Remedies {
   ballast: ballast.Advice?,  // none if the piece has no space for it
+  feet: Widened?,            // none if no feet within reach would do
 }
 
 pub fn Assessment.passes(self) -> Bool { @remedies is none }
@@ -60,6 +62,10 @@ pub fn assess(piece: Piece) -> Assessment {
       )
   }
 
+  claim if succeeds and result.remedies is some(remedies) and remedies.feet is some(feet) {
+    wider_feet.is_enough(feet, piece, result.combinations)
+  }
+
   combinations = combinations.list(piece.parts.map(part => part.interlocks))
     else fail Refusal.too_many_combinations
   edges = footprint.outline(piece.feet) else fail Refusal.feet_in_a_line
@@ -70,6 +76,7 @@ pub fn assess(piece: Piece) -> Assessment {
 
   remedies = Remedies {
     ballast: piece.space.map(space => ballast.size(piece, space, combinations, edges, bare)),
+    feet: wider_feet.size(piece, combinations),
   }
 
   Assessment { combinations, edges, balance: bare, remedies }

@@ -133,3 +133,17 @@ test "a piece that fails is told what ballast would do, or why none would" with 
     expect ballast_report("").contains("No space is described.")
   })
 }
+
+test "a piece that fails is told how much wider its feet must be" with scenarios {
+  with_tool(() => {
+    expect run_command("-", input: plinth.replace("90 N", "100 N")).stdout.ends_with("""
+      To pass with wider feet
+        Extend the feet 13 mm to the front, 13 mm to the back.
+        The outline becomes (0, -13), (600, -13), (600, 413), (0, 413).
+        It then takes 100.2 N to tip, to the front.
+
+      """)
+    expect run_command("-", input: plinth.replace("90 N", "9000 N")).stdout
+      .ends_with("Even 10000 mm more on every side wouldn't do.\n")
+  })
+}

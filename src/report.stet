@@ -3,9 +3,11 @@ import unicode
 import ./assessment { Assessment }
 import ./balance { Tipping }
 import ./ballast
+import ./geometry { Point }
 import ./moments
 import ./piece { Newtons, Piece, micrograms_per_gram }
 import ./sliding
+import ./wider_feet { Widened }
 
 pub fn write(piece: Piece, found: Assessment) -> Text {
   var sections: List<Text> = [
@@ -15,6 +17,7 @@ pub fn write(piece: Piece, found: Assessment) -> Text {
   ]
   if found.remedies is some(remedies) {
     sections.push(section("To pass with ballast", ballast_advice(piece, remedies.ballast)))
+    sections.push(section("To pass with wider feet", feet_advice(remedies.feet)))
   }
 
   sections.join("\n")
@@ -37,8 +40,8 @@ fn outline(piece: Piece, found: Assessment) -> Text {
     edge = tipping.edge
     rows.push([
       edge.side(),
-      "({edge.from.x}, {edge.from.y})",
-      "({edge.to.x}, {edge.to.y})",
+      corner(edge.from),
+      corner(edge.to),
       if tipping.needs_no_push() { "no push" } else { "{tipping.push} N" },
       open_parts(piece, tipping),
     ])
@@ -88,6 +91,22 @@ fn ballast_advice(piece: Piece, found: ballast.Advice?) -> List<Text> {
     ]
   }
 }
+
+fn feet_advice(found: Widened?) -> List<Text> {
+  feet = found else return ["Even {wider_feet.max_reach} mm more on every side wouldn't do."]
+  var extensions = List<Text>()
+  for at, side in wider_feet.sides {
+    if feet.reach[at] > 0 { extensions.push("{feet.reach[at]} mm to the {side.name}") }
+  }
+
+  [
+    "Extend the feet {listed(extensions)}.",
+    "The outline becomes {listed(feet.edges.map(edge => corner(edge.from)))}.",
+    then_tips(feet.worst),
+  ]
+}
+
+fn corner(point: Point) -> Text { "({point.x}, {point.y})" }
 
 fn then_tips(worst: Tipping) -> Text {
   "It then takes {worst.push} N to tip, to the {worst.edge.side()}."

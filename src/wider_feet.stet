@@ -1,0 +1,88 @@
+// Finds how much further the feet have to reach for a piece to resist its push.
+import ./balance { Tipping }
+import ./combinations { Combination }
+import ./footprint { Edge }
+import ./geometry { Block, Direction }
+import ./piece { Piece }
+
+// The search stops here, in millimetres.
+pub const max_reach = 10_000
+
+pub const sides: [Direction; 4] = [:front, :back, :left, :right]
+
+// How far every foot is extended toward each of the `sides`.
+pub type Reach = [Int; 4]
+
+// `edges` and `worst` are the piece's with those feet.
+pub data Widened { reach: Reach, edges: List<Edge>, worst: Tipping }
+
+pub fn extended(feet: [Block], reach: Reach) -> List<Block> {
+  [front, back, left, right] = reach
+  feet.map(foot => Block {
+    low: foot.low.shifted(:front, front).shifted(:left, left),
+    high: foot.high.shifted(:back, back).shifted(:right, right),
+  })
+}
+
+// The extended feet have these edges, and the piece's push tips no combination over them.
+pub spec fn is_enough(found: Widened, piece: Piece, combinations: [Combination]) -> Bool {
+  footprint.is_outline(found.edges, footprint.corners_of(extended(piece.feet, found.reach)))
+    and balance.all_withstand(
+      piece.body, piece.parts, combinations, found.edges, piece.push.force.units, piece.push.height,
+    )
+}
+
+// Returns none if the piece still fails. The added timber's weight is left out, which is safe,
+// since it's all inside the new outline.
+fn attempt(piece: Piece, combinations: [Combination], reach: Reach) -> Widened? {
+  claim if result is some(found) { is_enough(found, piece, combinations) }
+
+  edges = footprint.outline(extended(piece.feet, reach)) else panic("wider feet enclose an area")
+  worst = balance.check(piece, combinations, edges).worst
+  if worst.resists(piece.push.force) { Widened { reach, edges, worst } } else { none }
+}
+
+// Shortens the reach on some sides, which start out equal, for as long as the piece passes.
+fn shorten(
+  piece: Piece,
+  combinations: [Combination],
+  take start: Widened,
+  chosen: [Int],
+) -> Widened {
+  claim if is_enough(old start, piece, combinations) { is_enough(result, piece, combinations) }
+
+  var best = start, too_short = -1, enough = best.reach[chosen[0]]
+  while enough - too_short > 1 {
+    invariant if is_enough(old start, piece, combinations) { is_enough(best, piece, combinations) }
+
+    middle = (too_short + enough) / 2
+    var reach = copy best.reach
+    for side in chosen { reach[side] = middle }
+    if attempt(piece, combinations, reach) is some(found) {
+      best = found
+      enough = middle
+    } else {
+      too_short = middle
+    }
+  }
+
+  best
+}
+
+// Returns feet that pass, and that wouldn't with any one side a millimetre shorter. Returns none if
+// even `max_reach` all round isn't enough.
+pub fn size(piece: Piece, combinations: [Combination]) -> Widened? {
+  claim if result is some(found) { is_enough(found, piece, combinations) }
+
+  widest = try attempt(piece, combinations, [max_reach; 4])
+
+  // All four come in together first, so that one side isn't left to make up for another.
+  var best = shorten(piece, combinations, widest, [0, 1, 2, 3])
+  for side in 0..sides.size {
+    invariant is_enough(best, piece, combinations)
+
+    best = shorten(piece, combinations, best, [side])
+  }
+
+  best
+}
