@@ -147,3 +147,55 @@ test "a piece that fails is told how much wider its feet must be" with scenarios
       .ends_with("Even 10000 mm more on every side wouldn't do.\n")
   })
 }
+
+const chest: [u8] = embed "../examples/chest.txt"
+const play_table: [u8] = embed "../examples/play-table.txt"
+
+test "the examples" with scenarios {
+  with_tool(() => {
+    // The frame's 12.88 kg at 400 mm hold 5.151 kg m. The shut flap adds 2.284, and the open one
+    // takes away 0.353, and the child 2.5. That leaves 4.582 kg m, or 90.0 N at 499 mm.
+    table_result = run_command("-", input: play_table)
+    expect table_result.exit_code == 0
+    expect table_result.stdout.contains("It tips to the right with a push of 90.0 N")
+
+    chest_result = run_command("-", input: chest)
+    expect chest_result.exit_code == 1 and chest_result.stdout.contains("Open: top, bottom\n")
+    expect chest_result.stdout.contains("Fix 18.9 kg of dry sand")
+    expect chest_result.stdout.contains("Extend the feet 119 mm to the front.")
+  })
+}
+
+// Returns none if the description is refused. A panic fails the test that calls this.
+fn report_on(text: Str) -> Text? {
+  piece = description.read(text) catch _ { return none }
+  found = assessment.assess(piece) catch _ { return none }
+  report.write(piece, found)
+}
+
+test "damaged input is reported on or refused" (is_chest: Bool, position: u16, new_byte: u8?) {
+  var input = if is_chest { copy chest } else { copy play_table }
+  index = Int(position) % input.size
+  if new_byte is some(byte) { input[index] = byte } else { input.truncate(index) }
+  _ = report_on(input.utf8_lossy())
+}
+
+test "numbers at the ends of their ranges don't overflow" {
+  (far, size) = (each(-10_000, 10_000), each(1, 10_000))
+  text = """
+    push: {each("0.1", "10000")} N at {each(1, 10_000)}
+    material heavy: 25000 kg/m3
+    foot: 0 x 0 at -10000 -10000
+    foot: 0 x 0 at -9999 -10000
+    foot: {each(0, 10_000)} x 0 at 10000 9999
+    ballast space: heavy {size} x {size} x 9999 at -10000 -9999 1
+    leaf flap: hinge at {-far} {-far} 0 swings {if far > 0 { "right" } else { "left" }} to up
+      board speck: heavy 1 x 1 x 1 at {far} {far} 0
+    end
+    drawer tray: slides 10000 to back
+      board speck: heavy 1 x 1 x 1 at {far} {-far} 0
+      {each("load", "fitting")} lump: {each("0.001", "9999.999")} kg at {far} {each(far, -far)} 10000
+    end
+    """
+  expect report_on(text) is not none
+}

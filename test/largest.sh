@@ -1,0 +1,38 @@
+#!/bin/sh
+# Runs pieces at the limit of 65,536 combinations, and just past it, through the built program.
+set -eu
+
+# Describes a piece that fails, so that both remedies are sized, with this many drawers.
+piece() {
+  cat <<END
+push: 500 N
+material pine: 500 kg/m3
+material steel: 7850 kg/m3
+foot: 1000 x 500 at 0 0
+board top: pine 1000 x 500 x 100 at 0 0 900
+ballast base: steel 1000 x 500 x 100 at 0 0 0
+END
+  seq "$1" | awk '{
+    print "drawer d" $1 ": slides 400 to front"
+    print "board tray: pine 100 x 100 x 1 at 0 0 850"
+    print "end"
+  }'
+}
+
+# Checks the exit code for the description on standard input, and looks for each text in the output.
+expect() {
+  code=0
+  "$PROGRAM" - > out 2>&1 || code=$?
+  [ "$code" = "$1" ] || { echo "expected exit code $1, but got $code: $(cat out)"; exit 1; }
+  shift
+  for text in "$@"; do
+    grep -qF -- "$text" out || { echo "expected '$text', but got: $(cat out)"; exit 1; }
+  done
+}
+
+piece 16 | expect 1 'Checked 65,536 combinations' 'kg of steel in base' 'Extend the feet'
+piece 17 | expect 2 'too many to check'
+
+# With one interlock over them all, it takes 65,535 drawers to reach the limit.
+{ piece 65535; echo "interlock: $(seq -f 'd%.0f' -s , 65535)"; } \
+  | expect 1 'Checked 65,536 combinations' 'kg of steel in base' 'Extend the feet'
