@@ -19,3 +19,22 @@
 5. The footprint is never drawn larger than the feet make it.
 6. Suggested ballast passes all the combinations, and fits inside the space provided.
 7. Suggested wider feet pass all the combinations.
+
+## Other rules
+- A tipping push is rounded down to 0.1 N, and has to be more than the push to resist. A tie fails.
+- If combinations tie, the one reported has no part open that needn't be. If edges tie, it's the
+  first in the outline, which runs anticlockwise from the front.
+- Sliding is worked out for the worst arrangement, with just its overhanging loads. A tie tips.
+- A `when open` load is on its part whenever that's open, so a child on each of two drawers is two
+  children.
+- Ballast is the least that passes, in steps of 100 g, spread over the whole floor of its space.
+- Wider feet extend every foot, by up to 10,000 mm toward each side. No one side could be shorter.
+- Boards that overlap are both weighed in full. A board in the ballast's space, whether its part is
+  open or shut, is refused.
+- A leaf is refused if it doesn't point the way that its swing starts, or would open through the
+  floor.
+- A half turn that passes through a level position, such as a door that folds right back, is
+  refused. It sticks out furthest half way, so it has to be described as opening that far.
+- Feet that are all in one line are refused.
+- Numbers are refused beyond 10,000 mm, 10,000 N, 25,000 kg/m3, friction of 2, or 10,000 kg for the
+  piece with all its loads. That catches slips of unit, and keeps the exact sums from overflowing.
