@@ -70,6 +70,13 @@ fn weakest(piece: Piece, combinations: [Combination], edge: Edge) -> Tipping {
 
   var worst = 0, least = moment_when(combinations[0], all_shut, changes)
   for at in 1..combinations.size {
+    // The prover can find these by itself, but only after a long search that sometimes runs out.
+    invariant 0 <= worst < at
+      and least == holding(piece.body, piece.parts, combinations[worst], edge)
+    invariant every done in 0..at {
+      least <= holding(piece.body, piece.parts, combinations[done], edge)
+    }
+
     moment = moment_when(combinations[at], all_shut, changes)
     if moment < least {
       worst = at
@@ -102,6 +109,9 @@ fn weakest(piece: Piece, combinations: [Combination], edge: Edge) -> Tipping {
 }
 
 fn moment_when(open: [Int], all_shut: i128, changes: [i128]) -> i128 {
+  claim every number in open { 0 <= number < changes.size }
+  claim result == all_shut + open.sum(number => changes.get(number) else 0)
+
   var moment = all_shut
   for number in open { moment += changes[number] }
   moment
