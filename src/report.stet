@@ -24,12 +24,13 @@ pub fn write(piece: Piece, found: Assessment) -> Text {
 }
 
 fn summary(piece: Piece, found: Assessment) -> Text {
-  push = "a push of {piece.push.force.text().without_trailing_zeros()} N at {piece.push.height} mm above the floor"
   verdict = if found.passes() { "PASSES: it resists" } else { "FAILS: it doesn't resist" }
+  force = piece.push.force.text().without_trailing_zeros()
+  checked = found.combinations.size.with_noun("combination", "combinations")
   """
     {piece.name}
-    {verdict} {push}.
-    It weighs {kilograms(piece.empty_micrograms())} empty. Checked {found.combinations.size.with_noun("combination", "combinations")} of open and shut parts.
+    {verdict} a push of {force} N at {piece.push.height} mm above the floor.
+    It weighs {kilograms(piece.empty_micrograms())} empty. Checked {checked} of open and shut parts.
 
     """
 }
@@ -76,16 +77,21 @@ fn how_it_goes(piece: Piece, tipping: Tipping) -> List<Text> {
 }
 
 fn ballast_advice(piece: Piece, found: ballast.Advice?) -> List<Text> {
-  (some(space), some(advice)) =
-    (piece.space, found) else return ["No space is described. Add a ballast line to have it sized."]
+  advice = found else return ["No space is described. Add a ballast line to have it sized."]
+  space = piece.space else panic("ballast is only sized for a space")
+  capacity = kilograms(space.capacity())
   match advice {
-    :add(weight, worst) => [
-      "Fix {kilograms(weight.micrograms)} of {weight.name} in {space.name}, spread evenly, {weight.place.height()} mm deep.",
-      "The space holds {kilograms(space.capacity())}. {then_tips(worst)}",
-    ]
-    :too_much(micrograms) => [
-      "It won't fit. At least {kilograms(micrograms)} is needed, and {space.name} holds {kilograms(space.capacity())} of {space.material}.",
-    ]
+    :add(weight, worst) => {
+      amount = "{kilograms(weight.micrograms)} of {space.material}"
+      [
+        "Fix {amount} in {space.name}, spread evenly, {weight.place.height()} mm deep.",
+        "The space holds {capacity}. {then_tips(worst)}",
+      ]
+    }
+    :too_much(micrograms) => {
+      room = "{space.name} holds {capacity} of {space.material}"
+      ["It won't fit. At least {kilograms(micrograms)} is needed, and {room}."]
+    }
     :badly_placed(edge) => [
       "No amount in {space.name} will do, as its centre isn't inside the {edge.side()} edge.",
     ]
