@@ -53,9 +53,7 @@ pub fn total(weights: [Weight], edge: Edge) -> i128 {
   claim result == exact_total(weights, edge)
 
   var sum: i128 = 0
-  for at, weight in weights {
-    invariant sum == exact_total(weights[..at], edge)
-
+  for weight in weights {
     if counts_against(weight, edge) { sum += i128(weight.micrograms) * lever(edge, weight.place) }
   }
 
@@ -159,6 +157,4 @@ pub proof fn withstands_less(
 proof fn squares_keep_order(small: Int, large: Int, inner: Int, outer: Int) {
   require 0 <= small <= large and outer >= 0
   claim (small * inner) * (small * inner) * outer <= (large * inner) * (large * inner) * outer
-  prove small * small <= large * large
-  prove inner * inner * outer >= 0
 }

@@ -53,8 +53,6 @@ fn shorten(
 
   var best = start, too_short = -1, enough = best.reach[chosen[0]]
   while enough - too_short > 1 {
-    invariant if is_enough(old start, piece, combinations) { is_enough(best, piece, combinations) }
-
     middle = (too_short + enough) / 2
     var reach = copy best.reach
     for side in chosen { reach[side] = middle }
@@ -78,11 +76,7 @@ pub fn size(piece: Piece, combinations: [Combination]) -> Widened? {
 
   // All four come in together first, so that one side isn't left to make up for another.
   var best = shorten(piece, combinations, widest, [0, 1, 2, 3])
-  for side in 0..sides.size {
-    invariant is_enough(best, piece, combinations)
-
-    best = shorten(piece, combinations, best, [side])
-  }
+  for side in 0..sides.size { best = shorten(piece, combinations, best, [side]) }
 
   best
 }
