@@ -52,15 +52,15 @@ height. It's placed `at` its front, left, bottom corner, with every part shut. `
 | `load child: 15 kg at 400 -340 385 when open` | A load that's only on a part when it's open. Give its place with the part open. |
 | `end` | Ends a drawer or a leaf. The boards, fittings and loads since its start move with it. |
 | `interlock: top, middle` | Only one of these parts can be open at a time. It comes after them. |
-| `ballast the plinth: sand 762 x 200 x 140 at 19 243 39` | The one empty space where ballast may go, and its material. Optional. |
+| `ballast the plinth: dry sand 762 x 200 x 140 at 19 243 39` | The one empty space where ballast may go, and its material. Optional. |
 
 ## How sure it is
 
 Proved, for the piece as it was read:
 - The list of combinations has every allowed one exactly once, and none that opens two interlocked
   parts. A piece is refused for too many exactly when there are more than 65,536.
-- No listed combination tips over any edge with less than the worst push, which balances the worst
-  arrangement to 0.1 N. The piece passes only if that's more than the push to resist.
+- No listed combination tips over any edge with less than the worst push that was found. The piece
+  passes exactly when that's more than the push to resist.
 - Taking loads off never leaves less holding the piece down than was counted.
 - Suggested ballast fits inside its space.
 
@@ -69,5 +69,6 @@ ballast and suggested feet resist the push. Also checked on every run: the outli
 through the feet's corners, with none outside it.
 
 Only tested: reading the description, where open parts end up, sliding, the report's wording and
-figures, that a remedy is found when there is one, and that it's no larger than it needs to be.
+figures, that the worst push is within about 0.1 N of the true one, that a remedy is found when
+there is one, and that it's no larger than it needs to be.
 The pushes and the remedies are compared with a separate, slow model on hundreds of random pieces.
