@@ -1,42 +1,38 @@
 // Compares the assessment of random descriptions with a slow model.
 import ./description
-import ./model { Sketch, random_sketch, slack }
+import ./model { Model, slack }
+import ./sketches { Sketch, random_sketch }
 
 type Ending = passes | ballasted | no_room | badly_placed
 
 fn compare(sketch: Sketch) -> Ending {
-  found = assess(description.read(sketch.text))
-  (push, reported) = (sketch.least_push(), F64(found.balance.worst.push.units) / 10.0)
+  (found, slow) = (assess(description.read(sketch.text)), Model(sketch))
+  (push, reported) = (slow.least_push(), F64(found.balance.worst.push.units) / 10.0)
   expect reported - slack <= push < reported + 0.1 + slack
-  expect if found.passes() { sketch.may_pass(push) } else { sketch.may_fail(push) }
+  expect if found.passes() { slow.may_pass(push) } else { slow.may_fail(push) }
   remedies = found.remedies else return :passes
 
   reach = remedies.feet?.reach else panic("feet can save any sketch")
-  expect sketch.may_pass(sketch.least_push(reach: reach))
+  expect slow.may_pass(slow.least_push(reach: reach))
   for side in 0..4 {
     var shorter = copy reach
     shorter[side] -= 1
-    expect reach[side] == 0 or sketch.may_fail(sketch.least_push(reach: shorter))
+    expect reach[side] == 0 or slow.may_fail(slow.least_push(reach: shorter))
   }
 
-  compare_ballast(sketch, remedies.ballast else panic("a sketch has a space"))
+  compare_ballast(slow, remedies.ballast else panic("a sketch has a space"))
 }
 
-fn compare_ballast(sketch: Sketch, advice: ballast.Advice) -> Ending {
+fn compare_ballast(slow: Model, advice: ballast.Advice) -> Ending {
   if advice is :add(weight, _) {
     kilograms = F64(weight.micrograms) / 1e9
-    expect kilograms <= sketch.space_kilograms + 1e-9
-    expect sketch.may_pass(sketch.least_push(kilograms))
-    expect sketch.may_fail(sketch.least_push(kilograms - 0.1))
+    expect kilograms <= slow.sketch.space_kilograms + 1e-9
+    expect slow.may_pass(slow.least_push(kilograms))
+    expect slow.may_fail(slow.least_push(kilograms - 0.1))
     return :ballasted
   }
 
-  var tenths = 0
-  while F64(tenths) / 10.0 <= sketch.space_kilograms {
-    expect sketch.may_fail(sketch.least_push(F64(tenths) / 10.0))
-    tenths += 1
-  }
-
+  expect slow.may_fail_with_up_to(slow.sketch.space_kilograms)
   if advice is :too_much(_) { :no_room } else { :badly_placed }
 }
 

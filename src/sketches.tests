@@ -1,0 +1,232 @@
+// Draws random pieces. Each is written as a description, and also as the masses that the slow model
+// needs, so nothing here uses the command's code.
+import math { pi }
+import random
+
+pub data Spot { x: F64, y: F64, z: F64 }
+pub data Foot { x: Int, y: Int, size: Int }
+
+pub data Mass {
+  kilograms: F64,
+  shut: Spot?,  // none for a load that's `when open`
+  open: Spot,
+  part: Text?,         // none for the body
+  load: Text? = none,  // its name, if it can be taken off
+}
+
+// No name has a digit in it, so that a report's figures are easy to pick out.
+pub data Sketch {
+  text: Text = "",
+  newtons: Int = 0,
+  height: Int = 0,
+  friction: F64 = 0.4,
+  feet: List<Foot> = [],
+  masses: List<Mass> = [],
+  parts: List<Text> = [],
+  interlocks: List<List<Text>> = [],
+  space_centre: Spot = Spot { x: 0.0, y: 0.0, z: 0.0 },
+  space_kilograms: F64 = 0.0,
+}
+
+pub fn spot(x: Int, y: Int, z: Int) -> Spot { Spot { x: F64(x), y: F64(y), z: F64(z) } }
+
+fn Spot.plus(self, other: Spot, times: F64 = 1.0) -> Spot {
+  Spot { x: @x + other.x * times, y: @y + other.y * times, z: @z + other.z * times }
+}
+
+fn Spot.dot(self, other: Spot) -> F64 { @x * other.x + @y * other.y + @z * other.z }
+
+fn Spot.cross(self, other: Spot) -> Spot {
+  Spot {
+    x: @y * other.z - @z * other.y,
+    y: @z * other.x - @x * other.z,
+    z: @x * other.y - @y * other.x,
+  }
+}
+
+fn Spot.words(self) -> Text { "{@x} {@y} {@z}" }
+
+table Way | x: Int | y: Int | z: Int | opposite: Str {
+  left    | -1     | 0      | 0      | "right"
+  right   | 1      | 0      | 0      | "left"
+  front   | 0      | -1     | 0      | "back"
+  back    | 0      | 1      | 0      | "front"
+  down    | 0      | 0      | -1     | "up"
+  up      | 0      | 0      | 1      | "down"
+}
+
+fn Way.unit(self) -> Spot { spot(@x, @y, @z) }
+
+fn one_of(ways: [Way], edit rng: random.Rng) -> Way { ways[rng.below(ways.size)] }
+
+type Movement = still | slide(Way, travel: F64) | turn(hinge: Spot, axis: Spot, radians: F64)
+
+fn Movement.apply(self, at: Spot) -> Spot {
+  match self {
+    :still => at
+    :slide(way, travel) => at.plus(way.unit(), travel)
+
+    // This is Rodrigues' formula. Rounding makes a right angle's sine and cosine exact.
+    :turn(hinge, axis, radians) => {
+      (arm, sine, cosine) = (at.plus(hinge, -1.0), radians.sin().round(), radians.cos().round())
+      hinge.plus(arm, cosine).plus(axis.cross(arm), sine).plus(axis, axis.dot(arm) * (1.0 - cosine))
+    }
+  }
+}
+
+// The body, or one of the parts.
+data Carrier { part: Text?, movement: Movement }
+
+pub fn random_sketch(seed: u64) -> Sketch {
+  var rng = random.new(seed)
+  var sketch = Sketch { text: "material oak: 700 kg/m3\n" }
+  for (x, y) in [(0, 0), (600, 0), (300, 500), (0, 400), (600, 400)].first_items(3 + rng.below(3)) {
+    foot = Foot { x: x + 50 * rng.below(3), y: y + 50 * rng.below(3), size: 20 * rng.below(3) }
+    sketch.text += "foot: {foot.size} x {foot.size} at {foot.x} {foot.y}\n"
+    sketch.feet.push(foot)
+  }
+
+  body = Carrier { part: none, movement: :still }
+  sketch.add_board(body, spot(0, 0, 900), spot(701, 501, 920 + rng.below(200)))
+  sketch.add_extras(body, spot(350, 250, 900), 450, edit rng)
+  for name in ["ash", "elm", "fir", "gum"].first_items(rng.below(5)) {
+    sketch.add_part(name, edit rng)
+  }
+
+  for _ in 0..rng.below(4) { sketch.add_interlock(edit rng) }
+  sketch.add_space(edit rng)
+  sketch.add_push(edit rng)
+  sketch
+}
+
+// `a` and `b` are opposite corners. Until the push is added, `height` is as high as a board
+// reaches.
+fn Sketch.add_board(edit self, carrier: Carrier, a: Spot, b: Spot) {
+  low = Spot { x: min(a.x, b.x), y: min(a.y, b.y), z: min(a.z, b.z) }
+  (width, depth, height) = ((a.x - b.x).abs(), (a.y - b.y).abs(), (a.z - b.z).abs())
+  @text += "board plank: oak {width} x {depth} x {height} at {low.words()}\n"
+  centre = a.plus(b.plus(a, -1.0), 0.5)
+  @masses.push(carrier.carry(width * depth * height * 700e-9, centre))
+  for corner in [a, b, carrier.movement.apply(a), carrier.movement.apply(b)] {
+    @height = max(@height, corner.z.to_int() else panic("a corner is finite"))
+  }
+}
+
+fn Carrier.carry(self, kilograms: F64, shut: Spot) -> Mass {
+  Mass { kilograms, shut, open: @movement.apply(shut), part: @part }
+}
+
+fn near(centre: Spot, spread: Int, edit rng: random.Rng) -> Spot {
+  across = 2 * spread + 1
+  centre.plus(spot(rng.below(across) - spread, rng.below(across) - spread, rng.below(50)))
+}
+
+// May add a fitting, and a load.
+fn Sketch.add_extras(edit self, carrier: Carrier, centre: Spot, spread: Int, edit rng: random.Rng) {
+  if rng.below(2) == 0 {
+    (kilograms, at) = (F64(1 + rng.below(4000)) / 1000.0, near(centre, spread, edit rng))
+    @text += "fitting iron: {kilograms} kg at {at.words()}\n"
+    @masses.push(carrier.carry(kilograms, at))
+  }
+
+  if rng.below(4) == 0 { return }
+  name = "{carrier.part else "body"} load"
+  kilograms = F64(1 + rng.below(if carrier.part is none { 30 } else { 15 }))
+  mass = Mass { ..carrier.carry(kilograms, near(centre, spread, edit rng)), load: name }
+  if carrier.part is not none and rng.below(3) == 0 {
+    @text += "load {name}: {kilograms} kg at {mass.open.words()} when open\n"
+    @masses.push(Mass { ..mass, shut: none })
+  } else {
+    @text += "load {name}: {kilograms} kg at {(mass.shut else mass.open).words()}\n"
+    @masses.push(mass)
+  }
+}
+
+fn Sketch.add_part(edit self, name: Str, edit rng: random.Rng) {
+  if rng.below(2) == 0 { @add_leaf(name, edit rng) } else { @add_drawer(name, edit rng) }
+  @text += "end\n"
+  @parts.push(name)
+}
+
+fn Sketch.add_drawer(edit self, name: Str, edit rng: random.Rng) {
+  way = one_of(Way.all.filter(each => each.z == 0), edit rng)
+  travel = F64(100 + rng.below(400))
+  @text += "drawer {name}: slides {travel} to {way.name}\n"
+  drawer = Carrier { part: name, movement: :slide(way, travel) }
+  @add_board(drawer, spot(100, 0, 600), spot(500, 400, 630))
+  @add_extras(drawer, spot(300, 200, 630), 200, edit rng)
+}
+
+// Draws any of the 24 quarter turns of flaps, doors and lids, or of the 8 half turns.
+fn Sketch.add_leaf(edit self, name: Str, edit rng: random.Rng) {
+  from = one_of(Way.all, edit rng)
+  toward = one_of(Way.all.filter(each => each.unit().dot(from.unit()) == 0.0), edit rng)
+  is_half_turn = toward.z != 0 and rng.below(2) == 0
+  hinge = spot(350 * rng.below(3), 250 * rng.below(3), 900)
+  steps = "{from.name} to {toward.name}" + if is_half_turn { " to {from.opposite}" } else { "" }
+  @text += "leaf {name}: hinge at {hinge.words()} swings {steps}\n"
+
+  axis = from.unit().cross(toward.unit())
+  leaf = Carrier {
+    part: name,
+    movement: :turn(hinge, axis, if is_half_turn { pi } else { pi / 2.0 }),
+  }
+
+  (length, thickness) = (F64(100 + rng.below(400)), [-20.0, 35.0][rng.below(2)])
+  tip = hinge.plus(from.unit(), length)
+  @add_board(leaf, hinge.plus(axis, -200.0), tip.plus(toward.unit(), thickness).plus(axis, 300.0))
+  @add_extras(leaf, tip, 100, edit rng)
+}
+
+// Any parts may be chosen, so interlocks often overlap.
+fn Sketch.add_interlock(edit self, edit rng: random.Rng) {
+  if @parts.size < 2 { return }
+  var shuffled = copy @parts
+  rng.shuffle(edit shuffled)
+  shuffled.truncate(2 + rng.below(2))
+  @text += "interlock: {shuffled.join(", ")}\n"
+  @interlocks.push(shuffled)
+}
+
+fn Sketch.add_space(edit self, edit rng: random.Rng) {
+  (density, tallest) = [(1500, 399), (11_340, 60)][rng.below(2)]
+  (x, y, height) = (rng.below(500), rng.below(400), 1 + rng.below(tallest))
+  @text += "material filler: {density} kg/m3\n"
+  @text += "ballast base: filler 300 x 300 x {height} at {x} {y} 0\n"
+  @space_centre = spot(x + 150, y + 150, 0)
+  @space_kilograms = F64(300 * 300 * height * density) / 1e9
+}
+
+fn Sketch.add_push(edit self, edit rng: random.Rng) {
+  @newtons = 10 + rng.below(120)
+  if rng.below(4) == 0 {
+    @text += "push: {@newtons} N\n"
+  } else {
+    @height = 300 + rng.below(900)
+    @text += "push: {@newtons} N at {@height}\n"
+  }
+
+  if rng.below(4) > 0 {
+    @friction = F64(5 + rng.below(60)) / 100.0
+    @text += "friction: {@friction}\n"
+  }
+}
+
+test "the sketches have every swing, and interlocks that overlap" {
+  var swings = Set<Text>(), overlapping = 0
+  for seed in 0..600 {
+    sketch = random_sketch(u64(seed))
+    for line in sketch.text.lines() {
+      if line.cut_text(" swings ").1 is some(steps) { swings.add(steps) }
+    }
+
+    if sketch.interlocks is [a, b, ..]
+        and a.any(part => b.has(part))
+        and a.any(part => not b.has(part))
+        and b.any(part => not a.has(part)) {
+      overlapping += 1
+    }
+  }
+
+  expect swings.size == 24 + 8 and overlapping >= 20
+}
