@@ -1,5 +1,6 @@
 // These tests run the real main on a simulated machine.
 import server/scenarios { CommandResult, run_command, start_command, write_file }
+import ./printed { report_on }
 
 // It weighs 48 kg, with its centre 200 mm inside the front edge: 9.6 kg m, or 94.14 N at a metre.
 const plinth = """
@@ -164,13 +165,6 @@ test "the examples" with scenarios {
     expect chest_result.stdout.contains("Fix 18.9 kg of dry sand")
     expect chest_result.stdout.contains("Extend the feet 119 mm to the front.")
   })
-}
-
-// Returns none if the description is refused. A panic fails the test that calls this.
-fn report_on(text: Str) -> Text? {
-  piece = description.read(text) catch _ { return none }
-  found = assessment.assess(piece) catch _ { return none }
-  report.write(piece, found)
 }
 
 test "damaged input is reported on or refused" (is_chest: Bool, position: u16, new_byte: u8?) {

@@ -1,5 +1,6 @@
 // A slow model of how a sketch tips. It shares no code with the command: it uses floats, finds the
 // centre of mass, and tries every choice of parts, loads and feet.
+import math { tau }
 import ./sketches { Mass, Sketch, Spot, spot }
 
 pub const gravity = 9.80665
@@ -8,8 +9,16 @@ pub const gravity = 9.80665
 pub data Pivot { from: Spot, to: Spot }
 
 pub fn Pivot.distance_inside(self, at: Spot) -> F64 {
-  (run, rise) = (@to.x - @from.x, @to.y - @from.y)
-  (run * (at.y - @from.y) - rise * (at.x - @from.x)) / run.hypot(rise)
+  ((@to.x - @from.x) * (at.y - @from.y) - (@to.y - @from.y) * (at.x - @from.x)) / @length()
+}
+
+fn Pivot.length(self) -> F64 { (@to.x - @from.x).hypot(@to.y - @from.y) }
+
+// Names the way that leads out over the pivot.
+pub fn Pivot.side(self) -> Text {
+  (x, y) = (@to.y - @from.y, @from.x - @to.x)
+  ways = [("front", y < 0.0), ("back", y > 0.0), ("left", x < 0.0), ("right", x > 0.0)]
+  ways.filter(way => way.1).map(way => way.0).join("-")
 }
 
 // Returns each pair of corners that has no corner on its right.
@@ -32,6 +41,20 @@ pub fn pivots(sketch: Sketch, reach: [Int; 4] = [0; 4]) -> List<Pivot> {
   found
 }
 
+// Returns the longest pivot along each side, anticlockwise from the front.
+pub fn outline(sketch: Sketch) -> List<Pivot> {
+  every_pivot = pivots(sketch)
+  longest = every_pivot.filter(pivot => every_pivot.all(other => {
+    is_in_line = [other.from, other.to].all(end => pivot.distance_inside(end) == 0.0)
+    not is_in_line or other.length() <= pivot.length()
+  }))
+
+  longest.sorted_by(pivot => {
+    heading = (pivot.to.y - pivot.from.y).atan2(pivot.to.x - pivot.from.x)
+    if heading < 0.0 { heading + tau } else { heading }
+  })
+}
+
 fn subsets(names: [Text]) -> List<List<Text>> {
   last = names.last() else return [[]]
   without = subsets(names[..names.size - 1])
@@ -45,8 +68,15 @@ pub fn combinations(sketch: Sketch) -> List<List<Text>> {
 }
 
 // Returns none if the mass isn't there with these parts open.
-pub fn place(mass: Mass, open: [Text]) -> Spot? {
+fn place(mass: Mass, open: [Text]) -> Spot? {
   if mass.part is some(part) and open.has(part) { mass.open } else { mass.shut }
+}
+
+// Returns the names of the loads that are outside the pivot.
+pub fn overhanging(sketch: Sketch, open: [Text], pivot: Pivot) -> List<Text> {
+  sketch.masses
+    .filter(mass => place(mass, open) is some(at) and pivot.distance_inside(at) < 0.0)
+    .filter_map(mass => mass.load)
 }
 
 // One way to leave the piece, with its total mass and the centre of that.

@@ -1,0 +1,118 @@
+// Compares the printed report on random descriptions with the slow model.
+import ./model { Model, Pivot, gravity, slack }
+import ./printed { Row, figures }
+import ./sketches { Sketch, random_sketch }
+
+// Closer pushes than this are a tie, to the model's floats.
+const tie = 1e-9
+
+fn is_rounded_down(shown: F64, exact: F64, within: F64 = slack) -> Bool {
+  shown - within <= exact < shown + 0.1 + within
+}
+
+fn check_summary(slow: Model, report: Str) {
+  sketch = slow.sketch
+  [_, verdict, totals, ..] = report.lines() else panic("a report starts with three lines")
+  expect figures(verdict) == [F64(sketch.newtons), F64(sketch.height)]
+  if verdict.starts_with("PASSES") {
+    expect slow.may_pass(slow.least_push())
+  } else {
+    expect verdict.starts_with("FAILS") and slow.may_fail(slow.least_push())
+  }
+
+  expect is_rounded_down(figures(totals)[0], model.arrange(sketch, [], []).kilograms, tie)
+  expect figures(totals)[1] == F64(model.combinations(sketch).size)
+}
+
+fn check_row(slow: Model, row: Row, edge: Pivot) {
+  expect row.side == edge.side() and row.ends == [edge.from.x, edge.from.y, edge.to.x, edge.to.y]
+  least = slow.push_over(edge)
+  expect if row.push is some(push) { is_rounded_down(push, least) } else { least <= tie }
+  expect row.push is none or least > -tie
+
+  // The parts are an allowed combination, and the worst, and each of them has to be open for that.
+  expect slow.push_over(edge, row.open) <= least + tie
+  for part in row.open {
+    expect slow.push_over(edge, row.open.filter(other => other != part)) > least + tie
+  }
+}
+
+type Way = falls | tips | slides
+
+// The worst arrangement is one of the rows. If none falls, it's the first with the least push.
+fn check_worst(slow: Model, rows: [Row], edges: [Pivot], lines: [Text]) -> Way {
+  open = printed.names(lines[0].trim_prefix("Open: "))
+  loads = printed.names(lines[1].trim_prefix("Overhanging loads: "))
+  if rows.any(row => row.push is none) {
+    var is_a_row = false
+    for at, row in rows {
+      is_a_row = is_a_row
+        or (lines[2..] == ["It falls to the {row.side} with no push at all."]
+          and row.push is none
+          and row.open == open
+          and loads == model.overhanging(slow.sketch, open, edges[at])
+          and slow.push_over(edges[at]) < slow.least_push() + 0.1 + slack)
+    }
+
+    expect is_a_row
+    return :falls
+  }
+
+  at = rows.find_min_by(row => row.push else 0.0) else panic("an outline has rows")
+  expect open == rows[at].open and loads == model.overhanging(slow.sketch, open, edges[at])
+  expect lines[2].starts_with("It tips to the {rows[at].side} with a push of ")
+  [push, on_a_scale] = figures(lines[2]) else panic("a push is given in two units")
+  expect rows[at].push == push and is_rounded_down(on_a_scale, push / gravity, tie)
+  check_sliding(slow.sketch, model.arrange(slow.sketch, open, loads).kilograms, push, lines[3])
+}
+
+fn check_sliding(sketch: Sketch, kilograms: F64, tipping: F64, line: Str) -> Way {
+  [sliding, friction] = figures(line) else panic("sliding has two figures")
+  expect friction == sketch.friction
+  expect is_rounded_down(sliding, kilograms * gravity * friction, 1e-6)
+  expect line.starts_with(if sliding < tipping { "It slides first" } else { "It tips first" })
+  if sliding < tipping { :slides } else { :tips }
+}
+
+// Returns whether the report says that the ballast won't fit.
+fn check_at_least(slow: Model, report: Str) -> Bool {
+  [line] = printed.section(report, "To pass with ballast") else return false
+  if not line.starts_with("It won't fit. At least ") { return false }
+  [needed, capacity] = figures(line) else panic("the refusal has two figures")
+  expect is_rounded_down(capacity, slow.sketch.space_kilograms, tie)
+  expect needed > slow.sketch.space_kilograms
+  expect slow.may_fail(slow.least_push(needed - 0.1))
+  for pivot in model.pivots(slow.sketch) {
+    bare = slow.push_over(pivot)
+    expect slow.may_pass(bare) or slow.may_pass(bare + slow.ballast_adds(needed, pivot))
+  }
+
+  true
+}
+
+// Returns how the piece goes over, and whether its ballast won't fit.
+fn compare(sketch: Sketch) -> (Way, Bool) {
+  report = printed.report_on(sketch.text) else panic("a sketch is never refused")
+  (slow, rows, edges) = (Model(sketch), printed.rows(report), model.outline(sketch))
+  check_summary(slow, report)
+  expect rows.size == edges.size
+  for at, row in rows { check_row(slow, row, edges[at]) }
+  way = check_worst(slow, rows, edges, printed.section(report, "Worst arrangement"))
+  (way, check_at_least(slow, report))
+}
+
+test "the report matches a slow model, on pieces that go over in every way" {
+  var ways = Map<Way, Int>(), without_room = 0
+  for seed in 0..600 {
+    (way, has_no_room) = compare(random_sketch(u64(seed)))
+    ways.increment(way)
+    if has_no_room { without_room += 1 }
+  }
+
+  for way in Way.all { expect (ways.get(way) else 0) >= 20 }
+  expect without_room >= 20
+}
+
+test "the report matches a slow model, on any piece" (seed: u64) {
+  _ = compare(random_sketch(seed))
+}
