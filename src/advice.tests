@@ -1,0 +1,96 @@
+// Does what a report's printed advice says, by rewriting the description, and checks the piece
+// again.
+import arrays
+import ./printed { figures }
+import ./sketches { random_sketch }
+
+fn report_on(text: Str) -> Text { printed.report_on(text) else panic("refused:\n{text}") }
+
+fn first_line(text: Str, keyword: Str) -> Str {
+  text.lines().first_where(line => line.starts_with(keyword)) else panic("no {keyword}")
+}
+
+// Ballast that's built in as a board mustn't move a push that was left at the top of the boards.
+fn with_push_fixed(text: Str, report: Str) -> Text {
+  [newtons, height] = figures(report.lines()[1]) else panic("a verdict has two figures")
+  text.replace(first_line(text, "push:"), "push: {newtons} N at {height}")
+}
+
+// Puts a line in place of the space, given the space's material and its six figures.
+fn with_space_filled(text: Str, filling: fn(Str, [F64]) -> Text) -> Text {
+  line = first_line(text, "ballast ")
+  words = (line.cut(':').1 else "").words().list()
+  text.replace(line, filling(words[..words.size - 9].join(" "), figures(line)))
+}
+
+// A fitting is placed to the millimetre, so each half goes on an opposite corner of the space.
+fn with_ballast_weighed(text: Str, kilograms: F64) -> Text {
+  with_space_filled(text, (_, space) => {
+    [width, depth, _, x, y, z] = space else panic("a space has six figures")
+    half = "fitting ballast: {(kilograms / 2.0).to_fixed(3)} kg"
+    "{half} at {x} {y} {z}\n{half} at {x + width} {y + depth} {z}"
+  })
+}
+
+fn with_feet_extended(text: Str, advice: Str) -> Text {
+  [front, back, left, right] = arrays.map(["front", "back", "left", "right"], side => {
+    (before, some(_)) = advice.cut_text(" mm to the {side}") else return 0.0
+    figures(before).last() else panic("an extension has a length")
+  })
+
+  lines = text.lines().map(line => {
+    if not line.starts_with("foot:") { return "{line}" }
+    [width, depth, x, y] = figures(line) else panic("a foot has four figures")
+    "foot: {width + left + right} x {depth + front + back} at {x - left} {y - front}"
+  })
+
+  lines.join("\n")
+}
+
+// `promise` is the advice's last line, which says what it then takes to tip the piece.
+fn expect_pass(report: Str, promise: Str) {
+  expect report.lines()[1].starts_with("PASSES")
+  worst = printed.rows(report).min_by(row => row.push else 0.0) else panic("an outline has rows")
+  push = (worst.push else 0.0).to_fixed(1)
+  expect promise.ends_with("It then takes {push} N to tip, to the {worst.side}.")
+}
+
+type Remedy = ballast_by_weight | feet
+
+fn follow_ballast(text: Str, advice: [Text]) -> List<Remedy> {
+  [order, .., promise] = advice else return []
+  expect_pass(report_on(with_ballast_weighed(text, figures(order)[0])), promise)
+  [:ballast_by_weight]
+}
+
+fn follow_feet(text: Str, advice: [Text]) -> List<Remedy> {
+  [order, outline, promise] = advice else return []
+  rebuilt = report_on(with_feet_extended(text, order))
+  expect_pass(rebuilt, promise)
+  expect printed.rows(rebuilt).flat_map(row => row.ends[..2]) == figures(outline)
+  [:feet]
+}
+
+// Returns the remedies that were built.
+fn follow_advice(described: Str) -> List<Remedy> {
+  report = report_on(described)
+  text = with_push_fixed(described, report)
+  follow_ballast(text, printed.section(report, "To pass with ballast"))
+    + follow_feet(text, printed.section(report, "To pass with wider feet"))
+}
+
+const chest: [u8] = embed "../examples/chest.txt"
+
+test "the chest passes once its advice is followed" {
+  expect follow_advice(chest.utf8_lossy()) == Remedy.all
+}
+
+test "pieces pass once their advice is followed, for every remedy" {
+  built =
+    List.filled_by(600, seed => u64(seed)).flat_map(seed => follow_advice(random_sketch(seed).text))
+  for remedy in Remedy.all { expect built.count(each => each == remedy) >= 100 }
+}
+
+test "any piece passes once its advice is followed" (seed: u64) {
+  _ = follow_advice(random_sketch(seed).text)
+}
