@@ -17,7 +17,8 @@
 4. No combination tips over any edge with a smaller push than the one that's reported, whichever
    loads are taken off.
 5. The footprint is never drawn larger than the feet make it.
-6. Suggested ballast passes all the combinations, and fits inside the space provided.
+6. Suggested ballast passes all the combinations, and fits inside the space provided, whether the
+   builder goes by its printed weight or by its printed depth.
 7. Suggested wider feet pass all the combinations.
 
 ## Other rules
@@ -28,6 +29,8 @@
 - A `when open` load is on its part whenever that's open, so a child on each of two drawers is two
   children.
 - Ballast is the least that passes, in steps of 100 g, spread over the whole floor of its space.
+- Ballast's depth is rounded up to a millimetre. If that much would tip the piece another way, no
+  depth is given, and the builder is told to weigh it. The push that it then takes is for the weight.
 - Wider feet extend every foot, by up to 10,000 mm toward each side. No one side could be shorter.
 - Boards that overlap are both weighed in full. A board in the ballast's space, whether its part is
   open or shut, is refused.

@@ -32,6 +32,14 @@ fn with_ballast_weighed(text: Str, kilograms: F64) -> Text {
   })
 }
 
+fn with_ballast_layer(text: Str, layer_depth: F64) -> Text {
+  with_space_filled(text, (material, space) => {
+    [width, depth, height, x, y, z] = space else panic("a space has six figures")
+    expect layer_depth <= height
+    "board ballast: {material} {width} x {depth} x {layer_depth} at {x} {y} {z}"
+  })
+}
+
 fn with_feet_extended(text: Str, advice: Str) -> Text {
   [front, back, left, right] = arrays.map(["front", "back", "left", "right"], side => {
     (before, some(_)) = advice.cut_text(" mm to the {side}") else return 0.0
@@ -55,12 +63,14 @@ fn expect_pass(report: Str, promise: Str) {
   expect promise.ends_with("It then takes {push} N to tip, to the {worst.side}.")
 }
 
-type Remedy = ballast_by_weight | feet
+type Remedy = ballast_by_weight | ballast_by_depth | feet
 
 fn follow_ballast(text: Str, advice: [Text]) -> List<Remedy> {
   [order, .., promise] = advice else return []
   expect_pass(report_on(with_ballast_weighed(text, figures(order)[0])), promise)
-  [:ballast_by_weight]
+  [_, depth] = figures(order) else return [:ballast_by_weight]
+  expect report_on(with_ballast_layer(text, depth)).lines()[1].starts_with("PASSES")
+  [:ballast_by_weight, :ballast_by_depth]
 }
 
 fn follow_feet(text: Str, advice: [Text]) -> List<Remedy> {
@@ -83,6 +93,22 @@ const chest: [u8] = embed "../examples/chest.txt"
 
 test "the chest passes once its advice is followed" {
   expect follow_advice(chest.utf8_lossy()) == Remedy.all
+}
+
+// It needs 0.1 kg in the box. But a layer 1 mm deep is 4.7 kg, which tips it backward at 87.6 N.
+test "no depth is given for ballast if filling to that depth would fail" {
+  text = """
+    push: 99 N at 1000
+    material cork: 200 kg/m3
+    material steel: 7850 kg/m3
+    foot: 600 x 400 at 0 0
+    board block: cork 600 x 400 x 1000 at 0 0 0
+    fitting weight: 3 kg at 300 150 0
+    ballast the box: steel 1000 x 600 x 50 at -200 400 0
+    """
+  expect follow_advice(text) == [:ballast_by_weight, :feet]
+  expect printed.section(report_on(text), "To pass with ballast")[0]
+    == "Fix 0.1 kg of steel in the box, spread evenly. Weigh it, as a little more would fail."
 }
 
 test "pieces pass once their advice is followed, for every remedy" {

@@ -49,17 +49,12 @@ pub fn assess(piece: Piece) -> Assessment {
 
   claim if succeeds
       and result.remedies is some(remedies)
-      and remedies.ballast is some(:add(weight, _)) {
+      and remedies.ballast is some(:add(filling)) {
     piece.space is some(space)
-      and ballast.fits(weight, space)
-      and all_withstand(
-        piece.body + [weight],
-        piece.parts,
-        result.combinations,
-        result.edges,
-        piece.push.force.units,
-        piece.push.height,
-      )
+      and ballast.is_enough(filling.weighed, piece, space, result.combinations, result.edges)
+      and if filling.layer is some(layer) {
+        ballast.is_enough(layer, piece, space, result.combinations, result.edges)
+      }
   }
 
   claim if succeeds and result.remedies is some(remedies) and remedies.feet is some(feet) {

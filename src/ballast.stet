@@ -9,10 +9,19 @@ import ./piece { Piece, Space, Weight, micrograms_per_gram }
 // Ballast is weighed out in steps of 100 g.
 const step_micrograms = 100 * micrograms_per_gram
 
+pub data Filling {
+  weighed: Weight,
+  worst: Tipping,  // with `weighed` in
+
+  // What a builder gets by filling to a depth in whole millimetres, which can weigh much more. It's
+  // none if that would fail.
+  layer: Weight?,
+}
+
 pub type Advice =
-  | add(ballast: Weight, worst: Tipping)  // `worst` is with the ballast in
-  | too_much(micrograms: i128)            // at least this much is needed, and it doesn't fit
-  | badly_placed(Edge)                    // the space isn't inside this edge, so no amount would do
+  | add(Filling)
+  | too_much(micrograms: i128)  // at least this much is needed, and it doesn't fit
+  | badly_placed(Edge)          // the space isn't inside this edge, so no amount would do
 
 // The ballast lies within the space, and is no denser there than its material.
 pub spec fn fits(ballast: Weight, space: Space) -> Bool {
@@ -24,6 +33,25 @@ pub spec fn fits(ballast: Weight, space: Space) -> Bool {
     and 0
       <= ballast.micrograms
       <= (high.x - low.x) * (high.y - low.y) * (high.z - low.z) * space.density
+}
+
+// The ballast fits, and with it in, the piece's push tips no combination over any edge.
+pub spec fn is_enough(
+  ballast: Weight,
+  piece: Piece,
+  space: Space,
+  combinations: [Combination],
+  edges: [Edge],
+) -> Bool {
+  fits(ballast, space)
+    and balance.all_withstand(
+      piece.body + [ballast],
+      piece.parts,
+      combinations,
+      edges,
+      piece.push.force.units,
+      piece.push.height,
+    )
 }
 
 // Spreads the ballast over the floor of the space. Returns none if it would overflow.
@@ -59,16 +87,9 @@ pub fn size(
   edges: [Edge],
   bare: Balance,
 ) -> Advice {
-  claim if result is :add(ballast, _) {
-    fits(ballast, space)
-      and balance.all_withstand(
-        piece.body + [ballast],
-        piece.parts,
-        combinations,
-        edges,
-        piece.push.force.units,
-        piece.push.height,
-      )
+  claim if result is :add(filling) {
+    is_enough(filling.weighed, piece, space, combinations, edges)
+      and if filling.layer is some(layer) { is_enough(layer, piece, space, combinations, edges) }
   }
 
   var steps: i128 = 0
@@ -78,9 +99,22 @@ pub fn size(
   }
 
   micrograms = steps * step_micrograms
-  ballast = fill(space, micrograms) else return :too_much(micrograms)
+  weighed = fill(space, micrograms) else return :too_much(micrograms)
 
   // Ballast that overhangs an edge can tip the piece that way, so everything is checked afresh.
-  worst = balance.check(Piece { ..piece, body: piece.body + [ballast] }, combinations, edges).worst
-  if worst.resists(piece.push.force) { :add(ballast, worst) } else { :badly_placed(worst.edge) }
+  worst = worst_with(weighed, piece, combinations, edges)
+  if not worst.resists(piece.push.force) { return :badly_placed(worst.edge) }
+
+  layer = Weight { ..weighed, micrograms: weighed.place.volume() * space.density }
+  is_safe = worst_with(layer, piece, combinations, edges).resists(piece.push.force)
+  :add(Filling { weighed, worst, layer: if is_safe { layer } else { none } })
+}
+
+fn worst_with(
+  ballast: Weight,
+  piece: Piece,
+  combinations: [Combination],
+  edges: [Edge],
+) -> Tipping {
+  balance.check(Piece { ..piece, body: piece.body + [ballast] }, combinations, edges).worst
 }

@@ -81,11 +81,16 @@ fn ballast_advice(piece: Piece, found: ballast.Advice?) -> List<Text> {
   space = piece.space else panic("ballast is only sized for a space")
   capacity = kilograms(space.capacity())
   match advice {
-    :add(weight, worst) => {
-      amount = "{kilograms(weight.micrograms)} of {space.material}"
+    :add(filling) => {
+      amount = "{kilograms(filling.weighed.micrograms)} of {space.material}"
+      order = "Fix {amount} in {space.name}, spread evenly"
       [
-        "Fix {amount} in {space.name}, spread evenly, {weight.place.height()} mm deep.",
-        "The space holds {capacity}. {then_tips(worst)}",
+        if filling.layer is some(layer) {
+          "{order}, {layer.place.height()} mm deep."
+        } else {
+          "{order}. Weigh it, as a little more would fail."
+        },
+        "The space holds {capacity}. {then_tips(filling.worst)}",
       ]
     }
     :too_much(micrograms) => {

@@ -26,6 +26,7 @@ pub data Sketch {
   interlocks: List<List<Text>> = [],
   space_centre: Spot = Spot { x: 0.0, y: 0.0, z: 0.0 },
   space_kilograms: F64 = 0.0,
+  space_density: Int = 0,
 }
 
 pub fn spot(x: Int, y: Int, z: Int) -> Spot { Spot { x: F64(x), y: F64(y), z: F64(z) } }
@@ -194,6 +195,7 @@ fn Sketch.add_space(edit self, edit rng: random.Rng) {
   @text += "material filler: {density} kg/m3\n"
   @text += "ballast base: filler 300 x 300 x {height} at {x} {y} 0\n"
   @space_centre = spot(x + 150, y + 150, 0)
+  @space_density = density
   @space_kilograms = F64(300 * 300 * height * density) / 1e9
 }
 
