@@ -20,7 +20,7 @@ pub data Filling {
 
 pub type Advice =
   | add(Filling)
-  | too_much(micrograms: i128)  // at least this much is needed, and it doesn't fit
+  | too_much(micrograms: i128)  // this is the least that would pass, and it doesn't fit
   | badly_placed(Edge)          // the space isn't inside this edge, so no amount would do
 
 // The ballast lies within the space, and is no denser there than its material.
@@ -79,6 +79,18 @@ fn steps_needed(piece: Piece, space: Space, tipping: Tipping) -> i128? {
   shortfall.div_round(i128(lever) * step_micrograms, :ceiling) else panic("the lever is positive")
 }
 
+// More room, or a denser material, is only worth finding if that much ballast would then pass.
+fn without_room(piece: Piece, space: Space, bare: Balance, micrograms: i128) -> Advice {
+  for tipping in bare.by_edge {
+    moment = tipping.moment + micrograms * moments.lever(tipping.edge, space.place)
+    if moment < moments.least_to_resist(piece.push, tipping.edge) {
+      return :badly_placed(tipping.edge)
+    }
+  }
+
+  :too_much(micrograms)
+}
+
 // Finds the least ballast that's enough. `bare` is the piece's balance without any.
 pub fn size(
   piece: Piece,
@@ -99,7 +111,7 @@ pub fn size(
   }
 
   micrograms = steps * step_micrograms
-  weighed = fill(space, micrograms) else return :too_much(micrograms)
+  weighed = fill(space, micrograms) else return without_room(piece, space, bare, micrograms)
 
   // Ballast that overhangs an edge can tip the piece that way, so everything is checked afresh.
   worst = worst_with(weighed, piece, combinations, edges)

@@ -48,3 +48,9 @@ test "ballast behind the feet is suggested only if the piece doesn't then tip ba
   heavier = cabinet([drawer("drawer", :front, 2000, kilograms_at(:board, 20, 300, 200))])
   expect advice(heavier, space_at(500, height: 2000)) == "tips to the back"
 }
+
+test "a builder isn't sent to find room for ballast that would tip the piece backward" {
+  expect advice(chest(), space_at(500, height: 1)) == "no room for 4500 g"
+  heavier = cabinet([drawer("drawer", :front, 2000, kilograms_at(:board, 20, 300, 200))])
+  expect advice(heavier, space_at(500, height: 1)) == "tips to the back"
+}

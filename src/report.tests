@@ -82,11 +82,7 @@ fn check_at_least(slow: Model, report: Str) -> Bool {
   expect is_rounded_down(capacity, slow.sketch.space_kilograms, tie)
   expect needed > slow.sketch.space_kilograms
   expect slow.may_fail(slow.least_push(needed - 0.1))
-  for pivot in model.pivots(slow.sketch) {
-    bare = slow.push_over(pivot)
-    expect slow.may_pass(bare) or slow.may_pass(bare + slow.ballast_adds(needed, pivot))
-  }
-
+  expect slow.may_pass(slow.least_push(needed))
   true
 }
 
