@@ -45,6 +45,7 @@ fn weakest(piece: Piece, combinations: [Combination], edge: Edge) -> Tipping {
   }
 
   claim moments.balances(result.moment, edge, result.push.units, piece.push.height)
+  claim moments.is_tipping_push(result.moment, edge, result.push.units, piece.push.height)
   claim every tenths in 0..=result.push.units {
     every open in combinations {
       moments.withstands(
@@ -125,6 +126,10 @@ pub fn check(piece: Piece, combinations: [Combination], edges: [Edge]) -> Balanc
   claim result.worst.moment
     == holding(piece.body, piece.parts, result.worst.open, result.worst.edge)
   claim moments.balances(
+    result.worst.moment, result.worst.edge, result.worst.push.units, piece.push.height,
+  )
+
+  claim moments.is_tipping_push(
     result.worst.moment, result.worst.edge, result.worst.push.units, piece.push.height,
   )
 

@@ -98,6 +98,17 @@ pub spec fn withstands(moment: Int, edge: Edge, tenths: Int, height: Int) -> Boo
   moment >= 0 and holding * holding >= tipping * tipping * (run * run + rise * rise)
 }
 
+// The moment withstands this push, and a tenth of a newton more overcomes it. Over a slanted edge,
+// whose length is rounded, that may take a further 0.1%. This uses none of the code that it judges.
+pub spec fn is_tipping_push(moment: Int, edge: Edge, tenths: Int, height: Int) -> Bool {
+  if moment < 0 { return tenths < 0 }
+  is_slanted = edge.from.x != edge.to.x and edge.from.y != edge.to.y
+  tenths >= 0
+    and withstands(moment, edge, tenths, height)
+    and not withstands(1000 * moment, edge, 1001 * (tenths + 1), height)
+    and (is_slanted or not withstands(moment, edge, tenths + 1, height))
+}
+
 // The push balances the moment, to the tenth of a newton below.
 pub spec fn balances(moment: Int, edge: Edge, tenths: Int, height: Int) -> Bool {
   tenths * leverage(edge, height) <= moment * gravity < (tenths + 1) * leverage(edge, height)
@@ -110,7 +121,7 @@ pub fn tipping_push(moment: i128, edge: Edge, height: Int) -> Newtons {
   claim result.units * leverage(edge, height)
     <= moment * gravity
     < (result.units + 1) * leverage(edge, height)
-  claim if result >= 0 { withstands(moment, edge, result.units, height) }
+  claim is_tipping_push(moment, edge, result.units, height)
 
   tenths = Int((moment * gravity).floor_div(leverage(edge, height)))
   spec length = length_in_micrometres(edge)
@@ -123,6 +134,7 @@ pub fn tipping_push(moment: i128, edge: Edge, height: Int) -> Newtons {
     )
   }
 
+  proof a_little_more_tips(moment, edge, tenths + 1, height, length)
   Newtons.units(tenths)
 }
 
@@ -135,6 +147,45 @@ pub fn least_to_resist(push: Push, edge: Edge) -> i128 {
 proof fn compare_squares(large: Int, factor: Int, root: Int, square: Int) {
   require factor >= 0 and root >= 0 and large >= factor * root and root * root >= square
   claim large * large >= factor * factor * square
+}
+
+// If a push overcomes a moment about an edge whose length is rounded up, it nearly does so exactly.
+proof fn a_little_more_tips(moment: Int, edge: Edge, tenths: Int, height: Int, micrometres: Int) {
+  spec run = edge.to.x - edge.from.x
+  spec rise = edge.to.y - edge.from.y
+  spec squared = (run * run + rise * rise) * 1_000_000
+  spec factor = tenths * height * 2 * (gravity_scale / 1000)
+
+  require height > 0 and squared > 0 and micrometres > 0
+  require (micrometres - 1) * (micrometres - 1) < squared <= micrometres * micrometres
+  require moment * gravity < factor * micrometres
+
+  claim not withstands(1000 * moment, edge, 1001 * tenths, height)
+  claim if run == 0 or rise == 0 { not withstands(moment, edge, tenths, height) }
+
+  if moment >= 0 {
+    root_is_close(micrometres, squared)
+    square_is_less(1000 * moment * gravity, factor, 1000 * micrometres, 1001 * 1001 * squared)
+    if run == 0 or rise == 0 {
+      root_is_exact(micrometres, 1000 * (run + rise))
+      square_is_less(moment * gravity, factor, micrometres, squared)
+    }
+  }
+}
+
+proof fn root_is_close(root: Int, square: Int) {
+  require root > 0 and (root - 1) * (root - 1) < square and square >= 1_000_000
+  claim (1000 * root) * (1000 * root) <= 1001 * 1001 * square
+}
+
+proof fn root_is_exact(root: Int, side: Int) {
+  require root > 0 and (root - 1) * (root - 1) < side * side
+  claim root * root <= side * side
+}
+
+proof fn square_is_less(small: Int, factor: Int, root: Int, square: Int) {
+  require 0 <= small < factor * root and root * root <= square
+  claim small * small < factor * factor * square
 }
 
 // What withstands a push also withstands a gentler one, and so does a greater moment.
