@@ -36,6 +36,10 @@ pub fn assess(piece: Piece) -> Assessment {
       > 65_536)
 
   claim if succeeds {
+    balance.is_balance(result.balance, piece, result.combinations, result.edges)
+  }
+
+  claim if succeeds {
     result.passes() == (result.balance.worst.push > piece.push.force)
   }
 

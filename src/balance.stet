@@ -36,16 +36,26 @@ pub spec fn all_withstand(
   }
 }
 
+// None of the combinations holds the piece down less about this edge, and its push is right.
+pub spec fn is_weakest(
+  tipping: Tipping,
+  edge: Edge,
+  piece: Piece,
+  combinations: [Combination],
+) -> Bool {
+  tipping.edge == edge
+    and combinations.has(tipping.open)
+    and tipping.moment == holding(piece.body, piece.parts, tipping.open, edge)
+    and moments.is_tipping_push(tipping.moment, edge, tipping.push.units, piece.push.height)
+    and every open in combinations {
+      tipping.moment <= holding(piece.body, piece.parts, open, edge)
+    }
+}
+
 // Of combinations that tie, this takes the first, which has no part open that needn't be.
 fn weakest(piece: Piece, combinations: [Combination], edge: Edge) -> Tipping {
-  claim result.edge == edge and combinations.has(result.open)
-  claim result.moment == holding(piece.body, piece.parts, result.open, edge)
-  claim every open in combinations {
-    result.moment <= holding(piece.body, piece.parts, open, edge)
-  }
-
+  claim is_weakest(result, edge, piece, combinations)
   claim moments.balances(result.moment, edge, result.push.units, piece.push.height)
-  claim moments.is_tipping_push(result.moment, edge, result.push.units, piece.push.height)
   claim every tenths in 0..=result.push.units {
     every open in combinations {
       moments.withstands(
@@ -120,16 +130,22 @@ fn moment_when(open: [Int], all_shut: i128, changes: [i128]) -> i128 {
 
 pub data Balance { by_edge: List<Tipping>, worst: Tipping }
 
-pub fn check(piece: Piece, combinations: [Combination], edges: [Edge]) -> Balance {
-  claim result.by_edge.size == edges.size and result.by_edge.has(result.worst)
-  claim edges.has(result.worst.edge) and combinations.has(result.worst.open)
-  claim result.worst.moment
-    == holding(piece.body, piece.parts, result.worst.open, result.worst.edge)
-  claim moments.balances(
-    result.worst.moment, result.worst.edge, result.worst.push.units, piece.push.height,
-  )
+// There's one row for each edge, in their order, and the worst is the row with the least push.
+pub spec fn is_balance(
+  found: Balance,
+  piece: Piece,
+  combinations: [Combination],
+  edges: [Edge],
+) -> Bool {
+  found.by_edge.size == edges.size
+    and (every at, row in found.by_edge { is_weakest(row, edges[at], piece, combinations) })
+    and found.by_edge.has(found.worst)
+    and every row in found.by_edge { found.worst.push <= row.push }
+}
 
-  claim moments.is_tipping_push(
+pub fn check(piece: Piece, combinations: [Combination], edges: [Edge]) -> Balance {
+  claim is_balance(result, piece, combinations, edges)
+  claim moments.balances(
     result.worst.moment, result.worst.edge, result.worst.push.units, piece.push.height,
   )
 
