@@ -1,4 +1,5 @@
 // Everything that the command finds out about a piece.
+import ./arrangements { never_tips }
 import ./balance { Balance, all_withstand }
 import ./ballast
 import ./combinations { Combination }
@@ -45,9 +46,7 @@ pub fn assess(piece: Piece) -> Assessment {
 
   claim if succeeds {
     every tenths in 0..=result.balance.worst.push.units {
-      all_withstand(
-        piece.body, piece.parts, result.combinations, result.edges, tenths, piece.push.height,
-      )
+      never_tips(piece.body, piece.parts, result.edges, tenths, piece.push.height)
     }
   }
 
@@ -69,6 +68,14 @@ pub fn assess(piece: Piece) -> Assessment {
     else fail Refusal.too_many_combinations
   edges = footprint.outline(piece.feet) else fail Refusal.feet_in_a_line
   bare = balance.check(piece, combinations, edges)
+  prove every tenths in 0..=bare.worst.push.units {
+    never_tips(piece.body, piece.parts, edges, tenths, piece.push.height)
+  } by {
+    arrangements.check_is_enough(
+      piece.body, piece.parts, combinations, edges, tenths, piece.push.height,
+    )
+  }
+
   if bare.worst.resists(piece.push.force) {
     return Assessment { combinations, edges, balance: bare, remedies: none }
   }

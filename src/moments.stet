@@ -60,20 +60,6 @@ pub fn total(weights: [Weight], edge: Edge) -> i128 {
   sum
 }
 
-// Whichever loads are taken off, the real moment is never less than the one that's counted.
-pub proof fn no_load_is_relied_on(weights: [Weight], is_present: [Bool], edge: Edge) {
-  require is_present.size == weights.size
-  require every at, weight in weights {
-    weight.micrograms >= 0 and (is_present[at] or weight.kind == :load)
-  }
-
-  claim exact_total(weights, edge) <= range_list(0, weights.size).sum(at => if is_present[at] {
-    weights[at].micrograms * exact_lever(edge, weights[at].place)
-  } else {
-    0
-  })
-}
-
 // It's rounded up, which can only make a tipping push smaller.
 fn length_in_micrometres(edge: Edge) -> Int {
   claim result >= 0 and result * result >= edge.length_squared() * 1_000_000

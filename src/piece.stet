@@ -15,8 +15,10 @@ pub const micrograms_per_gram = 1_000_000
 // Boards and fittings are always there, but a load may be taken off.
 pub type Kind = board | fitting | load
 
+pub type Micrograms = Int where it >= 0
+
 // Its mass is spread evenly through its place.
-pub data Weight { name: Text, kind: Kind, micrograms: Int, place: Block }
+pub data Weight { name: Text, kind: Kind, micrograms: Micrograms, place: Block }
 
 // A drawer or a leaf, with all that it carries in each of its two positions.
 pub data Part { name: Text, shut: List<Weight>, open: List<Weight>, interlocks: Interlocks = [] }
@@ -42,8 +44,16 @@ pub fn Part.new(name: Str, motion: Motion, shut: [Weight]) -> Part {
   }
 }
 
-// Returns all that's in the piece when just these parts are open.
+// All that's in a piece when just these parts are open.
+pub spec fn contents(body: [Weight], parts: [Part], open: [Int]) -> [Weight] {
+  last = parts.last() else return body
+  contents(body, parts[..parts.size - 1], open)
+    + if open.has(parts.size - 1) { last.open } else { last.shut }
+}
+
 pub fn Piece.weights_when(self, open: [Int]) -> List<Weight> {
+  claim result == contents(@body, @parts, open)
+
   var weights = copy @body
   for number, part in @parts {
     weights.extend(if open.has(number) { part.open } else { part.shut })
