@@ -6,7 +6,7 @@ import ./balance { all_withstand, exact_change, holding }
 import ./combinations { Combination, is_allowed }
 import ./footprint { Edge }
 import ./moments { exact_lever, exact_total, withstands }
-import ./piece { Part, Weight, contents }
+import ./piece { Part, Piece, Weight, contents }
 
 // The moment of these weights about an edge, without the loads at the positions in `taken_off`.
 pub spec fn moment_without(weights: [Weight], taken_off: [Int], edge: Edge) -> Int {
@@ -18,6 +18,12 @@ pub spec fn moment_without(weights: [Weight], taken_off: [Int], edge: Edge) -> I
 
 pub spec fn can_be_open(open: [Int], parts: [Part]) -> Bool {
   is_allowed(open, parts.map(part => part.interlocks), parts.size)
+}
+
+pub spec fn is_complete(listed: [Combination], parts: [Part]) -> Bool {
+  every open: Combination {
+    if can_be_open(open, parts) { listed.has(open) }
+  }
 }
 
 // A push of so many tenths of a newton doesn't tip the piece over any of the edges, whichever parts
@@ -42,21 +48,14 @@ pub spec fn never_tips(
 }
 
 // The code's check of the listed combinations covers every arrangement.
-pub proof fn check_is_enough(
-  body: [Weight],
-  parts: [Part],
-  listed: [Combination],
-  edges: [Edge],
-  tenths: Int,
-  height: Int,
-) {
-  require every open: Combination {
-    if can_be_open(open, parts) { listed.has(open) }
+pub proof fn check_is_enough(piece: Piece, listed: [Combination], edges: [Edge], tenths: Int) {
+  require is_complete(listed, piece.parts) and tenths >= 0
+  claim if all_withstand(piece.body, piece.parts, listed, edges, tenths, piece.push.height) {
+    never_tips(piece.body, piece.parts, edges, tenths, piece.push.height)
   }
 
-  require tenths >= 0 and all_withstand(body, parts, listed, edges, tenths, height)
-  claim never_tips(body, parts, edges, tenths, height)
-
+  (body, parts, height) = (piece.body, piece.parts, piece.push.height)
+  if not all_withstand(body, parts, listed, edges, tenths, height) { return }
   prove every edge in edges {
     every open: Combination {
       every taken_off: List<Int> {

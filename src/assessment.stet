@@ -1,6 +1,6 @@
 // Everything that the command finds out about a piece.
 import ./arrangements { never_tips }
-import ./balance { Balance, all_withstand }
+import ./balance { Balance }
 import ./ballast
 import ./combinations { Combination }
 import ./footprint { Edge }
@@ -44,24 +44,29 @@ pub fn assess(piece: Piece) -> Assessment {
     result.passes() == (result.balance.worst.push > piece.push.force)
   }
 
+  // Nothing tips it with less than the worst push, whichever parts are open and loads are taken
+  // off.
   claim if succeeds {
     every tenths in 0..=result.balance.worst.push.units {
       never_tips(piece.body, piece.parts, result.edges, tenths, piece.push.height)
     }
   }
 
+  // A piece that passes doesn't tip.
+  claim if succeeds and result.remedies is none {
+    never_tips(piece.body, piece.parts, result.edges, piece.push.force.units, piece.push.height)
+  }
+
   claim if succeeds
       and result.remedies is some(remedies)
       and remedies.ballast is some(:add(filling)) {
     piece.space is some(space)
-      and ballast.is_enough(filling.weighed, piece, space, result.combinations, result.edges)
-      and if filling.layer is some(layer) {
-        ballast.is_enough(layer, piece, space, result.combinations, result.edges)
-      }
+      and ballast.is_enough(filling.weighed, piece, space, result.edges)
+      and if filling.layer is some(layer) { ballast.is_enough(layer, piece, space, result.edges) }
   }
 
   claim if succeeds and result.remedies is some(remedies) and remedies.feet is some(feet) {
-    wider_feet.is_enough(feet, piece, result.combinations)
+    wider_feet.is_enough(feet, piece)
   }
 
   combinations = combinations.list(piece.parts.map(part => part.interlocks))
@@ -71,9 +76,7 @@ pub fn assess(piece: Piece) -> Assessment {
   prove every tenths in 0..=bare.worst.push.units {
     never_tips(piece.body, piece.parts, edges, tenths, piece.push.height)
   } by {
-    arrangements.check_is_enough(
-      piece.body, piece.parts, combinations, edges, tenths, piece.push.height,
-    )
+    arrangements.check_is_enough(piece, combinations, edges, tenths)
   }
 
   if bare.worst.resists(piece.push.force) {

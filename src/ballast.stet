@@ -1,4 +1,5 @@
 // Sizes the ballast that makes a piece resist its push.
+import ./arrangements { is_complete, never_tips }
 import ./balance { Balance, Tipping }
 import ./combinations { Combination }
 import ./footprint { Edge }
@@ -35,19 +36,12 @@ pub spec fn fits(ballast: Weight, space: Space) -> Bool {
       <= (high.x - low.x) * (high.y - low.y) * (high.z - low.z) * space.density
 }
 
-// The ballast fits, and with it in, the piece's push tips no combination over any edge.
-pub spec fn is_enough(
-  ballast: Weight,
-  piece: Piece,
-  space: Space,
-  combinations: [Combination],
-  edges: [Edge],
-) -> Bool {
+// The ballast fits, and with it in, the piece's push doesn't tip it, however it's left.
+pub spec fn is_enough(ballast: Weight, piece: Piece, space: Space, edges: [Edge]) -> Bool {
   fits(ballast, space)
-    and balance.all_withstand(
+    and never_tips(
       piece.body + [ballast],
       piece.parts,
-      combinations,
       edges,
       piece.push.force.units,
       piece.push.height,
@@ -99,9 +93,10 @@ pub fn size(
   edges: [Edge],
   bare: Balance,
 ) -> Advice {
+  proved require is_complete(combinations, piece.parts)
   claim if result is :add(filling) {
-    is_enough(filling.weighed, piece, space, combinations, edges)
-      and if filling.layer is some(layer) { is_enough(layer, piece, space, combinations, edges) }
+    is_enough(filling.weighed, piece, space, edges)
+      and if filling.layer is some(layer) { is_enough(layer, piece, space, edges) }
   }
 
   var steps: i128 = 0
@@ -128,5 +123,18 @@ fn worst_with(
   combinations: [Combination],
   edges: [Edge],
 ) -> Tipping {
-  balance.check(Piece { ..piece, body: piece.body + [ballast] }, combinations, edges).worst
+  proved require is_complete(combinations, piece.parts)
+  claim if result.resists(piece.push.force) {
+    never_tips(
+      piece.body + [ballast],
+      piece.parts,
+      edges,
+      piece.push.force.units,
+      piece.push.height,
+    )
+  }
+
+  ballasted = Piece { ..piece, body: piece.body + [ballast] }
+  proof arrangements.check_is_enough(ballasted, combinations, edges, piece.push.force.units)
+  balance.check(ballasted, combinations, edges).worst
 }

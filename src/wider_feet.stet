@@ -1,4 +1,5 @@
 // Finds how much further the feet have to reach for a piece to resist its push.
+import ./arrangements { is_complete, never_tips }
 import ./balance { Tipping }
 import ./combinations { Combination }
 import ./footprint { Edge }
@@ -24,21 +25,21 @@ pub fn extended(feet: [Block], reach: Reach) -> List<Block> {
   })
 }
 
-// The extended feet have these edges, and the piece's push tips no combination over them.
-pub spec fn is_enough(found: Widened, piece: Piece, combinations: [Combination]) -> Bool {
+// The extended feet have these edges, and the piece's push doesn't tip it, however it's left.
+pub spec fn is_enough(found: Widened, piece: Piece) -> Bool {
   footprint.is_outline(found.edges, footprint.corners_of(extended(piece.feet, found.reach)))
-    and balance.all_withstand(
-      piece.body, piece.parts, combinations, found.edges, piece.push.force.units, piece.push.height,
-    )
+    and never_tips(piece.body, piece.parts, found.edges, piece.push.force.units, piece.push.height)
 }
 
 // Returns none if the piece still fails. The added timber's weight is left out, which is safe,
 // since it's all inside the new outline.
 fn attempt(piece: Piece, combinations: [Combination], reach: Reach) -> Widened? {
-  claim if result is some(found) { is_enough(found, piece, combinations) }
+  proved require is_complete(combinations, piece.parts)
+  claim if result is some(found) { is_enough(found, piece) }
 
   edges = footprint.outline(extended(piece.feet, reach)) else panic("wider feet enclose an area")
   worst = balance.check(piece, combinations, edges).worst
+  proof arrangements.check_is_enough(piece, combinations, edges, piece.push.force.units)
   if worst.resists(piece.push.force) { Widened { reach, edges, worst } } else { none }
 }
 
@@ -49,7 +50,8 @@ fn shorten(
   take start: Widened,
   chosen: [Int],
 ) -> Widened {
-  claim if is_enough(old start, piece, combinations) { is_enough(result, piece, combinations) }
+  proved require is_complete(combinations, piece.parts)
+  claim if is_enough(old start, piece) { is_enough(result, piece) }
 
   var best = start, too_short = -1, enough = best.reach[chosen[0]]
   while enough - too_short > 1 {
@@ -70,7 +72,8 @@ fn shorten(
 // Returns feet that pass, and that wouldn't with any one side a millimetre shorter. Returns none if
 // even `max_reach` all round isn't enough.
 pub fn size(piece: Piece, combinations: [Combination]) -> Widened? {
-  claim if result is some(found) { is_enough(found, piece, combinations) }
+  proved require is_complete(combinations, piece.parts)
+  claim if result is some(found) { is_enough(found, piece) }
 
   widest = try attempt(piece, combinations, [max_reach; 4])
 
