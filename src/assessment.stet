@@ -60,9 +60,7 @@ pub fn assess(piece: Piece) -> Assessment {
   claim if succeeds
       and result.remedies is some(remedies)
       and remedies.ballast is some(:add(filling)) {
-    piece.space is some(space)
-      and ballast.is_enough(filling.weighed, piece, space, result.edges)
-      and if filling.layer is some(layer) { ballast.is_enough(layer, piece, space, result.edges) }
+    piece.space is some(space) and ballast.is_sound(filling, piece, space, result.edges)
   }
 
   claim if succeeds and result.remedies is some(remedies) and remedies.feet is some(feet) {

@@ -7,10 +7,14 @@ import ./geometry { Block, Point }
 import ./moments
 import ./piece { Piece, Space, Weight, micrograms_per_gram }
 
-// Ballast is weighed out in steps of 100 g.
+// Ballast is weighed out in steps of 100 g, and is printed as it is, with no rounding.
+pub type Kilograms = Decimal(1)
 const step_micrograms = 100 * micrograms_per_gram
 
+fn in_micrograms(kilograms: Kilograms) -> i128 { i128(kilograms.units) * step_micrograms }
+
 pub data Filling {
+  kilograms: Kilograms,
   weighed: Weight,
   worst: Tipping,  // with `weighed` in
 
@@ -21,8 +25,14 @@ pub data Filling {
 
 pub type Advice =
   | add(Filling)
-  | too_much(micrograms: i128)  // this is the least that would pass, and it doesn't fit
-  | badly_placed(Edge)          // the space isn't inside this edge, so no amount would do
+  | too_much(Kilograms)  // this is the least that would pass, and it doesn't fit
+  | badly_placed(Edge)   // the space isn't inside this edge, so no amount would do
+
+// What this much of the space's material weighs, in micrograms.
+pub spec fn when_full(place: Block, space: Space) -> Int {
+  (low, high) = (place.low, place.high)
+  (high.x - low.x) * (high.y - low.y) * (high.z - low.z) * space.density
+}
 
 // The ballast lies within the space, and is no denser there than its material.
 pub spec fn fits(ballast: Weight, space: Space) -> Bool {
@@ -31,9 +41,7 @@ pub spec fn fits(ballast: Weight, space: Space) -> Bool {
     and high.x == space.place.high.x
     and high.y == space.place.high.y
     and low.z <= high.z <= space.place.high.z
-    and 0
-      <= ballast.micrograms
-      <= (high.x - low.x) * (high.y - low.y) * (high.z - low.z) * space.density
+    and 0 <= ballast.micrograms <= when_full(ballast.place, space)
 }
 
 // The ballast fits, and with it in, the piece's push doesn't tip it, however it's left.
@@ -46,6 +54,15 @@ pub spec fn is_enough(ballast: Weight, piece: Piece, space: Space, edges: [Edge]
       piece.push.force.units,
       piece.push.height,
     )
+}
+
+// A builder may go by either figure that's printed: the weight, or the depth if there is one.
+pub spec fn is_sound(filling: Filling, piece: Piece, space: Space, edges: [Edge]) -> Bool {
+  filling.weighed.micrograms == filling.kilograms.units * 100_000_000
+    and is_enough(filling.weighed, piece, space, edges)
+    and if filling.layer is some(layer) {
+      layer.micrograms == when_full(layer.place, space) and is_enough(layer, piece, space, edges)
+    }
 }
 
 // Spreads the ballast over the floor of the space. Returns none if it would overflow.
@@ -74,15 +91,15 @@ fn steps_needed(piece: Piece, space: Space, tipping: Tipping) -> i128? {
 }
 
 // More room, or a denser material, is only worth finding if that much ballast would then pass.
-fn without_room(piece: Piece, space: Space, bare: Balance, micrograms: i128) -> Advice {
+fn without_room(piece: Piece, space: Space, bare: Balance, kilograms: Kilograms) -> Advice {
   for tipping in bare.by_edge {
-    moment = tipping.moment + micrograms * moments.lever(tipping.edge, space.place)
+    moment = tipping.moment + in_micrograms(kilograms) * moments.lever(tipping.edge, space.place)
     if moment < moments.least_to_resist(piece.push, tipping.edge) {
       return :badly_placed(tipping.edge)
     }
   }
 
-  :too_much(micrograms)
+  :too_much(kilograms)
 }
 
 // Finds the least ballast that's enough. `bare` is the piece's balance without any.
@@ -94,10 +111,7 @@ pub fn size(
   bare: Balance,
 ) -> Advice {
   proved require is_complete(combinations, piece.parts)
-  claim if result is :add(filling) {
-    is_enough(filling.weighed, piece, space, edges)
-      and if filling.layer is some(layer) { is_enough(layer, piece, space, edges) }
-  }
+  claim if result is :add(filling) { is_sound(filling, piece, space, edges) }
 
   var steps: i128 = 0
   for tipping in bare.by_edge {
@@ -105,8 +119,9 @@ pub fn size(
     steps = max(steps, needed)
   }
 
-  micrograms = steps * step_micrograms
-  weighed = fill(space, micrograms) else return without_room(piece, space, bare, micrograms)
+  kilograms = Kilograms.units(Int(steps))
+  weighed =
+    fill(space, in_micrograms(kilograms)) else return without_room(piece, space, bare, kilograms)
 
   // Ballast that overhangs an edge can tip the piece that way, so everything is checked afresh.
   worst = worst_with(weighed, piece, combinations, edges)
@@ -114,7 +129,7 @@ pub fn size(
 
   layer = Weight { ..weighed, micrograms: weighed.place.volume() * space.density }
   is_safe = worst_with(layer, piece, combinations, edges).resists(piece.push.force)
-  :add(Filling { weighed, worst, layer: if is_safe { layer } else { none } })
+  :add(Filling { kilograms, weighed, worst, layer: if is_safe { layer } else { none } })
 }
 
 fn worst_with(

@@ -15,7 +15,7 @@ fn advice(piece: Piece, space: Space) -> Text {
   match size(piece, space, combinations, edges, balance.check(piece, combinations, edges)) {
     :add(Filling { weighed, worst, .. }) =>
       "{weighed.micrograms / micrograms_per_gram} g, {weighed.place.high.z} mm, {worst.push} N"
-    :too_much(micrograms) => "no room for {micrograms / micrograms_per_gram} g"
+    :too_much(kilograms) => "no room for {kilograms.units * 100} g"
     :badly_placed(edge) => "tips to the {edge.side()}"
   }
 }

@@ -82,8 +82,7 @@ fn ballast_advice(piece: Piece, found: ballast.Advice?) -> List<Text> {
   capacity = kilograms(space.capacity())
   match advice {
     :add(filling) => {
-      amount = "{kilograms(filling.weighed.micrograms)} of {space.material}"
-      order = "Fix {amount} in {space.name}, spread evenly"
+      order = "Fix {filling.kilograms} kg of {space.material} in {space.name}, spread evenly"
       [
         if filling.layer is some(layer) {
           "{order}, {layer.place.height()} mm deep."
@@ -93,9 +92,9 @@ fn ballast_advice(piece: Piece, found: ballast.Advice?) -> List<Text> {
         "The space holds {capacity}. {then_tips(filling.worst)}",
       ]
     }
-    :too_much(micrograms) => {
+    :too_much(needed) => {
       room = "{space.name} holds {capacity} of {space.material}"
-      ["It won't fit. At least {kilograms(micrograms)} is needed, and {room}."]
+      ["It won't fit. At least {needed} kg is needed, and {room}."]
     }
     :badly_placed(edge) => [
       "No amount in {space.name} will do, as its centre isn't inside the {edge.side()} edge.",
@@ -135,7 +134,7 @@ fn listed(names: [Text]) -> Text {
   if names.is_empty() { "nothing" } else { names.join(", ") }
 }
 
-// It's rounded down to 100 g.
+// It's rounded down to 100 g, so it's not for an amount that a builder has to add.
 fn kilograms(micrograms: i128) -> Text {
   tenths = micrograms / (100 * micrograms_per_gram)
   "{tenths / 10}.{tenths % 10} kg"
