@@ -29,7 +29,7 @@ pub fn assess(piece: Piece) -> Assessment {
   claim if succeeds {
     result.combinations
         == combinations.allowed(piece.parts.map(part => part.interlocks), piece.parts.size)
-      and footprint.is_outline(result.edges, footprint.corners_of(piece.feet))
+      and footprint.wraps(result.edges, piece.feet)
   }
 
   claim (fails :too_many_combinations)

@@ -4,9 +4,16 @@ import ./geometry { Block, Point }
 // One straight side of the outline. Seen from above, the footprint is on its left.
 pub data Edge { from: Point, to: Point }
 
+pub spec fn exact_inset(edge: Edge, point: Point) -> Int {
+  (edge.to.x - edge.from.x) * (point.y - edge.from.y)
+    - (edge.to.y - edge.from.y) * (point.x - edge.from.x)
+}
+
 // Returns the point's distance inside the edge, times the edge's length. It's negative outside.
 // Leaving the length in keeps it a whole number, even for a slanted edge.
 pub fn Edge.inset(self, point: Point) -> Int {
+  claim result == exact_inset(self, point)
+
   (@to.x - @from.x) * (point.y - @from.y) - (@to.y - @from.y) * (point.x - @from.x)
 }
 
@@ -30,7 +37,39 @@ table side_name(step_x: Int, step_y: Int) -> Str {
   _  | _  => "left"
 }
 
-pub fn corners_of(feet: [Block]) -> List<Point> {
+spec fn is_corner(point: Point, foot: Block) -> Bool {
+  point.z == 0
+    and (point.x == foot.low.x or point.x == foot.high.x)
+    and (point.y == foot.low.y or point.y == foot.high.y)
+}
+
+// The edges make a closed loop from one corner of a foot to another, so the footprint is no larger
+// than the feet make it. No corner is outside an edge, so it's no smaller either.
+pub spec fn wraps(edges: [Edge], feet: [Block]) -> Bool {
+  is_loop(edges) and every edge in edges {
+    (any foot in feet { is_corner(edge.from, foot) })
+      and every foot in feet { is_inside(foot, edge) }
+  }
+}
+
+spec fn is_loop(edges: [Edge]) -> Bool {
+  edges.size >= 3 and every at, edge in edges {
+    edge.to == edges[(at + 1) % edges.size].from
+      and (edge.to.x != edge.from.x or edge.to.y != edge.from.y)
+  }
+}
+
+spec fn is_inside(foot: Block, edge: Edge) -> Bool {
+  every corner: Point {
+    if is_corner(corner, foot) { exact_inset(edge, corner) >= 0 }
+  }
+}
+
+fn corners_of(feet: [Block]) -> List<Point> {
+  claim every point: Point {
+    result.has(point) == any foot in feet { is_corner(point, foot) }
+  }
+
   feet.flat_map(foot => [
     Point { x: foot.low.x, y: foot.low.y, z: 0 },
     Point { x: foot.high.x, y: foot.low.y, z: 0 },
@@ -40,7 +79,14 @@ pub fn corners_of(feet: [Block]) -> List<Point> {
 }
 
 // The edges make a closed loop from corner to corner, and no corner is outside any of them.
-pub fn is_outline(edges: [Edge], corners: [Point]) -> Bool {
+fn is_outline(edges: [Edge], corners: [Point]) -> Bool {
+  claim if result { is_loop(edges) }
+  claim if result {
+    every edge in edges {
+      corners.has(edge.from) and every corner in corners { exact_inset(edge, corner) >= 0 }
+    }
+  }
+
   if edges.size < 3 { return false }
   for at, edge in edges {
     if edge.to != edges[(at + 1) % edges.size].from or edge.length_squared() == 0 { return false }
@@ -53,7 +99,7 @@ pub fn is_outline(edges: [Edge], corners: [Point]) -> Bool {
 // Returns the edges anticlockwise, starting from the front. Returns none if the feet are all on one
 // line, since they then enclose nothing.
 pub fn outline(feet: [Block]) -> List<Edge>? {
-  claim if result is some(edges) { is_outline(edges, corners_of(feet)) }
+  claim if result is some(edges) { wraps(edges, feet) }
 
   corners = corners_of(feet)
   start = try corners.min_by(corner => (corner.y, corner.x))

@@ -2,8 +2,8 @@
 //
 // A moment is in micrograms times a `lever`, which keeps it exact. It's positive if it holds the
 // piece down, and negative if it pulls the piece over.
-import ./footprint { Edge }
-import ./geometry { Block, Point }
+import ./footprint { Edge, exact_inset }
+import ./geometry { Block }
 import ./piece { Newtons, Push, Weight }
 
 // Standard gravity is 9.80665 m/s2, so a microgram weighs `gravity / gravity_scale` tenths of a
@@ -17,11 +17,6 @@ pub fn weight_of(micrograms: Int) -> Newtons {
 
 pub fn micrograms_weighing(force: Newtons) -> Int {
   Int(i128(force.units) * gravity_scale / gravity)
-}
-
-spec fn exact_inset(edge: Edge, point: Point) -> Int {
-  (edge.to.x - edge.from.x) * (point.y - edge.from.y)
-    - (edge.to.y - edge.from.y) * (point.x - edge.from.x)
 }
 
 pub spec fn exact_lever(edge: Edge, place: Block) -> Int {

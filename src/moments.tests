@@ -1,3 +1,4 @@
+import ./geometry { Point }
 import ./samples { kilograms_at, spot }
 
 const front = Edge { from: Point { x: 0, y: 0, z: 0 }, to: Point { x: 600, y: 0, z: 0 } }

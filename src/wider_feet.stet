@@ -18,6 +18,14 @@ pub type Reach = [Int; 4]
 pub data Widened { reach: Reach, edges: List<Edge>, worst: Tipping }
 
 pub fn extended(feet: [Block], reach: Reach) -> List<Block> {
+  claim result.size == feet.size
+  claim every at, foot in feet {
+    result[at].low.y == foot.low.y - reach[0]
+      and result[at].high.y == foot.high.y + reach[1]
+      and result[at].low.x == foot.low.x - reach[2]
+      and result[at].high.x == foot.high.x + reach[3]
+  }
+
   [front, back, left, right] = reach
   feet.map(foot => Block {
     low: foot.low.shifted(:front, front).shifted(:left, left),
@@ -27,13 +35,15 @@ pub fn extended(feet: [Block], reach: Reach) -> List<Block> {
 
 // The extended feet have these edges, and the piece's push doesn't tip it, however it's left.
 pub spec fn is_enough(found: Widened, piece: Piece) -> Bool {
-  footprint.is_outline(found.edges, footprint.corners_of(extended(piece.feet, found.reach)))
+  (every length in found.reach { length >= 0 })
+    and footprint.wraps(found.edges, extended(piece.feet, found.reach))
     and never_tips(piece.body, piece.parts, found.edges, piece.push.force.units, piece.push.height)
 }
 
 // Returns none if the piece still fails. The added timber's weight is left out, which is safe,
 // since it's all inside the new outline.
 fn attempt(piece: Piece, combinations: [Combination], reach: Reach) -> Widened? {
+  require every length in reach { length >= 0 }
   proved require is_complete(combinations, piece.parts)
   claim if result is some(found) { is_enough(found, piece) }
 
