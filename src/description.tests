@@ -48,6 +48,12 @@ test "a line of the wrong shape is refused, with the right one" {
   expect refusal_of("piece: a\u{1b}[2J") == "5: this line has a control character in it"
 }
 
+test "a line with words missing or left over is refused, and not partly read" {
+  line = each("piece:", "friction: 0.4 0.5", "material oak: 700", "end of drawer")
+  expect refusal_of(line).starts_with("5: expected {line.words().list()[0].trim_suffix(":")}")
+  expect refusal_of(flap("right to up left")) == "5: expected {Keyword.leaf.form}"
+}
+
 test "a number out of range is refused" {
   expect refusal_of("foot: 4.5 x 40 at 0 0")
     == `5: a width must be a whole number from 0 to 10000 mm, not "4.5"`
