@@ -19,7 +19,7 @@
 5. The footprint is never drawn larger than the feet make it.
 6. Suggested ballast passes all the combinations, and fits inside the space provided, whether the
    builder goes by its printed weight or by its printed depth.
-7. Suggested wider feet pass all the combinations.
+7. Suggested wider feet pass all the combinations, when they're built as printed.
 
 ## Other rules
 - A tipping push is rounded down to 0.1 N, and has to be more than the push to resist. A tie fails.

@@ -56,19 +56,36 @@ height. It's placed `at` its front, left, bottom corner, with every part shut. `
 
 ## How sure it is
 
-Proved, for the piece as it was read:
+The proofs start from the piece as it was read, with each part's shut and open places worked out.
+They stop at the figures that are handed to the report. They cover runs that finish, and take
+gravity and the unit of mass from the same constants as the code.
+
+Proved:
 - The list of combinations has every allowed one exactly once, and none that opens two interlocked
   parts. A piece is refused for too many exactly when there are more than 65,536.
-- No listed combination tips over any edge with less than the worst push that was found. The piece
-  passes exactly when that's more than the push to resist.
-- Taking loads off never leaves less holding the piece down than was counted.
-- Suggested ballast fits inside its space.
+- Whichever allowed parts are open, and whichever loads are taken off, nothing less than the worst
+  push tips the piece over any edge. It passes exactly when that's more than the push to resist.
+- The outline's table has a row for each edge, in order. Each row names an allowed combination that
+  holds the piece down least about that edge, and the worst arrangement is a row with the least push.
+- No push in the table is too small: with that row's parts open and its overhanging loads on, 0.1 N
+  more tips the piece. Over a slanted edge, it may take a further 0.1%.
+- Suggested ballast fits inside its space, both by weight and by depth.
 
-Checked on every run, by a check that's proved to cover every combination and edge: suggested
-ballast and suggested feet resist the push. Also checked on every run: the outline is a closed loop
-through the feet's corners, with none outside it.
+Checked on every run, by checks that are proved to mean this:
+- Suggested ballast and suggested feet resist the push, whichever allowed parts are open and
+  whichever loads are taken off. Ballast is checked at exactly the kilograms that the report is
+  given, and also as a full layer of the depth, if it gives one.
+- The outline is a closed loop through corners of the feet, with no corner outside it.
 
-Only tested: reading the description, where open parts end up, sliding, the report's wording and
-figures, that the worst push is within about 0.1 N of the true one, that a remedy is found when
-there is one, and that it's no larger than it needs to be.
-The pushes and the remedies are compared with a separate, slow model on hundreds of random pieces.
+Only tested:
+- Reading the description, and where open parts end up.
+- Printing the report, and the exit code.
+- Sliding, the list of overhanging loads, the empty weight, and which of several ties is reported.
+- That a remedy is found when there is one, that it's no larger than it needs to be, and the "At
+  least" figure for ballast that won't fit.
+- That feet which enclose an area get an outline, and that the largest numbers don't overflow.
+
+The tests draw hundreds of random pieces, with every kind of drawer and swing, fittings, and
+interlocks that overlap. They compare the printed report with a separate, slow model. They also
+build the printed advice into the description, by weight, by depth and by wider feet, and see the
+piece pass.
