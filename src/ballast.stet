@@ -73,7 +73,6 @@ fn fill(space: Space, micrograms: i128) -> Weight? {
 
   if micrograms > space.capacity() { return none }
   depth = Int(micrograms).ceil_div(space.place.floor_area() * space.density)
-  proof depth_is_enough(micrograms, space.place.floor_area(), space.density, space.place.height())
   place = Block {
     low: space.place.low,
     high: Point { ..space.place.high, z: space.place.low.z + depth },
@@ -82,13 +81,6 @@ fn fill(space: Space, micrograms: i128) -> Weight? {
   // Spelling this out saves the prover a long search.
   prove when_full(place, space) == space.place.floor_area() * depth * space.density
   Weight { name: space.material, kind: :fitting, micrograms: Int(micrograms), place }
-}
-
-// The prover finds this by itself, but only after a long search.
-proof fn depth_is_enough(micrograms: Int, area: Int, density: Int, height: Int) {
-  require area > 0 and density > 0 and 0 <= micrograms <= area * height * density
-  claim 0 <= micrograms.ceil_div(area * density) <= height
-  claim micrograms <= area * micrograms.ceil_div(area * density) * density
 }
 
 // Returns how many steps of ballast this edge needs, or none if ballast there can't help it.

@@ -145,18 +145,12 @@ proof fn a_little_more_tips(moment: Int, edge: Edge, tenths: Int, height: Int, m
   claim if run == 0 or rise == 0 { not withstands(moment, edge, tenths, height) }
 
   if moment >= 0 {
-    root_is_close(micrometres, squared)
     square_is_less(1000 * moment * gravity, factor, 1000 * micrometres, 1001 * 1001 * squared)
     if run == 0 or rise == 0 {
       root_is_exact(micrometres, 1000 * (run + rise))
       square_is_less(moment * gravity, factor, micrometres, squared)
     }
   }
-}
-
-proof fn root_is_close(root: Int, square: Int) {
-  require root > 0 and (root - 1) * (root - 1) < square and square >= 1_000_000
-  claim (1000 * root) * (1000 * root) <= 1001 * 1001 * square
 }
 
 proof fn root_is_exact(root: Int, side: Int) {
