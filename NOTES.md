@@ -32,7 +32,8 @@
 - If ballast won't fit, the "At least" figure would pass, given room for it at the space's centre.
   If it would tip the piece another way, the report says that no amount will do.
 - Ballast's depth is rounded up to a millimetre. If that much would tip the piece another way, no
-  depth is given, and the builder is told to weigh it. The push that it then takes is for the weight.
+  depth is given, and the builder is told to weigh it. The push that it then takes is for the
+  weight.
 - Wider feet extend every foot, by up to 10,000 mm toward each side. No one side could be shorter.
 - Boards that overlap are both weighed in full. A board in the ballast's space, whether its part is
   open or shut, is refused.

@@ -66,7 +66,8 @@ Proved:
 - Whichever allowed parts are open, and whichever loads are taken off, nothing less than the worst
   push tips the piece over any edge. It passes exactly when that's more than the push to resist.
 - The outline's table has a row for each edge, in order. Each row names an allowed combination that
-  holds the piece down least about that edge, and the worst arrangement is a row with the least push.
+  holds the piece down least about that edge, and the worst arrangement is a row with the least
+  push.
 - No push in the table is too small: with that row's parts open and its overhanging loads on, 0.1 N
   more tips the piece. Over a slanted edge, it may take a further 0.1%.
 - Suggested ballast fits inside its space, both by weight and by depth.
