@@ -1,6 +1,5 @@
 // Does what a report's printed advice says, by rewriting the description, and checks the piece
 // again.
-import arrays
 import ./printed { figures }
 import ./sketches { random_sketch }
 
@@ -40,12 +39,14 @@ fn with_ballast_layer(text: Str, layer_depth: F64) -> Text {
   })
 }
 
-fn with_feet_extended(text: Str, advice: Str) -> Text {
-  [front, back, left, right] = arrays.map(["front", "back", "left", "right"], side => {
-    (before, some(_)) = advice.cut_text(" mm to the {side}") else return 0.0
-    figures(before).last() else panic("an extension has a length")
-  })
+fn extension(advice: Str, side: Str) -> F64 {
+  (before, some(_)) = advice.cut_text(" mm to the {side}") else return 0.0
+  figures(before).last() else panic("an extension has a length")
+}
 
+fn with_feet_extended(text: Str, advice: Str) -> Text {
+  (front, back) = (extension(advice, "front"), extension(advice, "back"))
+  (left, right) = (extension(advice, "left"), extension(advice, "right"))
   lines = text.lines().map(line => {
     if not line.starts_with("foot:") { return "{line}" }
     [width, depth, x, y] = figures(line) else panic("a foot has four figures")
