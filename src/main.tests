@@ -167,6 +167,17 @@ test "the examples" with scenarios {
   })
 }
 
+// The flaps hang down, and tip the table at 90.0 N. Written backward, they'd swing in under it.
+test "a table doesn't pass because its swings are written backward" with scenarios {
+  text = play_table.utf8_lossy().replace("45 N", "95 N")
+  backward = text.replace("down to left", "left to down").replace("down to right", "right to down")
+  with_tool(() => {
+    expect run_command("-", input: text).exit_code == 1
+    expect run_command("-", input: backward)
+      == refused(`-: line 21: "left flap" doesn't point left from its hinge when it's shut`)
+  })
+}
+
 test "damaged input is reported on or refused" (is_chest: Bool, position: u16, new_byte: u8?) {
   var input = if is_chest { copy chest } else { copy play_table }
   index = Int(position) % input.size
