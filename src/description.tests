@@ -1,4 +1,4 @@
-import ./geometry { Point }
+import ./geometry { Direction, Point }
 
 // It has four lines, so a test's own lines start at the fifth.
 const stool = """
@@ -128,6 +128,34 @@ test "a motion that can't be meant is refused" {
   expect refusal_of(flap("left to up"))
     == `7: "flap" doesn't point left from its hinge when it's shut`
   expect refusal_of(flap("right to down", "200 0 420")) == `7: "flap" would open through the floor`
+}
+
+// A leaf that points one way from its hinge, and lies `offset` toward `side` of it.
+fn leaf(points: Direction, side: Direction, offset: Int, swings: Str) -> Text {
+  axis = Direction.all.first_where(way => way.alignment(points) == 0 and way.alignment(side) == 0)
+    else panic("there are three axes")
+  near = Point { x: 0, y: 0, z: 1000 }.shifted(side, offset)
+  Block { low, high } =
+    Block.between(near, near.shifted(points, 250).shifted(side, 20).shifted(axis, 600))
+  size = "{high.x - low.x} x {high.y - low.y} x {high.z - low.z}"
+  """
+    leaf flap: hinge at 0 0 1000 swings {swings}
+    board flap: radiata pine {size} at {low.x} {low.y} {low.z}
+    end
+    """
+}
+
+test "of all the quarter turns about its hinge, a leaf takes just those that start its way" {
+  (points, side, offset) = (each(Direction.all), each(Direction.all), each(-10, 0, 50))
+  if points.alignment(side) != 0 { return }
+  ways = Direction.all.filter(way => way.alignment(points) != 0 or way.alignment(side) != 0)
+  for from in ways {
+    for toward in ways.filter(way => way.alignment(from) == 0) {
+      outcome = refusal_of(leaf(points, side, offset, "{from.name} to {toward.name}"))
+      wrong_way = "7: \"flap\" doesn't point {from.name} from its hinge when it's shut"
+      expect outcome == if from == points { "accepted" } else { wrong_way }
+    }
+  }
 }
 
 test "a door's half turn is refused, since its worst position would go unchecked" {
