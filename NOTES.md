@@ -38,7 +38,7 @@
 - Boards that overlap are both weighed in full. A board in the ballast's space, whether its part is
   open or shut, is refused.
 - A leaf is refused if it doesn't point the way that its swing starts, or would open through the
-  floor.
+  floor. It points the way that its boards' centre of weight lies furthest from the hinge's line.
 - A half turn that passes through a level position, such as a door that folds right back, is
   refused. It sticks out furthest half way, so it has to be described as opening that far.
 - Feet that are all in one line are refused.

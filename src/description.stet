@@ -1,6 +1,6 @@
 // Reads the text that describes a piece. Each line is "KEYWORD NAME: DETAILS", and README.md lists
 // them.
-import ./geometry { Block, Motion }
+import ./geometry { Block, Direction, Motion, Point, Swing }
 import ./piece { Friction, Kind, Newtons, Part, Piece, Push, Space, Weight, micrograms_per_gram }
 import ./values { Mistake }
 
@@ -59,23 +59,32 @@ data PartDraft {
   when_open: List<Weight> = [],  // placed with the part open
 }
 
-// These refusals catch a swing that's written the wrong way round, which could swing a leaf inward
-// and so pass a piece that tips.
+// Measures how far the boards' weight lies from the hinge, in one direction.
+fn moment_toward(boards: [Weight], hinge: Point, direction: Direction) -> i128 {
+  var moment: i128 = 0
+  for board in boards {
+    for corner in [board.place.low, board.place.high] {
+      moment += i128(board.micrograms) * corner.distance_past(hinge, direction)
+    }
+  }
+
+  moment
+}
+
+// A leaf's thickness puts it a little to one side of its hinge, which isn't pointing that way.
+fn points_from_hinge(boards: [Weight], swing: Swing) -> Bool {
+  along = moment_toward(boards, swing.hinge, swing.from)
+  along > 0 and along >= moment_toward(boards, swing.hinge, swing.toward).abs()
+}
+
+// These refusals catch a swing that's written backward, which could swing a leaf inward and so pass
+// a piece that tips.
 fn PartDraft.finish(self) -> Part {
   boards = @carried.filter(weight => weight.kind == :board)
   if boards.is_empty() { fail Mistake { message: "\"{@name}\" has no boards" } }
-  if @motion is :quarter_turn(swing) | :half_turn(swing) {
-    var moment: i128 = 0
-    for board in boards {
-      for corner in [board.place.low, board.place.high] {
-        moment += i128(board.micrograms) * corner.distance_past(swing.hinge, swing.from)
-      }
-    }
-
-    if moment <= 0 {
-      fail Mistake {
-        message: "\"{@name}\" doesn't point {swing.from.name} from its hinge when it's shut",
-      }
+  if @motion is :quarter_turn(swing) | :half_turn(swing) and not points_from_hinge(boards, swing) {
+    fail Mistake {
+      message: "\"{@name}\" doesn't point {swing.from.name} from its hinge when it's shut",
     }
   }
 

@@ -1,5 +1,3 @@
-import ./geometry { Direction, Point }
-
 // It has four lines, so a test's own lines start at the fifth.
 const stool = """
   push: 50 N
