@@ -178,6 +178,18 @@ test "a table doesn't pass because its swings are written backward" with scenari
   })
 }
 
+// Sand that's sized as if it stayed put goes out with the drawer, and the chest still fails.
+test "ballast isn't suggested in a drawer" with scenarios {
+  text = chest.utf8_lossy().replace(
+    "the plinth: dry sand 762 x 200 x 140 at 19 243 39",
+    "the bottom drawer: dry sand 700 x 170 x 180 at 40 243 197",
+  )
+  with_tool(() => {
+    expect run_command("-", input: text)
+      == refused(`-: the space for ballast is in or on "bottom", which moves`)
+  })
+}
+
 test "damaged input is reported on or refused" (is_chest: Bool, position: u16, new_byte: u8?) {
   var input = if is_chest { copy chest } else { copy play_table }
   index = Int(position) % input.size
