@@ -174,3 +174,43 @@ test "there's one space for ballast, which no board is in, open or shut" {
   expect refusal_of("{space} -100 0\n{tray("a")}") == `the board "base" is in the space for ballast`
   expect refusal_of("{space} 0 0\n{space} 100 0") == "6: there's already a space for ballast"
 }
+
+// Its floor is 200 mm square, from 600 to 610 mm up. Its front runs from 500 to 700 mm up.
+fn bin(start: Str) -> Text {
+  """
+    {start}
+    board floor: radiata pine 200 x 200 x 10 at 0 0 600
+    board front: radiata pine 200 x 10 x 200 at 0 -10 500
+    end
+    """
+}
+
+fn space_at(x: Int, z: Int) -> Text { "ballast box: radiata pine 100 x 100 x 50 at {x} 50 {z}" }
+
+test "a space that any part would carry is refused, and one that stays put is accepted" {
+  part = bin(
+    each(
+      "drawer bin: slides 900 to {each("front", "back", "left", "right")}",
+      "leaf bin: hinge at 0 200 610 swings front to up",
+    )
+  )
+  moves = `the space for ballast is in or on "bin", which moves`
+
+  // These rest on its floor, or hang inside it, by as little as a millimetre.
+  for x in [-99, 50, 199] {
+    for z in [610, 611, 700] {
+      expect refusal_of("{part}\n{space_at(x, z)}") == moves
+      expect refusal_of("{space_at(x, z)}\n{tray("a")}{part}") == moves
+    }
+  }
+
+  // These are under it, over it, and to each side.
+  for (x, z) in [(50, 550), (50, 701), (-100, 610), (200, 610)] {
+    expect refusal_of("{part}\n{space_at(x, z)}") == "accepted"
+  }
+
+  // A fixed shelf carries a space if it comes between, but not if it's level with the part.
+  shelf = "{part}\nboard shelf: radiata pine 100 x 100 x 10 at"
+  expect refusal_of("{shelf} 50 50 620\n{space_at(50, 630)}") == "accepted"
+  expect refusal_of("{shelf} 200 50 600\n{space_at(150, 610)}") == moves
+}
