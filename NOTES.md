@@ -37,6 +37,8 @@
 - Wider feet extend every foot, by up to 10,000 mm toward each side. No one side could be shorter.
 - Boards that overlap are both weighed in full. A board in the ballast's space, whether its part is
   open or shut, is refused.
+- The ballast's space is refused if it's in or on a shut part: it's over one of the part's boards,
+  with no fixed board between, and starts no higher than the part's top.
 - A leaf is refused if it doesn't point the way that its swing starts, or would open through the
   floor. It points the way that its boards' centre of weight lies furthest from the hinge's line.
 - A half turn that passes through a level position, such as a door that folds right back, is

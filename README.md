@@ -52,7 +52,7 @@ height. It's placed `at` its front, left, bottom corner, with every part shut. `
 | `load child: 15 kg at 400 -340 385 when open` | A load that's only on a part when it's open. Give its place with the part open. |
 | `end` | Ends a drawer or a leaf. The boards, fittings and loads since its start move with it. |
 | `interlock: top, middle` | Only one of these parts can be open at a time. It comes after them. |
-| `ballast the plinth: dry sand 762 x 200 x 140 at 19 243 39` | The one empty space where ballast may go, and its material. Optional. |
+| `ballast the plinth: dry sand 762 x 200 x 140 at 19 243 39` | The one empty space where ballast may go, and its material. It has to stay put, so it can't be in a drawer or on a leaf. Optional. |
 
 ## How sure it is
 

@@ -51,6 +51,8 @@ fn Line.needed_name(self) -> Text {
 
 fn tidy(name: Str) -> Text { name.words().list().join(" ") }
 
+fn boards_in(weights: [Weight]) -> List<Weight> { weights.filter(weight => weight.kind == :board) }
+
 // A drawer or a leaf whose `end` hasn't been reached.
 data PartDraft {
   name: Text,
@@ -80,7 +82,7 @@ fn points_from_hinge(boards: [Weight], swing: Swing) -> Bool {
 // These refusals catch a swing that's written backward, which could swing a leaf inward and so pass
 // a piece that tips.
 fn PartDraft.finish(self) -> Part {
-  boards = @carried.filter(weight => weight.kind == :board)
+  boards = boards_in(@carried)
   if boards.is_empty() { fail Mistake { message: "\"{@name}\" has no boards" } }
   if @motion is :quarter_turn(swing) | :half_turn(swing) and not points_from_hinge(boards, swing) {
     fail Mistake {
@@ -267,8 +269,37 @@ fn Draft.set_space(edit self, line: Line, words: [Str]) {
 
 // Returns every board, in each position that it can take.
 fn Draft.boards(self) -> List<Weight> {
-  weights = @body + @parts.values().flat_map(part => part.shut + part.open)
-  weights.filter(weight => weight.kind == :board)
+  boards_in(@body + @parts.values().flat_map(part => part.shut + part.open))
+}
+
+// Returns the top of the highest board that's under the place.
+fn floor_under(place: Block, boards: [Weight]) -> Int? {
+  boards.filter(board => board.place.is_under(place)).map(board => board.place.high.z).max()
+}
+
+// A shut part carries what rests on it or hangs inside it, unless a fixed board comes between.
+fn carries(part: Part, place: Block, fixed_floor: Int?) -> Bool {
+  boards = boards_in(part.shut)
+  floor = floor_under(place, boards) else return false
+  if fixed_floor is some(fixed) and fixed > floor { return false }
+  boards.any(board => board.place.high.z >= place.low.z)
+}
+
+// Ballast is sized as part of the body, so its space has to be empty, and stay where it is.
+fn Draft.check_space(self, place: Block) {
+  if @boards().first_where(board => board.place.overlaps(place)) is some(board) {
+    fail Invalid { line: none, message: "the board \"{board.name}\" is in the space for ballast" }
+  }
+
+  fixed_floor = floor_under(place, boards_in(@body))
+  for name, part in @parts {
+    if carries(part, place, fixed_floor) {
+      fail Invalid {
+        line: none,
+        message: "the space for ballast is in or on \"{name}\", which moves",
+      }
+    }
+  }
 }
 
 fn Draft.finish(self) -> Piece {
@@ -276,13 +307,9 @@ fn Draft.finish(self) -> Piece {
     fail Invalid { line: none, message: "\"{part.name}\" has no end" }
   }
 
-  boards = @boards()
-  if @space is some(space)
-      and boards.first_where(board => board.place.overlaps(space.place)) is some(board) {
-    fail Invalid { line: none, message: "the board \"{board.name}\" is in the space for ballast" }
-  }
+  if @space is some(space) { @check_space(space.place) }
 
-  top = boards.map(board => board.place.high.z).max() else fail lacking(:board)
+  top = @boards().map(board => board.place.high.z).max() else fail lacking(:board)
   if @feet.is_empty() { fail lacking(:foot) }
   push = Push { force: @force else fail lacking(:push), height: @push_height else top }
   Piece {

@@ -48,9 +48,17 @@ pub fn Block.volume(self) -> Int { @floor_area() * @height() }
 
 // Blocks that only touch don't overlap.
 pub fn Block.overlaps(self, other: Block) -> Bool {
+  @overlaps_from_above(other) and max(@low.z, other.low.z) < min(@high.z, other.high.z)
+}
+
+// Some of this block is straight below the other, whether or not they touch.
+pub fn Block.is_under(self, other: Block) -> Bool {
+  @overlaps_from_above(other) and @high.z <= other.low.z
+}
+
+fn Block.overlaps_from_above(self, other: Block) -> Bool {
   max(@low.x, other.low.x) < min(@high.x, other.high.x)
     and max(@low.y, other.low.y) < min(@high.y, other.high.y)
-    and max(@low.z, other.low.z) < min(@high.z, other.high.z)
 }
 
 // A leaf that points `from` its hinge when it's shut points `toward` after a quarter turn.
