@@ -158,7 +158,7 @@ test "of all the quarter turns about its hinge, a leaf takes just those that sta
 
 test "a door's half turn is refused, since its worst position would go unchecked" {
   expect refusal_of(flap("right to front to left"))
-    == "5: this leaf sticks out furthest half way; write swings right to front"
+    == "5: this leaf sticks out furthest half way; check the piece twice, with swings right to front, and then placed half open with swings front to left"
 }
 
 test "friction has a default, a range and one line" {
