@@ -161,6 +161,25 @@ test "a door's half turn is refused, since its worst position would go unchecked
     == "5: this leaf sticks out furthest half way; check the piece twice, with swings right to front, and then placed half open with swings front to left"
 }
 
+test "the swings that a refusal suggests take a leaf half way, and then to where it really stops" {
+  (from, toward) = (each(Direction.all), each(Direction.all.filter(way => way.is_level())))
+  if from.alignment(toward) != 0 { return }
+  last =
+    Direction.all.first_where(way => way.alignment(from) == -1) else panic("it has an opposite")
+  advice = refusal_of(leaf(from, toward, 0, "{from.name} to {toward.name} to {last.name}"))
+
+  // The leaf is placed afresh for each swing, where the one before left it.
+  var reached: List<Direction> = [from]
+  for swings in advice.split_text("swings ").list()[1..] {
+    words = swings.cut(',').0
+    stop = Direction.from_name(words.cut_last(' ').1 else "") else panic("a swing ends somewhere")
+    expect refusal_of(leaf(reached[reached.size - 1], stop, 0, words)) == "accepted"
+    reached.push(stop)
+  }
+
+  expect reached == [from, toward, last]
+}
+
 test "friction has a default, a range and one line" {
   expect read(stool).friction == 0.4 and read("{stool}\nfriction: .65").friction == 0.65
   expect refusal_of("friction: {each("0", "2.01", "0.333")}").starts_with("5: friction must be")
