@@ -54,6 +54,10 @@ height. It's placed `at` its front, left, bottom corner, with every part shut. `
 | `interlock: top, middle` | Only one of these parts can be open at a time. It comes after them. |
 | `ballast the plinth: dry sand 762 x 200 x 140 at 19 243 39` | The one empty space where ballast may go, and its material. It has to stay put, so it can't be in a drawer or on a leaf. Optional. |
 
+A door that folds right back takes two runs: one from shut to half open, and one from half open to
+folded back. With several such doors, try every mix of their halves. The piece has to pass every
+run, so build any remedy into all of them.
+
 ## How sure it is
 
 The proofs start from the piece as it was read, with each part's shut and open places worked out.
