@@ -52,6 +52,12 @@ test "a line with words missing or left over is refused, and not partly read" {
   expect refusal_of(flap("right to up left")) == "5: expected {Keyword.leaf.form}"
 }
 
+test "a push's height or an interlocked part isn't dropped for coming before the colon" {
+  expect refusal(stool.replace("push:", "push at 1200:")) == "1: expected {Keyword.push.form}"
+  expect refusal_of("{tray("a")}{tray("b")}{tray("c")}interlock a: b, c")
+    == "14: expected {Keyword.interlock.form}"
+}
+
 test "a number out of range is refused" {
   expect refusal_of("foot: 4.5 x 40 at 0 0")
     == `5: a width must be a whole number from 0 to 10000 mm, not "4.5"`
