@@ -239,3 +239,26 @@ test "a space that any part would carry is refused, and one that stays put is ac
   expect refusal_of("{shelf} 50 50 620\n{space_at(50, 630)}") == "accepted"
   expect refusal_of("{shelf} 200 50 600\n{space_at(150, 610)}") == moves
 }
+
+const chest: [u8] = embed "../examples/chest.txt"
+const play_table: [u8] = embed "../examples/play-table.txt"
+
+fn is_read_as(text: Str, piece: Piece) -> Bool {
+  (read(text) catch _ { return false }) == piece
+}
+
+test "a word that's added anywhere outside a comment changes the piece, or is refused" {
+  text = each(chest, play_table).utf8_lossy()
+  piece = read(text)
+  var ignored = Set<Text>()
+  for at, byte in text.bytes {
+    if byte is not ' ' | ':' | '\n' { continue }
+    (before, after) = (text[..at], text[at..])
+    line = before.cut_last('\n').1 else before
+    if not line.has('#') and is_read_as("{before} extra{after}", piece) {
+      ignored.add("{line} extra")
+    }
+  }
+
+  expect ignored.keys() == []
+}
