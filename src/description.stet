@@ -7,20 +7,20 @@ import ./values { Mistake }
 // Why a description can't be used. It has no line if the fault is in the whole.
 pub data Invalid { line: Int?, message: Text }
 
-table Keyword | form: Str {
-  piece       | "piece: NAME"
-  push        | "push: FORCE N, or push: FORCE N at HEIGHT"
-  friction    | "friction: COEFFICIENT"
-  material    | "material NAME: DENSITY kg/m3"
-  foot        | "foot: WIDTH x DEPTH at X Y"
-  board       | "board NAME: MATERIAL WIDTH x DEPTH x HEIGHT at X Y Z"
-  fitting     | "fitting NAME: MASS kg at X Y Z"
-  load        | "load NAME: MASS kg at X Y Z"
-  drawer      | "drawer NAME: slides DISTANCE to DIRECTION"
-  leaf        | "leaf NAME: hinge at X Y Z swings DIRECTION to DIRECTION"
-  end         | "end, on a line by itself"
-  interlock   | "interlock: NAME, NAME, ..."
-  ballast     | "ballast NAME: MATERIAL WIDTH x DEPTH x HEIGHT at X Y Z"
+table Keyword | is_named: Bool | form: Str {
+  piece       | false          | "piece: NAME"
+  push        | false          | "push: FORCE N, or push: FORCE N at HEIGHT"
+  friction    | false          | "friction: COEFFICIENT"
+  material    | true           | "material NAME: DENSITY kg/m3"
+  foot        | false          | "foot: WIDTH x DEPTH at X Y"
+  board       | true           | "board NAME: MATERIAL WIDTH x DEPTH x HEIGHT at X Y Z"
+  fitting     | true           | "fitting NAME: MASS kg at X Y Z"
+  load        | true           | "load NAME: MASS kg at X Y Z"
+  drawer      | true           | "drawer NAME: slides DISTANCE to DIRECTION"
+  leaf        | true           | "leaf NAME: hinge at X Y Z swings DIRECTION to DIRECTION"
+  end         | false          | "end, on a line by itself"
+  interlock   | false          | "interlock: NAME, NAME, ..."
+  ballast     | true           | "ballast NAME: MATERIAL WIDTH x DEPTH x HEIGHT at X Y Z"
 }
 
 data Line { keyword: Keyword, name: Text, details: Str }
@@ -43,11 +43,6 @@ fn split_line(text: Str) -> Line? {
 }
 
 fn Line.misshapen(self) -> Mistake { Mistake { message: "expected {@keyword.form}" } }
-
-fn Line.needed_name(self) -> Text {
-  if @name.is_empty() { fail @misshapen() }
-  @name
-}
 
 fn tidy(name: Str) -> Text { name.words().list().join(" ") }
 
@@ -120,6 +115,9 @@ fn Draft.add(edit self, line: Line) {
     fail Mistake { message: "\"{part.name}\" needs an end before this line" }
   }
 
+  has_name = not line.name.is_empty()
+  if has_name != line.keyword.is_named { fail line.misshapen() }
+
   words = line.details.words().list()
   match line.keyword {
     :piece => @set_name(line)
@@ -166,7 +164,7 @@ fn Draft.set_friction(edit self, line: Line, words: [Str]) {
 }
 
 fn Draft.add_material(edit self, line: Line, words: [Str]) {
-  name = line.needed_name()
+  name = line.name
   [density, "kg/m3"] = words else fail line.misshapen()
   if @densities.has(name) { fail Mistake { message: "\"{name}\" already has a density" } }
   @densities[name] = values.density(density)
@@ -187,15 +185,14 @@ fn Draft.read_solid(self, line: Line, words: [Str]) -> Solid {
 
 fn Draft.add_board(edit self, line: Line, words: [Str]) {
   Solid { density, place, .. } = @read_solid(line, words)
-  name = line.needed_name()
-  @add_weight(Weight { name, kind: :board, micrograms: place.volume() * density, place })
+  @add_weight(Weight { name: line.name, kind: :board, micrograms: place.volume() * density, place })
 }
 
 fn Line.point_mass(self, words: [Str], kind: Kind) -> Weight {
   [mass, "kg", "at", x, y, z] = words else fail @misshapen()
   at = values.point(x, y, z)
   place = Block { low: at, high: at }
-  Weight { name: @needed_name(), kind, micrograms: values.micrograms(mass), place }
+  Weight { name: @name, kind, micrograms: values.micrograms(mass), place }
 }
 
 fn Draft.add_load(edit self, line: Line, words: [Str]) {
@@ -223,7 +220,7 @@ fn Draft.count_mass(edit self, weight: Weight) {
 }
 
 fn Draft.start_part(edit self, line: Line, motion: Motion) {
-  name = line.needed_name()
+  name = line.name
   if @parts.has(name) {
     fail Mistake { message: "there's already a part named \"{name}\"" }
   }
@@ -232,7 +229,7 @@ fn Draft.start_part(edit self, line: Line, motion: Motion) {
 }
 
 fn Draft.end_part(edit self, line: Line) {
-  if not line.name.is_empty() or not line.details.is_blank() { fail line.misshapen() }
+  if not line.details.is_blank() { fail line.misshapen() }
   part = @current_part.take() else fail Mistake { message: "there's no drawer or leaf to end" }
   @parts[part.name] = part.finish()
 }
@@ -260,7 +257,7 @@ fn Draft.set_space(edit self, line: Line, words: [Str]) {
 
   solid = @read_solid(line, words)
   @space = Space {
-    name: line.needed_name(),
+    name: line.name,
     place: solid.place,
     material: solid.material,
     density: solid.density,
