@@ -37,6 +37,11 @@ test "comments, spacing and a Windows editor's habits make no difference" {
   expect read(messy) == read(stool)
 }
 
+test "a comment doesn't swallow the line after a lone carriage return" {
+  expect refusal_of("# A child leans on it.\rload child: 30 kg at -300 100 420")
+    == "5: this line has a control character in it"
+}
+
 test "a line of the wrong shape is refused, with the right one" {
   expect refusal_of("foot: 40 40") == "5: expected foot: WIDTH x DEPTH at X Y"
   expect refusal_of("load: 4 kg at 0 0 0") == "5: expected load NAME: MASS kg at X Y Z"
