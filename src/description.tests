@@ -267,3 +267,14 @@ test "a word that's added anywhere outside a comment changes the piece, or is re
 
   expect ignored.keys() == []
 }
+
+test "whichever of Unicode's line breaks ends a line, the next is read or the piece is refused" {
+  text = each(chest, play_table).utf8_lossy().replace("\n", "  # note\n")
+  line_break = each("\r\n", "\r", "\u{b}", "\u{c}", "\u{85}", "\u{2028}", "\u{2029}")
+  piece = read(text)
+  for at, byte in text.bytes {
+    if byte != '\n' { continue }
+    changed = "{text[..at]}{line_break}{text[at + 1..]}"
+    expect is_read_as(changed, piece) or refusal(changed).ends_with("a control character in it")
+  }
+}
