@@ -27,11 +27,13 @@ data Line { keyword: Keyword, name: Text, details: Str }
 
 // Returns none for a line that's blank or only a comment.
 fn split_line(text: Str) -> Line? {
-  (content, _) = text.cut('#')
-  if content.is_blank() { return none }
-  if content.chars.any(c => c != '\t' and c.is_unsafe_to_print()) {
+  // A comment is checked too, since an editor may show what follows such a character as a new line.
+  if text.chars.any(c => c != '\t' and c.is_unsafe_to_print()) {
     fail Mistake { message: "this line has a control character in it" }
   }
+
+  (content, _) = text.cut('#')
+  if content.is_blank() { return none }
 
   (head, details) = content.cut(':')
   words = head.words().list()
