@@ -6,7 +6,7 @@ import ./balance { all_withstand, exact_change, holding }
 import ./combinations { Combination, is_allowed }
 import ./footprint { Edge }
 import ./moments { exact_lever, exact_total, withstands }
-import ./piece { Part, Piece, Weight, contents }
+import ./piece { Newtons, Part, Piece, Weight, contents }
 
 // The moment of these weights about an edge, without the loads at the positions in `taken_off`.
 pub spec fn moment_without(weights: [Weight], taken_off: [Int], edge: Edge) -> Int {
@@ -45,6 +45,11 @@ pub spec fn never_tips(
       }
     }
   }
+}
+
+// The least push that tips the piece is at least `worst`, which is more than it has to resist.
+pub spec fn passes_with(body: [Weight], piece: Piece, edges: [Edge], worst: Newtons) -> Bool {
+  worst > piece.push.force and never_tips(body, piece.parts, edges, worst.units, piece.push.height)
 }
 
 // The code's check of the listed combinations covers every arrangement.

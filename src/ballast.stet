@@ -1,5 +1,5 @@
 // Sizes the ballast that makes a piece resist its push.
-import ./arrangements { is_complete, never_tips }
+import ./arrangements { is_complete, never_tips, passes_with }
 import ./balance { Balance, Tipping }
 import ./combinations { Combination }
 import ./footprint { Edge }
@@ -60,6 +60,7 @@ pub spec fn is_enough(ballast: Weight, piece: Piece, space: Space, edges: [Edge]
 pub spec fn is_sound(filling: Filling, piece: Piece, space: Space, edges: [Edge]) -> Bool {
   filling.weighed.micrograms == filling.kilograms.units * 100_000_000
     and is_enough(filling.weighed, piece, space, edges)
+    and passes_with(piece.body + [filling.weighed], piece, edges, filling.worst.push)
     and if filling.layer is some(layer) {
       layer.micrograms == when_full(layer.place, space) and is_enough(layer, piece, space, edges)
     }
@@ -148,10 +149,12 @@ fn worst_with(
       edges,
       piece.push.force.units,
       piece.push.height,
-    )
+    ) and passes_with(piece.body + [ballast], piece, edges, result.push)
   }
 
   ballasted = Piece { ..piece, body: piece.body + [ballast] }
   proof arrangements.check_is_enough(ballasted, combinations, edges, piece.push.force.units)
-  balance.check(ballasted, combinations, edges).worst
+  worst = balance.check(ballasted, combinations, edges).worst
+  proof arrangements.check_is_enough(ballasted, combinations, edges, max(worst.push.units, 0))
+  worst
 }

@@ -1,5 +1,5 @@
 // Finds how much further the feet have to reach for a piece to resist its push.
-import ./arrangements { is_complete, never_tips }
+import ./arrangements { is_complete, never_tips, passes_with }
 import ./balance { Tipping }
 import ./combinations { Combination }
 import ./footprint { Edge }
@@ -38,6 +38,7 @@ pub spec fn is_enough(found: Widened, piece: Piece) -> Bool {
   (every length in found.reach { length >= 0 })
     and footprint.wraps(found.edges, extended(piece.feet, found.reach))
     and never_tips(piece.body, piece.parts, found.edges, piece.push.force.units, piece.push.height)
+    and passes_with(piece.body, piece, found.edges, found.worst.push)
 }
 
 // Returns none if the piece still fails. The added timber's weight is left out, which is safe,
@@ -50,6 +51,7 @@ fn attempt(piece: Piece, combinations: [Combination], reach: Reach) -> Widened? 
   edges = footprint.outline(extended(piece.feet, reach)) else panic("wider feet enclose an area")
   worst = balance.check(piece, combinations, edges).worst
   proof arrangements.check_is_enough(piece, combinations, edges, piece.push.force.units)
+  proof arrangements.check_is_enough(piece, combinations, edges, max(worst.push.units, 0))
   if worst.resists(piece.push.force) { Widened { reach, edges, worst } } else { none }
 }
 
