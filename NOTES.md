@@ -1,6 +1,22 @@
 # Notes
 
 ## Open questions about the spec
+The first three can each pass a piece that tips.
+- **Do part-open positions matter?** The spec says open and shut, so only those two are checked.
+  That covers a drawer, but a leaf can be worst part way, mostly where it swings over a slanted
+  edge. A three-footed stand with a child on its door passes with 54.7 N, and tips at 32.0 N with
+  the door half open. The alternative is to check each leaf's worst angle for each edge, which would
+  also let a door that folds right back be checked in one run.
+- **Should boards that overlap be refused?** They're both weighed in full, so that joints needn't be
+  cut out. But the extra weight holds the piece down: the play table's 90.0 N becomes 91.2 N with
+  its legs drawn through the top, and 161.0 N with the top's line pasted twice. The alternatives are
+  to refuse overlaps, or to warn of them.
+- **Should a part that opens through another board be refused?** It isn't, so that rough drawings
+  are accepted. But the play table passes at 95 N if its flaps are said to swing in, through its
+  legs, when they really swing out.
+- **Which loads count for sliding?** Just the worst arrangement's overhanging ones. A piece that
+  "slides first" like that may tip first, at a higher push, with a load just inside the edge. The
+  alternative is to say that it slides first only if it does with every choice of loads.
 - **How hard a push must a piece resist?** The spec names no force and no standard, so there's no
   default. Each description has to give one.
 - **Can a likely load be relied on?** Taken as no, since books get taken off a shelf. A load counts
@@ -8,7 +24,6 @@
 - **Does a piece pass if it slides before it tips?** Taken as no, since a foot can catch on a rug.
 - **How many combinations are too many?** Taken as more than 65,536, which is 16 parts with no
   interlock.
-- **Do part-open positions matter?** The spec says open and shut, so only those two are checked.
 
 ## Rules that must always hold
 1. Every allowed combination of open and shut parts is checked exactly once.
@@ -25,7 +40,7 @@
 - A tipping push is rounded down to 0.1 N, and has to be more than the push to resist. A tie fails.
 - If combinations tie, the one reported has no part open that needn't be. If edges tie, it's the
   first in the outline, which runs anticlockwise from the front.
-- Sliding is worked out for the worst arrangement, with just its overhanging loads. A tie tips.
+- If sliding and tipping take the same push, the piece tips first.
 - A `when open` load is on its part whenever that's open, so a child on each of two drawers is two
   children.
 - Ballast is the least that passes, in steps of 100 g, spread over the whole floor of its space.
@@ -35,8 +50,7 @@
   depth is given, and the builder is told to weigh it. The push that it then takes is for the
   weight.
 - Wider feet extend every foot, by up to 10,000 mm toward each side. No one side could be shorter.
-- Boards that overlap are both weighed in full. A board in the ballast's space, whether its part is
-  open or shut, is refused.
+- A board in the ballast's space, whether its part is open or shut, is refused.
 - The ballast's space is refused if it's in or on a shut part: it's over one of the part's boards,
   with no fixed board between, and starts no higher than the part's top.
 - A leaf is refused if it doesn't point the way that its swing starts, or would open through the

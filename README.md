@@ -7,13 +7,18 @@ it sizes ballast, and wider feet, either of which is enough.
 It assumes a rigid piece, a hard, level floor and a steady, level push. It isn't a test to any
 safety standard, and it's no reason to leave tall furniture unanchored.
 
+It only checks parts fully open and fully shut. A door or a leaf can be worse part way, above all if
+it swings out over a slanted edge, as on three feet. Boards that overlap are both weighed in full,
+which can make a piece seem steadier than it is.
+
 ## Running it
 
     stet release -o out/tipcheck
     out/tipcheck examples/chest.txt
 
 The exit code is 0 if the piece passes, 1 if it fails, 2 if it can't be checked, and 3 if the report
-couldn't be written. For the chest, the report ends like this:
+couldn't be written, or 141 if that's because a pipe was closed. For the chest, the report ends like
+this:
 
     Worst arrangement
       Open: top, bottom
@@ -80,6 +85,8 @@ Checked on every run, by checks that are proved to mean this:
 - Suggested ballast and suggested feet resist the push, whichever allowed parts are open and
   whichever loads are taken off. Ballast is checked at exactly the kilograms that the report is
   given, and also as a full layer of the depth, if it gives one.
+- Nothing less than a remedy's "It then takes" figure tips the piece, and that's more than the push
+  to resist. For ballast, it's the figure for the weight.
 - The outline is a closed loop through corners of the feet, with no corner outside it.
 
 Only tested:
@@ -88,6 +95,7 @@ Only tested:
 - Sliding, the list of overhanging loads, the empty weight, and which of several ties is reported.
 - That a remedy is found when there is one, that it's no larger than it needs to be, and the "At
   least" figure for ballast that won't fit.
+- That an "It then takes" figure isn't too small, and the side that it names.
 - That feet which enclose an area get an outline, and that the largest numbers don't overflow.
 
 The tests draw hundreds of random pieces, with every kind of drawer and swing, fittings, and
