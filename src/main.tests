@@ -190,6 +190,25 @@ test "ballast isn't suggested in a drawer" with scenarios {
   })
 }
 
+test "a table isn't held down by a top that's pasted twice" with scenarios {
+  top = "board top: spotted gum 800 x 600 x 19 at 0 0 480\n"
+  with_tool(() => {
+    expect run_command("-", input: play_table.utf8_lossy().replace(top, top + top))
+      == refused(`-: line 17: the board "top" is mostly inside the board "top"`)
+  })
+}
+
+// The legs run through the top, and exactly half of the rail is in it.
+test "boards that meet in a joint are both weighed in full" with scenarios {
+  text = play_table.utf8_lossy().replace("45 x 45 x 480", "45 x 45 x 499")
+    + "board rail: spotted gum 710 x 20 x 20 at 45 290 470"
+  with_tool(() => {
+    result = run_command("-", input: text)
+    expect result.exit_code == 0 and result.stdout.contains("It weighs 18.9 kg empty.")
+    expect result.stdout.contains("It tips to the right with a push of 93.4 N")
+  })
+}
+
 test "damaged input is reported on or refused" (is_chest: Bool, position: u16, new_byte: u8?) {
   var input = if is_chest { copy chest } else { copy play_table }
   index = Int(position) % input.size
