@@ -1,3 +1,5 @@
+import random
+
 // It has four lines, so a test's own lines start at the fifth.
 const stool = """
   push: 50 N
@@ -243,6 +245,67 @@ test "a space that any part would carry is refused, and one that stays put is ac
   shelf = "{part}\nboard shelf: radiata pine 100 x 100 x 10 at"
   expect refusal_of("{shelf} 50 50 620\n{space_at(50, 630)}") == "accepted"
   expect refusal_of("{shelf} 200 50 600\n{space_at(150, 610)}") == moves
+}
+
+// A board's corner and size, a few millimetres each way, so that two of them often meet.
+type Few = Int where 0 <= it <= 3
+data Small { x: Few, y: Few, z: Few, width: Few, depth: Few, height: Few }
+
+fn Small.line(self, name: Str) -> Text {
+  size = "{@width + 1} x {@depth + 1} x {@height + 1}"
+  "board {name}: radiata pine {size} at {@x} {@y} {@z + 1000}\n"
+}
+
+// Lists the cubic millimetres that it fills.
+fn Small.cubes(self) -> List<(Int, Int, Int)> {
+  var cubes = List<(Int, Int, Int)>()
+  for x in 0..=@width {
+    for y in 0..=@depth {
+      for z in 0..=@height { cubes.push((@x + x, @y + y, @z + z)) }
+    }
+  }
+
+  cubes
+}
+
+fn random_small(edit rng: random.Rng) -> Small {
+  [x, y, z] = [rng.below(3), rng.below(3), rng.below(3)]
+  Small { x, y, z, width: rng.below(4), depth: rng.below(4), height: rng.below(4) }
+}
+
+test "a board is refused just when most of it is in one other that it moves or stays with" {
+  var rng = random.new(1), refused = 0, exactly_half = 0
+  for _ in 0..1000 {
+    (a, b) = (random_small(edit rng), random_small(edit rng))
+    shared = a.cubes().count(cube => b.cubes().has(cube))
+    expected = if 2 * shared > b.cubes().size {
+      `8: the board "b" is mostly inside the board "a"`
+    } else if 2 * shared > a.cubes().size {
+      `8: the board "a" is mostly inside the board "b"`
+    } else {
+      "accepted"
+    }
+
+    (first, second) = (a.line("a"), b.line("b"))
+    apart = "board apart: radiata pine 1 x 1 x 1 at 50 0 1000\n"
+    (drawer, other) = ("drawer d: slides 900 to front\n", "drawer e: slides 900 to front\n")
+    expect refusal_of("\n{first}{apart}{second}") == expected
+    expect refusal_of("{drawer}{first}{apart}{second}end") == expected
+    expect refusal_of("{first}{drawer}{second}end") == "accepted"
+    expect refusal_of("{drawer}{first}end\n{second}") == "accepted"
+    expect refusal_of("{drawer}{first}end\n{other}{second}end") == "accepted"
+
+    if expected != "accepted" { refused += 1 }
+    if 2 * shared == min(a.cubes().size, b.cubes().size) { exactly_half += 1 }
+  }
+
+  expect refused >= 50 and exactly_half >= 20
+}
+
+test "a board may be half in each of two others, and a fitting or a load may be inside one" {
+  twin = "board twin: radiata pine 300 x 200 x 20 at 0 0 420"
+  expect refusal_of("{twin}\nboard dowel: radiata pine 8 x 8 x 20 at 9 9 410") == "accepted"
+  expect refusal_of("{each("fitting", "load")} lump: 1 kg at 9 9 430\n{twin}") == "accepted"
 }
 
 const chest: [u8] = embed "../examples/chest.txt"
