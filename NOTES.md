@@ -1,16 +1,12 @@
 # Notes
 
 ## Open questions about the spec
-The first three can each pass a piece that tips.
+The first two can each pass a piece that tips.
 - **Do part-open positions matter?** The spec says open and shut, so only those two are checked.
   That covers a drawer, but a leaf can be worst part way, mostly where it swings over a slanted
   edge. A three-footed stand with a child on its door passes with 54.7 N, and tips at 32.0 N with
   the door half open. The alternative is to check each leaf's worst angle for each edge, which would
   also let a door that folds right back be checked in one run.
-- **Should boards that overlap be refused?** They're both weighed in full, so that joints needn't be
-  cut out. But the extra weight holds the piece down: the play table's 90.0 N becomes 91.2 N with
-  its legs drawn through the top, and 161.0 N with the top's line pasted twice. The alternatives are
-  to refuse overlaps, or to warn of them.
 - **Should a part that opens through another board be refused?** It isn't, so that rough drawings
   are accepted. But the play table passes at 95 N if its flaps are said to swing in, through its
   legs, when they really swing out.

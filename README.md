@@ -8,8 +8,11 @@ It assumes a rigid piece, a hard, level floor and a steady, level push. It isn't
 safety standard, and it's no reason to leave tall furniture unanchored.
 
 It only checks parts fully open and fully shut. A door or a leaf can be worse part way, above all if
-it swings out over a slanted edge, as on three feet. Boards that overlap are both weighed in full,
-which can make a piece seem steadier than it is.
+it swings out over a slanted edge, as on three feet.
+
+Boards may overlap at a joint, and both are then weighed in full, which makes a piece seem a little
+steadier than it is. The limit is half: a board is refused if more than half its volume is inside
+one other board, where both are fixed or both belong to the same part.
 
 ## Running it
 

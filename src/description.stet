@@ -211,7 +211,23 @@ fn Draft.add_load(edit self, line: Line, words: [Str]) {
 
 fn Draft.add_weight(edit self, take weight: Weight) {
   @count_mass(weight)
-  if edit @current_part is some(part) { part.carried.push(weight) } else { @body.push(weight) }
+  edit weights = if edit @current_part is some(part) { part.carried } else { @body }
+  if weight.kind == :board { check_joints(weight, weights) }
+  weights.push(weight)
+}
+
+// Boards that overlap are both weighed in full, so more than a joint would hold the piece down with
+// timber that isn't there.
+fn check_joints(board: Weight, earlier: [Weight]) {
+  for other in earlier {
+    if other.kind != :board { continue }
+    if board.place.is_mostly_inside(other.place) { fail mostly_inside(board, other) }
+    if other.place.is_mostly_inside(board.place) { fail mostly_inside(other, board) }
+  }
+}
+
+fn mostly_inside(inner: Weight, outer: Weight) -> Mistake {
+  Mistake { message: "the board \"{inner.name}\" is mostly inside the board \"{outer.name}\"" }
 }
 
 fn Draft.count_mass(edit self, weight: Weight) {

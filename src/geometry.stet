@@ -51,6 +51,15 @@ pub fn Block.overlaps(self, other: Block) -> Bool {
   @overlaps_from_above(other) and max(@low.z, other.low.z) < min(@high.z, other.high.z)
 }
 
+// More than half of this block's volume is in the other.
+pub fn Block.is_mostly_inside(self, other: Block) -> Bool {
+  if not @overlaps(other) { return false }
+  width = min(@high.x, other.high.x) - max(@low.x, other.low.x)
+  depth = min(@high.y, other.high.y) - max(@low.y, other.low.y)
+  height = min(@high.z, other.high.z) - max(@low.z, other.low.z)
+  2 * width * depth * height > @volume()
+}
+
 // Some of this block is straight below the other, whether or not they touch.
 pub fn Block.is_under(self, other: Block) -> Bool {
   @overlaps_from_above(other) and @high.z <= other.low.z
