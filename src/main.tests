@@ -178,6 +178,17 @@ test "a table doesn't pass because its swings are written backward" with scenari
   })
 }
 
+test "a table doesn't pass because its flaps are said to swing in through its legs" with scenarios {
+  text = play_table.utf8_lossy()
+    .replace("45 N", "95 N")
+    .replace("at 0 0 480 swings down to left", "at 0 0 480 swings down to right")
+    .replace("at 800 0 480 swings down to right", "at 800 0 480 swings down to left")
+  with_tool(() => {
+    expect run_command("-", input: text)
+      == refused(`-: "left flap" would open through the board "leg"`)
+  })
+}
+
 // Sand that's sized as if it stayed put goes out with the drawer, and the chest still fails.
 test "ballast isn't suggested in a drawer" with scenarios {
   text = chest.utf8_lossy().replace(
