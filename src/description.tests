@@ -248,12 +248,11 @@ test "a space that any part would carry is refused, and one that stays put is ac
 }
 
 // A board's corner and size, a few millimetres each way, so that two of them often meet.
-type Few = Int where 0 <= it <= 3
-data Small { x: Few, y: Few, z: Few, width: Few, depth: Few, height: Few }
+data Small { x: Int, y: Int, z: Int, width: Int, depth: Int, height: Int }
 
-fn Small.line(self, name: Str) -> Text {
+fn Small.line(self, name: Str, keyword: Str = "board") -> Text {
   size = "{@width + 1} x {@depth + 1} x {@height + 1}"
-  "board {name}: radiata pine {size} at {@x} {@y} {@z + 1000}\n"
+  "{keyword} {name}: radiata pine {size} at {@x} {@y} {@z}\n"
 }
 
 // Lists the cubic millimetres that it fills.
@@ -268,8 +267,8 @@ fn Small.cubes(self) -> List<(Int, Int, Int)> {
   cubes
 }
 
-fn random_small(edit rng: random.Rng) -> Small {
-  [x, y, z] = [rng.below(3), rng.below(3), rng.below(3)]
+fn random_small(edit rng: random.Rng, spread: Int = 3) -> Small {
+  [x, y, z] = [rng.below(spread), rng.below(spread), rng.below(spread)]
   Small { x, y, z, width: rng.below(4), depth: rng.below(4), height: rng.below(4) }
 }
 
@@ -306,6 +305,77 @@ test "a board may be half in each of two others, and a fitting or a load may be 
   twin = "board twin: radiata pine 300 x 200 x 20 at 0 0 420"
   expect refusal_of("{twin}\nboard dowel: radiata pine 8 x 8 x 20 at 9 9 410") == "accepted"
   expect refusal_of("{each("fitting", "load")} lump: 1 kg at 9 9 430\n{twin}") == "accepted"
+}
+
+type Cube = (Int, Int, Int)
+
+fn meet(a: [Cube], b: [Cube]) -> Bool { a.any(cube => b.has(cube)) }
+
+// Turns each cube's centre a quarter turn about the hinge at 4 4 4, by a cross product.
+fn turned(cubes: [Cube], from: Direction, to: Direction) -> List<Cube> {
+  (a, b, c) =
+    (from.y * to.z - from.z * to.y, from.z * to.x - from.x * to.z, from.x * to.y - from.y * to.x)
+  cubes.map(cube => {
+    (x, y, z) = (2 * cube.0 - 7, 2 * cube.1 - 7, 2 * cube.2 - 7)
+    arm = (a * a * x + b * z - c * y, b * b * y + c * x - a * z, c * c * z + a * y - b * x)
+    ((arm.0 + 7) / 2, (arm.1 + 7) / 2, (arm.2 + 7) / 2)
+  })
+}
+
+// `stops` has the cubes that it fills when it's fully open, and half way through a half turn.
+data Mover { line: Text, stops: List<Cube> }
+
+fn random_mover(shut: [Cube], edit rng: random.Rng) -> Mover {
+  from = Direction.all[rng.below(6)]
+  toward = Direction.all.filter(way => way.alignment(from) == 0)[rng.below(4)]
+  last = Direction.all.filter(way => way.alignment(from) == -1)[0]
+  start = "leaf it: hinge at 4 4 4 swings {from.name} to {toward.name}"
+  half_way = turned(shut, from, toward)
+  kind = rng.below(4)
+  if kind == 0 and from.is_level() {
+    stops = shut.map(((x, y, z)) => (x + 3 * from.x, y + 3 * from.y, z))
+    Mover { line: "drawer it: slides 3 to {from.name}", stops }
+  } else if kind <= 1 or toward.is_level() {
+    Mover { line: start, stops: half_way }
+  } else {
+    Mover { line: "{start} to {last.name}", stops: half_way + turned(half_way, from, toward) }
+  }
+}
+
+test "a part is refused just when it opens through the floor, the space or a board it's clear of" {
+  var rng = random.new(2), outcomes = Map<Text, Int>()
+  for _ in 0..6000 {
+    [a, b, other] = [
+      random_small(edit rng, 7),
+      random_small(edit rng, 7),
+      random_small(edit rng, 7),
+    ]
+    shut = a.cubes() + b.cubes()
+    mover = random_mover(shut, edit rng)
+    part = "{mover.line}\n{a.line("a")}{b.line("a")}end\n"
+    alone = refusal_of(part)
+    if alone.contains("doesn't point") or alone.contains("mostly inside") { continue }
+
+    if mover.stops.any(cube => cube.2 < 0) {
+      expect alone == `8: "it" would open through the floor`
+      outcomes.increment("floor")
+      continue
+    }
+
+    (is_met_shut, is_met_open) = (meet(shut, other.cubes()), meet(mover.stops, other.cubes()))
+    through = `"it" would open through the board "post"`
+    expected = if is_met_open and not is_met_shut { through } else { "accepted" }
+    expect refusal_of(part + other.line("post")) == expected
+    expect refusal_of(other.line("post") + part) == expected
+    expect refusal_of("{part}drawer next: slides 900 to left\n{other.line("post")}end")
+      == "accepted"
+    expect (refusal_of(part + other.line("box", "ballast"))
+        == `the board "a" is in the space for ballast`)
+      == (is_met_shut or is_met_open)
+    outcomes.increment("{is_met_shut} {is_met_open}")
+  }
+
+  expect outcomes.size == 5 and outcomes.all((_, count) => count >= 20)
 }
 
 const chest: [u8] = embed "../examples/chest.txt"
