@@ -1,15 +1,12 @@
 # Notes
 
 ## Open questions about the spec
-The first two can each pass a piece that tips.
+The first can pass a piece that tips.
 - **Do part-open positions matter?** The spec says open and shut, so only those two are checked.
   That covers a drawer, but a leaf can be worst part way, mostly where it swings over a slanted
   edge. A three-footed stand with a child on its door passes with 54.7 N, and tips at 32.0 N with
   the door half open. The alternative is to check each leaf's worst angle for each edge, which would
   also let a door that folds right back be checked in one run.
-- **Should a part that opens through another board be refused?** It isn't, so that rough drawings
-  are accepted. But the play table passes at 95 N if its flaps are said to swing in, through its
-  legs, when they really swing out.
 - **Which loads count for sliding?** Just the worst arrangement's overhanging ones. A piece that
   "slides first" like that may tip first, at a higher push, with a load just inside the edge. The
   alternative is to say that it slides first only if it does with every choice of loads.
@@ -46,11 +43,14 @@ The first two can each pass a piece that tips.
   depth is given, and the builder is told to weigh it. The push that it then takes is for the
   weight.
 - Wider feet extend every foot, by up to 10,000 mm toward each side. No one side could be shorter.
-- A board in the ballast's space, whether its part is open or shut, is refused.
+- A board in the ballast's space is refused, whether its part is shut, fully open, or half way
+  through a half turn.
 - The ballast's space is refused if it's in or on a shut part: it's over one of the part's boards,
   with no fixed board between, and starts no higher than the part's top.
-- A leaf is refused if it doesn't point the way that its swing starts, or would open through the
-  floor. It points the way that its boards' centre of weight lies furthest from the hinge's line.
+- A leaf is refused if it doesn't point the way that its swing starts, or if a board is through the
+  floor when it's fully open or half way through a half turn. It points the way that its boards'
+  centre of weight lies furthest from the hinge's line.
+- If a part opens through several boards, the error names the first in the description.
 - A half turn that passes through a level position, such as a door that folds right back, is
   refused. It sticks out furthest half way, so the builder is told to check each half of the swing.
 - A line with a control character other than a tab is refused, even in a comment.

@@ -14,6 +14,13 @@ Boards may overlap at a joint, and both are then weighed in full, which makes a 
 steadier than it is. The limit is half: a board is refused if more than half its volume is inside
 one other board, where both are fixed or both belong to the same part.
 
+A part is refused if it would open through a fixed board: one of its boards overlaps that board when
+it's fully open, or half way through a half turn. Touching is fine, and so is a board that the part
+already overlaps when it's shut. This can miss a part that's said to open the wrong way, and so pass
+a piece that tips. Parts aren't checked against each other, so a door may swing in through a drawer.
+Nor is a part refused if it opens into empty space, or only meets a board on the way. Check each
+direction by eye.
+
 ## Running it
 
     stet release -o out/tipcheck

@@ -50,6 +50,12 @@ fn tidy(name: Str) -> Text { name.words().list().join(" ") }
 
 fn boards_in(weights: [Weight]) -> List<Weight> { weights.filter(weight => weight.kind == :board) }
 
+// Returns a part's boards where they need room: fully open, and half way through a half turn.
+fn opened_boards(part: Part) -> List<Weight> {
+  :half_turn(swing) = part.motion else return boards_in(part.open)
+  boards_in(part.open + piece.moved(part.shut, :quarter_turn(swing)))
+}
+
 // A drawer or a leaf whose `end` hasn't been reached.
 data PartDraft {
   name: Text,
@@ -87,11 +93,11 @@ fn PartDraft.finish(self) -> Part {
     }
   }
 
-  if boards.any(board => @motion.move(board.place).low.z < 0) {
+  var part = Part(@name, @motion, @carried)
+  if opened_boards(part).any(board => board.place.low.z < 0) {
     fail Mistake { message: "\"{@name}\" would open through the floor" }
   }
 
-  var part = Part(@name, @motion, @carried)
   part.open.extend(@when_open)
   part
 }
@@ -282,7 +288,7 @@ fn Draft.set_space(edit self, line: Line, words: [Str]) {
   }
 }
 
-// Returns every board, in each position that it can take.
+// Returns every board, both shut and fully open.
 fn Draft.boards(self) -> List<Weight> {
   boards_in(@body + @parts.values().flat_map(part => part.shut + part.open))
 }
@@ -302,7 +308,9 @@ fn carries(part: Part, place: Block, fixed_floor: Int?) -> Bool {
 
 // Ballast is sized as part of the body, so its space has to be empty, and stay where it is.
 fn Draft.check_space(self, place: Block) {
-  if @boards().first_where(board => board.place.overlaps(place)) is some(board) {
+  boards =
+    boards_in(@body) + @parts.values().flat_map(part => boards_in(part.shut) + opened_boards(part))
+  if boards.first_where(board => board.place.overlaps(place)) is some(board) {
     fail Invalid { line: none, message: "the board \"{board.name}\" is in the space for ballast" }
   }
 
@@ -317,12 +325,34 @@ fn Draft.check_space(self, place: Block) {
   }
 }
 
+// A part that's said to open the wrong way would be counted as holding the piece down. A board that
+// it overlaps when it's shut is let off, as that's just a rough drawing.
+fn Draft.check_openings(self) {
+  fixed = boards_in(@body)
+  for name, part in @parts {
+    (shut, opened) = (boards_in(part.shut), opened_boards(part))
+    for board in fixed {
+      if any_overlaps(opened, board.place) and not any_overlaps(shut, board.place) {
+        fail Invalid {
+          line: none,
+          message: "\"{name}\" would open through the board \"{board.name}\"",
+        }
+      }
+    }
+  }
+}
+
+fn any_overlaps(boards: [Weight], place: Block) -> Bool {
+  boards.any(board => board.place.overlaps(place))
+}
+
 fn Draft.finish(self) -> Piece {
   if @current_part is some(part) {
     fail Invalid { line: none, message: "\"{part.name}\" has no end" }
   }
 
   if @space is some(space) { @check_space(space.place) }
+  @check_openings()
 
   top = @boards().map(board => board.place.high.z).max() else fail lacking(:board)
   if @feet.is_empty() { fail lacking(:foot) }

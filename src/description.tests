@@ -145,12 +145,12 @@ test "a motion that can't be meant is refused" {
 fn leaf(points: Direction, side: Direction, offset: Int, swings: Str) -> Text {
   axis = Direction.all.first_where(way => way.alignment(points) == 0 and way.alignment(side) == 0)
     else panic("there are three axes")
-  near = Point { x: 0, y: 0, z: 1000 }.shifted(side, offset)
+  near = Point { x: 0, y: 0, z: 1100 }.shifted(side, offset)
   Block { low, high } =
     Block.between(near, near.shifted(points, 250).shifted(side, 20).shifted(axis, 600))
   size = "{high.x - low.x} x {high.y - low.y} x {high.z - low.z}"
   """
-    leaf flap: hinge at 0 0 1000 swings {swings}
+    leaf flap: hinge at 0 0 1100 swings {swings}
     board flap: radiata pine {size} at {low.x} {low.y} {low.z}
     end
     """

@@ -21,7 +21,13 @@ pub type Micrograms = Int where it >= 0
 pub data Weight { name: Text, kind: Kind, micrograms: Micrograms, place: Block }
 
 // A drawer or a leaf, with all that it carries in each of its two positions.
-pub data Part { name: Text, shut: List<Weight>, open: List<Weight>, interlocks: Interlocks = [] }
+pub data Part {
+  name: Text,
+  motion: Motion,
+  shut: List<Weight>,
+  open: List<Weight>,
+  interlocks: Interlocks = [],
+}
 
 // A level push, from any direction, at a height in millimetres.
 pub data Push { force: Newtons, height: Int } where force > 0 and height > 0
@@ -36,12 +42,12 @@ pub data Piece {
   space: Space? = none,
 }
 
+pub fn moved(weights: [Weight], motion: Motion) -> List<Weight> {
+  weights.map(weight => Weight { ..weight, place: motion.move(weight.place) })
+}
+
 pub fn Part.new(name: Str, motion: Motion, shut: [Weight]) -> Part {
-  Part {
-    name,
-    shut,
-    open: shut.map(weight => Weight { ..weight, place: motion.move(weight.place) }),
-  }
+  Part { name, motion, shut, open: moved(shut, motion) }
 }
 
 // All that's in a piece when just these parts are open.

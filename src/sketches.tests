@@ -88,7 +88,9 @@ pub fn random_sketch(seed: u64) -> Sketch {
   }
 
   body = Carrier { part: none, movement: :still }
-  sketch.add_board(body, spot(0, 0, 900), spot(701, 501, 920 + rng.below(200)))
+
+  // It lies between the ballast's space and the parts, so that none of them opens through it.
+  sketch.add_board(body, spot(0, 0, 400), spot(701, 501, 420 + rng.below(200)))
   sketch.add_extras(body, spot(350, 250, 900), 450, edit rng)
   for name in ["ash", "elm", "fir", "gum"].first_items(rng.below(5)) {
     sketch.add_part(name, edit rng)
@@ -154,8 +156,8 @@ fn Sketch.add_drawer(edit self, name: Str, edit rng: random.Rng) {
   travel = F64(100 + rng.below(400))
   @text += "drawer {name}: slides {travel} to {way.name}\n"
   drawer = Carrier { part: name, movement: :slide(way, travel) }
-  @add_board(drawer, spot(100, 0, 600), spot(500, 400, 630))
-  @add_extras(drawer, spot(300, 200, 630), 200, edit rng)
+  @add_board(drawer, spot(100, 0, 620), spot(500, 400, 650))
+  @add_extras(drawer, spot(300, 200, 650), 200, edit rng)
 }
 
 // Draws any of the 24 quarter turns of flaps, doors and lids, or of the 8 half turns.
@@ -163,7 +165,7 @@ fn Sketch.add_leaf(edit self, name: Str, edit rng: random.Rng) {
   from = one_of(Way.all, edit rng)
   toward = one_of(Way.all.filter(each => each.unit().dot(from.unit()) == 0.0), edit rng)
   is_half_turn = toward.z != 0 and rng.below(2) == 0
-  hinge = spot(350 * rng.below(3), 250 * rng.below(3), 900)
+  hinge = spot(350 * rng.below(3), 250 * rng.below(3), 1120)
   steps = "{from.name} to {toward.name}" + if is_half_turn { " to {from.opposite}" } else { "" }
   @text += "leaf {name}: hinge at {hinge.words()} swings {steps}\n"
 
