@@ -220,6 +220,65 @@ test "boards that meet in a joint are both weighed in full" with scenarios {
   })
 }
 
+// With its door fully open, it takes 57.3 N.
+test "a stand fails when its door is worst part way open" with scenarios {
+  text = """
+    piece: Three-footed stand
+    push: 45 N
+    material jarrah: 820 kg/m3
+    material steel: 7850 kg/m3
+    foot: 40 x 40 at 230 0
+    foot: 40 x 40 at 0 460
+    foot: 40 x 40 at 460 460
+    board leg: jarrah 40 x 40 x 60 at 230 0 0
+    board leg: jarrah 40 x 40 x 60 at 0 460 0
+    board leg: jarrah 40 x 40 x 60 at 460 460 0
+    board base: jarrah 500 x 500 x 40 at 0 0 60
+    board left side: jarrah 30 x 470 x 500 at 0 0 100
+    board right side: jarrah 30 x 470 x 500 at 470 0 100
+    board back: jarrah 500 x 30 x 500 at 0 470 100
+    board top: jarrah 500 x 500 x 40 at 0 0 600
+    leaf door: hinge at 250 0 100 swings left to front
+      board door: jarrah 250 x 19 x 500 at 0 -19 100
+      load child: 12 kg at 235 -240 500 when open
+    end
+    ballast the base: steel 200 x 200 x 40 at 150 250 20
+    """
+  expected = """
+    Three-footed stand
+    FAILS: it doesn't resist a push of 45 N at 640 mm above the floor.
+    It weighs 36.2 kg empty. Checked 2 combinations of open and shut parts.
+
+    Footprint outline
+      Edge         From        To          Tips with  Open
+      front        (230, 0)    (270, 0)      103.4 N  door
+      front-right  (270, 0)    (500, 460)     61.7 N  door
+      right        (500, 460)  (500, 500)    138.7 N  door
+      back         (500, 500)  (0, 500)      127.0 N  nothing
+      left         (0, 500)    (0, 460)      135.3 N  nothing
+      front-left   (0, 460)    (230, 0)       32.9 N  door (30 degrees)
+
+    Worst arrangement
+      Open: door (30 degrees)
+      Overhanging loads: child
+      It tips to the front-left with a push of 32.9 N (3.3 kg on a luggage scale).
+      It tips first. Sliding takes 189.4 N, with friction of 0.40.
+
+    To pass with ballast
+      Fix 4.6 kg of steel in the base, spread evenly, 15 mm deep.
+      The space holds 12.5 kg. It then takes 45.2 N to tip, to the front-left.
+
+    To pass with wider feet
+      Extend the feet 11 mm to the front, 13 mm to the left.
+      The outline becomes (217, -11), (270, -11), (500, 449), (500, 500), (-13, 500), (-13, 449).
+      It then takes 45.2 N to tip, to the front-left.
+
+    """
+  with_tool(() => {
+    expect run_command("-", input: text) == CommandResult { exit_code: 1, stdout: expected }
+  })
+}
+
 test "damaged input is reported on or refused" (is_chest: Bool, position: u16, new_byte: u8?) {
   var input = if is_chest { copy chest } else { copy play_table }
   index = Int(position) % input.size
