@@ -1,5 +1,6 @@
 // A slow model of how a sketch tips. It shares no code with the command: it uses floats, finds the
-// centre of mass, and tries every choice of parts, loads and feet.
+// centre of mass, and tries every choice of parts, loads and feet. It finds a leaf's worst angle by
+// trigonometry.
 import math { tau }
 import ./sketches { Mass, Sketch, Spot, spot }
 
@@ -67,54 +68,107 @@ pub fn combinations(sketch: Sketch) -> List<List<Text>> {
     .filter(open => sketch.interlocks.all(locked => locked.count(part => open.has(part)) <= 1))
 }
 
-// Returns none if the mass isn't there with these parts open.
-fn place(mass: Mass, open: [Text]) -> Spot? {
-  if mass.part is some(part) and open.has(part) { mass.open } else { mass.shut }
+// How many degrees each open part stands at. A drawer's is 0, and a shut part has none.
+pub type Angles = Map<Text, F64>
+
+// Returns none if the mass isn't there with the parts left like this.
+fn place(mass: Mass, angles: Angles) -> Spot? {
+  degrees = angles.get(mass.part else "") else {
+    return if mass.is_when_open { none } else { mass.shut }
+  }
+
+  if mass.is_when_open and not mass.movement.is_door() and degrees < mass.movement.widest() {
+    return none
+  }
+
+  mass.movement.apply(mass.shut, degrees)
 }
 
+// Closer pushes or distances than this are a tie, to the model's floats.
+pub const tie = 1e-9
+
 // Returns the names of the loads that are outside the pivot.
-pub fn overhanging(sketch: Sketch, open: [Text], pivot: Pivot) -> List<Text> {
+pub fn overhanging(sketch: Sketch, angles: Angles, pivot: Pivot) -> List<Text> {
   sketch.masses
-    .filter(mass => place(mass, open) is some(at) and pivot.distance_inside(at) < 0.0)
+    .filter(mass => place(mass, angles) is some(at) and pivot.distance_inside(at) < -tie)
     .filter_map(mass => mass.load)
 }
 
 // One way to leave the piece, with its total mass and the centre of that.
-pub data Arrangement { open: List<Text>, kilograms: F64, centre: Spot }
+pub data Arrangement { kilograms: F64, centre: Spot }
 
-pub fn arrange(sketch: Sketch, open: [Text], loads: [Text]) -> Arrangement {
+pub fn arrange(masses: [Mass], angles: Angles, loads: [Text]) -> Arrangement {
   var kilograms = 0.0, x = 0.0, y = 0.0
-  for mass in sketch.masses {
+  for mass in masses {
     if mass.load is some(name) and not loads.has(name) { continue }
-    at = place(mass, open) else continue
+    at = place(mass, angles) else continue
     kilograms += mass.kilograms
     x += mass.kilograms * at.x
     y += mass.kilograms * at.y
   }
 
-  Arrangement { open, kilograms, centre: Spot { x: x / kilograms, y: y / kilograms, z: 0.0 } }
+  Arrangement { kilograms, centre: Spot { x: x / kilograms, y: y / kilograms, z: 0.0 } }
 }
 
-pub data Model { sketch: Sketch, arrangements: List<Arrangement> }
+fn Arrangement.moment(self, pivot: Pivot) -> F64 { @kilograms * pivot.distance_inside(@centre) }
+
+fn loadings(masses: [Mass]) -> List<List<Text>> { subsets(masses.filter_map(mass => mass.load)) }
+
+// With any one choice of loads, a leaf's centre of mass moves on a circle. So it's worst at an end
+// of its swing, or where that centre points straight out over the pivot.
+fn worst_angle(sketch: Sketch, part: Text, pivot: Pivot) -> F64 {
+  masses = sketch.masses.filter(mass => mass.part == part)
+  (widest, choices) = (masses[0].movement.widest(), loadings(masses))
+  var candidates: List<F64> = [widest, 0.0]
+  for loads in choices {
+    [shut, square, flat] = [0.0, 90.0, 180.0].map(degrees => {
+      arrange(masses, Map.of_pairs([(part, degrees)]), loads).moment(pivot)
+    }) else panic("three angles have three moments")
+
+    middle = (shut + flat) / 2.0
+    outward = (middle - square).atan2(middle - shut).to_degrees()
+    if 0.0 < outward < widest { candidates.push(outward) }
+  }
+
+  var worst = widest, least = F64.infinity()
+  for degrees in candidates.sorted_by(degrees => -degrees) {
+    for loads in choices {
+      moment = arrange(masses, Map.of_pairs([(part, degrees)]), loads).moment(pivot)
+      if moment < least - tie {
+        worst = degrees
+        least = moment
+      }
+    }
+  }
+
+  worst
+}
+
+pub fn worst_angles(sketch: Sketch, open: [Text], pivot: Pivot) -> Angles {
+  Map.of(open, part => (part, worst_angle(sketch, part, pivot)))
+}
+
+pub data Model { sketch: Sketch, combinations: List<List<Text>>, loadings: List<List<Text>> }
 
 pub fn Model.new(sketch: Sketch) -> Model {
-  loadings = subsets(sketch.masses.filter_map(mass => mass.load))
-  arrangements =
-    combinations(sketch).flat_map(open => loadings.map(loads => arrange(sketch, open, loads)))
-  Model { sketch, arrangements }
+  Model { sketch, combinations: combinations(sketch), loadings: loadings(sketch.masses) }
 }
 
 // Returns the push that it takes to lift this mass about the pivot.
-fn Model.push_to_lift(self, kilograms: F64, centre: Spot, pivot: Pivot) -> F64 {
-  kilograms * gravity * pivot.distance_inside(centre) / F64(@sketch.height)
+pub fn Model.push_to_lift(self, mass: Arrangement, pivot: Pivot) -> F64 {
+  mass.moment(pivot) * gravity / F64(@sketch.height)
 }
 
 // Returns the least push over one pivot, with any parts open, or else with just those given.
 pub fn Model.push_over(self, pivot: Pivot, open: List<Text>? = none) -> F64 {
+  worst = worst_angles(@sketch, @sketch.parts, pivot)
   var least = F64.infinity()
-  for each in @arrangements {
-    if open is some(chosen) and chosen != each.open { continue }
-    least = min(least, @push_to_lift(each.kilograms, each.centre, pivot))
+  for combination in @combinations {
+    if open is some(chosen) and chosen != combination { continue }
+    angles = Map.of(combination, part => (part, worst[part]))
+    for loads in @loadings {
+      least = min(least, @push_to_lift(arrange(@sketch.masses, angles, loads), pivot))
+    }
   }
 
   least
@@ -122,7 +176,7 @@ pub fn Model.push_over(self, pivot: Pivot, open: List<Text>? = none) -> F64 {
 
 // Returns what this much ballast adds to the push over the pivot.
 pub fn Model.ballast_adds(self, kilograms: F64, pivot: Pivot) -> F64 {
-  @push_to_lift(kilograms, @sketch.space_centre, pivot)
+  @push_to_lift(Arrangement { kilograms, centre: @sketch.space_centre }, pivot)
 }
 
 pub fn Model.least_push(self, ballast: F64 = 0.0, reach: [Int; 4] = [0; 4]) -> F64 {

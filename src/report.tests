@@ -1,10 +1,8 @@
 // Compares the printed report on random descriptions with the slow model.
-import ./model { Model, Pivot, gravity, slack }
+import random
+import ./model { Model, Pivot, gravity, slack, tie }
 import ./printed { Row, figures }
-import ./sketches { Sketch, random_sketch }
-
-// Closer pushes than this are a tie, to the model's floats.
-const tie = 1e-9
+import ./sketches { Movement, Sketch, random_sketch }
 
 fn is_rounded_down(shown: F64, exact: F64, within: F64 = slack) -> Bool {
   shown - within <= exact < shown + 0.1 + within
@@ -20,7 +18,7 @@ fn check_summary(slow: Model, report: Str) {
     expect verdict.starts_with("FAILS") and slow.may_fail(slow.least_push())
   }
 
-  expect is_rounded_down(figures(totals)[0], model.arrange(sketch, [], []).kilograms, tie)
+  expect is_rounded_down(figures(totals)[0], model.arrange(sketch.masses, Map(), []).kilograms, tie)
   expect figures(totals)[1] == F64(model.combinations(sketch).size)
 }
 
@@ -31,10 +29,31 @@ fn check_row(slow: Model, row: Row, edge: Pivot) {
   expect row.push is none or least > -tie
 
   // The parts are an allowed combination, and the worst, and each of them has to be open for that.
-  expect slow.push_over(edge, row.open) <= least + tie
-  for part in row.open {
-    expect slow.push_over(edge, row.open.filter(other => other != part)) > least + tie
+  parts = row.parts()
+  expect slow.push_over(edge, parts) <= least + tie
+  for part in parts {
+    expect slow.push_over(edge, parts.filter(other => other != part)) > least + tie
   }
+
+  // An angle that's within a hundredth of a degree of half way may be rounded either way.
+  angles = model.worst_angles(slow.sketch, parts, edge)
+  for at, part in parts {
+    expect [-0.01, 0.01].any(off => row.open[at] == label(slow.sketch, part, angles[part] + off))
+  }
+}
+
+fn movement_of(sketch: Sketch, part: Text) -> Movement {
+  sketch.masses.first_where(mass => mass.part == part)?.movement else panic("a part has a board")
+}
+
+fn label(sketch: Sketch, part: Text, degrees: F64) -> Text {
+  shown = (degrees / 15.0).round() * 15.0
+  if shown == movement_of(sketch, part).widest() { return part }
+  if shown == 0.0 { "{part} (ajar)" } else { "{part} ({shown} degrees)" }
+}
+
+fn overhanging(sketch: Sketch, row: Row, edge: Pivot) -> List<Text> {
+  model.overhanging(sketch, model.worst_angles(sketch, row.parts(), edge), edge)
 }
 
 type Way = falls | tips | slides
@@ -50,7 +69,7 @@ fn check_worst(slow: Model, rows: [Row], edges: [Pivot], lines: [Text]) -> Way {
         or (lines[2..] == ["It falls to the {row.side} with no push at all."]
           and row.push is none
           and row.open == open
-          and loads == model.overhanging(slow.sketch, open, edges[at])
+          and loads == overhanging(slow.sketch, row, edges[at])
           and slow.push_over(edges[at]) < slow.least_push() + 0.1 + slack)
     }
 
@@ -59,11 +78,17 @@ fn check_worst(slow: Model, rows: [Row], edges: [Pivot], lines: [Text]) -> Way {
   }
 
   at = rows.find_min_by(row => row.push else 0.0) else panic("an outline has rows")
-  expect open == rows[at].open and loads == model.overhanging(slow.sketch, open, edges[at])
+  expect open == rows[at].open and loads == overhanging(slow.sketch, rows[at], edges[at])
   expect lines[2].starts_with("It tips to the {rows[at].side} with a push of ")
   [push, on_a_scale] = figures(lines[2]) else panic("a push is given in two units")
   expect rows[at].push == push and is_rounded_down(on_a_scale, push / gravity, tie)
-  check_sliding(slow.sketch, model.arrange(slow.sketch, open, loads).kilograms, push, lines[3])
+  angles = model.worst_angles(slow.sketch, rows[at].parts(), edges[at])
+  check_sliding(
+    slow.sketch,
+    model.arrange(slow.sketch.masses, angles, loads).kilograms,
+    push,
+    lines[3],
+  )
 }
 
 fn check_sliding(sketch: Sketch, kilograms: F64, tipping: F64, line: Str) -> Way {
@@ -111,4 +136,22 @@ test "the report matches a slow model, on pieces that go over in every way" {
 
 test "the report matches a slow model, on any piece" (seed: u64) {
   _ = compare(random_sketch(seed))
+}
+
+// This doesn't rely on the model's idea of the worst angle.
+test "however its leaves are left, a piece doesn't tip with less than the push in the table" {
+  var rng = random.new(1)
+  for seed in 0..600 {
+    sketch = random_sketch(u64(seed))
+    rows = printed.rows(printed.report_on(sketch.text) else panic("a sketch is never refused"))
+    (slow, edges) = (Model(sketch), model.outline(sketch))
+    for _ in 0..50 {
+      open = slow.combinations[rng.below(slow.combinations.size)]
+      angles = Map.of(open, part => (part, rng.float() * movement_of(sketch, part).widest()))
+      for at, edge in edges {
+        left = model.arrange(sketch.masses, angles, model.overhanging(sketch, angles, edge))
+        if rows[at].push is some(push) { expect slow.push_to_lift(left, edge) >= push - tie }
+      }
+    }
+  }
 }

@@ -1,6 +1,5 @@
 // Draws random pieces. Each is written as a description, and also as the masses that the slow model
 // needs, so nothing here uses the command's code.
-import math { pi }
 import random
 
 pub data Spot { x: F64, y: F64, z: F64 }
@@ -8,10 +7,11 @@ pub data Foot { x: Int, y: Int, size: Int }
 
 pub data Mass {
   kilograms: F64,
-  shut: Spot?,  // none for a load that's `when open`
-  open: Spot,
-  part: Text?,         // none for the body
+  shut: Spot,   // where it is with its part shut, or would be if it were there
+  part: Text?,  // none for the body
+  movement: Movement,
   load: Text? = none,  // its name, if it can be taken off
+  is_when_open: Bool = false,
 }
 
 // No name has a digit in it, so that a report's figures are easy to pick out.
@@ -47,32 +47,48 @@ fn Spot.cross(self, other: Spot) -> Spot {
 
 fn Spot.words(self) -> Text { "{@x} {@y} {@z}" }
 
-table Way | x: Int | y: Int | z: Int | opposite: Str {
-  left    | -1     | 0      | 0      | "right"
-  right   | 1      | 0      | 0      | "left"
-  front   | 0      | -1     | 0      | "back"
-  back    | 0      | 1      | 0      | "front"
-  down    | 0      | 0      | -1     | "up"
-  up      | 0      | 0      | 1      | "down"
+pub table Way | x: Int | y: Int | z: Int | opposite: Str {
+  left        | -1     | 0      | 0      | "right"
+  right       | 1      | 0      | 0      | "left"
+  front       | 0      | -1     | 0      | "back"
+  back        | 0      | 1      | 0      | "front"
+  down        | 0      | 0      | -1     | "up"
+  up          | 0      | 0      | 1      | "down"
 }
 
 fn Way.unit(self) -> Spot { spot(@x, @y, @z) }
 
 fn one_of(ways: [Way], edit rng: random.Rng) -> Way { ways[rng.below(ways.size)] }
 
-type Movement = still | slide(Way, travel: F64) | turn(hinge: Spot, axis: Spot, radians: F64)
+pub type Movement = still | slide(Way, travel: F64) | turn(hinge: Spot, axis: Spot, degrees: F64)
 
-fn Movement.apply(self, at: Spot) -> Spot {
+// The angle of a leaf that's fully open. It's 0 for anything else.
+pub fn Movement.widest(self) -> F64 {
+  if self is :turn(_, _, degrees) { degrees } else { 0.0 }
+}
+
+pub fn Movement.is_door(self) -> Bool { self is :turn(_, axis, _) and axis.z != 0.0 }
+
+// A leaf opens to this angle, and a drawer opens fully.
+pub fn Movement.apply(self, at: Spot, degrees: F64) -> Spot {
   match self {
     :still => at
     :slide(way, travel) => at.plus(way.unit(), travel)
 
-    // This is Rodrigues' formula. Rounding makes a right angle's sine and cosine exact.
-    :turn(hinge, axis, radians) => {
-      (arm, sine, cosine) = (at.plus(hinge, -1.0), radians.sin().round(), radians.cos().round())
+    // This is Rodrigues' formula.
+    :turn(hinge, axis, _) => {
+      (arm, sine, cosine) = (at.plus(hinge, -1.0), sine_of(degrees), sine_of(degrees + 90.0))
       hinge.plus(arm, cosine).plus(axis.cross(arm), sine).plus(axis, axis.dot(arm) * (1.0 - cosine))
     }
   }
+}
+
+fn Movement.open(self, at: Spot) -> Spot { @apply(at, @widest()) }
+
+// Rounding makes a right angle's sine exact.
+fn sine_of(degrees: F64) -> F64 {
+  sine = degrees.to_radians().sin()
+  if (degrees / 90.0).round() * 90.0 == degrees { sine.round() } else { sine }
 }
 
 // The body, or one of the parts.
@@ -110,13 +126,13 @@ fn Sketch.add_board(edit self, carrier: Carrier, a: Spot, b: Spot) {
   @text += "board plank: oak {width} x {depth} x {height} at {low.words()}\n"
   centre = a.plus(b.plus(a, -1.0), 0.5)
   @masses.push(carrier.carry(width * depth * height * 700e-9, centre))
-  for corner in [a, b, carrier.movement.apply(a), carrier.movement.apply(b)] {
+  for corner in [a, b, carrier.movement.open(a), carrier.movement.open(b)] {
     @height = max(@height, corner.z.to_int() else panic("a corner is finite"))
   }
 }
 
 fn Carrier.carry(self, kilograms: F64, shut: Spot) -> Mass {
-  Mass { kilograms, shut, open: @movement.apply(shut), part: @part }
+  Mass { kilograms, shut, part: @part, movement: @movement }
 }
 
 fn near(centre: Spot, spread: Int, edit rng: random.Rng) -> Spot {
@@ -137,10 +153,10 @@ fn Sketch.add_extras(edit self, carrier: Carrier, centre: Spot, spread: Int, edi
   kilograms = F64(1 + rng.below(if carrier.part is none { 30 } else { 15 }))
   mass = Mass { ..carrier.carry(kilograms, near(centre, spread, edit rng)), load: name }
   if carrier.part is not none and rng.below(3) == 0 {
-    @text += "load {name}: {kilograms} kg at {mass.open.words()} when open\n"
-    @masses.push(Mass { ..mass, shut: none })
+    @text += "load {name}: {kilograms} kg at {mass.movement.open(mass.shut).words()} when open\n"
+    @masses.push(Mass { ..mass, is_when_open: true })
   } else {
-    @text += "load {name}: {kilograms} kg at {(mass.shut else mass.open).words()}\n"
+    @text += "load {name}: {kilograms} kg at {mass.shut.words()}\n"
     @masses.push(mass)
   }
 }
@@ -172,7 +188,7 @@ fn Sketch.add_leaf(edit self, name: Str, edit rng: random.Rng) {
   axis = from.unit().cross(toward.unit())
   leaf = Carrier {
     part: name,
-    movement: :turn(hinge, axis, if is_half_turn { pi } else { pi / 2.0 }),
+    movement: :turn(hinge, axis, if is_half_turn { 180.0 } else { 90.0 }),
   }
 
   (length, thickness) = (F64(100 + rng.below(400)), [-20.0, 35.0][rng.below(2)])
