@@ -1,7 +1,9 @@
 // Reads the text that describes a piece. Each line is "KEYWORD NAME: DETAILS", and README.md lists
 // them.
 import ./geometry { Block, Direction, Motion, Point, Swing }
-import ./piece { Friction, Kind, Newtons, Part, Piece, Push, Space, Weight, micrograms_per_gram }
+import ./piece {
+  Friction, Kind, Newtons, Part, Piece, Push, Space, Sweep, Weight, micrograms_per_gram,
+}
 import ./values { Mistake }
 
 // Why a description can't be used. It has no line if the fault is in the whole.
@@ -52,7 +54,7 @@ fn boards_in(weights: [Weight]) -> List<Weight> { weights.filter(weight => weigh
 
 // Returns a part's boards where they need room: fully open, and half way through a half turn.
 fn opened_boards(part: Part) -> List<Weight> {
-  :half_turn(swing) = part.motion else return boards_in(part.open)
+  some(Sweep { swing, is_half_turn: true, .. }) = part.sweep else return boards_in(part.open)
   boards_in(part.open + piece.moved(part.shut, :quarter_turn(swing)))
 }
 
@@ -93,12 +95,11 @@ fn PartDraft.finish(self) -> Part {
     }
   }
 
-  var part = Part(@name, @motion, @carried)
+  part = Part(@name, @motion, @carried, @when_open)
   if opened_boards(part).any(board => board.place.low.z < 0) {
     fail Mistake { message: "\"{@name}\" would open through the floor" }
   }
 
-  part.open.extend(@when_open)
   part
 }
 

@@ -73,6 +73,8 @@ fn Block.overlaps_from_above(self, other: Block) -> Bool {
 // A leaf that points `from` its hinge when it's shut points `toward` after a quarter turn.
 pub data Swing { hinge: Point, from: Direction, toward: Direction }
 
+pub fn Swing.has_upright_hinge(self) -> Bool { @from.is_level() and @toward.is_level() }
+
 fn Swing.quarter_turn(self, point: Point) -> Point {
   along = point.distance_past(@hinge, @from)
   across = point.distance_past(@hinge, @toward)
@@ -93,4 +95,13 @@ fn Motion.move_point(self, point: Point) -> Point {
 // Returns where a block of the shut part is once the part is open.
 pub fn Motion.move(self, block: Block) -> Block {
   Block.between(@move_point(block.low), @move_point(block.high))
+}
+
+// Returns the motion that shuts the part again.
+pub fn Motion.reversed(self) -> Motion {
+  match self {
+    :slide(direction, distance) => :slide(direction, -distance)
+    :quarter_turn(swing) => :quarter_turn(Swing { ..swing, from: swing.toward, toward: swing.from })
+    :half_turn(_) => self
+  }
 }

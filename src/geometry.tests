@@ -39,4 +39,7 @@ test "a swing keeps a board's size, and two half turns bring it back" (
   board = block(a, b)
   expect Motion.quarter_turn(swing).move(board).volume() == board.volume()
   expect Motion.half_turn(swing).move(Motion.half_turn(swing).move(board)) == board
+
+  motion = each(Motion.slide(from, 7), Motion.quarter_turn(swing), Motion.half_turn(swing))
+  expect motion.reversed().move(motion.move(board)) == board
 }

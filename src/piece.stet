@@ -1,6 +1,6 @@
 // A piece of furniture, as the checks see it.
 import ./combinations { Interlocks }
-import ./geometry { Block, Motion }
+import ./geometry { Block, Motion, Swing }
 
 pub type Newtons = Decimal(1)
 
@@ -20,12 +20,16 @@ pub type Micrograms = Int where it >= 0
 // Its mass is spread evenly through its place.
 pub data Weight { name: Text, kind: Kind, micrograms: Micrograms, place: Block }
 
-// A drawer or a leaf, with all that it carries in each of its two positions.
+// A leaf's way from shut to fully open. The weights go with it at every angle, and are placed as if
+// it were shut.
+pub data Sweep { swing: Swing, is_half_turn: Bool, weights: List<Weight> }
+
+// A drawer or a leaf, with all that it carries when it's shut and when it's fully open.
 pub data Part {
   name: Text,
-  motion: Motion,
   shut: List<Weight>,
   open: List<Weight>,
+  sweep: Sweep?,  // none for a drawer
   interlocks: Interlocks = [],
 }
 
@@ -46,8 +50,20 @@ pub fn moved(weights: [Weight], motion: Motion) -> List<Weight> {
   weights.map(weight => Weight { ..weight, place: motion.move(weight.place) })
 }
 
-pub fn Part.new(name: Str, motion: Motion, shut: [Weight]) -> Part {
-  Part { name, motion, shut, open: moved(shut, motion) }
+// The loads in `when_open` are placed with the part fully open.
+pub fn Part.new(name: Str, motion: Motion, shut: [Weight], when_open: [Weight] = []) -> Part {
+  open = moved(shut, motion) + when_open
+  :quarter_turn(swing) | :half_turn(swing) = motion
+    else return Part { name, shut, open, sweep: none }
+
+  // A child can swing on a door, but nobody sits on a falling flap.
+  riders = if swing.has_upright_hinge() { moved(when_open, motion.reversed()) } else { [] }
+  Part {
+    name,
+    shut,
+    open,
+    sweep: Sweep { swing, is_half_turn: motion is :half_turn(_), weights: shut + riders },
+  }
 }
 
 // All that's in a piece when just these parts are open.

@@ -1,0 +1,135 @@
+// Finds the angle at which an open leaf holds the piece down least about an edge.
+//
+// A leaf's moment is a sum of sines and cosines, with a kink wherever a load starts to overhang. It
+// needn't have just one low point, so sampling could miss the worst. But each arc of the swing lies
+// in the triangle between its ends and the corner where their tangents meet, and the moment is
+// never lower inside a triangle than at its corners. So the search halves every arc that could be
+// worse than what it has found, until the corner is all but on the arc.
+import ./footprint { Edge }
+import ./geometry { Block, Direction, Swing }
+import ./moments
+import ./piece { Part, Sweep, Weight }
+
+// Angles are counted in steps from shut. Step n is the angle whose half has a tangent of
+// n / (half_turn - n), so that its sine and cosine are exact fractions.
+const half_turn = 1_048_576
+const quarter_turn = 524_288
+
+type Step = Int where 0 <= it <= half_turn
+
+// Returns the corner where the tangents at two steps meet, as a cosine and a sine over a common
+// scale. For the same step twice, it's that step's own angle.
+fn corner(a: Step, b: Step) -> (Int, Int, Int) {
+  (rest_a, rest_b) = (half_turn - a, half_turn - b)
+  (rest_a * rest_b - a * b, a * rest_b + b * rest_a, rest_a * rest_b + a * b)
+}
+
+// What a millimetre in this direction adds to a point's inset.
+fn inward(edge: Edge, direction: Direction) -> Int {
+  (edge.to.x - edge.from.x) * direction.y - (edge.to.y - edge.from.y) * direction.x
+}
+
+// As a place swings, its lever changes by these multiples of the cosine's and the sine's changes.
+fn swing_of_lever(sweep: Sweep, edge: Edge, place: Block) -> (Int, Int) {
+  Swing { hinge, from, toward } = sweep.swing
+  along = place.low.distance_past(hinge, from) + place.high.distance_past(hinge, from)
+  across = place.low.distance_past(hinge, toward) + place.high.distance_past(hinge, toward)
+  (
+    along * inward(edge, from) + across * inward(edge, toward),
+    along * inward(edge, toward) - across * inward(edge, from),
+  )
+}
+
+// Returns a swung place's lever, times the corner's scale.
+fn lever_at(sweep: Sweep, edge: Edge, place: Block, a: Step, b: Step) -> i128 {
+  (cosine, sine, scale) = corner(a, b)
+  (per_cosine, per_sine) = swing_of_lever(sweep, edge, place)
+  i128(moments.lever(edge, place)) * scale
+    + i128(per_cosine) * (cosine - scale)
+    + i128(per_sine) * sine
+}
+
+// Returns the leaf's moment at a corner, rounded down. A load counts if it overhangs there.
+fn moment_at(sweep: Sweep, edge: Edge, a: Step, b: Step) -> i128 {
+  var sum: i128 = 0
+  for weight in sweep.weights {
+    lever = lever_at(sweep, edge, weight.place, a, b)
+    if weight.kind != :load or lever < 0 { sum += weight.micrograms * lever }
+  }
+
+  sum.floor_div(corner(a, b).2)
+}
+
+// Returns the least moment over an arc of up to a quarter turn, or `known` if that's less.
+fn least_over(sweep: Sweep, edge: Edge, from: Step, to: Step, known: i128) -> i128 {
+  least = min(known, min(moment_at(sweep, edge, from, from), moment_at(sweep, edge, to, to)))
+  outside = moment_at(sweep, edge, from, to)
+  if outside >= least { return least }
+  if to - from <= 1 { return outside }
+
+  middle = (from + to) / 2
+  least_over(sweep, edge, from, middle, least_over(sweep, edge, middle, to, least))
+}
+
+// Returns the least moment that a part has while it's open, at any angle.
+pub fn least_when_open(part: Part, edge: Edge) -> i128 {
+  fully_open = moments.total(part.open, edge)
+  sweep = part.sweep else return fully_open
+  least = least_over(sweep, edge, 0, quarter_turn, fully_open)
+  if sweep.is_half_turn { least_over(sweep, edge, quarter_turn, half_turn, least) } else { least }
+}
+
+// Returns the widest step of an arc where the moment gets down to `limit`, if there is one.
+fn widest_within(sweep: Sweep, edge: Edge, from: Step, to: Step, limit: i128) -> Step? {
+  (at_from, at_to) = (moment_at(sweep, edge, from, from), moment_at(sweep, edge, to, to))
+  if min(min(at_from, at_to), moment_at(sweep, edge, from, to)) > limit { return none }
+  if to - from <= 1 {
+    return if at_from < at_to { from } else { to }
+  }
+
+  middle = (from + to) / 2
+  widest_within(sweep, edge, middle, to, limit) else widest_within(sweep, edge, from, middle, limit)
+}
+
+// Two angles that tie can fall differently between the steps, and then differ by up to this much.
+fn tie_margin(sweep: Sweep, edge: Edge) -> i128 {
+  var swing: i128 = 0
+  for weight in sweep.weights {
+    (per_cosine, per_sine) = swing_of_lever(sweep, edge, weight.place)
+    swing += i128(weight.micrograms) * (per_cosine.abs() + per_sine.abs())
+  }
+
+  swing / (half_turn * half_turn) + 1
+}
+
+// An open part at its worst for one edge.
+pub data Opening {
+  degrees: F64?,          // from shut, or none if it's fully open
+  counted: List<Weight>,  // all that it then carries, without the loads that don't overhang
+}
+
+// Of angles that tie, this takes the widest.
+pub fn worst_opening(part: Part, edge: Edge) -> Opening {
+  counted = part.open.filter(weight => moments.counts_against(weight, edge))
+  fully_open = Opening { degrees: none, counted }
+  sweep = part.sweep else return fully_open
+  limit = least_when_open(part, edge) + tie_margin(sweep, edge)
+  if moments.total(part.open, edge) <= limit { return fully_open }
+
+  wider = if sweep.is_half_turn {
+    widest_within(sweep, edge, quarter_turn, half_turn, limit)
+  } else {
+    none
+  }
+
+  step = wider
+    else widest_within(sweep, edge, 0, quarter_turn, limit)
+    else panic("the least moment is in the swing")
+  (cosine, sine, _) = corner(step, step)
+  Opening {
+    degrees: F64(sine).atan2(F64(cosine)).to_degrees(),
+    counted: sweep.weights.filter(
+      weight => weight.kind != :load or lever_at(sweep, edge, weight.place, step, step) < 0
+    ),
+  }
+}
