@@ -7,8 +7,10 @@ it sizes ballast, and wider feet, either of which is enough.
 It assumes a rigid piece, a hard, level floor and a steady, level push. It isn't a test to any
 safety standard, and it's no reason to leave tall furniture unanchored.
 
-It only checks parts fully open and fully shut. A door or a leaf can be worse part way, above all if
-it swings out over a slanted edge, as on three feet.
+A drawer is checked shut and fully open. An open leaf may stand at any angle of its swing, and each
+edge is checked with it at its worst. The report gives that angle from shut, to the nearest 15
+degrees, as `door (30 degrees)`. It says `door (ajar)` if that rounds to 0, and just `door` if it
+rounds to fully open.
 
 Boards may overlap at a joint, and both are then weighed in full, which makes a piece seem a little
 steadier than it is. The limit is half: a board is refused if more than half its volume is inside
@@ -55,7 +57,7 @@ height. It's placed `at` its front, left, bottom corner, with every part shut. `
 | Line | What it says |
 |-|-|
 | `piece: Toy chest` | The report's title. Optional. |
-| `push: 45 N at 900` | The push to resist, from any side. 10 N is about 1 kg. Without `at`, it's as high as any board reaches, open or shut. |
+| `push: 45 N at 900` | The push to resist, from any side. 10 N is about 1 kg. Without `at`, it's as high as any board reaches, shut or fully open. |
 | `friction: 0.4` | How well the feet grip the floor. It's 0.4 if left out. |
 | `material pine: 510 kg/m3` | The density of a timber or of ballast. It comes before its first use. |
 | `foot: 45 x 45 at 0 0` | A patch that touches the floor. It weighs nothing, so a leg is a board as well. A castor is `0 x 0`, placed where it's swivelled furthest in. |
@@ -64,7 +66,7 @@ height. It's placed `at` its front, left, bottom corner, with every part shut. `
 | `load books: 20 kg at 400 200 900` | Something that may be there, placed by its centre. It's never relied on to hold the piece down. |
 | `drawer top: slides 350 to front` | Starts a drawer, which slides to `front`, `back`, `left` or `right`. |
 | `leaf flap: hinge at 0 0 480 swings down to left` | Starts a leaf, a lid or a door. Give any point on the hinge, and the way the leaf points from it when shut and when open. A top that flips over `swings right to up to left`. |
-| `load child: 15 kg at 400 -340 385 when open` | A load that's only on a part when it's open. Give its place with the part open. |
+| `load child: 15 kg at 400 -340 385 when open` | A load that's only on a part when it's open. Give its place with the part fully open. It swings with a door, meaning a leaf whose hinge is upright, and may be on it at any angle. On any other leaf, it's only there when that's fully open. |
 | `end` | Ends a drawer or a leaf. The boards, fittings and loads since its start move with it. |
 | `interlock: top, middle` | Only one of these parts can be open at a time. It comes after them. |
 | `ballast the plinth: dry sand 762 x 200 x 140 at 19 243 39` | The one empty space where ballast may go, and its material. It has to stay put, so it can't be in a drawer or on a leaf. Optional. |

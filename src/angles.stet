@@ -110,8 +110,7 @@ pub data Opening {
 
 // Of angles that tie, this takes the widest.
 pub fn worst_opening(part: Part, edge: Edge) -> Opening {
-  counted = part.open.filter(weight => moments.counts_against(weight, edge))
-  fully_open = Opening { degrees: none, counted }
+  fully_open = Opening { degrees: none, counted: moments.counted(part.open, edge) }
   sweep = part.sweep else return fully_open
   limit = least_when_open(part, edge) + tie_margin(sweep, edge)
   if moments.total(part.open, edge) <= limit { return fully_open }

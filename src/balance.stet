@@ -1,10 +1,11 @@
 // Balances every combination about every edge, and finds the worst.
+import ./angles
 import ./combinations { Combination }
 import ./footprint { Edge }
 import ./moments { exact_total }
 import ./piece { Newtons, Part, Piece, Weight }
 
-// The combination that tips most easily over one edge.
+// The combination that tips most easily over one edge, with each open leaf at its worst angle.
 pub data Tipping { edge: Edge, open: Combination, moment: i128, push: Newtons }
 
 // What opening a part adds to the moment.
@@ -76,7 +77,7 @@ fn weakest(piece: Piece, combinations: [Combination], edge: Edge) -> Tipping {
 
     shut = moments.total(part.shut, edge)
     all_shut += shut
-    changes.push(moments.total(part.open, edge) - shut)
+    changes.push(angles.least_when_open(part, edge) - shut)
   }
 
   var worst = 0, least = moment_when(combinations[0], all_shut, changes)

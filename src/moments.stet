@@ -40,8 +40,12 @@ pub spec fn exact_total(weights: [Weight], edge: Edge) -> Int {
 }
 
 // A load can't be relied on to hold the piece down, so it only counts where it overhangs.
-pub fn counts_against(weight: Weight, edge: Edge) -> Bool {
+fn counts_against(weight: Weight, edge: Edge) -> Bool {
   weight.kind != :load or lever(edge, weight.place) < 0
+}
+
+pub fn counted(weights: [Weight], edge: Edge) -> List<Weight> {
+  weights.filter(weight => counts_against(weight, edge))
 }
 
 pub fn total(weights: [Weight], edge: Edge) -> i128 {

@@ -1,11 +1,13 @@
 // Puts an assessment into words.
 import unicode
+import ./angles
 import ./assessment { Assessment }
 import ./balance { Tipping }
 import ./ballast
+import ./footprint { Edge }
 import ./geometry { Point }
 import ./moments
-import ./piece { Newtons, Piece, micrograms_per_gram }
+import ./piece { Newtons, Part, Piece, micrograms_per_gram }
 import ./sliding
 import ./wider_feet { Widened }
 
@@ -127,7 +129,16 @@ fn section(title: Str, lines: [Text]) -> Text {
 }
 
 fn open_parts(piece: Piece, tipping: Tipping) -> Text {
-  listed(tipping.open.map(number => piece.parts[number].name))
+  listed(tipping.open.map(number => open_part(piece.parts[number], tipping.edge)))
+}
+
+// A leaf that's worst part way gets its angle, to the nearest 15 degrees.
+fn open_part(part: Part, edge: Edge) -> Text {
+  sweep = part.sweep else return part.name
+  exact = angles.worst_opening(part, edge).degrees else return part.name
+  degrees = (exact / 15.0).round() * 15.0
+  if degrees == if sweep.is_half_turn { 180.0 } else { 90.0 } { return part.name }
+  if degrees == 0.0 { "{part.name} (ajar)" } else { "{part.name} ({degrees} degrees)" }
 }
 
 fn listed(names: [Text]) -> Text {

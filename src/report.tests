@@ -4,6 +4,9 @@ import ./model { Model, Pivot, gravity, slack, tie }
 import ./printed { Row, figures }
 import ./sketches { Movement, Sketch, random_sketch }
 
+// A door that's worst when it's barely ajar gains far less than a `tie` by opening.
+const slightest_gain = 1e-11
+
 fn is_rounded_down(shown: F64, exact: F64, within: F64 = slack) -> Bool {
   shown - within <= exact < shown + 0.1 + within
 }
@@ -32,7 +35,7 @@ fn check_row(slow: Model, row: Row, edge: Pivot) {
   parts = row.parts()
   expect slow.push_over(edge, parts) <= least + tie
   for part in parts {
-    expect slow.push_over(edge, parts.filter(other => other != part)) > least + tie
+    expect slow.push_over(edge, parts.filter(other => other != part)) > least + slightest_gain
   }
 
   // An angle that's within a hundredth of a degree of half way may be rounded either way.

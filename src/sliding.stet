@@ -1,11 +1,21 @@
 // Whether a growing push slides the piece along the floor before it tips it.
+import ./angles
 import ./balance { Tipping }
 import ./moments
 import ./piece { Newtons, Piece, Weight }
 
 // Returns what's in the piece as it tips, which leaves out the loads that would hold it down.
 pub fn weights_in(piece: Piece, tipping: Tipping) -> List<Weight> {
-  piece.weights_when(tipping.open).filter(weight => moments.counts_against(weight, tipping.edge))
+  var weights = moments.counted(piece.body, tipping.edge)
+  for number, part in piece.parts {
+    weights += if tipping.open.has(number) {
+      angles.worst_opening(part, tipping.edge).counted
+    } else {
+      moments.counted(part.shut, tipping.edge)
+    }
+  }
+
+  weights
 }
 
 // Returns the push that starts this arrangement sliding, rounded down.
