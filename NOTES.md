@@ -44,8 +44,6 @@ None.
   floor when it's fully open or half way through a half turn. It points the way that its boards'
   centre of weight lies furthest from the hinge's line.
 - If a part opens through several boards, the error names the first in the description.
-- A half turn that passes through a level position, such as a door that folds right back, is
-  refused. It sticks out furthest half way, so the builder is told to check each half of the swing.
 - A line with a control character other than a tab is refused, even in a comment.
 - Feet that are all in one line are refused.
 - Numbers are refused beyond 10,000 mm, 10,000 N, 25,000 kg/m3, friction of 2, or 10,000 kg for the

@@ -65,15 +65,11 @@ height. It's placed `at` its front, left, bottom corner, with every part shut. `
 | `fitting runners: 2.4 kg at 400 225 480` | Something that's always there, placed by its centre. |
 | `load books: 20 kg at 400 200 900` | Something that may be there, placed by its centre. It's never relied on to hold the piece down. |
 | `drawer top: slides 350 to front` | Starts a drawer, which slides to `front`, `back`, `left` or `right`. |
-| `leaf flap: hinge at 0 0 480 swings down to left` | Starts a leaf, a lid or a door. Give any point on the hinge, and the way the leaf points from it when shut and when open. A top that flips over `swings right to up to left`. |
+| `leaf flap: hinge at 0 0 480 swings down to left` | Starts a leaf, a lid or a door. Give any point on the hinge, and the way the leaf points from it when shut and when open. A top that flips over `swings right to up to left`, and a door that folds right back `swings right to front to left`. |
 | `load child: 15 kg at 400 -340 385 when open` | A load that's only on a part when it's open. Give its place with the part fully open. It swings with a door, meaning a leaf whose hinge is upright, and may be on it at any angle. On any other leaf, it's only there when that's fully open. |
 | `end` | Ends a drawer or a leaf. The boards, fittings and loads since its start move with it. |
 | `interlock: top, middle` | Only one of these parts can be open at a time. It comes after them. |
 | `ballast the plinth: dry sand 762 x 200 x 140 at 19 243 39` | The one empty space where ballast may go, and its material. It has to stay put, so it can't be in a drawer or on a leaf. Optional. |
-
-A door that folds right back takes two runs: one from shut to half open, and one from half open to
-folded back. With several such doors, try every mix of their halves. The piece has to pass every
-run, so build any remedy into all of them.
 
 ## How sure it is
 

@@ -169,28 +169,13 @@ test "of all the quarter turns about its hinge, a leaf takes just those that sta
   }
 }
 
-test "a door's half turn is refused, since its worst position would go unchecked" {
-  expect refusal_of(flap("right to front to left"))
-    == "5: this leaf sticks out furthest half way; check the piece twice, with swings right to front, and then placed half open with swings front to left"
-}
-
-test "the swings that a refusal suggests take a leaf half way, and then to where it really stops" {
-  (from, toward) = (each(Direction.all), each(Direction.all.filter(way => way.is_level())))
+test "a leaf takes any half turn that starts its way" {
+  (from, toward) = (each(Direction.all), each(Direction.all))
   if from.alignment(toward) != 0 { return }
   last =
     Direction.all.first_where(way => way.alignment(from) == -1) else panic("it has an opposite")
-  advice = refusal_of(leaf(from, toward, 0, "{from.name} to {toward.name} to {last.name}"))
-
-  // The leaf is placed afresh for each swing, where the one before left it.
-  var reached: List<Direction> = [from]
-  for swings in advice.split_text("swings ").list()[1..] {
-    words = swings.cut(',').0
-    stop = Direction.from_name(words.cut_last(' ').1 else "") else panic("a swing ends somewhere")
-    expect refusal_of(leaf(reached[reached.size - 1], stop, 0, words)) == "accepted"
-    reached.push(stop)
-  }
-
-  expect reached == [from, toward, last]
+  expect refusal_of(leaf(from, toward, 0, "{from.name} to {toward.name} to {last.name}"))
+    == "accepted"
 }
 
 test "friction has a default, a range and one line" {
@@ -335,7 +320,7 @@ fn random_mover(shut: [Cube], edit rng: random.Rng) -> Mover {
   if kind == 0 and from.is_level() {
     stops = shut.map(((x, y, z)) => (x + 3 * from.x, y + 3 * from.y, z))
     Mover { line: "drawer it: slides 3 to {from.name}", stops }
-  } else if kind <= 1 or toward.is_level() {
+  } else if kind <= 1 {
     Mover { line: start, stops: half_way }
   } else {
     Mover { line: "{start} to {last.name}", stops: half_way + turned(half_way, from, toward) }

@@ -279,6 +279,118 @@ test "a stand fails when its door is worst part way open" with scenarios {
   })
 }
 
+const cupboard = """
+  piece: Cupboard
+  push: 45 N
+  material pine: 510 kg/m3
+  material dry sand: 1550 kg/m3
+  foot: 600 x 450 at 0 0
+  board left side: pine 19 x 450 x 800 at 0 0 0
+  board right side: pine 19 x 450 x 800 at 581 0 0
+  board top: pine 600 x 450 x 19 at 0 0 800
+  board base: pine 562 x 431 x 19 at 19 0 100
+  board back: pine 562 x 19 x 800 at 19 431 0
+  leaf door: hinge at 0 0 100 swings right to front to left
+    board door: pine 300 x 19 x 700 at 0 -19 100
+    load child: 12 kg at -270 20 600 when open
+  end
+  ballast the plinth: dry sand 562 x 400 x 95 at 19 19 5
+  """
+
+test "a door that folds right back is checked in one run" with scenarios {
+  expected = """
+    Cupboard
+    FAILS: it doesn't resist a push of 45 N at 819 mm above the floor.
+    It weighs 18.3 kg empty. Checked 2 combinations of open and shut parts.
+
+    Footprint outline
+      Edge   From        To          Tips with  Open
+      front  (0, 0)      (600, 0)       12.3 N  door (90 degrees)
+      right  (600, 0)    (600, 450)     69.5 N  nothing
+      back   (600, 450)  (0, 450)       43.6 N  door
+      left   (0, 450)    (0, 0)         15.9 N  door
+
+    Worst arrangement
+      Open: door (90 degrees)
+      Overhanging loads: child
+      It tips to the front with a push of 12.3 N (1.2 kg on a luggage scale).
+      It tips first. Sliding takes 118.9 N, with friction of 0.40.
+
+    To pass with ballast
+      Fix 12.6 kg of dry sand in the plinth, spread evenly, 37 mm deep.
+      The space holds 33.1 kg. It then takes 45.3 N to tip, to the front.
+
+    To pass with wider feet
+      Extend the feet 91 mm to the front, 7 mm to the back, 81 mm to the left.
+      The outline becomes (-81, -91), (600, -91), (600, 457), (-81, 457).
+      It then takes 45.2 N to tip, to the back.
+
+    """
+  with_tool(() => {
+    expect run_command("-", input: cupboard) == CommandResult { exit_code: 1, stdout: expected }
+    expect run_command("-", input: cupboard.replace("to front to", "to back to"))
+      == refused(`-: "door" would open through the board "left side"`)
+  })
+}
+
+test "each leaf has its own worst angle, and a door may be worst when it's barely ajar"
+    with scenarios {
+  text = """
+    piece: Sideboard
+    push: 45 N
+    material jarrah: 820 kg/m3
+    foot: 500 x 500 at 50 0
+    board left side: jarrah 30 x 500 x 680 at 0 0 20
+    board right side: jarrah 30 x 500 x 680 at 570 0 20
+    board plinth: jarrah 500 x 500 x 20 at 50 0 0
+    board base: jarrah 540 x 500 x 20 at 30 0 20
+    board back: jarrah 540 x 30 x 660 at 30 470 40
+    board top: jarrah 600 x 500 x 40 at 0 0 700
+    leaf door: hinge at 0 0 40 swings right to front
+      board door: jarrah 600 x 19 x 450 at 0 -19 40
+      load child: 8 kg at -40 -590 400 when open
+    end
+    drawer cutlery: slides 400 to front
+      board tray: jarrah 530 x 450 x 12 at 35 0 520
+      load knives: 3 kg at 300 225 560
+    end
+    leaf flap: hinge at 619 0 700 swings down to right to up
+      board flap: jarrah 19 x 500 x 300 at 600 0 400
+    end
+    interlock: door, cutlery
+    """
+  expected = """
+    Sideboard
+    PASSES: it resists a push of 45 N at 1000 mm above the floor.
+    It weighs 52.7 kg empty. Checked 6 combinations of open and shut parts.
+
+    Footprint outline
+      Edge   From        To          Tips with  Open
+      front  (50, 0)     (550, 0)       79.8 N  door
+      right  (550, 0)    (550, 500)    115.4 N  door (ajar), flap (90 degrees)
+      back   (550, 500)  (50, 500)     120.4 N  nothing
+      left   (50, 500)   (50, 0)       116.5 N  door
+
+    Worst arrangement
+      Open: door
+      Overhanging loads: child
+      It tips to the front with a push of 79.8 N (8.1 kg on a luggage scale).
+      It tips first. Sliding takes 238.3 N, with friction of 0.40.
+
+    """
+  with_tool(() => {
+    expect run_command("-", input: text) == CommandResult { stdout: expected }
+  })
+}
+
+// The child would overhang by more with the flap part way up, but is only on it when it's level.
+test "nobody sits on a falling flap" with scenarios {
+  text = play_table.utf8_lossy().replace("300 499 when open", "300 800 when open")
+  with_tool(() => {
+    expect run_command("-", input: text) == run_command("-", input: play_table)
+  })
+}
+
 test "damaged input is reported on or refused" (is_chest: Bool, position: u16, new_byte: u8?) {
   var input = if is_chest { copy chest } else { copy play_table }
   index = Int(position) % input.size

@@ -176,11 +176,11 @@ fn Sketch.add_drawer(edit self, name: Str, edit rng: random.Rng) {
   @add_extras(drawer, spot(300, 200, 650), 200, edit rng)
 }
 
-// Draws any of the 24 quarter turns of flaps, doors and lids, or of the 8 half turns.
+// Draws any of the 24 quarter turns of flaps, doors and lids, or of the 24 half turns.
 fn Sketch.add_leaf(edit self, name: Str, edit rng: random.Rng) {
   from = one_of(Way.all, edit rng)
   toward = one_of(Way.all.filter(each => each.unit().dot(from.unit()) == 0.0), edit rng)
-  is_half_turn = toward.z != 0 and rng.below(2) == 0
+  is_half_turn = rng.below(2) == 0
   hinge = spot(350 * rng.below(3), 250 * rng.below(3), 1120)
   steps = "{from.name} to {toward.name}" + if is_half_turn { " to {from.opposite}" } else { "" }
   @text += "leaf {name}: hinge at {hinge.words()} swings {steps}\n"
@@ -248,5 +248,5 @@ test "the sketches have every swing, and interlocks that overlap" {
     }
   }
 
-  expect swings.size == 24 + 8 and overlapping >= 20
+  expect swings.size == 24 + 24 and overlapping >= 20
 }

@@ -110,14 +110,5 @@ fn half_turn(turn: Swing, last: Direction) -> Motion {
     fail Mistake { message: "a half turn must end opposite to where it starts" }
   }
 
-  // Only the ends of a swing are checked, so this one could pass and still tip as it's opened.
-  if turn.toward.is_level() {
-    first = "with swings {turn.from.name} to {turn.toward.name}"
-    second = "placed half open with swings {turn.toward.name} to {last.name}"
-    fail Mistake {
-      message: "this leaf sticks out furthest half way; check the piece twice, {first}, and then {second}",
-    }
-  }
-
   :half_turn(turn)
 }
