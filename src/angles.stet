@@ -5,15 +5,17 @@
 // in the triangle between its ends and the corner where their tangents meet, and the moment is
 // never lower inside a triangle than at its corners. So the search halves every arc that could be
 // worse than what it has found, until the corner is all but on the arc.
+import ./arcs { at_corner, exact_corner, least_of_steps }
 import ./footprint { Edge }
 import ./geometry { Block, Direction, Swing }
 import ./moments
 import ./piece { Part, Sweep, Weight }
+import ./turning
 
 // Angles are counted in steps from shut. Step n is the angle whose half has a tangent of
 // n / (half_turn - n), so that its sine and cosine are exact fractions.
-const half_turn = 1_048_576
-const quarter_turn = 524_288
+pub const half_turn = 1_048_576
+pub const quarter_turn = 524_288
 
 type Step = Int where 0 <= it <= half_turn
 
@@ -30,7 +32,9 @@ fn inward(edge: Edge, direction: Direction) -> Int {
 }
 
 // As a place swings, its lever changes by these multiples of the cosine's and the sine's changes.
-fn swing_of_lever(sweep: Sweep, edge: Edge, place: Block) -> (Int, Int) {
+fn lever_gains(sweep: Sweep, edge: Edge, place: Block) -> (Int, Int) {
+  claim result == turning.lever_gains(place, sweep.swing, edge)
+
   Swing { hinge, from, toward } = sweep.swing
   along = place.low.distance_past(hinge, from) + place.high.distance_past(hinge, from)
   across = place.low.distance_past(hinge, toward) + place.high.distance_past(hinge, toward)
@@ -42,8 +46,11 @@ fn swing_of_lever(sweep: Sweep, edge: Edge, place: Block) -> (Int, Int) {
 
 // Returns a swung place's lever, times the corner's scale.
 fn lever_at(sweep: Sweep, edge: Edge, place: Block, a: Step, b: Step) -> i128 {
+  claim result == turning.turned_lever(place, sweep.swing, edge, exact_corner(a, b))
+
+  proof turning.lever_is_linear(place, sweep.swing, edge, exact_corner(a, b))
   (cosine, sine, scale) = corner(a, b)
-  (per_cosine, per_sine) = swing_of_lever(sweep, edge, place)
+  (per_cosine, per_sine) = lever_gains(sweep, edge, place)
   i128(moments.lever(edge, place)) * scale
     + i128(per_cosine) * (cosine - scale)
     + i128(per_sine) * sine
@@ -51,8 +58,13 @@ fn lever_at(sweep: Sweep, edge: Edge, place: Block, a: Step, b: Step) -> i128 {
 
 // Returns the leaf's moment at a corner, rounded down. A load counts if it overhangs there.
 fn moment_at(sweep: Sweep, edge: Edge, a: Step, b: Step) -> i128 {
+  claim if exact_corner(a, b).scale > 0 { result == at_corner(sweep, edge, a, b) }
+
   var sum: i128 = 0
-  for weight in sweep.weights {
+  for at, weight in sweep.weights {
+    invariant sum
+      == turning.turned_total(sweep.weights[..at], sweep.swing, edge, exact_corner(a, b))
+
     lever = lever_at(sweep, edge, weight.place, a, b)
     if weight.kind != :load or lever < 0 { sum += weight.micrograms * lever }
   }
@@ -62,6 +74,13 @@ fn moment_at(sweep: Sweep, edge: Edge, a: Step, b: Step) -> i128 {
 
 // Returns the least moment over an arc of up to a quarter turn, or `known` if that's less.
 fn least_over(sweep: Sweep, edge: Edge, from: Step, to: Step, known: i128) -> i128 {
+  proved require arcs.is_arc(from, to)
+  claim result == min(known, least_of_steps(sweep, edge, from, to))
+
+  proof arcs.scale_is_positive(from, from)
+  proof arcs.scale_is_positive(from, to)
+  proof arcs.scale_is_positive(to, to)
+  proof arcs.triangle_covers_steps(sweep, edge, from, to)
   least = min(known, min(moment_at(sweep, edge, from, from), moment_at(sweep, edge, to, to)))
   outside = moment_at(sweep, edge, from, to)
   if outside >= least { return least }
@@ -73,6 +92,8 @@ fn least_over(sweep: Sweep, edge: Edge, from: Step, to: Step, known: i128) -> i1
 
 // Returns the least moment that a part has while it's open, at any angle.
 pub fn least_when_open(part: Part, edge: Edge) -> i128 {
+  claim result == arcs.exact_least(part, edge)
+
   fully_open = moments.total(part.open, edge)
   sweep = part.sweep else return fully_open
   least = least_over(sweep, edge, 0, quarter_turn, fully_open)
@@ -95,7 +116,7 @@ fn widest_within(sweep: Sweep, edge: Edge, from: Step, to: Step, limit: i128) ->
 fn tie_margin(sweep: Sweep, edge: Edge) -> i128 {
   var swing: i128 = 0
   for weight in sweep.weights {
-    (per_cosine, per_sine) = swing_of_lever(sweep, edge, weight.place)
+    (per_cosine, per_sine) = lever_gains(sweep, edge, weight.place)
     swing += i128(weight.micrograms) * (per_cosine.abs() + per_sine.abs())
   }
 

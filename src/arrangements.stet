@@ -1,12 +1,16 @@
 // What it means for a piece not to tip, however it's left. None of this runs.
 //
-// The code takes two short cuts: it adds up what opening each part changes, and it counts just the
-// loads that overhang. These definitions take neither, and the lemmas show that both are safe.
+// The code takes three short cuts: it adds up what opening each part changes, it counts just the
+// loads that overhang, and it stands each leaf at one angle. These definitions take none of them,
+// and the lemmas show that all are safe.
+import ./arcs
 import ./balance { all_withstand, exact_change, holding }
 import ./combinations { Combination, is_allowed }
 import ./footprint { Edge }
+import ./geometry { Swing }
 import ./moments { exact_lever, exact_total, withstands }
-import ./piece { Newtons, Part, Piece, Weight, contents }
+import ./piece { Newtons, Part, Piece, Weight }
+import ./turning { Angle, is_in_swing, turned_lever, turned_total }
 
 // The moment of these weights about an edge, without the loads at the positions in `taken_off`.
 pub spec fn moment_without(weights: [Weight], taken_off: [Int], edge: Edge) -> Int {
@@ -14,6 +18,59 @@ pub spec fn moment_without(weights: [Weight], taken_off: [Int], edge: Edge) -> I
   is_off = last.kind == :load and taken_off.has(weights.size - 1)
   moment_without(weights[..weights.size - 1], taken_off, edge)
     + if is_off { 0 } else { last.micrograms * exact_lever(edge, last.place) }
+}
+
+// The same, for a leaf's weights at an angle, and times that angle's scale.
+spec fn turned_without(
+  weights: [Weight],
+  taken_off: [Int],
+  swing: Swing,
+  edge: Edge,
+  angle: Angle,
+) -> Int {
+  last = weights.last() else return 0
+  is_off = last.kind == :load and taken_off.has(weights.size - 1)
+  turned_without(weights[..weights.size - 1], taken_off, swing, edge, angle)
+    + if is_off {
+      0
+    } else {
+      last.micrograms * turned_lever(last.place, swing, edge, angle)
+    }
+}
+
+// How one part is left. If it's open, it's fully open unless it's a leaf with this angle in its
+// swing.
+pub spec data Setting { angle: Angle?, taken_off: List<Int> }
+
+// The loads that are taken off the body, and a setting for each part.
+pub spec data Settings { taken_off: List<Int>, parts: List<Setting> }
+
+spec fn setting_of(settings: Settings, number: Int) -> Setting {
+  settings.parts.get(number) else Setting { angle: none, taken_off: [] }
+}
+
+// A leaf's moment is rounded down, which can only make the piece easier to tip.
+spec fn part_moment(part: Part, is_open: Bool, setting: Setting, edge: Edge) -> Int {
+  if not is_open { return moment_without(part.shut, setting.taken_off, edge) }
+  if part.sweep is some(sweep) and setting.angle is some(angle) and is_in_swing(angle, sweep) {
+    return turned_without(sweep.weights, setting.taken_off, sweep.swing, edge, angle)
+      .floor_div(angle.scale)
+  }
+
+  moment_without(part.open, setting.taken_off, edge)
+}
+
+// The moment of all that's in a piece, when just these parts are open.
+pub spec fn moment_of(
+  body: [Weight],
+  parts: [Part],
+  open: [Int],
+  settings: Settings,
+  edge: Edge,
+) -> Int {
+  last = parts.last() else return moment_without(body, settings.taken_off, edge)
+  moment_of(body, parts[..parts.size - 1], open, settings, edge)
+    + part_moment(last, open.has(parts.size - 1), setting_of(settings, parts.size - 1), edge)
 }
 
 pub spec fn can_be_open(open: [Int], parts: [Part]) -> Bool {
@@ -27,7 +84,7 @@ pub spec fn is_complete(listed: [Combination], parts: [Part]) -> Bool {
 }
 
 // A push of so many tenths of a newton doesn't tip the piece over any of the edges, whichever parts
-// the interlocks let open, and whichever loads are taken off.
+// the interlocks let open, at whatever angles, and whichever loads are taken off.
 pub spec fn never_tips(
   body: [Weight],
   parts: [Part],
@@ -37,9 +94,9 @@ pub spec fn never_tips(
 ) -> Bool {
   every edge in edges {
     every open: Combination {
-      every taken_off: List<Int> {
+      every settings: Settings {
         if can_be_open(open, parts) {
-          moment = moment_without(contents(body, parts, open), taken_off, edge)
+          moment = moment_of(body, parts, open, settings, edge)
           withstands(moment, edge, tenths, height)
         }
       }
@@ -63,19 +120,19 @@ pub proof fn check_is_enough(piece: Piece, listed: [Combination], edges: [Edge],
   if not all_withstand(body, parts, listed, edges, tenths, height) { return }
   prove every edge in edges {
     every open: Combination {
-      every taken_off: List<Int> {
+      every settings: Settings {
         if can_be_open(open, parts) {
-          moment = moment_without(contents(body, parts, open), taken_off, edge)
+          moment = moment_of(body, parts, open, settings, edge)
           withstands(moment, edge, tenths, height)
         }
       }
     }
   } by {
     changes_add_up(body, parts, open, edge)
-    no_load_is_relied_on(contents(body, parts, open), taken_off, edge)
+    no_settings_are_worse(body, parts, open, settings, edge)
     moments.withstands_less(
       holding(body, parts, open, edge),
-      moment_without(contents(body, parts, open), taken_off, edge),
+      moment_of(body, parts, open, settings, edge),
       edge,
       tenths,
       tenths,
@@ -89,20 +146,80 @@ proof fn no_load_is_relied_on(weights: [Weight], taken_off: [Int], edge: Edge) {
   claim exact_total(weights, edge) <= moment_without(weights, taken_off, edge)
 }
 
+proof fn no_turned_load_is_relied_on(
+  weights: [Weight],
+  taken_off: [Int],
+  swing: Swing,
+  edge: Edge,
+  angle: Angle,
+) {
+  claim turned_total(weights, swing, edge, angle)
+    <= turned_without(weights, taken_off, swing, edge, angle)
+}
+
+proof fn no_setting_is_worse(part: Part, setting: Setting, edge: Edge) {
+  claim exact_total(part.shut, edge) <= part_moment(part, false, setting, edge)
+  claim arcs.exact_least(part, edge) <= part_moment(part, true, setting, edge)
+
+  no_load_is_relied_on(part.shut, setting.taken_off, edge)
+  no_load_is_relied_on(part.open, setting.taken_off, edge)
+  angle = setting.angle else Angle { cosine: 1, sine: 0, scale: 1 }
+  arcs.least_is_never_high(part, edge, angle)
+  if part.sweep is some(sweep) and is_in_swing(angle, sweep) {
+    no_turned_load_is_relied_on(sweep.weights, setting.taken_off, sweep.swing, edge, angle)
+    rounding_keeps_order(
+      turned_total(sweep.weights, sweep.swing, edge, angle),
+      turned_without(sweep.weights, setting.taken_off, sweep.swing, edge, angle),
+      angle.scale,
+    )
+  }
+}
+
+proof fn rounding_keeps_order(small: Int, large: Int, scale: Int) {
+  require small <= large and scale > 0
+  claim small.floor_div(scale) <= large.floor_div(scale)
+}
+
+// The moment with these parts open, each at its worst, and with just the loads that overhang.
+spec fn at_worst(body: [Weight], parts: [Part], open: [Int], edge: Edge) -> Int {
+  last = parts.last() else return exact_total(body, edge)
+  at_worst(body, parts[..parts.size - 1], open, edge)
+    + if open.has(parts.size - 1) {
+      arcs.exact_least(last, edge)
+    } else {
+      exact_total(last.shut, edge)
+    }
+}
+
+proof fn no_settings_are_worse(
+  body: [Weight],
+  parts: [Part],
+  open: [Int],
+  settings: Settings,
+  edge: Edge,
+) {
+  claim at_worst(body, parts, open, edge) <= moment_of(body, parts, open, settings, edge)
+  decreases parts.size
+
+  last = parts.last() else return no_load_is_relied_on(body, settings.taken_off, edge)
+  no_settings_are_worse(body, parts[..parts.size - 1], open, settings, edge)
+  no_setting_is_worse(last, setting_of(settings, parts.size - 1), edge)
+}
+
 // Adding each open part's change to the shut piece gives the moment of what's really there.
 proof fn changes_add_up(body: [Weight], parts: [Part], open: [Int], edge: Edge) {
   require every j in 0..open.size {
     0 <= open[j] < parts.size and every i in 0..j { open[i] < open[j] }
   }
 
-  claim holding(body, parts, open, edge) == exact_total(contents(body, parts, open), edge)
+  claim holding(body, parts, open, edge) == at_worst(body, parts, open, edge)
   decreases parts.size
 
   if parts.size > 0 {
     last = parts.size - 1
     earlier = if open.last() == last { open[..open.size - 1] } else { open }
     changes_add_up(body, parts[..last], earlier, edge)
-    same_contents(body, parts[..last], earlier, open)
+    same_at_worst(body, parts[..last], earlier, open, edge)
     sum_same(
       earlier,
       number => exact_change(parts, number, edge),
@@ -111,7 +228,7 @@ proof fn changes_add_up(body: [Weight], parts: [Part], open: [Int], edge: Edge) 
   }
 }
 
-proof fn same_contents(body: [Weight], parts: [Part], a: [Int], b: [Int]) {
+proof fn same_at_worst(body: [Weight], parts: [Part], a: [Int], b: [Int], edge: Edge) {
   require every number in 0..parts.size { a.has(number) == b.has(number) }
-  claim contents(body, parts, a) == contents(body, parts, b)
+  claim at_worst(body, parts, a, edge) == at_worst(body, parts, b, edge)
 }

@@ -1,5 +1,6 @@
 // Balances every combination about every edge, and finds the worst.
 import ./angles
+import ./arcs
 import ./combinations { Combination }
 import ./footprint { Edge }
 import ./moments { exact_total }
@@ -8,10 +9,10 @@ import ./piece { Newtons, Part, Piece, Weight }
 // The combination that tips most easily over one edge, with each open leaf at its worst angle.
 pub data Tipping { edge: Edge, open: Combination, moment: i128, push: Newtons }
 
-// What opening a part adds to the moment.
+// What opening a part adds to the moment, with a leaf at its worst angle.
 pub spec fn exact_change(parts: [Part], number: Int, edge: Edge) -> Int {
   part = parts.get(number) else return 0
-  exact_total(part.open, edge) - exact_total(part.shut, edge)
+  arcs.exact_least(part, edge) - exact_total(part.shut, edge)
 }
 
 // The moment that holds the piece down when just these parts are open.

@@ -66,26 +66,9 @@ pub fn Part.new(name: Str, motion: Motion, shut: [Weight], when_open: [Weight] =
   }
 }
 
-// All that's in a piece when just these parts are open.
-pub spec fn contents(body: [Weight], parts: [Part], open: [Int]) -> [Weight] {
-  last = parts.last() else return body
-  contents(body, parts[..parts.size - 1], open)
-    + if open.has(parts.size - 1) { last.open } else { last.shut }
-}
-
-pub fn Piece.weights_when(self, open: [Int]) -> List<Weight> {
-  claim result == contents(@body, @parts, open)
-
-  var weights = copy @body
-  for number, part in @parts {
-    weights.extend(if open.has(number) { part.open } else { part.shut })
-  }
-
-  weights
-}
-
 pub fn Piece.empty_micrograms(self) -> Int {
-  @weights_when([]).filter(weight => weight.kind != :load).sum(weight => weight.micrograms)
+  weights = @body + @parts.flat_map(part => part.shut)
+  weights.filter(weight => weight.kind != :load).sum(weight => weight.micrograms)
 }
 
 // Where ballast may go, and what it would be made of. The density is in kg/m3.

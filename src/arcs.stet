@@ -1,0 +1,219 @@
+// What the search for a leaf's worst angle works out, and why that's its least moment at any angle.
+// None of this runs.
+import ./angles { half_turn, quarter_turn }
+import ./footprint { Edge }
+import ./moments { exact_total }
+import ./piece { Part, Sweep }
+import ./turning { Angle, Mix, is_in_swing, is_within_allowance, turned_moment }
+
+pub spec fn exact_corner(a: Int, b: Int) -> Angle {
+  (rest_a, rest_b) = (half_turn - a, half_turn - b)
+  Angle {
+    cosine: rest_a * rest_b - a * b,
+    sine: a * rest_b + b * rest_a,
+    scale: rest_a * rest_b + a * b,
+  }
+}
+
+// The steps are in order, and in the same quarter of a turn.
+pub spec fn is_arc(from: Int, to: Int) -> Bool {
+  0 <= from < to <= quarter_turn or quarter_turn <= from < to <= half_turn
+}
+
+pub spec fn at_corner(sweep: Sweep, edge: Edge, a: Int, b: Int) -> Int {
+  opaque
+  turned_moment(sweep, edge, exact_corner(a, b))
+}
+
+// The least moment at the three corners of an arc's triangle.
+pub spec fn least_of_triangle(sweep: Sweep, edge: Edge, from: Int, to: Int) -> Int {
+  min(
+    min(at_corner(sweep, edge, from, from), at_corner(sweep, edge, to, to)),
+    at_corner(sweep, edge, from, to),
+  )
+}
+
+// The least moment of the triangles over each single step of an arc.
+pub spec fn least_of_steps(sweep: Sweep, edge: Edge, from: Int, to: Int) -> Int {
+  claim result <= at_corner(sweep, edge, from, from) and result <= at_corner(sweep, edge, to, to)
+  decreases to - from
+
+  if to - from <= 1 { return least_of_triangle(sweep, edge, from, to) }
+  middle = (from + to) / 2
+  min(least_of_steps(sweep, edge, from, middle), least_of_steps(sweep, edge, middle, to))
+}
+
+// The moment that's counted for an open part. The next two lemmas say what it means.
+pub spec fn exact_least(part: Part, edge: Edge) -> Int {
+  opaque
+  sweep = part.sweep else return exact_total(part.open, edge)
+  least = min(exact_total(part.open, edge), least_of_steps(sweep, edge, 0, quarter_turn))
+  if not sweep.is_half_turn { return least }
+  min(least, least_of_steps(sweep, edge, quarter_turn, half_turn))
+}
+
+// It's never too high, whether the part is fully open or at any angle of its swing.
+pub proof fn least_is_never_high(part: Part, edge: Edge, angle: Angle) {
+  claim exact_least(part, edge) <= exact_total(part.open, edge)
+  claim if part.sweep is some(sweep) and is_in_swing(angle, sweep) {
+    exact_least(part, edge) <= turned_moment(sweep, edge, angle)
+  }
+
+  sweep = part.sweep else return
+  if not is_in_swing(angle, sweep) { return }
+  prove -angle.scale <= angle.cosine <= angle.scale and angle.sine <= angle.scale
+  if angle.cosine >= 0 and angle.sine + angle.scale > 0 {
+    steps_cover_angle(sweep, edge, 0, quarter_turn, angle)
+  } else {
+    steps_cover_angle(sweep, edge, quarter_turn, half_turn, angle)
+  }
+}
+
+// It's the part's moment when fully open, or at some angle, give or take the allowance.
+pub proof fn least_is_reached(part: Part, edge: Edge) {
+  claim exact_least(part, edge) == exact_total(part.open, edge)
+    or (part.sweep is some(sweep) and is_reached(exact_least(part, edge), sweep, edge))
+
+  sweep = part.sweep else return
+  steps_are_reached(sweep, edge, 0, quarter_turn)
+  if sweep.is_half_turn { steps_are_reached(sweep, edge, quarter_turn, half_turn) }
+}
+
+pub spec fn is_reached(moment: Int, sweep: Sweep, edge: Edge) -> Bool {
+  any angle: Angle {
+    (is_in_swing(angle, sweep) or is_within_allowance(angle, sweep))
+      and moment == turned_moment(sweep, edge, angle)
+  }
+}
+
+proof fn steps_are_reached(sweep: Sweep, edge: Edge, from: Int, to: Int) {
+  require is_arc(from, to) and (sweep.is_half_turn or to <= quarter_turn)
+  claim is_reached(least_of_steps(sweep, edge, from, to), sweep, edge)
+  decreases to - from
+
+  if to - from > 1 {
+    steps_are_reached(sweep, edge, from, (from + to) / 2)
+    steps_are_reached(sweep, edge, (from + to) / 2, to)
+  } else {
+    corner_is_reached(sweep, edge, from, from)
+    corner_is_reached(sweep, edge, from, to)
+    corner_is_reached(sweep, edge, to, to)
+  }
+}
+
+proof fn corner_is_reached(sweep: Sweep, edge: Edge, a: Int, b: Int) {
+  require 0 <= a <= b <= half_turn and b <= a + 1 and (sweep.is_half_turn or b <= quarter_turn)
+  claim is_reached(at_corner(sweep, edge, a, b), sweep, edge)
+
+  prove if a == b { is_in_swing(exact_corner(a, a), sweep) }
+  prove if a < b { is_within_allowance(exact_corner(a, a + 1), sweep) }
+  prove at_corner(sweep, edge, a, b) == turned_moment(sweep, edge, exact_corner(a, b))
+}
+
+// An arc's triangle has those of its steps inside it, which lets the search skip them.
+pub proof fn triangle_covers_steps(sweep: Sweep, edge: Edge, from: Int, to: Int) {
+  require is_arc(from, to)
+  claim least_of_triangle(sweep, edge, from, to) <= least_of_steps(sweep, edge, from, to)
+  decreases to - from
+
+  if to - from <= 1 { return }
+  middle = (from + to) / 2
+  triangle_covers_corner(sweep, edge, from, to, from, middle)
+  triangle_covers_corner(sweep, edge, from, to, middle, middle)
+  triangle_covers_corner(sweep, edge, from, to, middle, to)
+  triangle_covers_steps(sweep, edge, from, middle)
+  triangle_covers_steps(sweep, edge, middle, to)
+}
+
+proof fn triangle_covers_corner(sweep: Sweep, edge: Edge, from: Int, to: Int, a: Int, b: Int) {
+  require is_arc(from, to) and from <= a <= b <= to
+  claim least_of_triangle(sweep, edge, from, to) <= at_corner(sweep, edge, a, b)
+
+  scale_is_positive(a, b)
+  triangle_covers(
+    sweep,
+    edge,
+    from,
+    to,
+    exact_corner(a, b),
+    (to - a) * (to - b),
+    (to - a) * (b - from) + (a - from) * (to - b),
+    (a - from) * (b - from),
+    (to - from) * (to - from),
+  )
+}
+
+// The angle is at step `position(angle) / span(angle)`, which needn't be a whole number.
+spec fn position(angle: Angle) -> Int { half_turn * (angle.scale + angle.sine - angle.cosine) }
+spec fn span(angle: Angle) -> Int { 2 * (angle.scale + angle.sine) }
+
+proof fn steps_cover_angle(sweep: Sweep, edge: Edge, from: Int, to: Int, angle: Angle) {
+  require is_arc(from, to) and is_in_swing(angle, sweep)
+  require from * span(angle) <= position(angle) <= to * span(angle)
+  claim least_of_steps(sweep, edge, from, to) <= turned_moment(sweep, edge, angle)
+  decreases to - from
+
+  middle = (from + to) / 2
+  if to - from <= 1 {
+    (before, after) = (position(angle) - from * span(angle), to * span(angle) - position(angle))
+    triangle_covers(
+      sweep,
+      edge,
+      from,
+      to,
+      angle,
+      after * after,
+      2 * before * after,
+      before * before,
+      2 * half_turn * half_turn * span(angle),
+    )
+  } else if position(angle) <= middle * span(angle) {
+    steps_cover_angle(sweep, edge, from, middle, angle)
+  } else {
+    steps_cover_angle(sweep, edge, middle, to, angle)
+  }
+}
+
+spec fn triangle(from: Int, to: Int, of_a: Int, of_b: Int, of_c: Int, whole: Int) -> Mix {
+  Mix {
+    a: exact_corner(from, from),
+    b: exact_corner(from, to),
+    c: exact_corner(to, to),
+    of_a,
+    of_b,
+    of_c,
+    whole,
+  }
+}
+
+proof fn triangle_covers(
+  sweep: Sweep,
+  edge: Edge,
+  from: Int,
+  to: Int,
+  angle: Angle,
+  of_a: Int,
+  of_b: Int,
+  of_c: Int,
+  whole: Int,
+) {
+  require is_arc(from, to) and angle.scale > 0
+  require turning.is_mix(angle, triangle(from, to, of_a, of_b, of_c, whole))
+  claim least_of_triangle(sweep, edge, from, to) <= turned_moment(sweep, edge, angle)
+
+  scale_is_positive(from, from)
+  scale_is_positive(from, to)
+  scale_is_positive(to, to)
+  turning.least_at_a_corner(
+    sweep,
+    edge,
+    angle,
+    triangle(from, to, of_a, of_b, of_c, whole),
+    least_of_triangle(sweep, edge, from, to),
+  )
+}
+
+pub proof fn scale_is_positive(a: Int, b: Int) {
+  require 0 <= a <= b <= half_turn and b - a <= quarter_turn
+  claim exact_corner(a, b).scale > 0
+}
