@@ -77,9 +77,6 @@ fn least_over(sweep: Sweep, edge: Edge, from: Step, to: Step, known: i128) -> i1
   proved require arcs.is_arc(from, to)
   claim result == min(known, least_of_steps(sweep, edge, from, to))
 
-  proof arcs.scale_is_positive(from, from)
-  proof arcs.scale_is_positive(from, to)
-  proof arcs.scale_is_positive(to, to)
   proof arcs.triangle_covers_steps(sweep, edge, from, to)
   least = min(known, min(moment_at(sweep, edge, from, from), moment_at(sweep, edge, to, to)))
   outside = moment_at(sweep, edge, from, to)

@@ -62,7 +62,9 @@ pub proof fn least_is_never_high(part: Part, edge: Edge, angle: Angle) {
   sweep = part.sweep else return
   if not is_in_swing(angle, sweep) { return }
   prove -angle.scale <= angle.cosine <= angle.scale and angle.sine <= angle.scale
-  if angle.cosine >= 0 and angle.sine + angle.scale > 0 {
+
+  // The angle is in one quarter of the turn or the other.
+  if angle.cosine >= 0 {
     steps_cover_angle(sweep, edge, 0, quarter_turn, angle)
   } else {
     steps_cover_angle(sweep, edge, quarter_turn, half_turn, angle)
@@ -76,6 +78,8 @@ pub proof fn least_is_reached(part: Part, edge: Edge) {
 
   sweep = part.sweep else return
   steps_are_reached(sweep, edge, 0, quarter_turn)
+
+  // A half turn may be worst in its second quarter.
   if sweep.is_half_turn { steps_are_reached(sweep, edge, quarter_turn, half_turn) }
 }
 
@@ -95,6 +99,7 @@ proof fn steps_are_reached(sweep: Sweep, edge: Edge, from: Int, to: Int) {
     steps_are_reached(sweep, edge, from, (from + to) / 2)
     steps_are_reached(sweep, edge, (from + to) / 2, to)
   } else {
+    // The least may be at any of the triangle's corners.
     corner_is_reached(sweep, edge, from, from)
     corner_is_reached(sweep, edge, from, to)
     corner_is_reached(sweep, edge, to, to)
@@ -105,9 +110,7 @@ proof fn corner_is_reached(sweep: Sweep, edge: Edge, a: Int, b: Int) {
   require 0 <= a <= b <= half_turn and b <= a + 1 and (sweep.is_half_turn or b <= quarter_turn)
   claim is_reached(at_corner(sweep, edge, a, b), sweep, edge)
 
-  prove if a == b { is_in_swing(exact_corner(a, a), sweep) }
   prove if a < b { is_within_allowance(exact_corner(a, a + 1), sweep) }
-  prove at_corner(sweep, edge, a, b) == turned_moment(sweep, edge, exact_corner(a, b))
 }
 
 // An arc's triangle has those of its steps inside it, which lets the search skip them.
@@ -125,11 +128,12 @@ pub proof fn triangle_covers_steps(sweep: Sweep, edge: Edge, from: Int, to: Int)
   triangle_covers_steps(sweep, edge, middle, to)
 }
 
+// The shares are the terms of ((to - a) + (a - from)) * ((to - b) + (b - from)), since a corner is
+// linear in each of its two steps.
 proof fn triangle_covers_corner(sweep: Sweep, edge: Edge, from: Int, to: Int, a: Int, b: Int) {
   require is_arc(from, to) and from <= a <= b <= to
   claim least_of_triangle(sweep, edge, from, to) <= at_corner(sweep, edge, a, b)
 
-  scale_is_positive(a, b)
   triangle_covers(
     sweep,
     edge,
@@ -201,9 +205,6 @@ proof fn triangle_covers(
   require turning.is_mix(angle, triangle(from, to, of_a, of_b, of_c, whole))
   claim least_of_triangle(sweep, edge, from, to) <= turned_moment(sweep, edge, angle)
 
-  scale_is_positive(from, from)
-  scale_is_positive(from, to)
-  scale_is_positive(to, to)
   turning.least_at_a_corner(
     sweep,
     edge,
@@ -211,9 +212,4 @@ proof fn triangle_covers(
     triangle(from, to, of_a, of_b, of_c, whole),
     least_of_triangle(sweep, edge, from, to),
   )
-}
-
-pub proof fn scale_is_positive(a: Int, b: Int) {
-  require 0 <= a <= b <= half_turn and b - a <= quarter_turn
-  claim exact_corner(a, b).scale > 0
 }

@@ -146,27 +146,13 @@ proof fn no_load_is_relied_on(weights: [Weight], taken_off: [Int], edge: Edge) {
   claim exact_total(weights, edge) <= moment_without(weights, taken_off, edge)
 }
 
-proof fn no_turned_load_is_relied_on(
-  weights: [Weight],
-  taken_off: [Int],
-  swing: Swing,
-  edge: Edge,
-  angle: Angle,
-) {
-  claim turned_total(weights, swing, edge, angle)
-    <= turned_without(weights, taken_off, swing, edge, angle)
-}
-
 proof fn no_setting_is_worse(part: Part, setting: Setting, edge: Edge) {
   claim exact_total(part.shut, edge) <= part_moment(part, false, setting, edge)
   claim arcs.exact_least(part, edge) <= part_moment(part, true, setting, edge)
 
-  no_load_is_relied_on(part.shut, setting.taken_off, edge)
-  no_load_is_relied_on(part.open, setting.taken_off, edge)
   angle = setting.angle else Angle { cosine: 1, sine: 0, scale: 1 }
   arcs.least_is_never_high(part, edge, angle)
   if part.sweep is some(sweep) and is_in_swing(angle, sweep) {
-    no_turned_load_is_relied_on(sweep.weights, setting.taken_off, sweep.swing, edge, angle)
     rounding_keeps_order(
       turned_total(sweep.weights, sweep.swing, edge, angle),
       turned_without(sweep.weights, setting.taken_off, sweep.swing, edge, angle),
@@ -219,16 +205,5 @@ proof fn changes_add_up(body: [Weight], parts: [Part], open: [Int], edge: Edge) 
     last = parts.size - 1
     earlier = if open.last() == last { open[..open.size - 1] } else { open }
     changes_add_up(body, parts[..last], earlier, edge)
-    same_at_worst(body, parts[..last], earlier, open, edge)
-    sum_same(
-      earlier,
-      number => exact_change(parts, number, edge),
-      number => exact_change(parts[..last], number, edge),
-    )
   }
-}
-
-proof fn same_at_worst(body: [Weight], parts: [Part], a: [Int], b: [Int], edge: Edge) {
-  require every number in 0..parts.size { a.has(number) == b.has(number) }
-  claim at_worst(body, parts, a, edge) == at_worst(body, parts, b, edge)
 }

@@ -114,11 +114,6 @@ pub proof fn least_at_a_corner(sweep: Sweep, edge: Edge, angle: Angle, mix: Mix,
   scaled_bound(turned_total(weights, swing, edge, mix.a), mix.a.scale, mix.of_a, least)
   scaled_bound(turned_total(weights, swing, edge, mix.b), mix.b.scale, mix.of_b, least)
   scaled_bound(turned_total(weights, swing, edge, mix.c), mix.c.scale, mix.of_c, least)
-  multiply_both_sides(
-    mix.whole * angle.scale,
-    mix.of_a * mix.a.scale + mix.of_b * mix.b.scale + mix.of_c * mix.c.scale,
-    least,
-  )
   scaled_bound(turned_total(weights, swing, edge, angle), angle.scale, mix.whole, least)
 }
 
@@ -156,24 +151,11 @@ proof fn levers_mix(place: Block, swing: Swing, edge: Edge, angle: Angle, mix: M
       + mix.of_b * turned_lever(place, swing, edge, mix.b)
       + mix.of_c * turned_lever(place, swing, edge, mix.c)
 
+  // All four levers are the same linear function of their angles.
   lever_is_linear(place, swing, edge, angle)
   lever_is_linear(place, swing, edge, mix.a)
   lever_is_linear(place, swing, edge, mix.b)
   lever_is_linear(place, swing, edge, mix.c)
-  (per_cosine, per_sine) = lever_gains(place, swing, edge)
-  linear_mix(exact_lever(edge, place), per_cosine, per_sine, angle, mix)
-}
-
-spec fn linear(shut: Int, per_cosine: Int, per_sine: Int, angle: Angle) -> Int {
-  shut * angle.scale + per_cosine * (angle.cosine - angle.scale) + per_sine * angle.sine
-}
-
-proof fn linear_mix(shut: Int, per_cosine: Int, per_sine: Int, angle: Angle, mix: Mix) {
-  require is_mix(angle, mix)
-  claim mix.whole * linear(shut, per_cosine, per_sine, angle)
-    == mix.of_a * linear(shut, per_cosine, per_sine, mix.a)
-      + mix.of_b * linear(shut, per_cosine, per_sine, mix.b)
-      + mix.of_c * linear(shut, per_cosine, per_sine, mix.c)
 }
 
 // A load that overhangs at a corner counts there, even where it doesn't overhang in between.
