@@ -417,3 +417,21 @@ test "numbers at the ends of their ranges don't overflow" {
     """
   expect report_on(text) is not none
 }
+
+test "the heaviest leaves, furthest from their hinges, don't overflow at any angle" {
+  (far, swing) = (each(-10_000, 10_000), each("to front", "to back", "to up"))
+  (from, last) = if far > 0 { ("right", "left") } else { ("left", "right") }
+  (mass, ending) = each(("fitting", ""), ("load", ""), ("load", " when open"))
+  text = """
+    push: 10000 N at {each(1, 10_000)}
+    material heavy: 25000 kg/m3
+    foot: 0 x 0 at -10000 -10000
+    foot: 0 x 0 at -9999 -10000
+    foot: 10000 x 10000 at 10000 9999
+    leaf door: hinge at {-far} {-far} 10000 swings {from} {swing}{each("", " to {last}")}
+      board speck: heavy 1 x 1 x 1 at {far} {-far} 10000
+      {mass} lump: 9999.999 kg at {far} {each(far, -far)} 0{ending}
+    end
+    """
+  expect report_on(text) is not none
+}

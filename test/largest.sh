@@ -36,3 +36,11 @@ piece 17 | expect 2 'too many to check'
 # With one interlock over them all, it takes 65,535 drawers to reach the limit.
 { piece 65535; echo "interlock: $(seq -f 'd%.0f' -s , 65535)"; } \
   | expect 1 'Checked 65,536 combinations' 'kg of steel in base' 'Extend the feet'
+
+# Sixteen doors reach the limit too, whatever their angles. Each is worst part way.
+{ piece 0; seq 16 | awk '{
+  print "leaf d" $1 ": hinge at 0 0 0 swings right to front to left"
+  print "board door: pine 300 x 20 x 100 at 0 -20 700"
+  for (n = 1; n <= 100; n++) print "load toy: 0.01 kg at " 3 * n " " n * $1 % 200 - 100 " 750"
+  print "end"
+}'; } | expect 1 'Checked 65,536 combinations' 'd16 (90 degrees)' 'Extend the feet'
