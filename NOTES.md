@@ -43,7 +43,8 @@ None.
 - A leaf is refused if it doesn't point the way that its swing starts, or if a board is through the
   floor when it's fully open or half way through a half turn. It points the way that its boards'
   centre of weight lies furthest from the hinge's line.
-- If a part opens through several boards, the error names the first in the description.
+- If a part opens through several boards, the error names the first in the description. It gives no
+  line, since the board may come before the part or after it.
 - A line with a control character other than a tab is refused, even in a comment.
 - Feet that are all in one line are refused.
 - Numbers are refused beyond 10,000 mm, 10,000 N, 25,000 kg/m3, friction of 2, or 10,000 kg for the

@@ -12,7 +12,7 @@ edge is checked with it at its worst. The report gives that angle from shut, to 
 degrees, as `door (30 degrees)`. It says `door (ajar)` if that rounds to 0, and just `door` if it
 rounds to fully open.
 
-Boards may overlap at a joint, and both are then weighed in full, which makes a piece seem a little
+Boards may overlap at a joint, and both are then weighed in full, which can make a piece seem
 steadier than it is. The limit is half: a board is refused if more than half its volume is inside
 one other board, where both are fixed or both belong to the same part.
 
@@ -73,32 +73,39 @@ height. It's placed `at` its front, left, bottom corner, with every part shut. `
 
 ## How sure it is
 
-The proofs start from the piece as it was read, with each part's shut and open places worked out.
-They stop at the figures that are handed to the report. They cover runs that finish, and take
-gravity and the unit of mass from the same constants as the code.
+The proofs start from the piece as it was read, with each part's shut and fully open places worked
+out, and a list of what swings with each leaf. They stop at the figures that are handed to the
+report. They cover runs that finish, and take gravity and the unit of mass from the same constants
+as the code. "Any angle" means any whose sine and cosine are fractions, which come as close as you
+like to every other.
 
 Proved:
 - The list of combinations has every allowed one exactly once, and none that opens two interlocked
   parts. A piece is refused for too many exactly when there are more than 65,536.
-- Whichever allowed parts are open, and whichever loads are taken off, nothing less than the worst
-  push tips the piece over any edge. It passes exactly when that's more than the push to resist.
+- Whichever allowed parts are open, at any angle of any leaf, and whichever loads are taken off,
+  nothing less than the worst push tips the piece over any edge. It passes exactly when that's more
+  than the push to resist.
 - The outline's table has a row for each edge, in order. Each row names an allowed combination that
   holds the piece down least about that edge, and the worst arrangement is a row with the least
   push.
 - No push in the table is too small: with that row's parts open and its overhanging loads on, 0.1 N
-  more tips the piece. Over a slanted edge, it may take a further 0.1%.
+  more tips the piece at some angle of its leaves. Over a slanted edge, it may take a further 0.1%.
+- Those last two allow for a leaf that's part way open. It may be counted as reaching up to 0.01%
+  further, and its moment is rounded down, by less than a microgram at a millimetre.
 - Suggested ballast fits inside its space, both by weight and by depth.
 
 Checked on every run, by checks that are proved to mean this:
-- Suggested ballast and suggested feet resist the push, whichever allowed parts are open and
-  whichever loads are taken off. Ballast is checked at exactly the kilograms that the report is
-  given, and also as a full layer of the depth, if it gives one.
+- Suggested ballast and suggested feet resist the push, whichever allowed parts are open, at any
+  angle of any leaf, and whichever loads are taken off. Ballast is checked at exactly the kilograms
+  that the report is given, and also as a full layer of the depth, if it gives one.
 - Nothing less than a remedy's "It then takes" figure tips the piece, and that's more than the push
   to resist. For ballast, it's the figure for the weight.
 - The outline is a closed loop through corners of the feet, with no corner outside it.
 
 Only tested:
-- Reading the description, and where open parts end up.
+- Reading the description, where fully open parts end up, and which loads swing with a leaf.
+- Refusing a board that's mostly inside another, and a part that opens through something.
+- The angle that's printed, and that a leaf which is worst at an end of its swing gets no allowance.
 - Printing the report, and the exit code.
 - Sliding, the list of overhanging loads, the empty weight, and which of several ties is reported.
 - That a remedy is found when there is one, that it's no larger than it needs to be, and the "At
@@ -107,6 +114,6 @@ Only tested:
 - That feet which enclose an area get an outline, and that the largest numbers don't overflow.
 
 The tests draw hundreds of random pieces, with every kind of drawer and swing, fittings, and
-interlocks that overlap. They compare the printed report with a separate, slow model. They also
-build the printed advice into the description, by weight, by depth and by wider feet, and see the
-piece pass.
+interlocks that overlap. They compare the printed report with a separate, slow model, and try its
+pushes with the leaves at random angles. They also build the printed advice into the description, by
+weight, by depth and by wider feet, and see the piece pass.
