@@ -7,17 +7,25 @@ None.
 1. Every allowed combination of open and shut parts is checked exactly once.
 2. A piece with too many combinations is refused, and is never half checked.
 3. Interlocked drawers are never opened together.
-4. No combination tips over any edge with a smaller push than the one that's reported, at any angle
-   of any leaf, and whichever loads are taken off.
+4. Anchored or not, no combination tips in any direction with a smaller push than the one that's
+   reported, at any angle of any leaf, and whichever loads are taken off.
 5. The footprint is never drawn larger than the feet make it.
 6. Suggested ballast passes all the combinations at every angle, and fits inside the space provided,
    whether the builder goes by its printed weight or by its printed depth.
 7. Suggested wider feet pass all the combinations at every angle, when they're built as printed.
+8. A suggested anchor passes all the combinations at every angle, when it's fixed as printed.
+9. No remedy reaches past the wall.
+10. The wall alone holds nothing, and an anchor never holds a piece along its wall.
 
 ## Other rules
 - A tipping push is rounded down to 0.1 N, and has to be more than the push to resist. A tie fails.
 - If combinations tie, the one reported has no part open that needn't be. If edges tie, it's the
-  first in the outline, which runs anticlockwise from the front.
+  first in the table: the outline anticlockwise from the front, and then an anchored piece's
+  corners, left before right and front before back.
+- A corner's row counts as an edge for the verdict, the worst arrangement and every remedy. "The
+  outline becomes" still lists each corner once.
+- "Without its anchor" gives the worst push of the same description with no anchor line, so it
+  leaves out the corners' rows.
 - Where a leaf is worst part way, a tipping push may be low by as much as if the leaf reached 0.01%
   further. It's never too high.
 - Of a leaf's angles that tie, the widest is reported.
@@ -28,6 +36,7 @@ None.
 - Sliding counts just the worst arrangement's overhanging loads. If sliding and tipping take the
   same push, the piece tips first.
 - Sliding first doesn't pass a piece, since a foot can catch on a rug.
+- The line about sliding is left out where the anchor adds to the worst edge.
 - There's no default push. Each description has to give one.
 - Ballast is the least that passes, in steps of 100 g, spread over the whole floor of its space.
 - If ballast won't fit, the "At least" figure would pass, given room for it at the space's centre.
@@ -36,6 +45,13 @@ None.
   depth is given, and the builder is told to weigh it. The push that it then takes is for the
   weight.
 - Wider feet extend every foot, by up to 10,000 mm toward each side. No one side could be shorter.
+  Toward a wall, they all stop when the nearest foot touches it. With a wall, however far away, feet
+  that can't be enough get "No feet that stop at the wall will do."
+- A suggested anchor replaces any that's described. It goes at the top of the highest fixed board
+  within 50 mm of the wall, or at 10,000 mm if that's lower. Its rating is the least that passes, in
+  steps of 10 N. If 10,000 N fails, the report names the side that's then worst.
+- The wall and the anchor may come anywhere outside a part, in either order. So "past the wall" and
+  "nothing to fix" give no line, and a piece with both faults gets the first.
 - A board in the ballast's space is refused, whether its part is shut, fully open, or half way
   through a half turn.
 - The ballast's space is refused if it's in or on a shut part: it's over one of the part's boards,
