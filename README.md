@@ -70,6 +70,13 @@ height. It's placed `at` its front, left, bottom corner, with every part shut. `
 | `end` | Ends a drawer or a leaf. The boards, fittings and loads since its start move with it. |
 | `interlock: top, middle` | Only one of these parts can be open at a time. It comes after them. |
 | `ballast the plinth: dry sand 762 x 200 x 140 at 19 243 39` | The one empty space where ballast may go, and its material. It has to stay put, so it can't be in a drawer or on a leaf. Optional. |
+| `wall: back at 320` | The one wall that it stands against: its side, and its Y (`front`, `back`) or X (`left`, `right`). Optional. |
+
+## A wall and an anchor
+
+The wall alone holds nothing, since families move furniture. A foot, board, fitting or ballast space
+that's past it is refused. Touching is fine, and loads aren't checked. Parts are checked shut, fully
+open, and half way through a half turn, so a leaf that only scrapes the wall on its way is missed.
 
 ## How sure it is
 

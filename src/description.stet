@@ -5,6 +5,7 @@ import ./piece {
   Friction, Kind, Newtons, Part, Piece, Push, Space, Sweep, Weight, micrograms_per_gram,
 }
 import ./values { Mistake }
+import ./wall { Wall }
 
 // Why a description can't be used. It has no line if the fault is in the whole.
 pub data Invalid { line: Int?, message: Text }
@@ -23,6 +24,7 @@ table Keyword | is_named: Bool | form: Str {
   end         | false          | "end, on a line by itself"
   interlock   | false          | "interlock: NAME, NAME, ..."
   ballast     | true           | "ballast NAME: MATERIAL WIDTH x DEPTH x HEIGHT at X Y Z"
+  wall        | false          | "wall: SIDE at POSITION"
 }
 
 data Line { keyword: Keyword, name: Text, details: Str }
@@ -52,11 +54,13 @@ fn tidy(name: Str) -> Text { name.words().list().join(" ") }
 
 fn boards_in(weights: [Weight]) -> List<Weight> { weights.filter(weight => weight.kind == :board) }
 
-// Returns a part's boards where they need room: fully open, and half way through a half turn.
-fn opened_boards(part: Part) -> List<Weight> {
-  some(Sweep { swing, is_half_turn: true, .. }) = part.sweep else return boards_in(part.open)
-  boards_in(part.open + piece.moved(part.shut, :quarter_turn(swing)))
+// Returns a part's weights where they need room: fully open, and half way through a half turn.
+fn opened_weights(part: Part) -> List<Weight> {
+  some(Sweep { swing, is_half_turn: true, .. }) = part.sweep else return part.open
+  part.open + piece.moved(part.shut, :quarter_turn(swing))
 }
+
+fn opened_boards(part: Part) -> List<Weight> { boards_in(opened_weights(part)) }
 
 // A drawer or a leaf whose `end` hasn't been reached.
 data PartDraft {
@@ -116,6 +120,7 @@ type Draft {
   current_part: PartDraft? = none,
   interlock_count: Int = 0,
   space: Space? = none,
+  wall: Wall? = none,
   micrograms: Int = 0,
 }
 
@@ -142,6 +147,7 @@ fn Draft.add(edit self, line: Line) {
     :end => @end_part(line)
     :interlock => @add_interlock(line)
     :ballast => @set_space(line, words)
+    :wall => @set_wall(line, words)
   }
 }
 
@@ -289,6 +295,11 @@ fn Draft.set_space(edit self, line: Line, words: [Str]) {
   }
 }
 
+fn Draft.set_wall(edit self, line: Line, words: [Str]) {
+  if @wall is not none { fail Mistake { message: "there's already a wall" } }
+  @wall = values.wall(words) else fail line.misshapen()
+}
+
 // Returns every board, both shut and fully open.
 fn Draft.boards(self) -> List<Weight> {
   boards_in(@body + @parts.values().flat_map(part => part.shut + part.open))
@@ -347,6 +358,29 @@ fn any_overlaps(boards: [Weight], place: Block) -> Bool {
   boards.any(board => board.place.overlaps(place))
 }
 
+fn Draft.check_wall(self, wall: Wall) {
+  if @feet.any(foot => wall.gap(foot) < 0) { fail past_the_wall("a foot is") }
+  if first_past(wall, @body) is some(what) { fail past_the_wall("{what} is") }
+  for name, part in @parts {
+    if first_past(wall, part.shut) is some(what) { fail past_the_wall("{what} of \"{name}\" is") }
+    if first_past(wall, opened_weights(part)) is not none {
+      fail past_the_wall("\"{name}\" would open")
+    }
+  }
+
+  if @space is some(space) and wall.gap(space.place) < 0 {
+    fail past_the_wall("the space for ballast is")
+  }
+}
+
+// Names the first board or fitting that's past the wall.
+fn first_past(wall: Wall, weights: [Weight]) -> Text? {
+  weight = try weights.first_where(weight => weight.kind != :load and wall.gap(weight.place) < 0)
+  "the {weight.kind.name} \"{weight.name}\""
+}
+
+fn past_the_wall(start: Str) -> Invalid { Invalid { line: none, message: "{start} past the wall" } }
+
 fn Draft.finish(self) -> Piece {
   if @current_part is some(part) {
     fail Invalid { line: none, message: "\"{part.name}\" has no end" }
@@ -354,6 +388,7 @@ fn Draft.finish(self) -> Piece {
 
   if @space is some(space) { @check_space(space.place) }
   @check_openings()
+  if @wall is some(wall) { @check_wall(wall) }
 
   top = @boards().map(board => board.place.high.z).max() else fail lacking(:board)
   if @feet.is_empty() { fail lacking(:foot) }
@@ -366,6 +401,7 @@ fn Draft.finish(self) -> Piece {
     push,
     friction: @friction else piece.timber_on_a_hard_floor,
     space: @space,
+    wall: @wall,
   }
 }
 

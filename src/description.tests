@@ -363,6 +363,47 @@ test "a part is refused just when it opens through the floor, the space or a boa
   expect outcomes.size == 5 and outcomes.all((_, count) => count >= 20)
 }
 
+test "there's one wall, which has a side and a position" {
+  expect read(stool).wall is none
+  expect read("wall: left at -20\n{stool}").wall == Wall { side: :left, at: -20 }
+  expect refusal_of(
+    each("wall: back", "wall: back 320", "wall: back at 3 20", "wall a: back at 320")
+  ) == "5: expected wall: SIDE at POSITION"
+  expect refusal_of("wall: {each("up", "down", "north")} at 900")
+    .starts_with("5: a wall's side must be left, right, front or back")
+  expect refusal_of("wall: back at 10001").starts_with("5: Y must be a whole number from -10000")
+  expect refusal_of("wall: left at -0.5").starts_with("5: X must be a whole number from -10000")
+  expect refusal_of("wall: back at 200\nwall: left at 0") == "6: there's already a wall"
+}
+
+test "anything but a load may touch the wall, and no more" {
+  (side, touching, inward) =
+    each(("left", -100, 1), ("right", 500, -1), ("front", -200, 1), ("back", 600, -1))
+  slab = "radiata pine 600 x 800 x 10 at -100 -200 0"
+  (low, high) = ("nail: 1 kg at -100 -200 0", "nail: 1 kg at 500 600 0")
+  (lines, start) = each(
+    ("foot: 600 x 800 at -100 -200", "a foot is"),
+    ("board slab: {slab}", `the board "slab" is`),
+    ("fitting {low}\nfitting {high}", `the fitting "nail" is`),
+    ("ballast base: {slab}", "the space for ballast is"),
+  )
+  expect refusal_of("{lines}\nwall: {side} at {touching}") == "accepted"
+  expect refusal_of("wall: {side} at {touching + inward}\n{lines}") == "{start} past the wall"
+  expect refusal_of("load {low}\nload {high}\nwall: {side} at {touching + inward}") == "accepted"
+}
+
+test "a part is checked against the wall shut, fully open, and half way through a half turn" {
+  knob = tray("a").replace("end", "fitting knob: 0.1 kg at 150 -30 390\nend")
+  expect refusal_of("{knob}wall: front at -180") == "accepted"
+  expect refusal_of("{knob}wall: front at -179") == `"a" would open past the wall`
+  expect refusal_of("{knob}wall: front at -29") == `the fitting "knob" of "a" is past the wall`
+  expect refusal_of("{knob.replace("fitting", "load")}wall: front at -150") == "accepted"
+
+  door = leaf(:right, :back, 0, "right to front to left")
+  expect refusal_of("{door}\nwall: front at -250") == "accepted"
+  expect refusal_of("{door}\nwall: front at -249") == `"flap" would open past the wall`
+}
+
 const chest: [u8] = embed "../examples/chest.txt"
 const play_table: [u8] = embed "../examples/play-table.txt"
 

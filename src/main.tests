@@ -391,6 +391,37 @@ test "nobody sits on a falling flap" with scenarios {
   })
 }
 
+// The lid is 19 mm thick, and stands behind its hinge when it's up.
+test "a toy box is refused if its lid would open into the wall" with scenarios {
+  text = """
+    piece: Toy box
+    push: 100 N
+    material pine: 510 kg/m3
+    material sand: 1550 kg/m3
+    foot: 800 x 450 at 0 0
+    board f: pine 800 x 19 x 450 at 0 0 0
+    board b: pine 800 x 19 x 450 at 0 431 0
+    board l: pine 19 x 412 x 450 at 0 19 0
+    board r: pine 19 x 412 x 450 at 781 19 0
+    board base: pine 762 x 412 x 19 at 19 19 60
+    leaf lid: hinge at 0 450 450 swings front to up
+      board lid: pine 800 x 450 x 19 at 0 0 450
+    end
+    ballast plinth: sand 762 x 412 x 55 at 19 19 5
+    """
+  with_tool(() => {
+    expect run_command("-", input: "{text}\nwall: back at 460")
+      == refused(`-: "lid" would open past the wall`)
+    expect run_command("-", input: "{text}\nwall: back at 469").exit_code == 1
+  })
+}
+
+test "a wall alone holds nothing" with scenarios {
+  with_tool(() => {
+    expect run_command("-", input: "{plinth}\nwall: front at 0") == run_command("plinth")
+  })
+}
+
 test "damaged input is reported on or refused" (is_chest: Bool, position: u16, new_byte: u8?) {
   var input = if is_chest { copy chest } else { copy play_table }
   index = Int(position) % input.size

@@ -1,6 +1,7 @@
 // A piece of furniture, as the checks see it.
 import ./combinations { Interlocks }
 import ./geometry { Block, Motion, Swing }
+import ./wall { Wall }
 
 pub type Newtons = Decimal(1)
 
@@ -44,6 +45,7 @@ pub data Piece {
   push: Push,  // what the piece has to resist
   friction: Friction = timber_on_a_hard_floor,
   space: Space? = none,
+  wall: Wall? = none,
 }
 
 pub fn moved(weights: [Weight], motion: Motion) -> List<Weight> {

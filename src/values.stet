@@ -2,6 +2,7 @@
 // catch slips of unit, and keep the exact arithmetic from overflowing.
 import ./geometry { Block, Direction, Motion, Point, Swing }
 import ./piece { Friction, Newtons, micrograms_per_gram }
+import ./wall { Wall }
 
 pub const max_length = 10_000
 pub const max_kilograms = 10_000
@@ -76,6 +77,16 @@ fn direction(word: Str) -> Direction {
   Direction.from_name(word) else fail Mistake {
     message: "a direction must be left, right, front, back, up or down, not \"{word}\"",
   }
+}
+
+// Reads "SIDE at POSITION".
+pub fn wall(words: [Str]) -> Wall? {
+  [name, "at", position] = words else return none
+  if Direction.from_name(name) is some(side) and side.is_level() {
+    return Wall { side, at: length(position, if side.x == 0 { "Y" } else { "X" }, -max_length) }
+  }
+
+  fail Mistake { message: "a wall's side must be left, right, front or back, not \"{name}\"" }
 }
 
 // Reads "slides DISTANCE to DIRECTION".
