@@ -77,6 +77,7 @@ height. It's placed `at` its front, left, bottom corner, with every part shut. `
 The wall alone holds nothing, since families move furniture. A foot, board, fitting or ballast space
 that's past it is refused. Touching is fine, and loads aren't checked. Parts are checked shut, fully
 open, and half way through a half turn, so a leaf that only scrapes the wall on its way is missed.
+Suggested feet may touch the wall, but never pass it.
 
 ## How sure it is
 

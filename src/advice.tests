@@ -113,11 +113,11 @@ test "no depth is given for ballast if filling to that depth would fail" {
 }
 
 test "pieces pass once their advice is followed, for every remedy" {
-  built =
-    List.filled_by(600, seed => u64(seed)).flat_map(seed => follow_advice(random_sketch(seed).text))
+  (seeds, has_wall) = (List.filled_by(600, seed => u64(seed)), each(false, true))
+  built = seeds.flat_map(seed => follow_advice(random_sketch(seed, has_wall).text))
   for remedy in Remedy.all { expect built.count(each => each == remedy) >= 100 }
 }
 
-test "any piece passes once its advice is followed" (seed: u64) {
-  _ = follow_advice(random_sketch(seed).text)
+test "any piece passes once its advice is followed" (seed: u64, has_wall: Bool) {
+  _ = follow_advice(random_sketch(seed, has_wall).text)
 }

@@ -12,15 +12,25 @@ fn compare(sketch: Sketch) -> Ending {
   expect if found.passes() { slow.may_pass(push) } else { slow.may_fail(push) }
   remedies = found.remedies else return :passes
 
-  reach = remedies.feet?.reach else panic("feet can save any sketch")
+  compare_feet(slow, remedies.feet)
+  compare_ballast(slow, remedies.ballast else panic("a sketch has a space"))
+}
+
+fn compare_feet(slow: Model, found: Widened?) {
+  room = model.room(slow.sketch)
+  reach = found?.reach else {
+    // Without a wall, feet can save any sketch.
+    expect slow.sketch.wall is not none and slow.may_fail(slow.least_push(reach: room))
+    return
+  }
+
   expect slow.may_pass(slow.least_push(reach: reach))
   for side in 0..4 {
     var shorter = copy reach
     shorter[side] -= 1
     expect reach[side] == 0 or slow.may_fail(slow.least_push(reach: shorter))
+    expect reach[side] <= room[side]
   }
-
-  compare_ballast(slow, remedies.ballast else panic("a sketch has a space"))
 }
 
 fn compare_ballast(slow: Model, advice: ballast.Advice) -> Ending {
@@ -41,8 +51,14 @@ fn compare_ballast(slow: Model, advice: ballast.Advice) -> Ending {
 
 test "matches a slow model, on pieces that end in every way" {
   var endings = Map<Ending, Int>()
-  for seed in 0..600 { endings.increment(compare(random_sketch(u64(seed)))) }
+  has_wall = each(false, true)
+  for seed in 0..600 {
+    endings.increment(compare(random_sketch(u64(seed), has_wall)))
+  }
+
   for ending in Ending.all { expect (endings.get(ending) else 0) >= 20 }
 }
 
-test "matches a slow model, on any piece" (seed: u64) { _ = compare(random_sketch(seed)) }
+test "matches a slow model, on any piece" (seed: u64, has_wall: Bool) {
+  _ = compare(random_sketch(seed, has_wall))
+}

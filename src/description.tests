@@ -1,4 +1,5 @@
 import random
+import ./sketches { Way, random_sketch }
 
 // It has four lines, so a test's own lines start at the fifth.
 const stool = """
@@ -402,6 +403,16 @@ test "a part is checked against the wall shut, fully open, and half way through 
   door = leaf(:right, :back, 0, "right to front to left")
   expect refusal_of("{door}\nwall: front at -250") == "accepted"
   expect refusal_of("{door}\nwall: front at -249") == `"flap" would open past the wall`
+}
+
+test "any piece is refused just when the wall is nearer than it reaches" (seed: u64) {
+  sketch = random_sketch(seed)
+  for side in Way.all.filter(way => way.z == 0) {
+    var wall = sketch.nearest_wall(side)
+    expect refusal(sketch.text + wall.line()) == "accepted"
+    wall.distance -= 1.0
+    expect refusal(sketch.text + wall.line()).ends_with(" past the wall")
+  }
 }
 
 const chest: [u8] = embed "../examples/chest.txt"

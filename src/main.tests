@@ -149,6 +149,16 @@ test "a piece that fails is told how much wider its feet must be" with scenarios
   })
 }
 
+test "feet aren't suggested past the wall" with scenarios {
+  text = plinth.replace("90 N", "100 N")
+  with_tool(() => {
+    expect run_command("-", input: "{text}\nwall: back at 413").stdout
+      .contains("  The outline becomes (0, -13), (600, -13), (600, 413), (0, 413).\n")
+    expect run_command("-", input: "{text}\nwall: back at 412").stdout
+      .contains("To pass with wider feet\n  No feet that stop at the wall will do.\n")
+  })
+}
+
 const chest: [u8] = embed "../examples/chest.txt"
 const play_table: [u8] = embed "../examples/play-table.txt"
 

@@ -1,8 +1,9 @@
 // A slow model of how a sketch tips. It shares no code with the command: it uses floats, finds the
 // centre of mass, and tries every choice of parts, loads and feet. It finds a leaf's worst angle by
 // trigonometry.
+import arrays
 import math { tau }
-import ./sketches { Mass, Sketch, Spot, spot }
+import ./sketches { Mass, Sketch, Spot, Way, spot }
 
 pub const gravity = 9.80665
 
@@ -53,6 +54,16 @@ pub fn outline(sketch: Sketch) -> List<Pivot> {
   longest.sorted_by(pivot => {
     heading = (pivot.to.y - pivot.from.y).atan2(pivot.to.x - pivot.from.x)
     if heading < 0.0 { heading + tau } else { heading }
+  })
+}
+
+// Returns how far the feet may be extended to the front, the back, the left and the right.
+pub fn room(sketch: Sketch) -> [Int; 4] {
+  arrays.map([Way.front, Way.back, Way.left, Way.right], side => {
+    wall = sketch.wall else return 10_000
+    if wall.side != side { return 10_000 }
+    gaps = sketch.feet.flat_map(foot => foot.corners()).map(corner => wall.gap(corner))
+    gaps.min_by(gap => gap)?.to_int() else panic("a sketch has feet")
   })
 }
 

@@ -19,7 +19,7 @@ pub fn write(piece: Piece, found: Assessment) -> Text {
   ]
   if found.remedies is some(remedies) {
     sections.push(section("To pass with ballast", ballast_advice(piece, remedies.ballast)))
-    sections.push(section("To pass with wider feet", feet_advice(remedies.feet)))
+    sections.push(section("To pass with wider feet", feet_advice(piece, remedies.feet)))
   }
 
   sections.join("\n")
@@ -104,7 +104,8 @@ fn ballast_advice(piece: Piece, found: ballast.Advice?) -> List<Text> {
   }
 }
 
-fn feet_advice(found: Widened?) -> List<Text> {
+fn feet_advice(piece: Piece, found: Widened?) -> List<Text> {
+  if found is none and piece.wall is not none { return ["No feet that stop at the wall will do."] }
   feet = found else return ["Even {wider_feet.max_reach} mm more on every side wouldn't do."]
   var extensions = List<Text>()
   for at, side in wider_feet.sides {

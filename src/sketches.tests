@@ -27,7 +27,21 @@ pub data Sketch {
   space_centre: Spot = Spot { x: 0.0, y: 0.0, z: 0.0 },
   space_kilograms: F64 = 0.0,
   space_density: Int = 0,
+  solid: List<Spot> = [],  // the corners of all that mustn't be past a wall
+  wall: Wall? = none,
 }
+
+// It's this far from the origin, toward its side.
+pub data Wall { side: Way, distance: F64 }
+
+pub fn Wall.gap(self, at: Spot) -> F64 { @distance - at.dot(@side.unit()) }
+
+pub fn Wall.line(self) -> Text {
+  position = (@distance * F64(@side.x + @side.y)).to_int() else panic("a wall's place is finite")
+  "wall: {@side.name} at {position}\n"
+}
+
+pub fn Foot.corners(self) -> List<Spot> { [spot(@x, @y, 0), spot(@x + @size, @y + @size, 0)] }
 
 pub fn spot(x: Int, y: Int, z: Int) -> Spot { Spot { x: F64(x), y: F64(y), z: F64(z) } }
 
@@ -85,6 +99,9 @@ pub fn Movement.apply(self, at: Spot, degrees: F64) -> Spot {
 
 fn Movement.open(self, at: Spot) -> Spot { @apply(at, @widest()) }
 
+// Returns where a spot is when it's shut, after a quarter turn, and fully open.
+fn Movement.stops(self, at: Spot) -> List<Spot> { [at, @apply(at, 90.0), @open(at)] }
+
 // Rounding makes a right angle's sine exact.
 fn sine_of(degrees: F64) -> F64 {
   sine = degrees.to_radians().sin()
@@ -94,13 +111,14 @@ fn sine_of(degrees: F64) -> F64 {
 // The body, or one of the parts.
 data Carrier { part: Text?, movement: Movement }
 
-pub fn random_sketch(seed: u64) -> Sketch {
+pub fn random_sketch(seed: u64, has_wall: Bool = false) -> Sketch {
   var rng = random.new(seed)
   var sketch = Sketch { text: "material oak: 700 kg/m3\n" }
   for (x, y) in [(0, 0), (600, 0), (300, 500), (0, 400), (600, 400)].first_items(3 + rng.below(3)) {
     foot = Foot { x: x + 50 * rng.below(3), y: y + 50 * rng.below(3), size: 20 * rng.below(3) }
     sketch.text += "foot: {foot.size} x {foot.size} at {foot.x} {foot.y}\n"
     sketch.feet.push(foot)
+    sketch.solid += foot.corners()
   }
 
   body = Carrier { part: none, movement: :still }
@@ -114,6 +132,7 @@ pub fn random_sketch(seed: u64) -> Sketch {
 
   for _ in 0..rng.below(4) { sketch.add_interlock(edit rng) }
   sketch.add_space(edit rng)
+  if has_wall { sketch.add_wall(edit rng) }
   sketch.add_push(edit rng)
   sketch
 }
@@ -126,6 +145,7 @@ fn Sketch.add_board(edit self, carrier: Carrier, a: Spot, b: Spot) {
   @text += "board plank: oak {width} x {depth} x {height} at {low.words()}\n"
   centre = a.plus(b.plus(a, -1.0), 0.5)
   @masses.push(carrier.carry(width * depth * height * 700e-9, centre))
+  @solid += carrier.movement.stops(a) + carrier.movement.stops(b)
   for corner in [a, b, carrier.movement.open(a), carrier.movement.open(b)] {
     @height = max(@height, corner.z.to_int() else panic("a corner is finite"))
   }
@@ -146,6 +166,7 @@ fn Sketch.add_extras(edit self, carrier: Carrier, centre: Spot, spread: Int, edi
     (kilograms, at) = (F64(1 + rng.below(4000)) / 1000.0, near(centre, spread, edit rng))
     @text += "fitting iron: {kilograms} kg at {at.words()}\n"
     @masses.push(carrier.carry(kilograms, at))
+    @solid += carrier.movement.stops(at)
   }
 
   if rng.below(4) == 0 { return }
@@ -213,8 +234,22 @@ fn Sketch.add_space(edit self, edit rng: random.Rng) {
   @text += "material filler: {density} kg/m3\n"
   @text += "ballast base: filler 300 x 300 x {height} at {x} {y} 0\n"
   @space_centre = spot(x + 150, y + 150, 0)
+  @solid += [spot(x, y, 0), spot(x + 300, y + 300, height)]
   @space_density = density
   @space_kilograms = F64(300 * 300 * height * density) / 1e9
+}
+
+// Returns the wall that the piece just touches on this side.
+pub fn Sketch.nearest_wall(self, side: Way) -> Wall {
+  distance = @solid.map(at => at.dot(side.unit())).max_by(far => far) else panic("it has feet")
+  Wall { side, distance }
+}
+
+fn Sketch.add_wall(edit self, edit rng: random.Rng) {
+  touching = @nearest_wall(one_of(Way.all.filter(each => each.z == 0), edit rng))
+  wall = Wall { ..touching, distance: touching.distance + F64(10 * rng.below(8)) }
+  @text += wall.line()
+  @wall = wall
 }
 
 fn Sketch.add_push(edit self, edit rng: random.Rng) {

@@ -41,6 +41,15 @@ pub spec fn is_enough(found: Widened, piece: Piece) -> Bool {
     and passes_with(piece.body, piece, found.edges, found.worst.push)
 }
 
+// Returns how far the feet can be extended toward each of the `sides`.
+fn furthest(piece: Piece) -> Reach {
+  var reach: Reach = [max_reach; 4]
+  wall = piece.wall else return reach
+  side = sides.find(wall.side) else panic("a wall is to one side")
+  for foot in piece.feet { reach[side] = min(reach[side], wall.gap(foot)) }
+  reach
+}
+
 // Returns none if the piece still fails. The added timber's weight is left out, which is safe,
 // since it's all inside the new outline.
 fn attempt(piece: Piece, combinations: [Combination], reach: Reach) -> Widened? {
@@ -54,7 +63,7 @@ fn attempt(piece: Piece, combinations: [Combination], reach: Reach) -> Widened? 
   if worst.resists(piece.push.force) { Widened { reach, edges, worst } } else { none }
 }
 
-// Shortens the reach on some sides, which start out equal, for as long as the piece passes.
+// Brings down the longest reach on some sides, for as long as the piece passes.
 fn shorten(
   piece: Piece,
   combinations: [Combination],
@@ -64,11 +73,12 @@ fn shorten(
   proved require is_complete(combinations, piece.parts)
   claim if is_enough(old start, piece) { is_enough(result, piece) }
 
-  var best = start, too_short = -1, enough = best.reach[chosen[0]]
+  var best = start, too_short = -1
+  var enough = chosen.map(side => best.reach[side]).max() else panic("a side is chosen")
   while enough - too_short > 1 {
     middle = (too_short + enough) / 2
     var reach = copy best.reach
-    for side in chosen { reach[side] = middle }
+    for side in chosen { reach[side] = min(reach[side], middle) }
     if attempt(piece, combinations, reach) is some(found) {
       best = found
       enough = middle
@@ -81,12 +91,12 @@ fn shorten(
 }
 
 // Returns feet that pass, and that wouldn't with any one side a millimetre shorter. Returns none if
-// even `max_reach` all round isn't enough.
+// even the furthest that they can reach isn't enough.
 pub fn size(piece: Piece, combinations: [Combination]) -> Widened? {
   proved require is_complete(combinations, piece.parts)
   claim if result is some(found) { is_enough(found, piece) }
 
-  widest = try attempt(piece, combinations, [max_reach; 4])
+  widest = try attempt(piece, combinations, furthest(piece))
 
   // All four come in together first, so that one side isn't left to make up for another.
   var best = shorten(piece, combinations, widest, [0, 1, 2, 3])
