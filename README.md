@@ -71,6 +71,7 @@ height. It's placed `at` its front, left, bottom corner, with every part shut. `
 | `interlock: top, middle` | Only one of these parts can be open at a time. It comes after them. |
 | `ballast the plinth: dry sand 762 x 200 x 140 at 19 243 39` | The one empty space where ballast may go, and its material. It has to stay put, so it can't be in a drawer or on a leaf. Optional. |
 | `wall: back at 320` | The one wall that it stands against: its side, and its Y (`front`, `back`) or X (`left`, `right`). Optional. |
+| `anchor: 200 N at 1750` | One rigid bracket to that wall, with its rating and its height. It needs a fixed board that's 50 mm or less from the wall and spans that height, ends included. Optional. |
 
 ## A wall and an anchor
 

@@ -5,7 +5,7 @@ import ./piece {
   Friction, Kind, Newtons, Part, Piece, Push, Space, Sweep, Weight, micrograms_per_gram,
 }
 import ./values { Mistake }
-import ./wall { Wall }
+import ./wall { Anchor, Wall, max_gap }
 
 // Why a description can't be used. It has no line if the fault is in the whole.
 pub data Invalid { line: Int?, message: Text }
@@ -25,6 +25,7 @@ table Keyword | is_named: Bool | form: Str {
   interlock   | false          | "interlock: NAME, NAME, ..."
   ballast     | true           | "ballast NAME: MATERIAL WIDTH x DEPTH x HEIGHT at X Y Z"
   wall        | false          | "wall: SIDE at POSITION"
+  anchor      | false          | "anchor: RATING N at HEIGHT"
 }
 
 data Line { keyword: Keyword, name: Text, details: Str }
@@ -107,6 +108,9 @@ fn PartDraft.finish(self) -> Part {
   part
 }
 
+// An anchor whose wall may still be to come.
+data AnchorDraft { rating: Newtons, height: Int }
+
 // What has been read so far.
 type Draft {
   name: Text? = none,
@@ -121,6 +125,7 @@ type Draft {
   interlock_count: Int = 0,
   space: Space? = none,
   wall: Wall? = none,
+  anchor: AnchorDraft? = none,
   micrograms: Int = 0,
 }
 
@@ -148,6 +153,7 @@ fn Draft.add(edit self, line: Line) {
     :interlock => @add_interlock(line)
     :ballast => @set_space(line, words)
     :wall => @set_wall(line, words)
+    :anchor => @set_anchor(line, words)
   }
 }
 
@@ -160,9 +166,9 @@ fn Draft.set_name(edit self, line: Line) {
 fn Draft.set_push(edit self, line: Line, words: [Str]) {
   if @force is not none { fail Mistake { message: "the push has already been given" } }
   match words {
-    [force, "N"] => @force = values.force(force)
+    [force, "N"] => @force = values.force(force, "a push")
     [force, "N", "at", height] => {
-      @force = values.force(force)
+      @force = values.force(force, "a push")
       @push_height = values.length(height, "a height", 1)
     }
     else => fail line.misshapen()
@@ -300,6 +306,15 @@ fn Draft.set_wall(edit self, line: Line, words: [Str]) {
   @wall = values.wall(words) else fail line.misshapen()
 }
 
+fn Draft.set_anchor(edit self, line: Line, words: [Str]) {
+  if @anchor is not none { fail Mistake { message: "there's already an anchor" } }
+  [rating, "N", "at", height] = words else fail line.misshapen()
+  @anchor = AnchorDraft {
+    rating: values.force(rating, "a rating"),
+    height: values.length(height, "a height", 1),
+  }
+}
+
 // Returns every board, both shut and fully open.
 fn Draft.boards(self) -> List<Weight> {
   boards_in(@body + @parts.values().flat_map(part => part.shut + part.open))
@@ -381,6 +396,20 @@ fn first_past(wall: Wall, weights: [Weight]) -> Text? {
 
 fn past_the_wall(start: Str) -> Invalid { Invalid { line: none, message: "{start} past the wall" } }
 
+fn Draft.fixed_anchor(self) -> Anchor? {
+  AnchorDraft { rating, height } = try @anchor
+  wall = @wall else fail nothing_to_fix("there's no wall; add a line like {Keyword.wall.form}")
+  if not wall.boards_in_reach(@body).any(place => place.low.z <= height <= place.high.z) {
+    fail nothing_to_fix("no fixed board is within {max_gap} mm of the wall at {height} mm up")
+  }
+
+  Anchor { side: wall.side, rating, height }
+}
+
+fn nothing_to_fix(reason: Str) -> Invalid {
+  Invalid { line: none, message: "there's nothing to fix the anchor to, as {reason}" }
+}
+
 fn Draft.finish(self) -> Piece {
   if @current_part is some(part) {
     fail Invalid { line: none, message: "\"{part.name}\" has no end" }
@@ -402,6 +431,7 @@ fn Draft.finish(self) -> Piece {
     friction: @friction else piece.timber_on_a_hard_floor,
     space: @space,
     wall: @wall,
+    anchor: @fixed_anchor(),
   }
 }
 

@@ -415,6 +415,45 @@ test "any piece is refused just when the wall is nearer than it reaches" (seed: 
   }
 }
 
+test "there's one anchor, whose rating and height are limited as a push's are" {
+  expect read("{stool}\nwall: back at 200").anchor is none
+  expect read("anchor: 80.5 N at 410\n{stool}\nwall: left at 0").anchor
+    == Anchor { side: :left, rating: 80.5, height: 410 }
+  expect refusal_of(each("anchor: 80 N", "anchor: at 410", "anchor a: 80 N at 410"))
+    == "5: expected anchor: RATING N at HEIGHT"
+  expect refusal_of("anchor: {each("0", "0.05", "10000.1")} N at 410")
+    .starts_with("5: a rating must be 0.1 to 10000 N")
+  expect refusal_of("anchor: 80 N at {each(0, 10_001)}")
+    .starts_with("5: a height must be a whole number from 1 to 10000 mm")
+  expect refusal_of("anchor: 1 N at 410\nanchor: 1 N at 410") == "6: there's already an anchor"
+}
+
+// The seat is from 400 to 420 mm up.
+test "an anchor needs a fixed board at its height, within 50 mm of the wall" {
+  (side, furthest, outward) =
+    each(("left", -50, -1), ("right", 350, 1), ("front", -50, -1), ("back", 250, 1))
+  (gap, height) = (each(0, 50, 51), each(399, 400, 420, 421))
+  outcome =
+    refusal_of("wall: {side} at {furthest + outward * (gap - 50)}\nanchor: 80 N at {height}")
+  expect outcome
+    == if gap <= 50 and 400 <= height <= 420 {
+      "accepted"
+    } else {
+      "there's nothing to fix the anchor to, as no fixed board is within 50 mm of the wall at {height} mm up"
+    }
+}
+
+test "an anchor isn't fixed without a wall, or to a part, a fitting or a board that's too far off" {
+  expect refusal_of("anchor: 80 N at 410")
+    .starts_with("there's nothing to fix the anchor to, as there's no wall")
+  other = each(
+    tray("a"),
+    "fitting plate: 1 kg at 150 200 385",
+    "board leg: radiata pine 20 x 20 x 400 at 0 0 0",
+  )
+  expect refusal_of("{other}\nwall: back at 200\nanchor: 80 N at 385").contains("nothing to fix")
+}
+
 const chest: [u8] = embed "../examples/chest.txt"
 const play_table: [u8] = embed "../examples/play-table.txt"
 

@@ -426,6 +426,15 @@ test "a toy box is refused if its lid would open into the wall" with scenarios {
   })
 }
 
+test "a chest that's 51 mm from the wall can't be anchored" with scenarios {
+  text = "{chest.utf8_lossy()}wall: back at 501\nanchor: 400 N at 819"
+  with_tool(() => {
+    expect run_command("-", input: text) == refused(
+      "-: there's nothing to fix the anchor to, as no fixed board is within 50 mm of the wall at 819 mm up"
+    )
+  })
+}
+
 test "a wall alone holds nothing" with scenarios {
   with_tool(() => {
     expect run_command("-", input: "{plinth}\nwall: front at 0") == run_command("plinth")

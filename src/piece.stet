@@ -1,7 +1,7 @@
 // A piece of furniture, as the checks see it.
 import ./combinations { Interlocks }
 import ./geometry { Block, Motion, Swing }
-import ./wall { Wall }
+import ./wall { Anchor, Wall }
 
 pub type Newtons = Decimal(1)
 
@@ -46,6 +46,7 @@ pub data Piece {
   friction: Friction = timber_on_a_hard_floor,
   space: Space? = none,
   wall: Wall? = none,
+  anchor: Anchor? = none,
 }
 
 pub fn moved(weights: [Weight], motion: Motion) -> List<Weight> {

@@ -37,10 +37,10 @@ pub fn micrograms(word: Str) -> Int {
   }
 }
 
-pub fn force(word: Str) -> Newtons {
+pub fn force(word: Str, what: Str) -> Newtons {
   if Newtons.read(word) is some(newtons) and 0 < newtons <= max_newtons { return newtons }
   fail Mistake {
-    message: "a push must be 0.1 to {max_newtons} N, to one place at most, not \"{word}\"",
+    message: "{what} must be 0.1 to {max_newtons} N, to one place at most, not \"{word}\"",
   }
 }
 
