@@ -78,7 +78,8 @@ fn follow_feet(text: Str, advice: [Text]) -> List<Remedy> {
   [order, outline, promise] = advice else return []
   rebuilt = report_on(with_feet_extended(text, order))
   expect_pass(rebuilt, promise)
-  expect printed.rows(rebuilt).flat_map(row => row.ends[..2]) == figures(outline)
+  edges = printed.rows(rebuilt).filter(row => row.ends[..2] != row.ends[2..])
+  expect edges.flat_map(row => row.ends[..2]) == figures(outline)
   [:feet]
 }
 

@@ -5,6 +5,7 @@ import ./combinations { Combination }
 import ./footprint { Edge }
 import ./moments { exact_total }
 import ./piece { Newtons, Part, Piece, Weight }
+import ./pivots
 
 // The combination that tips most easily over one edge, with each open leaf at its worst angle.
 pub data Tipping { edge: Edge, open: Combination, moment: i128, push: Newtons }
@@ -156,7 +157,7 @@ pub fn check(piece: Piece, combinations: [Combination], edges: [Edge]) -> Balanc
     all_withstand(piece.body, piece.parts, combinations, edges, tenths, piece.push.height)
   }
 
-  by_edge = edges.map(edge => weakest(piece, combinations, edge))
+  by_edge = pivots.list(edges, piece.anchor).map(edge => weakest(piece, combinations, edge))
   worst = by_edge.min_by(tipping => tipping.push) else panic("an outline has edges")
   Balance { worst, by_edge }
 }

@@ -2,7 +2,8 @@
 import ./geometry { Block, Point }
 
 // One straight side of the outline. Seen from above, the footprint is on its left.
-pub data Edge { from: Point, to: Point }
+// A corner is checked as if it were an edge, which starts there and is a millimetre long.
+pub data Edge { from: Point, to: Point, is_corner: Bool = false }
 
 pub spec fn exact_inset(edge: Edge, point: Point) -> Int {
   (edge.to.x - edge.from.x) * (point.y - edge.from.y)

@@ -7,8 +7,9 @@ import ./sketches { Mass, Sketch, Spot, Way, spot }
 
 pub const gravity = 9.80665
 
-// A line between two corners of the feet, with the footprint on its left.
-pub data Pivot { from: Spot, to: Spot }
+// A line between two corners of the feet, with the footprint on its left. Or else it runs through
+// just the corner at `from`.
+pub data Pivot { from: Spot, to: Spot, is_corner: Bool = false }
 
 pub fn Pivot.distance_inside(self, at: Spot) -> F64 {
   ((@to.x - @from.x) * (at.y - @from.y) - (@to.y - @from.y) * (at.x - @from.x)) / @length()
@@ -23,16 +24,21 @@ pub fn Pivot.side(self) -> Text {
   ways.filter(way => way.1).map(way => way.0).join("-")
 }
 
-// Returns each pair of corners that has no corner on its right.
-pub fn pivots(sketch: Sketch, reach: [Int; 4] = [0; 4]) -> List<Pivot> {
+fn corners_of(sketch: Sketch, reach: [Int; 4] = [0; 4]) -> List<Spot> {
   [front, back, left, right] = reach
-  var corners = List<Spot>(), found = List<Pivot>()
+  var corners = List<Spot>()
   for foot in sketch.feet {
     for x in [foot.x - left, foot.x + foot.size + right] {
       for y in [foot.y - front, foot.y + foot.size + back] { corners.push_unique(spot(x, y, 0)) }
     }
   }
 
+  corners
+}
+
+// Returns each pair of corners that has no corner on its right.
+fn edges(corners: [Spot]) -> List<Pivot> {
+  var found = List<Pivot>()
   for from in corners {
     for to in corners {
       pivot = Pivot { from, to }
@@ -43,9 +49,29 @@ pub fn pivots(sketch: Sketch, reach: [Int; 4] = [0; 4]) -> List<Pivot> {
   found
 }
 
-// Returns the longest pivot along each side, anticlockwise from the front.
+// An anchored piece also tips about a corner that's further along the wall than any other.
+fn points(sketch: Sketch, corners: [Spot]) -> List<Pivot> {
+  (some(wall), some(_)) = (sketch.wall, sketch.anchor) else return []
+  Way.all
+    .filter(way => way.z == 0 and way.x * wall.side.x + way.y * wall.side.y == 0)
+    .flat_map(way => corners.map(from => {
+      Pivot {
+        from,
+        to: Spot { ..from, x: from.x - F64(way.y), y: from.y + F64(way.x) },
+        is_corner: true,
+      }
+    }))
+    .filter(pivot => corners.all(at => at == pivot.from or pivot.distance_inside(at) > 0.0))
+}
+
+pub fn pivots(sketch: Sketch, reach: [Int; 4] = [0; 4]) -> List<Pivot> {
+  corners = corners_of(sketch, reach)
+  edges(corners) + points(sketch, corners)
+}
+
+// Returns the longest pivot along each side, anticlockwise from the front, and then the points.
 pub fn outline(sketch: Sketch) -> List<Pivot> {
-  every_pivot = pivots(sketch)
+  every_pivot = edges(corners_of(sketch))
   longest = every_pivot.filter(pivot => every_pivot.all(other => {
     is_in_line = [other.from, other.to].all(end => pivot.distance_inside(end) == 0.0)
     not is_in_line or other.length() <= pivot.length()
@@ -54,7 +80,7 @@ pub fn outline(sketch: Sketch) -> List<Pivot> {
   longest.sorted_by(pivot => {
     heading = (pivot.to.y - pivot.from.y).atan2(pivot.to.x - pivot.from.x)
     if heading < 0.0 { heading + tau } else { heading }
-  })
+  }) + points(sketch, corners_of(sketch))
 }
 
 // Returns how far the feet may be extended to the front, the back, the left and the right.

@@ -44,7 +44,7 @@ fn outline(piece: Piece, found: Assessment) -> Text {
     rows.push([
       edge.side(),
       corner(edge.from),
-      corner(edge.to),
+      corner(if edge.is_corner { edge.from } else { edge.to }),
       if tipping.needs_no_push() { "no push" } else { "{tipping.push} N" },
       open_parts(piece, tipping),
     ])

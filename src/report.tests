@@ -26,7 +26,8 @@ fn check_summary(slow: Model, report: Str) {
 }
 
 fn check_row(slow: Model, row: Row, edge: Pivot) {
-  expect row.side == edge.side() and row.ends == [edge.from.x, edge.from.y, edge.to.x, edge.to.y]
+  to = if edge.is_corner { edge.from } else { edge.to }
+  expect row.side == edge.side() and row.ends == [edge.from.x, edge.from.y, to.x, to.y]
   least = slow.push_over(edge)
   expect if row.push is some(push) { is_rounded_down(push, least) } else { least <= tie }
   expect row.push is none or least > -tie
@@ -127,8 +128,9 @@ fn compare(sketch: Sketch) -> (Way, Bool) {
 
 test "the report matches a slow model, on pieces that go over in every way" {
   var ways = Map<Way, Int>(), without_room = 0
+  has_wall = each(false, true)
   for seed in 0..600 {
-    (way, has_no_room) = compare(random_sketch(u64(seed)))
+    (way, has_no_room) = compare(random_sketch(u64(seed), has_wall))
     ways.increment(way)
     if has_no_room { without_room += 1 }
   }
@@ -137,8 +139,8 @@ test "the report matches a slow model, on pieces that go over in every way" {
   expect without_room >= 20
 }
 
-test "the report matches a slow model, on any piece" (seed: u64) {
-  _ = compare(random_sketch(seed))
+test "the report matches a slow model, on any piece" (seed: u64, has_wall: Bool) {
+  _ = compare(random_sketch(seed, has_wall))
 }
 
 // This doesn't rely on the model's idea of the worst angle.

@@ -1,6 +1,7 @@
 // Draws random pieces. Each is written as a description, and also as the masses that the slow model
 // needs, so nothing here uses the command's code.
 import random
+import ./model
 
 pub data Spot { x: F64, y: F64, z: F64 }
 pub data Foot { x: Int, y: Int, size: Int }
@@ -29,7 +30,10 @@ pub data Sketch {
   space_density: Int = 0,
   solid: List<Spot> = [],  // the corners of all that mustn't be past a wall
   wall: Wall? = none,
+  anchor: Anchor? = none,
 }
+
+pub data Anchor { newtons: Int, height: Int }
 
 // It's this far from the origin, toward its side.
 pub data Wall { side: Way, distance: F64 }
@@ -250,6 +254,17 @@ fn Sketch.add_wall(edit self, edit rng: random.Rng) {
   wall = Wall { ..touching, distance: touching.distance + F64(10 * rng.below(8)) }
   @text += wall.line()
   @wall = wall
+  if wall.distance == touching.distance { return }
+
+  // A post stands clear of everything else, from 0 to 60 mm short of the wall.
+  (outward, top) = (wall.side.unit(), 300 + rng.below(1200))
+  foot = spot(0, 0, 0).plus(outward, touching.distance)
+  head = foot.plus(outward, 10.0).plus(outward.cross(Way.up.unit()), 40.0).plus(spot(0, 0, top))
+  @add_board(Carrier { part: none, movement: :still }, foot, head)
+  if wall.gap(head) > 50.0 or rng.below(5) == 0 { return }
+  anchor = Anchor { newtons: 1 + rng.below(400), height: 1 + rng.below(top) }
+  @text += "anchor: {anchor.newtons} N at {anchor.height}\n"
+  @anchor = anchor
 }
 
 fn Sketch.add_push(edit self, edit rng: random.Rng) {
@@ -284,4 +299,16 @@ test "the sketches have every swing, and interlocks that overlap" {
   }
 
   expect swings.size == 24 + 24 and overlapping >= 20
+}
+
+test "the sketches have anchors on every side, with outlines that end in a point" {
+  var pointed = Map<Way, Int>()
+  for seed in 0..600 {
+    sketch = random_sketch(u64(seed), has_wall: true)
+    if sketch.wall is some(wall) and model.outline(sketch).any(pivot => pivot.is_corner) {
+      pointed.increment(wall.side)
+    }
+  }
+
+  expect pointed.size == 4 and pointed.all((_, count) => count >= 20)
 }
