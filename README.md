@@ -80,6 +80,18 @@ that's past it is refused. Touching is fine, and loads aren't checked. Parts are
 open, and half way through a half turn, so a leaf that only scrapes the wall on its way is missed.
 Suggested feet may touch the wall, but never pass it.
 
+An anchor is a rigid bracket, which holds level and square to the wall, both toward it and away.
+**A slack strap isn't such an anchor.** It holds nothing until the piece is already leaning, so don't
+describe one as an anchor.
+
+Only a quarter of the rating counts, as fixings vary. Each edge gains a moment of that quarter, times
+the height, times the cosine of the edge's angle to the wall. The table, the verdict, ballast and
+wider feet all count it.
+
+An anchor can't stop a fall along the wall, so an edge that's square to the wall gains nothing. Where
+the outline ends in a point in such a direction, the piece is also checked about that corner. Its row
+comes last, with the same From and To.
+
 ## How sure it is
 
 The proofs start from the piece as it was read, with each part's shut and fully open places worked

@@ -8,9 +8,10 @@ import ./balance { all_withstand, exact_change, holding }
 import ./combinations { Combination, is_allowed }
 import ./footprint { Edge }
 import ./geometry { Swing }
-import ./moments { exact_lever, exact_total, withstands }
+import ./moments { exact_lever, exact_resistance, exact_total, withstands }
 import ./piece { Newtons, Part, Piece, Weight }
 import ./turning { Angle, is_in_swing, turned_lever, turned_total }
+import ./wall { Anchor }
 
 // The moment of these weights about an edge, without the loads at the positions in `taken_off`.
 pub spec fn moment_without(weights: [Weight], taken_off: [Int], edge: Edge) -> Int {
@@ -88,6 +89,7 @@ pub spec fn is_complete(listed: [Combination], parts: [Part]) -> Bool {
 pub spec fn never_tips(
   body: [Weight],
   parts: [Part],
+  anchor: Anchor?,
   edges: [Edge],
   tenths: Int,
   height: Int,
@@ -97,7 +99,7 @@ pub spec fn never_tips(
       every settings: Settings {
         if can_be_open(open, parts) {
           moment = moment_of(body, parts, open, settings, edge)
-          withstands(moment, edge, tenths, height)
+          withstands(exact_resistance(moment, anchor, edge), edge, tenths, height)
         }
       }
     }
@@ -106,24 +108,27 @@ pub spec fn never_tips(
 
 // The least push that tips the piece is at least `worst`, which is more than it has to resist.
 pub spec fn passes_with(body: [Weight], piece: Piece, edges: [Edge], worst: Newtons) -> Bool {
-  worst > piece.push.force and never_tips(body, piece.parts, edges, worst.units, piece.push.height)
+  worst > piece.push.force
+    and never_tips(body, piece.parts, piece.anchor, edges, worst.units, piece.push.height)
 }
 
 // The code's check of the listed combinations covers every arrangement.
 pub proof fn check_is_enough(piece: Piece, listed: [Combination], edges: [Edge], tenths: Int) {
   require is_complete(listed, piece.parts) and tenths >= 0
-  claim if all_withstand(piece.body, piece.parts, listed, edges, tenths, piece.push.height) {
-    never_tips(piece.body, piece.parts, edges, tenths, piece.push.height)
+  claim if all_withstand(
+    piece.body, piece.parts, piece.anchor, listed, edges, tenths, piece.push.height,
+  ) {
+    never_tips(piece.body, piece.parts, piece.anchor, edges, tenths, piece.push.height)
   }
 
-  (body, parts, height) = (piece.body, piece.parts, piece.push.height)
-  if not all_withstand(body, parts, listed, edges, tenths, height) { return }
+  (body, parts, anchor, height) = (piece.body, piece.parts, piece.anchor, piece.push.height)
+  if not all_withstand(body, parts, anchor, listed, edges, tenths, height) { return }
   prove every edge in edges {
     every open: Combination {
       every settings: Settings {
         if can_be_open(open, parts) {
           moment = moment_of(body, parts, open, settings, edge)
-          withstands(moment, edge, tenths, height)
+          withstands(exact_resistance(moment, anchor, edge), edge, tenths, height)
         }
       }
     }
@@ -131,8 +136,8 @@ pub proof fn check_is_enough(piece: Piece, listed: [Combination], edges: [Edge],
     changes_add_up(body, parts, open, edge)
     no_settings_are_worse(body, parts, open, settings, edge)
     moments.withstands_less(
-      holding(body, parts, open, edge),
-      moment_of(body, parts, open, settings, edge),
+      exact_resistance(holding(body, parts, open, edge), anchor, edge),
+      exact_resistance(moment_of(body, parts, open, settings, edge), anchor, edge),
       edge,
       tenths,
       tenths,

@@ -48,13 +48,16 @@ pub fn assess(piece: Piece) -> Assessment {
   // and whichever loads are taken off.
   claim if succeeds {
     every tenths in 0..=result.balance.worst.push.units {
-      never_tips(piece.body, piece.parts, result.edges, tenths, piece.push.height)
+      never_tips(piece.body, piece.parts, piece.anchor, result.edges, tenths, piece.push.height)
     }
   }
 
   // A piece that passes doesn't tip.
   claim if succeeds and result.remedies is none {
-    never_tips(piece.body, piece.parts, result.edges, piece.push.force.units, piece.push.height)
+    never_tips(
+      piece.body, piece.parts, piece.anchor, result.edges, piece.push.force.units,
+      piece.push.height,
+    )
   }
 
   claim if succeeds
@@ -72,7 +75,7 @@ pub fn assess(piece: Piece) -> Assessment {
   edges = footprint.outline(piece.feet) else fail Refusal.feet_in_a_line
   bare = balance.check(piece, combinations, edges)
   prove every tenths in 0..=bare.worst.push.units {
-    never_tips(piece.body, piece.parts, edges, tenths, piece.push.height)
+    never_tips(piece.body, piece.parts, piece.anchor, edges, tenths, piece.push.height)
   } by {
     arrangements.check_is_enough(piece, combinations, edges, tenths)
   }

@@ -3,12 +3,13 @@ import ./angles
 import ./arcs
 import ./combinations { Combination }
 import ./footprint { Edge }
-import ./moments { exact_total }
+import ./moments { exact_resistance, exact_total }
 import ./piece { Newtons, Part, Piece, Weight }
 import ./pivots
+import ./wall { Anchor }
 
 // The combination that tips most easily over one edge, with each open leaf at its worst angle.
-pub data Tipping { edge: Edge, open: Combination, moment: i128, push: Newtons }
+pub data Tipping { edge: Edge, open: Combination, moment: i128, resistance: i128, push: Newtons }
 
 // What opening a part adds to the moment, with a leaf at its worst angle.
 pub spec fn exact_change(parts: [Part], number: Int, edge: Edge) -> Int {
@@ -27,6 +28,7 @@ pub spec fn holding(body: [Weight], parts: [Part], open: [Int], edge: Edge) -> I
 pub spec fn all_withstand(
   body: [Weight],
   parts: [Part],
+  anchor: Anchor?,
   combinations: [Combination],
   edges: [Edge],
   tenths: Int,
@@ -34,7 +36,8 @@ pub spec fn all_withstand(
 ) -> Bool {
   every edge in edges {
     every open in combinations {
-      moments.withstands(holding(body, parts, open, edge), edge, tenths, height)
+      resistance = exact_resistance(holding(body, parts, open, edge), anchor, edge)
+      moments.withstands(resistance, edge, tenths, height)
     }
   }
 }
@@ -49,7 +52,8 @@ pub spec fn is_weakest(
   tipping.edge == edge
     and combinations.has(tipping.open)
     and tipping.moment == holding(piece.body, piece.parts, tipping.open, edge)
-    and moments.is_tipping_push(tipping.moment, edge, tipping.push.units, piece.push.height)
+    and tipping.resistance == exact_resistance(tipping.moment, piece.anchor, edge)
+    and moments.is_tipping_push(tipping.resistance, edge, tipping.push.units, piece.push.height)
     and every open in combinations {
       tipping.moment <= holding(piece.body, piece.parts, open, edge)
     }
@@ -58,11 +62,11 @@ pub spec fn is_weakest(
 // Of combinations that tie, this takes the first, which has no part open that needn't be.
 fn weakest(piece: Piece, combinations: [Combination], edge: Edge) -> Tipping {
   claim is_weakest(result, edge, piece, combinations)
-  claim moments.balances(result.moment, edge, result.push.units, piece.push.height)
+  claim moments.balances(result.resistance, edge, result.push.units, piece.push.height)
   claim every tenths in 0..=result.push.units {
     every open in combinations {
       moments.withstands(
-        holding(piece.body, piece.parts, open, edge),
+        exact_resistance(holding(piece.body, piece.parts, open, edge), piece.anchor, edge),
         edge,
         tenths,
         piece.push.height,
@@ -98,11 +102,12 @@ fn weakest(piece: Piece, combinations: [Combination], edge: Edge) -> Tipping {
     }
   }
 
-  push = moments.tipping_push(least, edge, piece.push.height)
+  resistance = moments.resistance_of(least, piece.anchor, edge)
+  push = moments.tipping_push(resistance, edge, piece.push.height)
   prove every tenths in 0..=push.units {
     every open in combinations {
       moments.withstands(
-        holding(piece.body, piece.parts, open, edge),
+        exact_resistance(holding(piece.body, piece.parts, open, edge), piece.anchor, edge),
         edge,
         tenths,
         piece.push.height,
@@ -110,8 +115,8 @@ fn weakest(piece: Piece, combinations: [Combination], edge: Edge) -> Tipping {
     }
   } by {
     moments.withstands_less(
-      least,
-      holding(piece.body, piece.parts, open, edge),
+      resistance,
+      exact_resistance(holding(piece.body, piece.parts, open, edge), piece.anchor, edge),
       edge,
       push.units,
       tenths,
@@ -119,7 +124,7 @@ fn weakest(piece: Piece, combinations: [Combination], edge: Edge) -> Tipping {
     )
   }
 
-  Tipping { edge, open: combinations[worst], moment: least, push }
+  Tipping { edge, open: combinations[worst], moment: least, resistance, push }
 }
 
 fn moment_when(open: [Int], all_shut: i128, changes: [i128]) -> i128 {
@@ -149,12 +154,14 @@ pub spec fn is_balance(
 pub fn check(piece: Piece, combinations: [Combination], edges: [Edge]) -> Balance {
   claim is_balance(result, piece, combinations, edges)
   claim moments.balances(
-    result.worst.moment, result.worst.edge, result.worst.push.units, piece.push.height,
+    result.worst.resistance, result.worst.edge, result.worst.push.units, piece.push.height,
   )
 
   // No combination tips over any edge with a smaller push than the worst one's.
   claim every tenths in 0..=result.worst.push.units {
-    all_withstand(piece.body, piece.parts, combinations, edges, tenths, piece.push.height)
+    all_withstand(
+      piece.body, piece.parts, piece.anchor, combinations, edges, tenths, piece.push.height,
+    )
   }
 
   by_edge = pivots.list(edges, piece.anchor).map(edge => weakest(piece, combinations, edge))
@@ -165,4 +172,4 @@ pub fn check(piece: Piece, combinations: [Combination], edges: [Edge]) -> Balanc
 // A push that exactly balances the piece counts as tipping it.
 pub fn Tipping.resists(self, force: Newtons) -> Bool { @push > force }
 
-pub fn Tipping.needs_no_push(self) -> Bool { @moment <= 0 }
+pub fn Tipping.needs_no_push(self) -> Bool { @resistance <= 0 }

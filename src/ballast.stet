@@ -50,6 +50,7 @@ pub spec fn is_enough(ballast: Weight, piece: Piece, space: Space, edges: [Edge]
     and never_tips(
       piece.body + [ballast],
       piece.parts,
+      piece.anchor,
       edges,
       piece.push.force.units,
       piece.push.height,
@@ -89,7 +90,7 @@ fn steps_needed(piece: Piece, space: Space, tipping: Tipping) -> i128? {
   if tipping.resists(piece.push.force) { return 0 }
   lever = moments.lever(tipping.edge, space.place)
   if lever <= 0 { return none }
-  shortfall = moments.least_to_resist(piece.push, tipping.edge) - tipping.moment
+  shortfall = moments.least_to_resist(piece.push, piece.anchor, tipping.edge) - tipping.moment
   shortfall.div_round(i128(lever) * step_micrograms, :ceiling) else panic("the lever is positive")
 }
 
@@ -97,7 +98,7 @@ fn steps_needed(piece: Piece, space: Space, tipping: Tipping) -> i128? {
 fn without_room(piece: Piece, space: Space, bare: Balance, kilograms: Kilograms) -> Advice {
   for tipping in bare.by_edge {
     moment = tipping.moment + in_micrograms(kilograms) * moments.lever(tipping.edge, space.place)
-    if moment < moments.least_to_resist(piece.push, tipping.edge) {
+    if moment < moments.least_to_resist(piece.push, piece.anchor, tipping.edge) {
       return :badly_placed(tipping.edge)
     }
   }
@@ -146,6 +147,7 @@ fn worst_with(
     never_tips(
       piece.body + [ballast],
       piece.parts,
+      piece.anchor,
       edges,
       piece.push.force.units,
       piece.push.height,

@@ -196,6 +196,16 @@ pub fn Model.push_to_lift(self, mass: Arrangement, pivot: Pivot) -> F64 {
   mass.moment(pivot) * gravity / F64(@sketch.height)
 }
 
+// Returns what the anchor adds to the push over the pivot. It pulls square to the wall, so only the
+// share of that which is square to the pivot helps.
+pub fn Model.anchor_adds(self, pivot: Pivot) -> F64 {
+  (some(wall), some(anchor)) = (@sketch.wall, @sketch.anchor) else return 0.0
+  along_wall = F64(wall.side.x).atan2(F64(-wall.side.y))
+  heading = (pivot.to.y - pivot.from.y).atan2(pivot.to.x - pivot.from.x)
+  F64(anchor.newtons) / 4.0 * F64(anchor.height) * (heading - along_wall).cos().abs()
+    / F64(@sketch.height)
+}
+
 // Returns the least push over one pivot, with any parts open, or else with just those given.
 pub fn Model.push_over(self, pivot: Pivot, open: List<Text>? = none) -> F64 {
   worst = worst_angles(@sketch, @sketch.parts, pivot)
@@ -208,7 +218,14 @@ pub fn Model.push_over(self, pivot: Pivot, open: List<Text>? = none) -> F64 {
     }
   }
 
-  least
+  least + @anchor_adds(pivot)
+}
+
+// Returns the line that the piece tips about when it's pushed this many radians from the right.
+pub fn pivot_toward(sketch: Sketch, radians: F64) -> Pivot {
+  (x, y) = (radians.cos(), radians.sin())
+  from = corners_of(sketch).max_by(at => at.x * x + at.y * y) else panic("a sketch has feet")
+  Pivot { from, to: Spot { ..from, x: from.x - y, y: from.y + x } }
 }
 
 // Returns what this much ballast adds to the push over the pivot.

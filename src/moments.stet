@@ -1,10 +1,12 @@
 // The moment that holds a piece down about one edge, and the push that overcomes it.
 //
 // A moment is in micrograms times a `lever`, which keeps it exact. It's positive if it holds the
-// piece down, and negative if it pulls the piece over.
+// piece down, and negative if it pulls the piece over. A resistance is the weights'
+// moment and the anchor's together, times `gravity`, which keeps the anchor's share exact too.
 import ./footprint { Edge, exact_inset }
 import ./geometry { Block }
 import ./piece { Newtons, Push, Weight }
+import ./wall { Anchor }
 
 // Standard gravity is 9.80665 m/s2, so a microgram weighs `gravity / gravity_scale` tenths of a
 // newton.
@@ -59,6 +61,39 @@ pub fn total(weights: [Weight], edge: Edge) -> i128 {
   sum
 }
 
+// A quarter of the rating, times the height, times the cosine of the edge's angle to the wall.
+// That cosine is the edge's span along the wall over its length, and a lever has twice the length
+// in it.
+pub spec fn exact_hold(anchor: Anchor?, edge: Edge) -> Int {
+  fixed = anchor else return 0
+  span = if fixed.side is :front | :back {
+    edge.to.x - edge.from.x
+  } else {
+    edge.to.y - edge.from.y
+  }
+
+  fixed.rating.units * (gravity_scale / 4) * fixed.height * 2 * span.abs()
+}
+
+// Returns the resistance that an anchor adds. Only a quarter of its rating counts, as fixings vary.
+pub fn hold(anchor: Anchor?, edge: Edge) -> i128 {
+  claim result == exact_hold(anchor, edge)
+
+  Anchor { side, rating, height } = anchor else return 0
+  span = edge.inset(edge.from.shifted(side, 1)).abs()
+  i128(rating.units) * height * 2 * span * gravity_scale / 4
+}
+
+pub spec fn exact_resistance(moment: Int, anchor: Anchor?, edge: Edge) -> Int {
+  moment * gravity + exact_hold(anchor, edge)
+}
+
+pub fn resistance_of(moment: i128, anchor: Anchor?, edge: Edge) -> i128 {
+  claim result == exact_resistance(moment, anchor, edge)
+
+  moment * gravity + hold(anchor, edge)
+}
+
 // It's rounded up, which can only make a tipping push smaller.
 fn length_in_micrometres(edge: Edge) -> Int {
   claim result >= 0 and result * result >= edge.length_squared() * 1_000_000
@@ -74,58 +109,58 @@ fn leverage(edge: Edge, height: Int) -> i128 {
   i128(height) * 2 * length_in_micrometres(edge) * (gravity_scale / 1000)
 }
 
-// A push of so many tenths of a newton, square to the edge, doesn't overcome the moment. Both sides
-// are squared, since a slanted edge's length is a square root.
-pub spec fn withstands(moment: Int, edge: Edge, tenths: Int, height: Int) -> Bool {
-  holding = moment * gravity
+// A push of so many tenths of a newton, square to the edge, doesn't overcome the resistance. Both
+// sides are squared, since a slanted edge's length is a square root.
+pub spec fn withstands(resistance: Int, edge: Edge, tenths: Int, height: Int) -> Bool {
   tipping = tenths * height * 2 * gravity_scale
   (run, rise) = (edge.to.x - edge.from.x, edge.to.y - edge.from.y)
-  moment >= 0 and holding * holding >= tipping * tipping * (run * run + rise * rise)
+  resistance >= 0 and resistance * resistance >= tipping * tipping * (run * run + rise * rise)
 }
 
-// The moment withstands this push, and a tenth of a newton more overcomes it. Over a slanted edge,
-// whose length is rounded, that may take a further 0.1%. This uses none of the code that it judges.
-pub spec fn is_tipping_push(moment: Int, edge: Edge, tenths: Int, height: Int) -> Bool {
-  if moment < 0 { return tenths < 0 }
+// The resistance withstands this push, and a tenth of a newton more overcomes it. Over a slanted
+// edge, whose length is rounded, that may take a further 0.1%. This uses none of the code that it
+// judges.
+pub spec fn is_tipping_push(resistance: Int, edge: Edge, tenths: Int, height: Int) -> Bool {
+  if resistance < 0 { return tenths < 0 }
   is_slanted = edge.from.x != edge.to.x and edge.from.y != edge.to.y
   tenths >= 0
-    and withstands(moment, edge, tenths, height)
-    and not withstands(1000 * moment, edge, 1001 * (tenths + 1), height)
-    and (is_slanted or not withstands(moment, edge, tenths + 1, height))
+    and withstands(resistance, edge, tenths, height)
+    and not withstands(1000 * resistance, edge, 1001 * (tenths + 1), height)
+    and (is_slanted or not withstands(resistance, edge, tenths + 1, height))
 }
 
-// The push balances the moment, to the tenth of a newton below.
-pub spec fn balances(moment: Int, edge: Edge, tenths: Int, height: Int) -> Bool {
-  tenths * leverage(edge, height) <= moment * gravity < (tenths + 1) * leverage(edge, height)
+// The push balances the resistance, to the tenth of a newton below.
+pub spec fn balances(resistance: Int, edge: Edge, tenths: Int, height: Int) -> Bool {
+  tenths * leverage(edge, height) <= resistance < (tenths + 1) * leverage(edge, height)
 }
 
-// Returns the push that balances the moment, rounded down. It's negative if the piece falls with no
-// push at all.
-pub fn tipping_push(moment: i128, edge: Edge, height: Int) -> Newtons {
+// Returns the push that balances the resistance, rounded down. It's negative if the piece falls
+// with no push at all.
+pub fn tipping_push(resistance: i128, edge: Edge, height: Int) -> Newtons {
   require height > 0 and edge.length_squared() > 0
   claim result.units * leverage(edge, height)
-    <= moment * gravity
+    <= resistance
     < (result.units + 1) * leverage(edge, height)
-  claim is_tipping_push(moment, edge, result.units, height)
+  claim is_tipping_push(resistance, edge, result.units, height)
 
-  tenths = Int((moment * gravity).floor_div(leverage(edge, height)))
+  tenths = Int(resistance.floor_div(leverage(edge, height)))
   spec length = length_in_micrometres(edge)
-  prove if tenths >= 0 { withstands(moment, edge, tenths, height) } by {
+  prove if tenths >= 0 { withstands(resistance, edge, tenths, height) } by {
     compare_squares(
-      moment * gravity,
+      resistance,
       tenths * height * 2 * (gravity_scale / 1000),
       length,
       edge.length_squared() * 1_000_000,
     )
   }
 
-  proof a_little_more_tips(moment, edge, tenths + 1, height, length)
+  proof a_little_more_tips(resistance, edge, tenths + 1, height, length)
   Newtons.units(tenths)
 }
 
-// Returns the least moment whose tipping push is more than this push.
-pub fn least_to_resist(push: Push, edge: Edge) -> i128 {
-  needed = (push.force.units + 1) * leverage(edge, push.height)
+// Returns the least moment whose tipping push, with the anchor's help, is more than this push.
+pub fn least_to_resist(push: Push, anchor: Anchor?, edge: Edge) -> i128 {
+  needed = (push.force.units + 1) * leverage(edge, push.height) - hold(anchor, edge)
   needed.div_round(gravity, :ceiling) else panic("gravity is positive")
 }
 
@@ -134,8 +169,15 @@ proof fn compare_squares(large: Int, factor: Int, root: Int, square: Int) {
   claim large * large >= factor * factor * square
 }
 
-// If a push overcomes a moment about an edge whose length is rounded up, it nearly does so exactly.
-proof fn a_little_more_tips(moment: Int, edge: Edge, tenths: Int, height: Int, micrometres: Int) {
+// If a push overcomes a resistance about an edge whose length is rounded up, it nearly does so
+// exactly.
+proof fn a_little_more_tips(
+  resistance: Int,
+  edge: Edge,
+  tenths: Int,
+  height: Int,
+  micrometres: Int,
+) {
   spec run = edge.to.x - edge.from.x
   spec rise = edge.to.y - edge.from.y
   spec squared = (run * run + rise * rise) * 1_000_000
@@ -143,16 +185,16 @@ proof fn a_little_more_tips(moment: Int, edge: Edge, tenths: Int, height: Int, m
 
   require height > 0 and squared > 0 and micrometres > 0
   require (micrometres - 1) * (micrometres - 1) < squared <= micrometres * micrometres
-  require moment * gravity < factor * micrometres
+  require resistance < factor * micrometres
 
-  claim not withstands(1000 * moment, edge, 1001 * tenths, height)
-  claim if run == 0 or rise == 0 { not withstands(moment, edge, tenths, height) }
+  claim not withstands(1000 * resistance, edge, 1001 * tenths, height)
+  claim if run == 0 or rise == 0 { not withstands(resistance, edge, tenths, height) }
 
-  if moment >= 0 {
-    square_is_less(1000 * moment * gravity, factor, 1000 * micrometres, 1001 * 1001 * squared)
+  if resistance >= 0 {
+    square_is_less(1000 * resistance, factor, 1000 * micrometres, 1001 * 1001 * squared)
     if run == 0 or rise == 0 {
       root_is_exact(micrometres, 1000 * (run + rise))
-      square_is_less(moment * gravity, factor, micrometres, squared)
+      square_is_less(resistance, factor, micrometres, squared)
     }
   }
 }
@@ -167,20 +209,22 @@ proof fn square_is_less(small: Int, factor: Int, root: Int, square: Int) {
   claim small * small < factor * factor * square
 }
 
-// What withstands a push also withstands a gentler one, and so does a greater moment.
+// What withstands a push also withstands a gentler one, and so does a greater resistance.
 pub proof fn withstands_less(
-  moment: Int,
+  resistance: Int,
   greater: Int,
   edge: Edge,
   tenths: Int,
   gentler: Int,
   height: Int,
 ) {
-  require withstands(moment, edge, tenths, height) and moment <= greater and 0 <= gentler <= tenths
+  require withstands(resistance, edge, tenths, height)
+    and resistance <= greater
+    and 0 <= gentler <= tenths
   claim withstands(greater, edge, gentler, height)
 
   (run, rise) = (edge.to.x - edge.from.x, edge.to.y - edge.from.y)
-  squares_keep_order(moment, greater, gravity, 1)
+  squares_keep_order(resistance, greater, 1, 1)
   squares_keep_order(gentler, tenths, height * 2 * gravity_scale, run * run + rise * rise)
 }
 

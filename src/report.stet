@@ -70,6 +70,8 @@ fn how_it_goes(piece: Piece, tipping: Tipping) -> List<Text> {
   if tipping.needs_no_push() { return ["It falls to the {side} with no push at all."] }
 
   tips = "It tips to the {side} with a push of {felt(tipping.push)}."
+  if moments.hold(piece.anchor, tipping.edge) > 0 { return [tips] }
+
   slides = "Sliding takes {sliding.push(piece, tipping)} N, with friction of {piece.friction}."
   if sliding.comes_first(piece, tipping) {
     [tips, "It slides first, unless a foot catches. {slides}"]

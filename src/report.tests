@@ -1,4 +1,5 @@
 // Compares the printed report on random descriptions with the slow model.
+import math { tau }
 import random
 import ./model { Model, Pivot, gravity, slack, tie }
 import ./printed { Row, figures }
@@ -60,7 +61,7 @@ fn overhanging(sketch: Sketch, row: Row, edge: Pivot) -> List<Text> {
   model.overhanging(sketch, model.worst_angles(sketch, row.parts(), edge), edge)
 }
 
-type Way = falls | tips | slides
+type Way = falls | tips | slides | held
 
 // The worst arrangement is one of the rows. If none falls, it's the first with the least push.
 fn check_worst(slow: Model, rows: [Row], edges: [Pivot], lines: [Text]) -> Way {
@@ -86,6 +87,9 @@ fn check_worst(slow: Model, rows: [Row], edges: [Pivot], lines: [Text]) -> Way {
   expect lines[2].starts_with("It tips to the {rows[at].side} with a push of ")
   [push, on_a_scale] = figures(lines[2]) else panic("a push is given in two units")
   expect rows[at].push == push and is_rounded_down(on_a_scale, push / gravity, tie)
+  expect lines.size == if slow.anchor_adds(edges[at]) > tie { 3 } else { 4 }
+  if lines.size == 3 { return :held }
+
   angles = model.worst_angles(slow.sketch, rows[at].parts(), edges[at])
   check_sliding(
     slow.sketch,
@@ -135,7 +139,7 @@ test "the report matches a slow model, on pieces that go over in every way" {
     if has_no_room { without_room += 1 }
   }
 
-  for way in Way.all { expect (ways.get(way) else 0) >= 20 }
+  for way in Way.all.filter(way => has_wall or way != :held) { expect (ways.get(way) else 0) >= 20 }
   expect without_room >= 20
 }
 
@@ -157,6 +161,21 @@ test "however its leaves are left, a piece doesn't tip with less than the push i
         left = model.arrange(sketch.masses, angles, model.overhanging(sketch, angles, edge))
         if rows[at].push is some(push) { expect slow.push_to_lift(left, edge) >= push - tie }
       }
+    }
+  }
+}
+
+// This doesn't rely on the model's idea of which edges and corners matter.
+test "anchored or not, a piece doesn't tip in any direction with less than the worst push" {
+  var rng = random.new(2)
+  for seed in 0..600 {
+    sketch = random_sketch(u64(seed), has_wall: true)
+    rows = printed.rows(printed.report_on(sketch.text) else panic("a sketch is never refused"))
+    if rows.any(row => row.push is none) { continue }
+    worst = rows.filter_map(row => row.push).min_by(push => push) else panic("an outline has rows")
+    slow = Model(sketch)
+    for quarters in [0.0, 1.0, 2.0, 3.0] + List.filled_by(12, _ => 4.0 * rng.float()) {
+      expect slow.push_over(model.pivot_toward(sketch, quarters * tau / 4.0)) >= worst - tie
     }
   }
 }

@@ -37,7 +37,9 @@ pub fn extended(feet: [Block], reach: Reach) -> List<Block> {
 pub spec fn is_enough(found: Widened, piece: Piece) -> Bool {
   (every length in found.reach { length >= 0 })
     and footprint.wraps(found.edges, extended(piece.feet, found.reach))
-    and never_tips(piece.body, piece.parts, found.edges, piece.push.force.units, piece.push.height)
+    and never_tips(
+      piece.body, piece.parts, piece.anchor, found.edges, piece.push.force.units, piece.push.height,
+    )
     and passes_with(piece.body, piece, found.edges, found.worst.push)
 }
 
