@@ -86,7 +86,8 @@ describe one as an anchor.
 
 Only a quarter of the rating counts, as fixings vary. Each edge gains a moment of that quarter, times
 the height, times the cosine of the edge's angle to the wall. The table, the verdict, ballast and
-wider feet all count it.
+wider feet all count it. Anchors get left off, so the report's fourth line says what the piece takes
+without one.
 
 An anchor can't stop a fall along the wall, so an edge that's square to the wall gains nothing. Where
 the outline ends in a point in such a direction, the piece is also checked about that corner. Its row

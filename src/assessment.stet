@@ -1,6 +1,6 @@
 // Everything that the command finds out about a piece.
 import ./arrangements { never_tips }
-import ./balance { Balance }
+import ./balance { Balance, Tipping }
 import ./ballast
 import ./combinations { Combination }
 import ./footprint { Edge }
@@ -11,7 +11,8 @@ pub data Assessment {
   combinations: List<Combination>,
   edges: List<Edge>,
   balance: Balance,
-  remedies: Remedies?,  // none if the piece passes as it is
+  unanchored: Tipping?,  // the worst with its anchor left off, or none if it has no anchor
+  remedies: Remedies?,   // none if the piece passes as it is
 }
 
 // Each remedy is enough by itself.
@@ -80,8 +81,9 @@ pub fn assess(piece: Piece) -> Assessment {
     arrangements.check_is_enough(piece, combinations, edges, tenths)
   }
 
+  unanchored = worst_without_anchor(piece, combinations, edges)
   if bare.worst.resists(piece.push.force) {
-    return Assessment { combinations, edges, balance: bare, remedies: none }
+    return Assessment { combinations, edges, balance: bare, unanchored, remedies: none }
   }
 
   remedies = Remedies {
@@ -89,5 +91,10 @@ pub fn assess(piece: Piece) -> Assessment {
     feet: wider_feet.size(piece, combinations),
   }
 
-  Assessment { combinations, edges, balance: bare, remedies }
+  Assessment { combinations, edges, balance: bare, unanchored, remedies }
+}
+
+fn worst_without_anchor(piece: Piece, combinations: [Combination], edges: [Edge]) -> Tipping? {
+  if piece.anchor is none { return none }
+  balance.check(Piece { ..piece, anchor: none }, combinations, edges).worst
 }

@@ -230,30 +230,31 @@ test "boards that meet in a joint are both weighed in full" with scenarios {
   })
 }
 
+const stand = """
+  piece: Three-footed stand
+  push: 45 N
+  material jarrah: 820 kg/m3
+  material steel: 7850 kg/m3
+  foot: 40 x 40 at 230 0
+  foot: 40 x 40 at 0 460
+  foot: 40 x 40 at 460 460
+  board leg: jarrah 40 x 40 x 60 at 230 0 0
+  board leg: jarrah 40 x 40 x 60 at 0 460 0
+  board leg: jarrah 40 x 40 x 60 at 460 460 0
+  board base: jarrah 500 x 500 x 40 at 0 0 60
+  board left side: jarrah 30 x 470 x 500 at 0 0 100
+  board right side: jarrah 30 x 470 x 500 at 470 0 100
+  board back: jarrah 500 x 30 x 500 at 0 470 100
+  board top: jarrah 500 x 500 x 40 at 0 0 600
+  leaf door: hinge at 250 0 100 swings left to front
+    board door: jarrah 250 x 19 x 500 at 0 -19 100
+    load child: 12 kg at 235 -240 500 when open
+  end
+  ballast the base: steel 200 x 200 x 40 at 150 250 20
+  """
+
 // With its door fully open, it takes 57.3 N.
 test "a stand fails when its door is worst part way open" with scenarios {
-  text = """
-    piece: Three-footed stand
-    push: 45 N
-    material jarrah: 820 kg/m3
-    material steel: 7850 kg/m3
-    foot: 40 x 40 at 230 0
-    foot: 40 x 40 at 0 460
-    foot: 40 x 40 at 460 460
-    board leg: jarrah 40 x 40 x 60 at 230 0 0
-    board leg: jarrah 40 x 40 x 60 at 0 460 0
-    board leg: jarrah 40 x 40 x 60 at 460 460 0
-    board base: jarrah 500 x 500 x 40 at 0 0 60
-    board left side: jarrah 30 x 470 x 500 at 0 0 100
-    board right side: jarrah 30 x 470 x 500 at 470 0 100
-    board back: jarrah 500 x 30 x 500 at 0 470 100
-    board top: jarrah 500 x 500 x 40 at 0 0 600
-    leaf door: hinge at 250 0 100 swings left to front
-      board door: jarrah 250 x 19 x 500 at 0 -19 100
-      load child: 12 kg at 235 -240 500 when open
-    end
-    ballast the base: steel 200 x 200 x 40 at 150 250 20
-    """
   expected = """
     Three-footed stand
     FAILS: it doesn't resist a push of 45 N at 640 mm above the floor.
@@ -285,7 +286,35 @@ test "a stand fails when its door is worst part way open" with scenarios {
 
     """
   with_tool(() => {
-    expect run_command("-", input: text) == CommandResult { exit_code: 1, stdout: expected }
+    expect run_command("-", input: stand) == CommandResult { exit_code: 1, stdout: expected }
+  })
+}
+
+test "an anchor saves the stand, and the report says what it takes without one" with scenarios {
+  expected = """
+    Three-footed stand
+    PASSES: it resists a push of 45 N at 640 mm above the floor.
+    It weighs 36.2 kg empty. Checked 2 combinations of open and shut parts.
+    Without its anchor, it takes 32.9 N to tip, to the front-left.
+
+    Footprint outline
+      Edge         From        To          Tips with  Open
+      front        (230, 0)    (270, 0)      138.6 N  door
+      front-right  (270, 0)    (500, 460)     77.4 N  door
+      right        (500, 460)  (500, 500)    138.7 N  door
+      back         (500, 500)  (0, 500)      162.1 N  nothing
+      left         (0, 500)    (0, 460)      135.3 N  nothing
+      front-left   (0, 460)    (230, 0)       48.7 N  door (30 degrees)
+
+    Worst arrangement
+      Open: door (30 degrees)
+      Overhanging loads: child
+      It tips to the front-left with a push of 48.7 N (4.9 kg on a luggage scale).
+
+    """
+  with_tool(() => {
+    expect run_command("-", input: "{stand}\nwall: back at 520\nanchor: 150 N at 600")
+      == CommandResult { stdout: expected }
   })
 }
 

@@ -29,12 +29,20 @@ fn summary(piece: Piece, found: Assessment) -> Text {
   verdict = if found.passes() { "PASSES: it resists" } else { "FAILS: it doesn't resist" }
   force = piece.push.force.text().without_trailing_zeros()
   checked = found.combinations.size.with_noun("combination", "combinations")
-  """
+  opening = """
     {piece.name}
     {verdict} a push of {force} N at {piece.push.height} mm above the floor.
     It weighs {kilograms(piece.empty_micrograms())} empty. Checked {checked} of open and shut parts.
 
     """
+  unanchored = found.unanchored else return opening
+  "{opening}Without its anchor, {without_anchor(unanchored)}.\n"
+}
+
+fn without_anchor(worst: Tipping) -> Text {
+  side = worst.edge.side()
+  if worst.needs_no_push() { return "it falls to the {side} with no push at all" }
+  "it takes {worst.push} N to tip, to the {side}"
 }
 
 fn outline(piece: Piece, found: Assessment) -> Text {

@@ -26,6 +26,23 @@ fn check_summary(slow: Model, report: Str) {
   expect figures(totals)[1] == F64(model.combinations(sketch).size)
 }
 
+// The fourth line says what the report would, if the description had no anchor.
+fn check_unanchored(sketch: Sketch, line: Str) {
+  if sketch.anchor is none {
+    expect line == ""
+    return
+  }
+
+  left_off = printed.report_on(sketch.text.replace("anchor:", "#")) else panic("it's optional")
+  ending = printed.section(left_off, "Worst arrangement")[2]
+  expect line == match ending.words().list() {
+    ["It", "falls", ..] => ending.replace("It", "Without its anchor, it")
+    ["It", "tips", "to", "the", side, "with", "a", "push", "of", push, ..] =>
+      "Without its anchor, it takes {push} N to tip, to the {side}."
+    else => panic("a piece falls or tips")
+  }
+}
+
 fn check_row(slow: Model, row: Row, edge: Pivot) {
   to = if edge.is_corner { edge.from } else { edge.to }
   expect row.side == edge.side() and row.ends == [edge.from.x, edge.from.y, to.x, to.y]
@@ -124,6 +141,7 @@ fn compare(sketch: Sketch) -> (Way, Bool) {
   report = printed.report_on(sketch.text) else panic("a sketch is never refused")
   (slow, rows, edges) = (Model(sketch), printed.rows(report), model.outline(sketch))
   check_summary(slow, report)
+  check_unanchored(sketch, report.lines()[3])
   expect rows.size == edges.size
   for at, row in rows { check_row(slow, row, edges[at]) }
   way = check_worst(slow, rows, edges, printed.section(report, "Worst arrangement"))
