@@ -2,7 +2,7 @@
 
 Finds the smallest push that tips a piece of furniture, over every combination of open drawers and
 leaves. It says which arrangement is worst and whether it slides or tips first. If the piece fails,
-it sizes ballast, and wider feet, either of which is enough.
+it sizes ballast, wider feet and, if it has a wall, an anchor. Any one of them is enough.
 
 It assumes a rigid piece, a hard, level floor and a steady, level push. It isn't a test to any
 safety standard, and it's no reason to leave tall furniture unanchored.
@@ -92,6 +92,14 @@ without one.
 An anchor can't stop a fall along the wall, so an edge that's square to the wall gains nothing. Where
 the outline ends in a point in such a direction, the piece is also checked about that corner. Its row
 comes last, with the same From and To.
+
+A piece that fails, and has a wall, gets a third remedy. It replaces any anchor that's described, and
+goes as high as one is allowed, with the least rating that passes. With `wall: back at 500`, the
+chest's report ends:
+
+    To pass with an anchor
+      Fix it to the wall at 819 mm, with an anchor rated for 320 N or more.
+      It then takes 47.5 N to tip, to the front.
 
 ## How sure it is
 

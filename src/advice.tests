@@ -64,7 +64,7 @@ fn expect_pass(report: Str, promise: Str) {
   expect promise.ends_with("It then takes {push} N to tip, to the {worst.side}.")
 }
 
-type Remedy = ballast_by_weight | ballast_by_depth | feet
+type Remedy = ballast_by_weight | ballast_by_depth | feet | anchor
 
 fn follow_ballast(text: Str, advice: [Text]) -> List<Remedy> {
   [order, .., promise] = advice else return []
@@ -83,18 +83,36 @@ fn follow_feet(text: Str, advice: [Text]) -> List<Remedy> {
   [:feet]
 }
 
+fn with_anchor(text: Str, rating: F64, height: F64) -> Text {
+  "{text.replace("anchor:", "#")}\nanchor: {rating} N at {height}"
+}
+
+// Any stronger anchor passes too. A weaker one fails, and a higher one is refused.
+fn follow_anchor(text: Str, advice: [Text]) -> List<Remedy> {
+  [order, promise] = advice else return []
+  [height, rating] = figures(order) else panic("an anchor has two figures")
+  expect_pass(report_on(with_anchor(text, rating, height)), promise)
+  expect report_on(with_anchor(text, 10_000.0, height)).lines()[1].starts_with("PASSES")
+  expect rating == 10.0
+    or report_on(with_anchor(text, rating - 10.0, height)).lines()[1].starts_with("FAILS")
+  expect printed.report_on(with_anchor(text, rating, height + 1.0)) is none
+  [:anchor]
+}
+
 // Returns the remedies that were built.
 fn follow_advice(described: Str) -> List<Remedy> {
   report = report_on(described)
   text = with_push_fixed(described, report)
   follow_ballast(text, printed.section(report, "To pass with ballast"))
     + follow_feet(text, printed.section(report, "To pass with wider feet"))
+    + follow_anchor(text, printed.section(report, "To pass with an anchor"))
 }
 
 const chest: [u8] = embed "../examples/chest.txt"
 
 test "the chest passes once its advice is followed" {
-  expect follow_advice(chest.utf8_lossy()) == Remedy.all
+  expect follow_advice(chest.utf8_lossy()) == [:ballast_by_weight, :ballast_by_depth, :feet]
+  expect follow_advice("{chest.utf8_lossy()}wall: back at 500") == Remedy.all
 }
 
 // It needs 0.1 kg in the box. But a layer 1 mm deep is 4.7 kg, which tips it backward at 87.6 N.
@@ -114,9 +132,11 @@ test "no depth is given for ballast if filling to that depth would fail" {
 }
 
 test "pieces pass once their advice is followed, for every remedy" {
-  (seeds, has_wall) = (List.filled_by(600, seed => u64(seed)), each(false, true))
+  (seeds, has_wall) = (List.filled_by(800, seed => u64(seed)), each(false, true))
   built = seeds.flat_map(seed => follow_advice(random_sketch(seed, has_wall).text))
-  for remedy in Remedy.all { expect built.count(each => each == remedy) >= 100 }
+  for remedy in Remedy.all.filter(remedy => has_wall or remedy != :anchor) {
+    expect built.count(each => each == remedy) >= 100
+  }
 }
 
 test "any piece passes once its advice is followed" (seed: u64, has_wall: Bool) {

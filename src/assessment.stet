@@ -1,4 +1,5 @@
 // Everything that the command finds out about a piece.
+import ./anchoring
 import ./arrangements { never_tips }
 import ./balance { Balance, Tipping }
 import ./ballast
@@ -17,8 +18,9 @@ pub data Assessment {
 
 // Each remedy is enough by itself.
 pub data Remedies {
-  ballast: ballast.Advice?,  // none if the piece has no space for it
-  feet: Widened?,            // none if no feet within reach would do
+  ballast: ballast.Advice?,   // none if the piece has no space for it
+  feet: Widened?,             // none if no feet within reach would do
+  anchor: anchoring.Advice?,  // none if the piece has no wall
 }
 
 pub fn Assessment.passes(self) -> Bool { @remedies is none }
@@ -89,6 +91,7 @@ pub fn assess(piece: Piece) -> Assessment {
   remedies = Remedies {
     ballast: piece.space.map(space => ballast.size(piece, space, combinations, edges, bare)),
     feet: wider_feet.size(piece, combinations),
+    anchor: piece.wall.map(wall => anchoring.size(piece, wall, combinations, edges)),
   }
 
   Assessment { combinations, edges, balance: bare, unanchored, remedies }

@@ -1,7 +1,7 @@
 // Compares the assessment of random descriptions with a slow model.
 import ./description
 import ./model { Model, slack }
-import ./sketches { Sketch, random_sketch }
+import ./sketches { Anchor, Sketch, random_sketch }
 
 type Ending = passes | ballasted | no_room | badly_placed
 
@@ -13,6 +13,8 @@ fn compare(sketch: Sketch) -> Ending {
   remedies = found.remedies else return :passes
 
   compare_feet(slow, remedies.feet)
+  expect (remedies.anchor is none) == (sketch.wall is none)
+  if remedies.anchor is some(advice) { compare_anchor(sketch, advice) }
   compare_ballast(slow, remedies.ballast else panic("a sketch has a space"))
 }
 
@@ -30,6 +32,29 @@ fn compare_feet(slow: Model, found: Widened?) {
     shorter[side] -= 1
     expect reach[side] == 0 or slow.may_fail(slow.least_push(reach: shorter))
     expect reach[side] <= room[side]
+  }
+}
+
+fn compare_anchor(sketch: Sketch, advice: anchoring.Advice) {
+  height = model.highest_fixing(sketch) else {
+    expect advice is :no_board
+    return
+  }
+
+  newtons = if advice is :fix(fixing) { fixing.anchor.rating.units / 10 } else { 10_000 }
+  slow = Model(Sketch { ..sketch, anchor: Anchor { newtons, height } })
+  push = slow.least_push()
+  match advice {
+    :fix(fixing) => {
+      weaker = Model(Sketch { ..sketch, anchor: Anchor { newtons: newtons - 10, height } })
+      expect fixing.anchor.height == height and newtons % 10 == 0
+      expect slow.may_pass(push) and slow.may_fail(weaker.least_push())
+    }
+    :no_board => panic("a board is near enough")
+    :still_tips(edge) => {
+      named = model.pivots(slow.sketch).filter(pivot => pivot.side() == edge.side())
+      expect slow.may_fail(push) and named.any(pivot => slow.push_over(pivot) < push + 0.1 + slack)
+    }
   }
 }
 

@@ -93,6 +93,13 @@ pub fn room(sketch: Sketch) -> [Int; 4] {
   })
 }
 
+// Returns the top of the highest fixed board that's within 50 mm of the wall.
+pub fn highest_fixing(sketch: Sketch) -> Int? {
+  wall = try sketch.wall
+  near = sketch.fixed_boards.filter(((a, b)) => min(wall.gap(a), wall.gap(b)) <= 50.0)
+  near.filter_map(((a, b)) => max(a.z, b.z).to_int()).max()
+}
+
 fn subsets(names: [Text]) -> List<List<Text>> {
   last = names.last() else return [[]]
   without = subsets(names[..names.size - 1])

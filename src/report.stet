@@ -1,5 +1,6 @@
 // Puts an assessment into words.
 import unicode
+import ./anchoring { Fixing }
 import ./angles
 import ./assessment { Assessment }
 import ./balance { Tipping }
@@ -9,6 +10,7 @@ import ./geometry { Point }
 import ./moments
 import ./piece { Newtons, Part, Piece, micrograms_per_gram }
 import ./sliding
+import ./wall { max_gap }
 import ./wider_feet { Widened }
 
 pub fn write(piece: Piece, found: Assessment) -> Text {
@@ -20,6 +22,9 @@ pub fn write(piece: Piece, found: Assessment) -> Text {
   if found.remedies is some(remedies) {
     sections.push(section("To pass with ballast", ballast_advice(piece, remedies.ballast)))
     sections.push(section("To pass with wider feet", feet_advice(piece, remedies.feet)))
+    if remedies.anchor is some(advice) {
+      sections.push(section("To pass with an anchor", anchor_advice(advice)))
+    }
   }
 
   sections.join("\n")
@@ -127,6 +132,20 @@ fn feet_advice(piece: Piece, found: Widened?) -> List<Text> {
     "The outline becomes {listed(feet.edges.map(edge => corner(edge.from)))}.",
     then_tips(feet.worst),
   ]
+}
+
+fn anchor_advice(advice: anchoring.Advice) -> List<Text> {
+  match advice {
+    :fix(Fixing { anchor, worst }) => {
+      rating = anchor.rating.text().without_trailing_zeros()
+      [
+        "Fix it to the wall at {anchor.height} mm, with an anchor rated for {rating} N or more.",
+        then_tips(worst),
+      ]
+    }
+    :no_board => ["No fixed board is within {max_gap} mm of the wall."]
+    :still_tips(edge) => ["No anchor will do, as it would still tip to the {edge.side()}."]
+  }
 }
 
 fn corner(point: Point) -> Text { "({point.x}, {point.y})" }

@@ -28,7 +28,8 @@ pub data Sketch {
   space_centre: Spot = Spot { x: 0.0, y: 0.0, z: 0.0 },
   space_kilograms: F64 = 0.0,
   space_density: Int = 0,
-  solid: List<Spot> = [],  // the corners of all that mustn't be past a wall
+  solid: List<Spot> = [],                 // the corners of all that mustn't be past a wall
+  fixed_boards: List<(Spot, Spot)> = [],  // two opposite corners of each
   wall: Wall? = none,
   anchor: Anchor? = none,
 }
@@ -150,6 +151,7 @@ fn Sketch.add_board(edit self, carrier: Carrier, a: Spot, b: Spot) {
   centre = a.plus(b.plus(a, -1.0), 0.5)
   @masses.push(carrier.carry(width * depth * height * 700e-9, centre))
   @solid += carrier.movement.stops(a) + carrier.movement.stops(b)
+  if carrier.part is none { @fixed_boards.push((a, b)) }
   for corner in [a, b, carrier.movement.open(a), carrier.movement.open(b)] {
     @height = max(@height, corner.z.to_int() else panic("a corner is finite"))
   }

@@ -7,7 +7,7 @@ import ./wall { Wall }
 pub const max_length = 10_000
 pub const max_kilograms = 10_000
 const max_density = 25_000
-const max_newtons = 10_000
+pub const max_newtons = 10_000
 
 type Kilograms = Decimal(3)
 
