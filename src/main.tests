@@ -470,6 +470,233 @@ test "a wall alone holds nothing" with scenarios {
   })
 }
 
+const bookcase = """
+  piece: Bookcase
+  push: 50 N at 1400
+  material pine: 510 kg/m3
+  material ply: 600 kg/m3
+  material steel: 7850 kg/m3
+  foot: 800 x 300 at 0 0
+  board l: pine 19 x 300 x 1800 at 0 0 0
+  board r: pine 19 x 300 x 1800 at 781 0 0
+  board top: pine 762 x 293 x 19 at 19 0 1781
+  board s1: pine 762 x 293 x 19 at 19 0 100
+  board s2: pine 762 x 293 x 19 at 19 0 600
+  board s3: pine 762 x 293 x 19 at 19 0 1200
+  board back: ply 762 x 7 x 1800 at 19 293 0
+  load books: 40 kg at 400 150 700
+  ballast plinth: steel 762 x 270 x 90 at 19 19 5
+  """
+
+test "a bookcase against the wall is told to use an anchor, and not to grow feet" with scenarios {
+  expected = """
+    Bookcase
+    FAILS: it doesn't resist a push of 50 N at 1400 mm above the floor.
+    It weighs 24.8 kg empty. Checked 1 combination of open and shut parts.
+
+    Footprint outline
+      Edge   From        To          Tips with  Open
+      front  (0, 0)      (800, 0)       31.8 N  nothing
+      right  (800, 0)    (800, 300)     69.7 N  nothing
+      back   (800, 300)  (0, 300)       20.4 N  nothing
+      left   (0, 300)    (0, 0)         69.7 N  nothing
+
+    Worst arrangement
+      Open: nothing
+      Overhanging loads: nothing
+      It tips to the back with a push of 20.4 N (2.0 kg on a luggage scale).
+      It tips first. Sliding takes 97.5 N, with friction of 0.40.
+
+    To pass with ballast
+      Fix 29.0 kg of steel in plinth, spread evenly, 18 mm deep.
+      The space holds 145.3 kg. It then takes 50.1 N to tip, to the back.
+
+    To pass with wider feet
+      No feet that stop at the wall will do.
+
+    To pass with an anchor
+      Fix it to the wall at 1800 mm, with an anchor rated for 100 N or more.
+      It then takes 52.5 N to tip, to the back.
+
+    """
+  with_tool(() => {
+    expect run_command("-", input: "{bookcase}\nwall: back at 300")
+      == CommandResult { exit_code: 1, stdout: expected }
+  })
+}
+
+test "a bookcase that stands well off the wall has room for feet, but no anchor" with scenarios {
+  expected = """
+    Bookcase
+    FAILS: it doesn't resist a push of 50 N at 1400 mm above the floor.
+    It weighs 24.8 kg empty. Checked 1 combination of open and shut parts.
+
+    Footprint outline
+      Edge   From        To          Tips with  Open
+      front  (0, 0)      (800, 0)       31.8 N  nothing
+      right  (800, 0)    (800, 300)     69.7 N  nothing
+      back   (800, 300)  (0, 300)       20.4 N  nothing
+      left   (0, 300)    (0, 0)         69.7 N  nothing
+
+    Worst arrangement
+      Open: nothing
+      Overhanging loads: nothing
+      It tips to the back with a push of 20.4 N (2.0 kg on a luggage scale).
+      It tips first. Sliding takes 97.5 N, with friction of 0.40.
+
+    To pass with ballast
+      Fix 29.0 kg of steel in plinth, spread evenly, 18 mm deep.
+      The space holds 145.3 kg. It then takes 50.1 N to tip, to the back.
+
+    To pass with wider feet
+      Extend the feet 105 mm to the front, 171 mm to the back.
+      The outline becomes (0, -105), (800, -105), (800, 471), (0, 471).
+      It then takes 50.1 N to tip, to the front.
+
+    To pass with an anchor
+      No fixed board is within 50 mm of the wall.
+
+    """
+  with_tool(() => {
+    expect run_command("-", input: "{bookcase}\nwall: back at 471")
+      == CommandResult { exit_code: 1, stdout: expected }
+  })
+}
+
+test "an anchor to a side wall doesn't stop a bookcase tipping backward" with scenarios {
+  expected = """
+    Bookcase
+    FAILS: it doesn't resist a push of 50 N at 1400 mm above the floor.
+    It weighs 24.8 kg empty. Checked 1 combination of open and shut parts.
+    Without its anchor, it takes 20.4 N to tip, to the back.
+
+    Footprint outline
+      Edge   From        To          Tips with  Open
+      front  (0, 0)      (800, 0)       31.8 N  nothing
+      right  (800, 0)    (800, 300)    130.4 N  nothing
+      back   (800, 300)  (0, 300)       20.4 N  nothing
+      left   (0, 300)    (0, 0)        130.4 N  nothing
+
+    Worst arrangement
+      Open: nothing
+      Overhanging loads: nothing
+      It tips to the back with a push of 20.4 N (2.0 kg on a luggage scale).
+      It tips first. Sliding takes 97.5 N, with friction of 0.40.
+
+    To pass with ballast
+      Fix 29.0 kg of steel in plinth, spread evenly, 18 mm deep.
+      The space holds 145.3 kg. It then takes 50.1 N to tip, to the back.
+
+    To pass with wider feet
+      Extend the feet 105 mm to the front, 171 mm to the back.
+      The outline becomes (0, -105), (800, -105), (800, 471), (0, 471).
+      It then takes 50.1 N to tip, to the front.
+
+    To pass with an anchor
+      No anchor will do, as it would still tip to the back.
+
+    """
+  with_tool(() => {
+    expect run_command("-", input: "{bookcase}\nwall: left at -20\nanchor: 200 N at 1700")
+      == CommandResult { exit_code: 1, stdout: expected }
+  })
+}
+
+test "a weak anchor counts toward ballast and feet, or is replaced" with scenarios {
+  expected = """
+    Three-drawer chest
+    FAILS: it doesn't resist a push of 45 N at 819 mm above the floor.
+    It weighs 29.4 kg empty. Checked 6 combinations of open and shut parts.
+    Without its anchor, it falls to the front with no push at all.
+
+    Footprint outline
+      Edge   From        To          Tips with  Open
+      front  (0, 0)      (800, 0)      no push  top, bottom
+      right  (800, 0)    (800, 450)    141.0 N  nothing
+      back   (800, 450)  (0, 450)      110.1 N  nothing
+      left   (0, 450)    (0, 0)        141.0 N  nothing
+
+    Worst arrangement
+      Open: top, bottom
+      Overhanging loads: clothes, clothes, toddler
+      It falls to the front with no push at all.
+
+    To pass with ballast
+      Fix 12.7 kg of dry sand in the plinth, spread evenly, 54 mm deep.
+      The space holds 33.0 kg. It then takes 45.3 N to tip, to the front.
+
+    To pass with wider feet
+      Extend the feet 80 mm to the front.
+      The outline becomes (0, -80), (800, -80), (800, 450), (0, 450).
+      It then takes 45.3 N to tip, to the front.
+
+    To pass with an anchor
+      Fix it to the wall at 819 mm, with an anchor rated for 320 N or more.
+      It then takes 47.5 N to tip, to the front.
+
+    """
+  with_tool(() => {
+    expect run_command("-", input: "{chest.utf8_lossy()}wall: back at 500\nanchor: 120 N at 700")
+      == CommandResult { exit_code: 1, stdout: expected }
+  })
+}
+
+test "an anchored stand on three castors tips along the wall, about a corner" with scenarios {
+  text = """
+    piece: Stand on three castors
+    push: 60 N
+    material pine: 510 kg/m3
+    material steel: 7850 kg/m3
+    foot: 0 x 0 at 250 30
+    foot: 0 x 0 at 40 370
+    foot: 0 x 0 at 470 370
+    board base: pine 500 x 400 x 30 at 0 0 60
+    board left side: pine 19 x 400 x 900 at 0 0 90
+    board right side: pine 19 x 400 x 900 at 481 0 90
+    board back: pine 462 x 19 x 900 at 19 381 90
+    board top: pine 500 x 400 x 19 at 0 0 990
+    ballast the base: steel 300 x 200 x 40 at 100 150 90
+    wall: back at 420
+    anchor: 2000 N at 1000
+    """
+  expected = """
+    Stand on three castors
+    FAILS: it doesn't resist a push of 60 N at 1009 mm above the floor.
+    It weighs 16.0 kg empty. Checked 1 combination of open and shut parts.
+    Without its anchor, it takes 17.8 N to tip, to the front-left.
+
+    Footprint outline
+      Edge         From        To          Tips with  Open
+      front-right  (250, 30)   (470, 370)    287.6 N  nothing
+      back         (470, 370)  (40, 370)     514.5 N  nothing
+      front-left   (40, 370)   (250, 30)     278.2 N  nothing
+      left         (40, 370)   (40, 370)      32.6 N  nothing
+      right        (470, 370)  (470, 370)     34.2 N  nothing
+
+    Worst arrangement
+      Open: nothing
+      Overhanging loads: nothing
+      It tips to the left with a push of 32.6 N (3.3 kg on a luggage scale).
+      It tips first. Sliding takes 62.7 N, with friction of 0.40.
+
+    To pass with ballast
+      Fix 13.5 kg of steel in the base, spread evenly, 29 mm deep.
+      The space holds 18.8 kg. It then takes 60.2 N to tip, to the left.
+
+    To pass with wider feet
+      Extend the feet 177 mm to the left, 167 mm to the right.
+      The outline becomes (73, 30), (417, 30), (637, 370), (-137, 370).
+      It then takes 60.1 N to tip, to the left.
+
+    To pass with an anchor
+      No anchor will do, as it would still tip to the left.
+
+    """
+  with_tool(() => {
+    expect run_command("-", input: text) == CommandResult { exit_code: 1, stdout: expected }
+  })
+}
+
 test "damaged input is reported on or refused" (is_chest: Bool, position: u16, new_byte: u8?) {
   var input = if is_chest { copy chest } else { copy play_table }
   index = Int(position) % input.size
@@ -493,6 +720,23 @@ test "numbers at the ends of their ranges don't overflow" {
       board speck: heavy 1 x 1 x 1 at {far} {-far} 0
       {each("load", "fitting")} lump: {each("0.001", "9999.999")} kg at {far} {each(far, -far)} 10000
     end
+    """
+  expect report_on(text) is not none
+}
+
+test "walls and anchors at the ends of their ranges don't overflow" {
+  (side, x, y) = each(("left", -10_000, 0), ("front", 0, -10_000))
+  text = """
+    push: {each("0.1", "10000")} N at {each(1, 10_000)}
+    material heavy: 25000 kg/m3
+    foot: 0 x 0 at -10000 -10000
+    foot: 0 x 0 at -9999 -10000
+    foot: {each(0, 10_000)} x {each(0, 10_000)} at 10000 9999
+    board post: heavy 1 x 1 x 10000 at {x} {y} {each(1, 10_000)}
+    {each("load", "fitting")} lump: 9999 kg at 10000 {each(-10_000, 10_000)} 0
+    ballast space: heavy 1 x 1 x 1 at 0 1 0
+    wall: {side} at -10000
+    anchor: {each("0.1", "10000")} N at 10000
     """
   expect report_on(text) is not none
 }
