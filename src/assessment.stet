@@ -6,6 +6,7 @@ import ./ballast
 import ./combinations { Combination }
 import ./footprint { Edge }
 import ./piece { Piece }
+import ./pivots
 import ./wider_feet { Widened }
 
 pub data Assessment {
@@ -40,7 +41,12 @@ pub fn assess(piece: Piece) -> Assessment {
       > 65_536)
 
   claim if succeeds {
-    balance.is_balance(result.balance, piece, result.combinations, result.edges)
+    balance.is_balance(
+      result.balance,
+      piece,
+      result.combinations,
+      pivots.list(result.edges, piece.anchor),
+    )
   }
 
   claim if succeeds {

@@ -152,7 +152,7 @@ pub spec fn is_balance(
 }
 
 pub fn check(piece: Piece, combinations: [Combination], edges: [Edge]) -> Balance {
-  claim is_balance(result, piece, combinations, edges)
+  claim is_balance(result, piece, combinations, pivots.list(edges, piece.anchor))
   claim moments.balances(
     result.worst.resistance, result.worst.edge, result.worst.push.units, piece.push.height,
   )

@@ -79,6 +79,10 @@ pub spec fn exact_hold(anchor: Anchor?, edge: Edge) -> Int {
 pub fn hold(anchor: Anchor?, edge: Edge) -> i128 {
   claim result == exact_hold(anchor, edge)
 
+  // It never holds the piece along its wall.
+  claim if anchor?.side is some(:front | :back) and edge.from.x == edge.to.x { result == 0 }
+  claim if anchor?.side is some(:left | :right) and edge.from.y == edge.to.y { result == 0 }
+
   Anchor { side, rating, height } = anchor else return 0
   span = edge.inset(edge.from.shifted(side, 1)).abs()
   i128(rating.units) * height * 2 * span * gravity_scale / 4
