@@ -1,7 +1,8 @@
 // Finds the anchor that makes a piece resist its push.
+import ./arrangements { is_complete }
 import ./balance { Tipping }
 import ./combinations { Combination }
-import ./footprint { Edge }
+import ./footprint { Edge, is_loop }
 import ./piece { Newtons, Piece }
 import ./values { max_length, max_newtons }
 import ./wall { Anchor, Wall }
@@ -18,6 +19,8 @@ pub type Advice =
   | still_tips(Edge)  // this is the worst edge with the strongest anchor
 
 fn attempt(piece: Piece, combinations: [Combination], edges: [Edge], anchor: Anchor) -> Fixing {
+  proved require is_complete(combinations, piece.parts) and is_loop(edges)
+
   Fixing { anchor, worst: balance.check(Piece { ..piece, anchor }, combinations, edges).worst }
 }
 
@@ -25,6 +28,8 @@ fn rating_of(steps: Int) -> Newtons { Newtons.units(steps * step_newtons * 10) }
 
 // Finds the weakest anchor that's enough, at the greatest height that a description would accept.
 pub fn size(piece: Piece, wall: Wall, combinations: [Combination], edges: [Edge]) -> Advice {
+  proved require is_complete(combinations, piece.parts) and is_loop(edges)
+
   top = wall.boards_in_reach(piece.body).map(place => place.high.z).max() else return :no_board
   var too_few = 0, enough = max_newtons / step_newtons
   strongest = Anchor { side: wall.side, rating: rating_of(enough), height: min(top, max_length) }

@@ -6,10 +6,12 @@
 import ./arcs
 import ./balance { all_withstand, exact_change, holding }
 import ./combinations { Combination, is_allowed }
-import ./footprint { Edge }
+import ./directions { stands_every_way }
+import ./footprint { Edge, is_loop }
 import ./geometry { Swing }
 import ./moments { exact_lever, exact_resistance, exact_total, withstands }
 import ./piece { Newtons, Part, Piece, Weight }
+import ./pivots
 import ./turning { Angle, is_in_swing, turned_lever, turned_total }
 import ./wall { Anchor }
 
@@ -22,7 +24,7 @@ pub spec fn moment_without(weights: [Weight], taken_off: [Int], edge: Edge) -> I
 }
 
 // The same, for a leaf's weights at an angle, and times that angle's scale.
-spec fn turned_without(
+pub spec fn turned_without(
   weights: [Weight],
   taken_off: [Int],
   swing: Swing,
@@ -46,12 +48,12 @@ pub spec data Setting { angle: Angle?, taken_off: List<Int> }
 // The loads that are taken off the body, and a setting for each part.
 pub spec data Settings { taken_off: List<Int>, parts: List<Setting> }
 
-spec fn setting_of(settings: Settings, number: Int) -> Setting {
+pub spec fn setting_of(settings: Settings, number: Int) -> Setting {
   settings.parts.get(number) else Setting { angle: none, taken_off: [] }
 }
 
 // A leaf's moment is rounded down, which can only make the piece easier to tip.
-spec fn part_moment(part: Part, is_open: Bool, setting: Setting, edge: Edge) -> Int {
+pub spec fn part_moment(part: Part, is_open: Bool, setting: Setting, edge: Edge) -> Int {
   if not is_open { return moment_without(part.shut, setting.taken_off, edge) }
   if part.sweep is some(sweep) and setting.angle is some(angle) and is_in_swing(angle, sweep) {
     return turned_without(sweep.weights, setting.taken_off, sweep.swing, edge, angle)
@@ -86,7 +88,7 @@ pub spec fn is_complete(listed: [Combination], parts: [Part]) -> Bool {
 
 // A push of so many tenths of a newton doesn't tip the piece over any of the edges, whichever parts
 // the interlocks let open, at whatever angles, and whichever loads are taken off.
-pub spec fn never_tips(
+pub spec fn stands_over(
   body: [Weight],
   parts: [Part],
   anchor: Anchor?,
@@ -106,19 +108,52 @@ pub spec fn never_tips(
   }
 }
 
+// Nor does it tip the piece in any other direction. The edges are those of its outline.
+pub spec fn never_tips(
+  body: [Weight],
+  parts: [Part],
+  anchor: Anchor?,
+  edges: [Edge],
+  tenths: Int,
+  height: Int,
+) -> Bool {
+  stands_over(body, parts, anchor, edges, tenths, height)
+    and stands_every_way(body, parts, anchor, edges, tenths, height)
+}
+
 // The least push that tips the piece is at least `worst`, which is more than it has to resist.
 pub spec fn passes_with(body: [Weight], piece: Piece, edges: [Edge], worst: Newtons) -> Bool {
   worst > piece.push.force
     and never_tips(body, piece.parts, piece.anchor, edges, worst.units, piece.push.height)
 }
 
-// The code's check of the listed combinations covers every arrangement.
-pub proof fn check_is_enough(piece: Piece, listed: [Combination], edges: [Edge], tenths: Int) {
+// The code's check of the listed combinations and pivots covers every arrangement and direction.
+pub proof fn check_is_enough(
+  piece: Piece,
+  listed: [Combination],
+  edges: [Edge],
+  checked: [Edge],
+  tenths: Int,
+) {
+  require is_complete(listed, piece.parts) and tenths >= 0
+  require is_loop(edges) and pivots.are_enough(checked, edges, piece.anchor)
+  require all_withstand(
+    piece.body, piece.parts, piece.anchor, listed, checked, tenths, piece.push.height,
+  )
+  claim never_tips(piece.body, piece.parts, piece.anchor, edges, tenths, piece.push.height)
+
+  list_is_enough(piece, listed, checked, tenths)
+  directions.pivots_cover_every_way(
+    piece.body, piece.parts, piece.anchor, edges, checked, tenths, piece.push.height,
+  )
+}
+
+proof fn list_is_enough(piece: Piece, listed: [Combination], edges: [Edge], tenths: Int) {
   require is_complete(listed, piece.parts) and tenths >= 0
   claim if all_withstand(
     piece.body, piece.parts, piece.anchor, listed, edges, tenths, piece.push.height,
   ) {
-    never_tips(piece.body, piece.parts, piece.anchor, edges, tenths, piece.push.height)
+    stands_over(piece.body, piece.parts, piece.anchor, edges, tenths, piece.push.height)
   }
 
   (body, parts, anchor, height) = (piece.body, piece.parts, piece.anchor, piece.push.height)

@@ -1,10 +1,10 @@
 // Everything that the command finds out about a piece.
 import ./anchoring
-import ./arrangements { never_tips }
+import ./arrangements { is_complete, never_tips }
 import ./balance { Balance, Tipping }
 import ./ballast
 import ./combinations { Combination }
-import ./footprint { Edge }
+import ./footprint { Edge, is_loop }
 import ./piece { Piece }
 import ./pivots
 import ./wider_feet { Widened }
@@ -53,8 +53,8 @@ pub fn assess(piece: Piece) -> Assessment {
     result.passes() == (result.balance.worst.push > piece.push.force)
   }
 
-  // Nothing tips it with less than the worst push, whichever parts are open, at whatever angles,
-  // and whichever loads are taken off.
+  // Nothing tips it in any direction with less than the worst push, whichever parts are open, at
+  // whatever angles, and whichever loads are taken off.
   claim if succeeds {
     every tenths in 0..=result.balance.worst.push.units {
       never_tips(piece.body, piece.parts, piece.anchor, result.edges, tenths, piece.push.height)
@@ -83,12 +83,6 @@ pub fn assess(piece: Piece) -> Assessment {
     else fail Refusal.too_many_combinations
   edges = footprint.outline(piece.feet) else fail Refusal.feet_in_a_line
   bare = balance.check(piece, combinations, edges)
-  prove every tenths in 0..=bare.worst.push.units {
-    never_tips(piece.body, piece.parts, piece.anchor, edges, tenths, piece.push.height)
-  } by {
-    arrangements.check_is_enough(piece, combinations, edges, tenths)
-  }
-
   unanchored = worst_without_anchor(piece, combinations, edges)
   if bare.worst.resists(piece.push.force) {
     return Assessment { combinations, edges, balance: bare, unanchored, remedies: none }
@@ -104,6 +98,8 @@ pub fn assess(piece: Piece) -> Assessment {
 }
 
 fn worst_without_anchor(piece: Piece, combinations: [Combination], edges: [Edge]) -> Tipping? {
+  proved require is_complete(combinations, piece.parts) and is_loop(edges)
+
   if piece.anchor is none { return none }
   balance.check(Piece { ..piece, anchor: none }, combinations, edges).worst
 }

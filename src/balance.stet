@@ -1,8 +1,9 @@
 // Balances every combination about every edge, and finds the worst.
 import ./angles
 import ./arcs
+import ./arrangements { is_complete, never_tips }
 import ./combinations { Combination }
-import ./footprint { Edge }
+import ./footprint { Edge, is_loop }
 import ./moments { exact_resistance, exact_total }
 import ./piece { Newtons, Part, Piece, Weight }
 import ./pivots
@@ -151,21 +152,28 @@ pub spec fn is_balance(
     and every row in found.by_edge { found.worst.push <= row.push }
 }
 
+// The edges are the outline's. An anchored piece's corners are added here.
 pub fn check(piece: Piece, combinations: [Combination], edges: [Edge]) -> Balance {
+  proved require is_complete(combinations, piece.parts) and is_loop(edges)
   claim is_balance(result, piece, combinations, pivots.list(edges, piece.anchor))
   claim moments.balances(
     result.worst.resistance, result.worst.edge, result.worst.push.units, piece.push.height,
   )
 
-  // No combination tips over any edge with a smaller push than the worst one's.
+  // No arrangement tips in any direction with a smaller push than the worst one's.
   claim every tenths in 0..=result.worst.push.units {
-    all_withstand(
-      piece.body, piece.parts, piece.anchor, combinations, edges, tenths, piece.push.height,
-    )
+    never_tips(piece.body, piece.parts, piece.anchor, edges, tenths, piece.push.height)
   }
 
-  by_edge = pivots.list(edges, piece.anchor).map(edge => weakest(piece, combinations, edge))
+  checked = pivots.list(edges, piece.anchor)
+  by_edge = checked.map(edge => weakest(piece, combinations, edge))
   worst = by_edge.min_by(tipping => tipping.push) else panic("an outline has edges")
+  prove every tenths in 0..=worst.push.units {
+    never_tips(piece.body, piece.parts, piece.anchor, edges, tenths, piece.push.height)
+  } by {
+    arrangements.check_is_enough(piece, combinations, edges, checked, tenths)
+  }
+
   Balance { worst, by_edge }
 }
 

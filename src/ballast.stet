@@ -2,7 +2,7 @@
 import ./arrangements { is_complete, never_tips, passes_with }
 import ./balance { Balance, Tipping }
 import ./combinations { Combination }
-import ./footprint { Edge }
+import ./footprint { Edge, is_loop }
 import ./geometry { Block, Point }
 import ./moments
 import ./piece { Piece, Space, Weight, micrograms_per_gram }
@@ -114,7 +114,7 @@ pub fn size(
   edges: [Edge],
   bare: Balance,
 ) -> Advice {
-  proved require is_complete(combinations, piece.parts)
+  proved require is_complete(combinations, piece.parts) and is_loop(edges)
   claim if result is :add(filling) { is_sound(filling, piece, space, edges) }
 
   var steps: i128 = 0
@@ -142,7 +142,7 @@ fn worst_with(
   combinations: [Combination],
   edges: [Edge],
 ) -> Tipping {
-  proved require is_complete(combinations, piece.parts)
+  proved require is_complete(combinations, piece.parts) and is_loop(edges)
   claim if result.resists(piece.push.force) {
     never_tips(
       piece.body + [ballast],
@@ -155,8 +155,5 @@ fn worst_with(
   }
 
   ballasted = Piece { ..piece, body: piece.body + [ballast] }
-  proof arrangements.check_is_enough(ballasted, combinations, edges, piece.push.force.units)
-  worst = balance.check(ballasted, combinations, edges).worst
-  proof arrangements.check_is_enough(ballasted, combinations, edges, max(worst.push.units, 0))
-  worst
+  balance.check(ballasted, combinations, edges).worst
 }

@@ -53,10 +53,12 @@ pub spec fn wraps(edges: [Edge], feet: [Block]) -> Bool {
   }
 }
 
-spec fn is_loop(edges: [Edge]) -> Bool {
+// Each edge ends where the next starts, and the next turns to the left.
+pub spec fn is_loop(edges: [Edge]) -> Bool {
   edges.size >= 3 and every at, edge in edges {
     edge.to == edges[(at + 1) % edges.size].from
       and (edge.to.x != edge.from.x or edge.to.y != edge.from.y)
+      and exact_inset(edge, edges[(at + 1) % edges.size].to) > 0
   }
 }
 
@@ -90,7 +92,8 @@ fn is_outline(edges: [Edge], corners: [Point]) -> Bool {
 
   if edges.size < 3 { return false }
   for at, edge in edges {
-    if edge.to != edges[(at + 1) % edges.size].from or edge.length_squared() == 0 { return false }
+    next = edges[(at + 1) % edges.size]
+    if edge.to != next.from or edge.inset(next.to) <= 0 { return false }
     if not corners.has(edge.from) or corners.any(corner => edge.inset(corner) < 0) { return false }
   }
 

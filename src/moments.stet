@@ -11,7 +11,7 @@ import ./wall { Anchor }
 // Standard gravity is 9.80665 m/s2, so a microgram weighs `gravity / gravity_scale` tenths of a
 // newton.
 const gravity = 980_665
-const gravity_scale = 10_000_000_000_000
+pub const gravity_scale = 10_000_000_000_000
 
 pub fn weight_of(micrograms: Int) -> Newtons {
   Newtons.units(Int(i128(micrograms) * gravity / gravity_scale))

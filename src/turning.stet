@@ -34,13 +34,18 @@ spec fn past_hinge(point: Point, swing: Swing, way: Direction) -> Int {
     + (point.z - swing.hinge.z) * way.z
 }
 
-// Turns a point of the shut leaf about the hinge, and gives its inset, times the angle's scale.
-spec fn turned_inset(point: Point, swing: Swing, edge: Edge, angle: Angle) -> Int {
+// Turns a point of the shut leaf about the hinge, and gives its x and y, times the angle's scale.
+pub spec fn turned_point(point: Point, swing: Swing, angle: Angle) -> (Int, Int) {
   (along, across) = (past_hinge(point, swing, swing.from), past_hinge(point, swing, swing.toward))
   gain_along = along * angle.cosine - across * angle.sine - along * angle.scale
   gain_across = along * angle.sine + across * angle.cosine - across * angle.scale
   x = point.x * angle.scale + gain_along * swing.from.x + gain_across * swing.toward.x
   y = point.y * angle.scale + gain_along * swing.from.y + gain_across * swing.toward.y
+  (x, y)
+}
+
+spec fn turned_inset(point: Point, swing: Swing, edge: Edge, angle: Angle) -> Int {
+  (x, y) = turned_point(point, swing, angle)
   (edge.to.x - edge.from.x) * (y - edge.from.y * angle.scale)
     - (edge.to.y - edge.from.y) * (x - edge.from.x * angle.scale)
 }
@@ -117,7 +122,7 @@ pub proof fn least_at_a_corner(sweep: Sweep, edge: Edge, angle: Angle, mix: Mix,
   scaled_bound(turned_total(weights, swing, edge, angle), angle.scale, mix.whole, least)
 }
 
-proof fn scaled_bound(total: Int, scale: Int, times: Int, least: Int) {
+pub proof fn scaled_bound(total: Int, scale: Int, times: Int, least: Int) {
   require scale > 0 and times >= 0
   claim if least <= total.floor_div(scale) { times * scale * least <= times * total }
   claim if times > 0 and times * scale * least <= times * total { least <= total.floor_div(scale) }

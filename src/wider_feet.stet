@@ -61,7 +61,6 @@ fn attempt(piece: Piece, combinations: [Combination], reach: Reach) -> Widened? 
 
   edges = footprint.outline(extended(piece.feet, reach)) else panic("wider feet enclose an area")
   worst = balance.check(piece, combinations, edges).worst
-  proof arrangements.check_is_enough(piece, combinations, edges, piece.push.force.units)
   if worst.resists(piece.push.force) { Widened { reach, edges, worst } } else { none }
 }
 
