@@ -1,8 +1,9 @@
 // Finds the anchor that makes a piece resist its push.
-import ./arrangements { is_complete }
+import ./arrangements { Settings, is_complete, moment_of, never_tips }
 import ./balance { Tipping }
 import ./combinations { Combination }
 import ./footprint { Edge, is_loop }
+import ./moments { exact_resistance, withstands }
 import ./piece { Newtons, Piece }
 import ./values { max_length, max_newtons }
 import ./wall { Anchor, Wall }
@@ -18,10 +19,44 @@ pub type Advice =
   | no_board          // none is near enough to the wall
   | still_tips(Edge)  // this is the worst edge with the strongest anchor
 
+// The anchor is to this wall. With it, or with one that's rated for more, the least push that tips
+// the piece is at least the worst, which is more than it has to resist.
+pub spec fn is_enough(fixing: Fixing, piece: Piece, wall: Wall, edges: [Edge]) -> Bool {
+  fixing.anchor.side == wall.side
+    and fixing.worst.push > piece.push.force
+    and holds_or_stronger(fixing, piece, edges)
+}
+
+spec fn holds_or_stronger(fixing: Fixing, piece: Piece, edges: [Edge]) -> Bool {
+  every fitted: Anchor {
+    every tenths in 0..=fixing.worst.push.units {
+      if is_as_strong(fitted, fixing.anchor) {
+        never_tips(piece.body, piece.parts, fitted, edges, tenths, piece.push.height)
+      }
+    }
+  }
+}
+
+spec fn is_as_strong(fitted: Anchor, anchor: Anchor) -> Bool {
+  fitted.side == anchor.side and fitted.height == anchor.height and fitted.rating >= anchor.rating
+}
+
 fn attempt(piece: Piece, combinations: [Combination], edges: [Edge], anchor: Anchor) -> Fixing {
   proved require is_complete(combinations, piece.parts) and is_loop(edges)
+  claim result.anchor == anchor and holds_or_stronger(result, piece, edges)
 
-  Fixing { anchor, worst: balance.check(Piece { ..piece, anchor }, combinations, edges).worst }
+  worst = balance.check(Piece { ..piece, anchor }, combinations, edges).worst
+  prove every fitted: Anchor {
+    every tenths in 0..=worst.push.units {
+      if is_as_strong(fitted, anchor) {
+        never_tips(piece.body, piece.parts, fitted, edges, tenths, piece.push.height)
+      }
+    }
+  } by {
+    stronger_holds_too(piece, anchor, fitted, edges, tenths)
+  }
+
+  Fixing { anchor, worst }
 }
 
 fn rating_of(steps: Int) -> Newtons { Newtons.units(steps * step_newtons * 10) }
@@ -29,6 +64,7 @@ fn rating_of(steps: Int) -> Newtons { Newtons.units(steps * step_newtons * 10) }
 // Finds the weakest anchor that's enough, at the greatest height that a description would accept.
 pub fn size(piece: Piece, wall: Wall, combinations: [Combination], edges: [Edge]) -> Advice {
   proved require is_complete(combinations, piece.parts) and is_loop(edges)
+  claim if result is :fix(fixing) { is_enough(fixing, piece, wall, edges) }
 
   top = wall.boards_in_reach(piece.body).map(place => place.high.z).max() else return :no_board
   var too_few = 0, enough = max_newtons / step_newtons
@@ -48,4 +84,62 @@ pub fn size(piece: Piece, wall: Wall, combinations: [Combination], edges: [Edge]
   }
 
   :fix(best)
+}
+
+proof fn stronger_holds_too(
+  piece: Piece,
+  anchor: Anchor,
+  fitted: Anchor,
+  edges: [Edge],
+  tenths: Int,
+) {
+  require is_as_strong(fitted, anchor) and tenths >= 0
+  require never_tips(piece.body, piece.parts, anchor, edges, tenths, piece.push.height)
+  claim never_tips(piece.body, piece.parts, fitted, edges, tenths, piece.push.height)
+
+  (body, parts, height) = (piece.body, piece.parts, piece.push.height)
+  prove every line: Edge {
+    every open: Combination {
+      every settings: Settings {
+        moment = moment_of(body, parts, open, settings, line)
+        holds_too(moment, anchor, fitted, line, tenths, height)
+          and holds_too(moment + parts.size, anchor, fitted, line, tenths, height)
+      }
+    }
+  } by {
+    moment = moment_of(body, parts, open, settings, line)
+    stronger_holds_moment(moment, anchor, fitted, line, tenths, height)
+    stronger_holds_moment(moment + parts.size, anchor, fitted, line, tenths, height)
+  }
+}
+
+spec fn holds_too(
+  moment: Int,
+  anchor: Anchor,
+  fitted: Anchor,
+  line: Edge,
+  tenths: Int,
+  height: Int,
+) -> Bool {
+  if withstands(exact_resistance(moment, anchor, line), line, tenths, height) {
+    withstands(exact_resistance(moment, fitted, line), line, tenths, height)
+  }
+}
+
+proof fn stronger_holds_moment(
+  moment: Int,
+  anchor: Anchor,
+  fitted: Anchor,
+  line: Edge,
+  tenths: Int,
+  height: Int,
+) {
+  require is_as_strong(fitted, anchor) and tenths >= 0
+  claim holds_too(moment, anchor, fitted, line, tenths, height)
+
+  (weaker, stronger) =
+    (exact_resistance(moment, anchor, line), exact_resistance(moment, fitted, line))
+  if withstands(weaker, line, tenths, height) {
+    moments.withstands_less(weaker, stronger, line, tenths, tenths, height)
+  }
 }

@@ -76,7 +76,21 @@ pub fn assess(piece: Piece) -> Assessment {
   }
 
   claim if succeeds and result.remedies is some(remedies) and remedies.feet is some(feet) {
-    wider_feet.is_enough(feet, piece)
+    wider_feet.is_enough(feet, piece) and wider_feet.stops_at_wall(feet.reach, piece)
+  }
+
+  claim if succeeds
+      and result.remedies is some(remedies)
+      and remedies.anchor is some(:fix(fixing)) {
+    piece.wall is some(wall) and anchoring.is_enough(fixing, piece, wall, result.edges)
+  }
+
+  // If its anchor is left off, nothing tips it with less than the push that's given for that.
+  claim if succeeds { (result.unanchored is none) == (piece.anchor is none) }
+  claim if succeeds and result.unanchored is some(worst) {
+    every tenths in 0..=worst.push.units {
+      never_tips(piece.body, piece.parts, none, result.edges, tenths, piece.push.height)
+    }
   }
 
   combinations = combinations.list(piece.parts.map(part => part.interlocks))

@@ -43,8 +43,24 @@ pub spec fn is_enough(found: Widened, piece: Piece) -> Bool {
     and passes_with(piece.body, piece, found.edges, found.worst.push)
 }
 
+// With this reach, no foot is past the piece's wall.
+pub spec fn stops_at_wall(reach: Reach, piece: Piece) -> Bool {
+  wall = piece.wall else return true
+  every foot in piece.feet {
+    match wall.side {
+      :front => foot.low.y - reach[0] >= wall.at
+      :back => foot.high.y + reach[1] <= wall.at
+      :left => foot.low.x - reach[2] >= wall.at
+      :right => foot.high.x + reach[3] <= wall.at
+      :down | :up => false
+    }
+  }
+}
+
 // Returns how far the feet can be extended toward each of the `sides`.
 fn furthest(piece: Piece) -> Reach {
+  claim stops_at_wall(result, piece)
+
   var reach: Reach = [max_reach; 4]
   wall = piece.wall else return reach
   side = sides.find(wall.side) else panic("a wall is to one side")
@@ -57,7 +73,7 @@ fn furthest(piece: Piece) -> Reach {
 fn attempt(piece: Piece, combinations: [Combination], reach: Reach) -> Widened? {
   require every length in reach { length >= 0 }
   proved require is_complete(combinations, piece.parts)
-  claim if result is some(found) { is_enough(found, piece) }
+  claim if result is some(found) { is_enough(found, piece) and found.reach == reach }
 
   edges = footprint.outline(extended(piece.feet, reach)) else panic("wider feet enclose an area")
   worst = balance.check(piece, combinations, edges).worst
@@ -73,6 +89,7 @@ fn shorten(
 ) -> Widened {
   proved require is_complete(combinations, piece.parts)
   claim if is_enough(old start, piece) { is_enough(result, piece) }
+  claim every side in 0..4 { result.reach[side] <= (old start).reach[side] }
 
   var best = start, too_short = -1
   var enough = chosen.map(side => best.reach[side]).max() else panic("a side is chosen")
@@ -95,7 +112,9 @@ fn shorten(
 // even the furthest that they can reach isn't enough.
 pub fn size(piece: Piece, combinations: [Combination]) -> Widened? {
   proved require is_complete(combinations, piece.parts)
-  claim if result is some(found) { is_enough(found, piece) }
+  claim if result is some(found) {
+    is_enough(found, piece) and stops_at_wall(found.reach, piece)
+  }
 
   widest = try attempt(piece, combinations, furthest(piece))
 
