@@ -129,6 +129,8 @@ proof fn round_a_corner(trial: Trial, edges: [Edge], listed: [Edge], line: Edge)
   at = edges.find_where(edge => edge.to == line.from) else return
   (before, after) = (edges[at], edges[(at + 1) % edges.size])
   turns_at_corner(before, line, after)
+
+  // If both edges run the same way along the wall, the line is simply between them.
   if spans_agree(before, after, trial.anchor) {
     between(trial, before, line, after)
     return
@@ -142,7 +144,6 @@ proof fn round_a_corner(trial: Trial, edges: [Edge], listed: [Edge], line: Edge)
   }
 
   prove pivots.is_along_wall(side, trial.anchor) and pivots.is_point(edges, at, side)
-  prove pivots.has_point(listed, edges, side)
   found = listed.find_where(pivot => pivots.faces(pivot, line.from, side)) else return
   point = listed[found]
   if turn(line, point) >= 0 {
@@ -190,8 +191,6 @@ proof fn between(trial: Trial, first: Edge, line: Edge, second: Edge) {
     whole: turn(first, second),
   }
 
-  prove offset(first) == run(first) * line.from.y - rise(first) * line.from.x
-  prove is_blend(line, blend)
   moments_blend(trial.body, trial.parts, trial.open, trial.settings, line, blend)
   holds_blend(trial.anchor, line, blend)
   pushes_blend(
@@ -243,6 +242,7 @@ proof fn part_blends(part: Part, is_open: Bool, setting: Setting, line: Edge, bl
     part_moment(part, is_open, setting, blend.second),
   )
 
+  // The part is shut, fully open, or at an angle.
   weights_blend(part.shut, setting.taken_off, line, blend)
   weights_blend(part.open, setting.taken_off, line, blend)
   if part.sweep is some(sweep) and setting.angle is some(angle) and is_in_swing(angle, sweep) {
@@ -268,16 +268,6 @@ proof fn roundings_blend(blend: Blend, total: Int, first: Int, second: Int, scal
   turning.scaled_bound(second, scale, blend.of_second, second.floor_div(scale))
   above = total.floor_div(scale) + 1
   prove blend.whole * total <= blend.whole * above * scale
-  cancel(
-    blended(blend, first.floor_div(scale), second.floor_div(scale)),
-    blend.whole * above,
-    scale,
-  )
-}
-
-proof fn cancel(small: Int, large: Int, factor: Int) {
-  require factor > 0 and small * factor <= large * factor
-  claim small <= large
 }
 
 proof fn weights_blend(weights: [Weight], off: [Int], line: Edge, blend: Blend) {
@@ -416,13 +406,4 @@ proof fn product_covers(
   require second >= 0 and 0 <= other_square <= second * second
   require square * other_square == dot * dot + cross * cross
   claim dot <= first * second
-
-  prove square * other_square <= first * first * other_square <= first * first * second * second
-
-  roots_keep_order(dot, first * second)
-}
-
-proof fn roots_keep_order(small: Int, large: Int) {
-  require large >= 0 and small * small <= large * large
-  claim small <= large
 }
