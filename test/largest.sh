@@ -33,6 +33,12 @@ expect() {
 piece 16 | expect 1 'Checked 65,536 combinations' 'kg of steel in base' 'Extend the feet'
 piece 17 | expect 2 'too many to check'
 
+# A wall and a weak anchor add a check without the anchor, and a third remedy.
+anchored() { piece 16; echo 'wall: back at 550'; echo 'anchor: 100 N at 1000'; }
+anchored | expect 1 'Checked 65,536' 'Without its anchor' 'No feet that stop' 'No anchor will do'
+anchored | sed 's/push: 500/push: 90/' \
+  | expect 1 'Checked 65,536' 'kg of steel in base' 'Extend the feet' 'Fix it to the wall'
+
 # With one interlock over them all, it takes 65,535 drawers to reach the limit.
 { piece 65535; echo "interlock: $(seq -f 'd%.0f' -s , 65535)"; } \
   | expect 1 'Checked 65,536 combinations' 'kg of steel in base' 'Extend the feet'
