@@ -80,21 +80,21 @@ that's past it is refused. Touching is fine, and loads aren't checked. Parts are
 open, and half way through a half turn, so a leaf that only scrapes the wall on its way is missed.
 Suggested feet may touch the wall, but never pass it.
 
-An anchor is a rigid bracket, which holds level and square to the wall, both toward it and away.
-**A slack strap isn't such an anchor.** It holds nothing until the piece is already leaning, so don't
+An anchor is a rigid bracket, which holds level and square to the wall, both toward it and away. **A
+slack strap isn't such an anchor.** It holds nothing until the piece is already leaning, so don't
 describe one as an anchor.
 
-Only a quarter of the rating counts, as fixings vary. Each edge gains a moment of that quarter, times
-the height, times the cosine of the edge's angle to the wall. The table, the verdict, ballast and
-wider feet all count it. Anchors get left off, so the report's fourth line says what the piece takes
-without one.
+Only a quarter of the rating counts, as fixings vary. Each edge gains a moment of that quarter,
+times the height, times the cosine of the edge's angle to the wall. The table, the verdict, ballast
+and wider feet all count it. Anchors get left off, so the report's fourth line says what the piece
+takes without one.
 
-An anchor can't stop a fall along the wall, so an edge that's square to the wall gains nothing. Where
-the outline ends in a point in such a direction, the piece is also checked about that corner. Its row
-comes last, with the same From and To.
+An anchor can't stop a fall along the wall, so an edge that's square to the wall gains nothing.
+Where the outline ends in a point in such a direction, the piece is also checked about that corner.
+Its row comes last, with the same From and To.
 
-A piece that fails, and has a wall, gets a third remedy. It replaces any anchor that's described, and
-goes as high as one is allowed, with the least rating that passes. With `wall: back at 500`, the
+A piece that fails, and has a wall, gets a third remedy. It replaces any anchor that's described,
+and goes as high as one is allowed, with the least rating that passes. With `wall: back at 500`, the
 chest's report ends:
 
     To pass with an anchor
@@ -107,27 +107,33 @@ The proofs start from the piece as it was read, with each part's shut and fully 
 out, and a list of what swings with each leaf. They stop at the figures that are handed to the
 report. They cover runs that finish, and take gravity and the unit of mass from the same constants
 as the code. "Any angle" means any whose sine and cosine are fractions, which come as close as you
-like to every other.
+like to every other. Likewise, "any direction" means square to any line between two points in whole
+millimetres. An anchor is taken to hold just as much as the section above says.
 
 Proved:
 - The list of combinations has every allowed one exactly once, and none that opens two interlocked
   parts. A piece is refused for too many exactly when there are more than 65,536.
 - Whichever allowed parts are open, at any angle of any leaf, and whichever loads are taken off,
-  nothing less than the worst push tips the piece over any edge. It passes exactly when that's more
-  than the push to resist.
-- The outline's table has a row for each edge, in order. Each row names an allowed combination that
-  holds the piece down least about that edge, and the worst arrangement is a row with the least
-  push.
+  nothing less than the worst push tips the piece in any direction, anchored or not. It passes
+  exactly when that's more than the push to resist. For directions between the edges, this allows
+  for rounding, of less than a microgram at a millimetre for each part.
+- In the same way, nothing less than the "Without its anchor" figure tips the piece without one.
+- An anchor adds nothing against a fall along its wall, and the wall alone adds nothing at all.
+- The outline's table has a row for each edge, in order, and then for each corner of an anchored
+  piece that points along the wall. Each row names an allowed combination that holds the piece down
+  least about that edge or corner, and the worst arrangement is a row with the least push.
 - No push in the table is too small: with that row's parts open and its overhanging loads on, 0.1 N
   more tips the piece at some angle of its leaves. Over a slanted edge, it may take a further 0.1%.
 - Those last two allow for a leaf that's part way open. It may be counted as reaching up to 0.01%
   further, and its moment is rounded down, by less than a microgram at a millimetre.
 - Suggested ballast fits inside its space, both by weight and by depth.
+- Suggested feet don't pass the wall.
 
 Checked on every run, by checks that are proved to mean this:
-- Suggested ballast and suggested feet resist the push, whichever allowed parts are open, at any
+- Each suggested remedy resists the push in any direction, whichever allowed parts are open, at any
   angle of any leaf, and whichever loads are taken off. Ballast is checked at exactly the kilograms
-  that the report is given, and also as a full layer of the depth, if it gives one.
+  that the report is given, and also as a full layer of the depth, if it gives one. An anchor that's
+  rated for more than the one suggested holds too.
 - Nothing less than a remedy's "It then takes" figure tips the piece, and that's more than the push
   to resist. For ballast, it's the figure for the weight.
 - The outline is a closed loop through corners of the feet, with no corner outside it.
@@ -135,15 +141,21 @@ Checked on every run, by checks that are proved to mean this:
 Only tested:
 - Reading the description, where fully open parts end up, and which loads swing with a leaf.
 - Refusing a board that's mostly inside another, and a part that opens through something.
+- Refusing what's past the wall, which is what keeps ballast clear of it, and refusing an anchor
+  with nothing to fix it to.
+- That a suggested anchor has a board to go on, and is as high as it can be.
+- The order of the corners' rows.
 - The angle that's printed, and that a leaf which is worst at an end of its swing gets no allowance.
 - Printing the report, and the exit code.
 - Sliding, the list of overhanging loads, the empty weight, and which of several ties is reported.
 - That a remedy is found when there is one, that it's no larger than it needs to be, and the "At
   least" figure for ballast that won't fit.
-- That an "It then takes" figure isn't too small, and the side that it names.
+- That an "It then takes" or "Without its anchor" figure isn't too small, and the side that it or
+  "No anchor will do" names.
 - That feet which enclose an area get an outline, and that the largest numbers don't overflow.
 
-The tests draw hundreds of random pieces, with every kind of drawer and swing, fittings, and
-interlocks that overlap. They compare the printed report with a separate, slow model, and try its
-pushes with the leaves at random angles. They also build the printed advice into the description, by
-weight, by depth and by wider feet, and see the piece pass.
+The tests draw hundreds of random pieces, with every kind of drawer and swing, fittings, interlocks
+that overlap, and walls and anchors on every side. They compare the printed report with a separate,
+slow model, and try its pushes with the leaves at random angles, and in random directions. They also
+build the printed advice into the description, by weight, by depth, by wider feet and by an anchor,
+and see the piece pass.

@@ -1,8 +1,10 @@
 // The moment that holds a piece down about one edge, and the push that overcomes it.
 //
 // A moment is in micrograms times a `lever`, which keeps it exact. It's positive if it holds the
-// piece down, and negative if it pulls the piece over. A resistance is the weights'
-// moment and the anchor's together, times `gravity`, which keeps the anchor's share exact too.
+// piece down, and negative if it pulls the piece over.
+//
+// A resistance is the weights' moment and the anchor's together, times `gravity`, which keeps the
+// anchor's share exact too.
 import ./footprint { Edge, exact_inset }
 import ./geometry { Block }
 import ./piece { Newtons, Push, Weight }
