@@ -1,7 +1,6 @@
 // A slow model of how a sketch tips. It shares no code with the command: it uses floats, finds the
 // centre of mass, and tries every choice of parts, loads and feet. It finds a leaf's worst angle by
 // trigonometry.
-import arrays
 import math { tau }
 import ./sketches { Mass, Sketch, Spot, Way, spot }
 
@@ -85,12 +84,16 @@ pub fn outline(sketch: Sketch) -> List<Pivot> {
 
 // Returns how far the feet may be extended to the front, the back, the left and the right.
 pub fn room(sketch: Sketch) -> [Int; 4] {
-  arrays.map([Way.front, Way.back, Way.left, Way.right], side => {
-    wall = sketch.wall else return 10_000
-    if wall.side != side { return 10_000 }
-    gaps = sketch.feet.flat_map(foot => foot.corners()).map(corner => wall.gap(corner))
-    gaps.min_by(gap => gap)?.to_int() else panic("a sketch has feet")
-  })
+  wall = sketch.wall else return [10_000; 4]
+  gaps = sketch.feet.flat_map(foot => foot.corners()).map(corner => wall.gap(corner))
+  var reach = [10_000; 4]
+  for at, side in [Way.front, Way.back, Way.left, Way.right] {
+    if side == wall.side {
+      reach[at] = gaps.min_by(gap => gap)?.to_int() else panic("it has feet")
+    }
+  }
+
+  reach
 }
 
 // Returns the top of the highest fixed board that's within 50 mm of the wall.
