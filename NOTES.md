@@ -1,7 +1,10 @@
 # Notes
 
 ## Open questions about the spec
-None.
+- What should the report say when loose ballast would do, but no number of whole bags would?
+  Rounding up can overfill the space, or tip the piece another way if the space overhangs the feet.
+  The ticket says to round up, but rule 6 outranks it. For now, the report says why whole bags won't
+  do, and then gives the advice for loose ballast.
 
 ## Rules that must always hold
 1. Every allowed combination of open and shut parts is checked exactly once.
@@ -11,11 +14,13 @@ None.
    reported, at any angle of any leaf, and whichever loads are taken off.
 5. The footprint is never drawn larger than the feet make it.
 6. Suggested ballast passes all the combinations at every angle, and fits inside the space provided,
-   whether the builder goes by its printed weight or by its printed depth.
+   whether the builder goes by its printed weight, its printed depth or its number of bags.
 7. Suggested wider feet pass all the combinations at every angle, when they're built as printed.
 8. A suggested anchor passes all the combinations at every angle, when it's fixed as printed.
 9. No remedy reaches past the wall.
 10. The wall alone holds nothing, and an anchor never holds a piece along its wall.
+11. The weight that's printed for bags is exactly that many bags, and one bag fewer would fail.
+12. A bag's weight changes nothing in the report but the ballast that's suggested.
 
 ## Other rules
 - A tipping push is rounded down to 0.1 N, and has to be more than the push to resist. A tie fails.
@@ -38,11 +43,15 @@ None.
 - Sliding first doesn't pass a piece, since a foot can catch on a rug.
 - The line about sliding is left out where the anchor adds to the worst edge.
 - There's no default push. Each description has to give one.
-- Ballast is the least that passes, in steps of 100 g, spread over the whole floor of its space.
+- Ballast is the least that passes, in steps of 100 g or in whole bags, spread over the whole floor
+  of its space.
+- If whole bags would both overfill the space and tip the piece, the report says that they won't
+  fit.
 - If ballast won't fit, the "At least" figure would pass, given room for it at the space's centre.
-  If it would tip the piece another way, the report says that no amount will do.
-- Ballast's depth is rounded up to a millimetre. If that much would tip the piece another way, no
-  depth is given, and the builder is told to weigh it. The push that it then takes is for the
+  If it would tip the piece another way, the report says that no amount will do. Both go by loose
+  ballast, even if it comes in bags.
+- Loose ballast's depth is rounded up to a millimetre. If that much would tip the piece another way,
+  no depth is given, and the builder is told to weigh it. The push that it then takes is for the
   weight.
 - Wider feet extend every foot, by up to 10,000 mm toward each side. No one side could be shorter.
   Toward a wall, they all stop when the nearest foot touches it. With a wall, however far away, feet
