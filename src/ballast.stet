@@ -5,10 +5,8 @@ import ./combinations { Combination }
 import ./footprint { Edge, is_loop }
 import ./geometry { Block, Point }
 import ./moments
-import ./piece { Piece, Space, Weight, micrograms_per_gram }
+import ./piece { Kilograms, Piece, Space, Weight, micrograms_per_gram }
 
-// Ballast is weighed out in steps of 100 g, and is printed as it is, with no rounding.
-pub type Kilograms = Decimal(1)
 const step_micrograms = 100 * micrograms_per_gram
 
 fn in_micrograms(kilograms: Kilograms) -> i128 { i128(kilograms.units) * step_micrograms }

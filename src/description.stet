@@ -292,13 +292,22 @@ fn Draft.set_space(edit self, line: Line, words: [Str]) {
     fail Mistake { message: "there's already a space for ballast" }
   }
 
-  solid = @read_solid(line, words)
+  bags_at = start_of_bags(words)
+  solid = @read_solid(line, words[..bags_at else words.size])
   @space = Space {
     name: line.name,
     place: solid.place,
     material: solid.material,
     density: solid.density,
+    bag: bags_at.map(start => values.bag(words[start..])),
   }
+}
+
+// Finds an "in" that comes after the place, since a material's name may have one too.
+fn start_of_bags(words: [Str]) -> Int? {
+  start = try words.find_last_where(word => word == "in")
+  place = try words.find_last_where(word => word == "at")
+  if start > place { start } else { none }
 }
 
 fn Draft.set_wall(edit self, line: Line, words: [Str]) {

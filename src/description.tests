@@ -193,6 +193,40 @@ test "there's one space for ballast, which no board is in, open or shut" {
   expect refusal_of("{space} 0 0\n{space} 100 0") == "6: there's already a space for ballast"
 }
 
+const base = "ballast base: radiata pine 300 x 100 x 400 at 0 0 0"
+
+fn bag_in(lines: Str) -> Text {
+  bag = read("{stool}\n{lines}").space?.bag else return "loose"
+  "{bag} kg"
+}
+
+test "a ballast line may end with the weight of a bag" {
+  expect bag_in(base) == "loose"
+  expect bag_in("{base} in 5 kg bags") == "5.0 kg"
+  expect bag_in("{base} in 0.1 kg bags") == "0.1 kg"
+  expect bag_in("{base} in 100 kg bags") == "100.0 kg"
+}
+
+test "any other weight of bag is refused" {
+  weight = each("0", "0.0", "0.05", "2.55", "100.1", "-5", "five", "2,5", "99999999999999999999")
+  expect refusal_of("{base} in {weight} kg bags")
+    == "5: a bag must be 0.1 to 100 kg, to one place at most, not \"{weight}\""
+}
+
+test "bags are given in just one way, and only for ballast" {
+  ending = each("in 500 g bags", "in 5kg bags", "in 5 kg", "in bags of 5 kg", "in bags", "in")
+  expect refusal_of("{base} {ending}") == "5: expected the line to end with: in MASS kg bags"
+  expect refusal_of("{base.replace("ballast", "board")} in 5 kg bags")
+    == "5: expected {Keyword.board.form}"
+}
+
+test "a material's name isn't taken for a bag's weight" {
+  name = each("sand in 2 kg bags", "sand at home in tins")
+  lines = "material {name}: 1500 kg/m3\n{base.replace("radiata pine", name)}"
+  expect bag_in(lines) == "loose"
+  expect bag_in("{lines} in 5 kg bags") == "5.0 kg"
+}
+
 // Its floor is 200 mm square, from 600 to 610 mm up. Its front runs from 500 to 700 mm up.
 fn bin(start: Str) -> Text {
   """

@@ -74,8 +74,14 @@ pub fn Piece.empty_micrograms(self) -> Int {
   weights.filter(weight => weight.kind != :load).sum(weight => weight.micrograms)
 }
 
+// Ballast is weighed in steps of 100 g, and is printed as it is, with no rounding.
+pub type Kilograms = Decimal(1)
+
+// The weight of one bag of ballast.
+pub type Bag = Kilograms where it > 0
+
 // Where ballast may go, and what it would be made of. The density is in kg/m3.
-pub data Space { name: Text, place: Block, material: Text, density: Int }
+pub data Space { name: Text, place: Block, material: Text, density: Int, bag: Bag? = none }
   where density > 0
     and place.low.x < place.high.x
     and place.low.y < place.high.y

@@ -1,11 +1,12 @@
 // Reads the numbers and places in a description. Their ranges are far beyond any furniture. They
 // catch slips of unit, and keep the exact arithmetic from overflowing.
 import ./geometry { Block, Direction, Motion, Point, Swing }
-import ./piece { Friction, Newtons, micrograms_per_gram }
+import ./piece { Bag, Friction, Newtons, micrograms_per_gram }
 import ./wall { Wall }
 
 pub const max_length = 10_000
 pub const max_kilograms = 10_000
+const max_bag_kilograms = 100
 const max_density = 25_000
 pub const max_newtons = 10_000
 
@@ -34,6 +35,16 @@ pub fn micrograms(word: Str) -> Int {
 
   fail Mistake {
     message: "a mass must be 0.001 to {max_kilograms} kg, to three places at most, not \"{word}\"",
+  }
+}
+
+// Reads "in MASS kg bags".
+pub fn bag(words: [Str]) -> Bag {
+  ["in", word, "kg", "bags"] = words
+    else fail Mistake { message: "expected the line to end with: in MASS kg bags" }
+  if piece.Kilograms.read(word) is some(mass) and 0 < mass <= max_bag_kilograms { return mass }
+  fail Mistake {
+    message: "a bag must be 0.1 to {max_bag_kilograms} kg, to one place at most, not \"{word}\"",
   }
 }
 
