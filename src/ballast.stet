@@ -5,7 +5,7 @@ import ./combinations { Combination }
 import ./footprint { Edge, is_loop }
 import ./geometry { Block, Point }
 import ./moments
-import ./piece { Kilograms, Piece, Space, Weight, micrograms_per_gram }
+import ./piece { Bag, Kilograms, Piece, Space, Weight, micrograms_per_gram }
 
 const step_micrograms = 100 * micrograms_per_gram
 
@@ -17,9 +17,13 @@ pub data Filling {
   worst: Tipping,  // with `weighed` in
 
   // What a builder gets by filling to a depth in whole millimetres, which can weigh much more. It's
-  // none if that would fail.
+  // none if that would fail, or if the ballast is in bags.
   layer: Weight?,
+  packing: Packing = :loose,
 }
+
+// The last two are loose as well, since no number of bags would do.
+pub type Packing = loose | bags(count: Int) | bags_overfill | bags_tip(Edge)
 
 pub type Advice =
   | add(Filling)
@@ -131,7 +135,33 @@ pub fn size(
 
   layer = Weight { ..weighed, micrograms: weighed.place.volume() * space.density }
   is_safe = worst_with(layer, piece, combinations, edges).resists(piece.push.force)
-  :add(Filling { kilograms, weighed, worst, layer: if is_safe { layer } else { none } })
+  loose = Filling { kilograms, weighed, worst, layer: if is_safe { layer } else { none } }
+  bag = space.bag else return :add(loose)
+  :add(in_bags(loose, bag, piece, space, combinations, edges))
+}
+
+// Rounds the ballast up to whole bags. It stays loose if the extra weight wouldn't fit or pass.
+fn in_bags(
+  take loose: Filling,
+  bag: Bag,
+  piece: Piece,
+  space: Space,
+  combinations: [Combination],
+  edges: [Edge],
+) -> Filling {
+  proved require is_complete(combinations, piece.parts) and is_loop(edges)
+
+  count = loose.kilograms.units.ceil_div(bag.units)
+  kilograms: Kilograms = bag * count
+  weighed = fill(space, in_micrograms(kilograms))
+    else return Filling { ..loose, packing: :bags_overfill }
+
+  worst = worst_with(weighed, piece, combinations, edges)
+  if not worst.resists(piece.push.force) {
+    return Filling { ..loose, packing: :bags_tip(worst.edge) }
+  }
+
+  Filling { kilograms, weighed, worst, layer: none, packing: :bags(count) }
 }
 
 fn worst_with(

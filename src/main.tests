@@ -697,6 +697,121 @@ test "an anchored stand on three castors tips along the wall, about a corner" wi
   })
 }
 
+// The ballast line is the description's last.
+fn in_bags(text: Str, kilograms: Str) -> Text { "{text.trim_end()} in {kilograms} kg bags" }
+
+// Returns the advice on ballast. All else has to be just as it is for loose ballast.
+fn advice_in_bags(text: Str, kilograms: Str) -> List<Text> {
+  (loose, bagged) =
+    (run_command("-", input: text), run_command("-", input: in_bags(text, kilograms)))
+  (was, now) = (ballast_lines(loose.stdout), ballast_lines(bagged.stdout))
+  expect bagged
+    == CommandResult { ..loose, stdout: loose.stdout.replace(was.join("\n  "), now.join("\n  ")) }
+  now
+}
+
+fn ballast_lines(report: Str) -> List<Text> { printed.section(report, "To pass with ballast") }
+
+// The chest needs 18.9 kg.
+test "ballast is rounded up to whole bags, and an exact multiple gets no extra one" with scenarios {
+  with_tool(() => {
+    expect advice_in_bags(chest.utf8_lossy(), "5") == [
+      "Fix 4 bags of dry sand in the plinth, 20.0 kg in all, spread evenly.",
+      "The space holds 33.0 kg. It then takes 49.6 N to tip, to the front.",
+    ]
+    expect advice_in_bags(chest.utf8_lossy(), "6.3") == [
+      "Fix 3 bags of dry sand in the plinth, 18.9 kg in all, spread evenly.",
+      "The space holds 33.0 kg. It then takes 45.1 N to tip, to the front.",
+    ]
+    expect advice_in_bags(cupboard, "20") == [
+      "Fix 1 bag of dry sand in the plinth, 20.0 kg in all, spread evenly.",
+      "The space holds 33.1 kg. It then takes 64.7 N to tip, to the front.",
+    ]
+  })
+}
+
+test "bags count a weak anchor, and a door at its worst angle" with scenarios {
+  with_tool(() => {
+    anchored = "wall: back at 500\nanchor: 120 N at 700\n{chest.utf8_lossy()}"
+    expect advice_in_bags(anchored, "2.5") == [
+      "Fix 6 bags of dry sand in the plinth, 15.0 kg in all, spread evenly.",
+      "The space holds 33.0 kg. It then takes 54.7 N to tip, to the front.",
+    ]
+    expect advice_in_bags(stand.replace("steel", "steel shot").replace("7850", "4600"), "1") == [
+      "Fix 5 bags of steel shot in the base, 5.0 kg in all, spread evenly.",
+      "The space holds 7.3 kg. It then takes 46.3 N to tip, to the front-left.",
+    ]
+  })
+}
+
+// The plinth needs 3.1 kg at its centre for this push.
+fn plinth_with(space: Str) -> Text {
+  "{plinth.replace("90 N", "100 N at 1000")}\nmaterial sand: 1500 kg/m3\nballast the tray: {space}"
+}
+
+test "a number of bags has no comma" with scenarios {
+  text = plinth_with("sand 600 x 400 x 500 at 0 0 1000").replace("100 N", "300 N")
+  with_tool(() => {
+    expect advice_in_bags(text, "0.1")[0]
+      == "Fix 1051 bags of sand in the tray, 105.1 kg in all, spread evenly."
+  })
+}
+
+test "bags may fill the space, but if they'd overfill it the ballast is loose" with scenarios {
+  text = plinth_with("sand 200 x 200 x 60 at 200 100 1000")
+  with_tool(() => {
+    expect advice_in_bags(text, "1.8") == [
+      "Fix 2 bags of sand in the tray, 3.6 kg in all, spread evenly.",
+      "The space holds 3.6 kg. It then takes 101.2 N to tip, to the front.",
+    ]
+    expect advice_in_bags(text, each("1.9", "3.7", "100")) == [
+      "Whole bags won't fit, so use loose ballast.",
+      "Fix 3.1 kg of sand in the tray, spread evenly, 52 mm deep.",
+      "The space holds 3.6 kg. It then takes 100.2 N to tip, to the front.",
+    ]
+  })
+}
+
+// It has 9.6 kg m at the front and 14.4 at the back. The tray's centre is 200 mm behind the feet,
+// so more than 20.9 kg there takes the back under the 10.21 kg m that's needed.
+test "if whole bags would tip the piece another way, the ballast is loose" with scenarios {
+  text =
+    plinth_with("sand 500 x 200 x 200 at 50 600 0").replace("foot: 600 x 400", "foot: 600 x 500")
+  with_tool(() => {
+    expect advice_in_bags(text, "20.9") == [
+      "Fix 1 bag of sand in the tray, 20.9 kg in all, spread evenly.",
+      "The space holds 30.0 kg. It then takes 100.2 N to tip, to the back.",
+    ]
+    expect advice_in_bags(text, "21") == [
+      "With whole bags it would tip to the back, so use loose ballast.",
+      "Fix 0.9 kg of sand in the tray, spread evenly, 6 mm deep.",
+      "The space holds 30.0 kg. It then takes 100.3 N to tip, to the front.",
+    ]
+    expect advice_in_bags(text, "31")[0] == "Whole bags won't fit, so use loose ballast."
+  })
+}
+
+test "bags change nothing where no ballast is suggested" with scenarios {
+  (text, exit_code) = each(
+    (cupboard.replace("45 N", "10 N"), 0),
+    (plinth_with("sand 200 x 200 x 50 at 200 100 1000"), 1),
+    (plinth_with("sand 200 x 200 x 900 at 200 400 0"), 1),
+  )
+  with_tool(() => {
+    loose = run_command("-", input: text)
+    expect loose.exit_code == exit_code and not loose.stdout.contains("Fix ")
+    expect run_command("-", input: in_bags(text, "10")) == loose
+  })
+}
+
+test "a piece whose bags have an impossible weight gets no report" with scenarios {
+  weight = each("0", "2.55")
+  with_tool(() => {
+    expect run_command("-", input: in_bags(chest.utf8_lossy(), weight))
+      == refused("-: line 42: a bag must be 0.1 to 100 kg, to one place at most, not \"{weight}\"")
+  })
+}
+
 test "damaged input is reported on or refused" (is_chest: Bool, position: u16, new_byte: u8?) {
   var input = if is_chest { copy chest } else { copy play_table }
   index = Int(position) % input.size

@@ -4,11 +4,11 @@ import ./anchoring { Fixing }
 import ./angles
 import ./assessment { Assessment }
 import ./balance { Tipping }
-import ./ballast
+import ./ballast { Filling }
 import ./footprint { Edge }
 import ./geometry { Point }
 import ./moments
-import ./piece { Newtons, Part, Piece, micrograms_per_gram }
+import ./piece { Newtons, Part, Piece, Space, micrograms_per_gram }
 import ./sliding
 import ./wall { max_gap }
 import ./wider_feet { Widened }
@@ -98,17 +98,8 @@ fn ballast_advice(piece: Piece, found: ballast.Advice?) -> List<Text> {
   space = piece.space else panic("ballast is only sized for a space")
   capacity = kilograms(space.capacity())
   match advice {
-    :add(filling) => {
-      order = "Fix {filling.kilograms} kg of {space.material} in {space.name}, spread evenly"
-      [
-        if filling.layer is some(layer) {
-          "{order}, {layer.place.height()} mm deep."
-        } else {
-          "{order}. Weigh it, as a little more would fail."
-        },
-        "The space holds {capacity}. {then_tips(filling.worst)}",
-      ]
-    }
+    :add(filling) =>
+      what_to_fix(filling, space) + ["The space holds {capacity}. {then_tips(filling.worst)}"]
     :too_much(needed) => {
       room = "{space.name} holds {capacity} of {space.material}"
       ["It won't fit. At least {needed} kg is needed, and {room}."]
@@ -117,6 +108,29 @@ fn ballast_advice(piece: Piece, found: ballast.Advice?) -> List<Text> {
       "No amount in {space.name} will do, as its centre isn't inside the {edge.side()} edge.",
     ]
   }
+}
+
+fn what_to_fix(filling: Filling, space: Space) -> List<Text> {
+  match filling.packing {
+    :loose => [fix_loose(filling, space)]
+    :bags(count) => [fix_bags(count, filling, space)]
+    :bags_overfill => ["Whole bags won't fit, so use loose ballast.", fix_loose(filling, space)]
+    :bags_tip(edge) => [
+      "With whole bags it would tip to the {edge.side()}, so use loose ballast.",
+      fix_loose(filling, space),
+    ]
+  }
+}
+
+fn fix_loose(filling: Filling, space: Space) -> Text {
+  order = "Fix {filling.kilograms} kg of {space.material} in {space.name}, spread evenly"
+  layer = filling.layer else return "{order}. Weigh it, as a little more would fail."
+  "{order}, {layer.place.height()} mm deep."
+}
+
+fn fix_bags(count: Int, filling: Filling, space: Space) -> Text {
+  bags = if count == 1 { "1 bag" } else { "{count} bags" }  // `with_noun` would add commas.
+  "Fix {bags} of {space.material} in {space.name}, {filling.kilograms} kg in all, spread evenly."
 }
 
 fn feet_advice(piece: Piece, found: Widened?) -> List<Text> {
