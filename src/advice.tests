@@ -1,7 +1,9 @@
 // Does what a report's printed advice says, by rewriting the description, and checks the piece
 // again.
+import random
+import ./model { Model, tie }
 import ./printed { figures }
-import ./sketches { random_sketch }
+import ./sketches { Sketch, random_sketch }
 
 fn report_on(text: Str) -> Text { printed.report_on(text) else panic("refused:\n{text}") }
 
@@ -141,4 +143,84 @@ test "pieces pass once their advice is followed, for every remedy" {
 
 test "any piece passes once its advice is followed" (seed: u64, has_wall: Bool) {
   _ = follow_advice(random_sketch(seed, has_wall).text)
+}
+
+type Bagging = no_ballast | bags | overfill | tip
+
+// A builder can do as it says, and one bag fewer fails, by the command and by the slow model.
+fn follow_bags(sketch: Sketch, text: Str, advice: [Text], tenths: Int) {
+  [order, promise] = advice else panic("advice on bags has two lines")
+  [count, kilograms] = figures(order) else panic("bags have a number and a weight, and no depth")
+  (slow, fewer) = (Model(sketch), (count - 1.0) * F64(tenths) / 10.0)
+  expect count >= 1.0 and count == count.round() and kilograms == count * F64(tenths) / 10.0
+  expect kilograms <= sketch.space_kilograms + tie
+  expect slow.may_pass(slow.least_push(kilograms)) and slow.may_fail_with_up_to(fewer, tenths)
+
+  expect_pass(report_on(with_ballast_weighed(text, kilograms)), promise)
+  with_one_fewer = if count == 1.0 { "{text}" } else { with_ballast_weighed(text, fewer) }
+  expect report_on(with_one_fewer).lines()[1].starts_with("FAILS")
+}
+
+// Compares the report for bags of so many tenths of a kilogram with the one for loose ballast.
+fn try_bags(sketch: Sketch, tenths: Int) -> Bagging {
+  line = first_line(sketch.text, "ballast ")
+  loose = report_on(sketch.text)
+  bagged = report_on(sketch.text.replace(line, "{line} in {F64(tenths) / 10.0} kg bags"))
+  was = printed.section(loose, "To pass with ballast")
+  now = printed.section(bagged, "To pass with ballast")
+  if was.size < 2 {
+    expect bagged == loose
+    return :no_ballast
+  }
+
+  expect bagged == loose.replace(was.join("\n  "), now.join("\n  "))
+  if now[0].starts_with("Fix ") {
+    follow_bags(sketch, with_push_fixed(sketch.text, loose), now, tenths)
+    return :bags
+  }
+
+  // It's only left loose if every number of bags that fits would fail.
+  slow = Model(sketch)
+  expect now[1..] == was and slow.may_fail_with_up_to(sketch.space_kilograms, tenths)
+  kilograms = ((figures(was[0])[0] * 10.0).round() / F64(tenths)).ceil() * F64(tenths) / 10.0
+  if kilograms > sketch.space_kilograms {
+    expect now[0] == "Whole bags won't fit, so use loose ballast."
+    return :overfill
+  }
+
+  expect model.pivots(sketch).any(pivot => {
+    now[0] == "With whole bags it would tip to the {pivot.side()}, so use loose ballast."
+      and slow.may_fail(slow.push_over(pivot) + slow.ballast_adds(kilograms, pivot))
+  })
+
+  :tip
+}
+
+test "pieces pass with the bags that they're told to use, and fail with one fewer" {
+  set_time_limit(120s)
+  var rng = random.new(3), endings = Map<Bagging, Int>()
+  has_wall = each(false, true)
+  for seed in 0..1500 {
+    sketch = random_sketch(u64(seed), has_wall)
+
+    // The heaviest bag that fits is the likeliest to tip the piece another way.
+    heaviest = (sketch.space_kilograms * 10.0).floor().to_int_clamped(1, 1000)
+    for tenths in [1 + rng.below(30), 1 + rng.below(1000), heaviest] {
+      ending = try_bags(sketch, tenths)
+      endings.increment(ending)
+      if ending == :no_ballast { break }
+    }
+  }
+
+  for ending in Bagging.all { expect (endings.get(ending) else 0) >= 5 }
+}
+
+type Tenths = Int where 1 <= it <= 1000
+
+test "any piece passes with its bags, and fails with one fewer" (
+  seed: u64,
+  has_wall: Bool,
+  tenths: Tenths,
+) {
+  _ = try_bags(random_sketch(seed, has_wall), tenths)
 }

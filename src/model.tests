@@ -248,8 +248,8 @@ pub fn Model.least_push(self, ballast: F64 = 0.0, reach: [Int; 4] = [0; 4]) -> F
   pushes.min_by(push => push) else panic("a sketch's feet enclose an area")
 }
 
-// Every amount of ballast up to `most` kilograms, in steps of 100 g, leaves the piece failing.
-pub fn Model.may_fail_with_up_to(self, most: F64) -> Bool {
+// Every amount of ballast up to `most` kilograms, in steps of so many tenths, leaves it failing.
+pub fn Model.may_fail_with_up_to(self, most: F64, step: Int = 1) -> Bool {
   bare = pivots(@sketch).map(pivot => (pivot, @push_over(pivot)))
   var tenths = 0
   while F64(tenths) / 10.0 <= most + 1e-9 {
@@ -258,7 +258,7 @@ pub fn Model.may_fail_with_up_to(self, most: F64) -> Bool {
       return false
     }
 
-    tenths += 1
+    tenths += step
   }
 
   true
