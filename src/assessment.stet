@@ -72,7 +72,9 @@ pub fn assess(piece: Piece) -> Assessment {
   claim if succeeds
       and result.remedies is some(remedies)
       and remedies.ballast is some(:add(filling)) {
-    piece.space is some(space) and ballast.is_sound(filling, piece, space, result.edges)
+    piece.space is some(space)
+      and ballast.is_sound(filling, piece, space, result.edges)
+      and ballast.is_well_packed(filling, piece, space, result.balance)
   }
 
   claim if succeeds and result.remedies is some(remedies) and remedies.feet is some(feet) {

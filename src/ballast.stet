@@ -69,6 +69,37 @@ pub spec fn is_sound(filling: Filling, piece: Piece, space: Space, edges: [Edge]
     }
 }
 
+// With this much ballast in the space, the row's combination still fails over the row's edge.
+pub spec fn is_too_little(micrograms: Int, row: Tipping, piece: Piece, space: Space) -> Bool {
+  moment = row.moment + micrograms * moments.exact_lever(row.edge, space.place)
+  moments.falls_short(
+    moments.exact_resistance(moment, piece.anchor, row.edge),
+    row.edge,
+    piece.push,
+  )
+}
+
+// The row fails with any ballast that's less than so many steps.
+spec fn needs(steps: Int, row: Tipping, piece: Piece, space: Space) -> Bool {
+  every fewer in 0..steps { is_too_little(fewer * 100_000_000, row, piece, space) }
+}
+
+pub spec fn fails_bare(row: Tipping, piece: Piece, space: Space) -> Bool {
+  not row.resists(piece.push.force) and is_too_little(0, row, piece, space)
+}
+
+// Bags come with no depth, and weigh just what's printed. One fewer would fail.
+pub spec fn is_well_packed(filling: Filling, piece: Piece, space: Space, bare: Balance) -> Bool {
+  bag = space.bag else return filling.packing is :loose
+  :bags(count) = filling.packing else return filling.packing is not :loose
+  count >= 1
+    and filling.kilograms.units == count * bag.units
+    and filling.layer is none
+    and any row in bare.by_edge {
+      is_too_little((count - 1) * bag.units * 100_000_000, row, piece, space)
+    }
+}
+
 // Spreads the ballast over the floor of the space. Returns none if it would overflow.
 fn fill(space: Space, micrograms: i128) -> Weight? {
   require micrograms >= 0
@@ -89,6 +120,9 @@ fn fill(space: Space, micrograms: i128) -> Weight? {
 
 // Returns how many steps of ballast this edge needs, or none if ballast there can't help it.
 fn steps_needed(piece: Piece, space: Space, tipping: Tipping) -> i128? {
+  claim if result is some(steps) and steps > 0 { needs(steps, tipping, piece, space) }
+  claim if result is some(steps) and fails_bare(tipping, piece, space) { steps > 0 }
+
   if tipping.resists(piece.push.force) { return 0 }
   lever = moments.lever(tipping.edge, space.place)
   if lever <= 0 { return none }
@@ -117,10 +151,16 @@ pub fn size(
   bare: Balance,
 ) -> Advice {
   proved require is_complete(combinations, piece.parts) and is_loop(edges)
+  proved require bare.by_edge.has(bare.worst) and fails_bare(bare.worst, piece, space)
   claim if result is :add(filling) { is_sound(filling, piece, space, edges) }
+  claim if result is :add(filling) { is_well_packed(filling, piece, space, bare) }
 
   var steps: i128 = 0
-  for tipping in bare.by_edge {
+  for at, tipping in bare.by_edge {
+    invariant steps == 0
+      or (steps > 0 and any row in bare.by_edge { needs(steps, row, piece, space) })
+    invariant if bare.by_edge[..at].has(bare.worst) { steps > 0 }
+
     needed = steps_needed(piece, space, tipping) else return :badly_placed(tipping.edge)
     steps = max(steps, needed)
   }

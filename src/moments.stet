@@ -164,8 +164,16 @@ pub fn tipping_push(resistance: i128, edge: Edge, height: Int) -> Newtons {
   Newtons.units(tenths)
 }
 
+// The resistance's tipping push, once it's rounded down, is no more than this push.
+pub spec fn falls_short(resistance: Int, edge: Edge, push: Push) -> Bool {
+  resistance < (push.force.units + 1) * leverage(edge, push.height)
+}
+
 // Returns the least moment whose tipping push, with the anchor's help, is more than this push.
 pub fn least_to_resist(push: Push, anchor: Anchor?, edge: Edge) -> i128 {
+  claim falls_short(exact_resistance(result - 1, anchor, edge), edge, push)
+  claim not falls_short(exact_resistance(result, anchor, edge), edge, push)
+
   needed = (push.force.units + 1) * leverage(edge, push.height) - hold(anchor, edge)
   needed.div_round(gravity, :ceiling) else panic("gravity is positive")
 }
