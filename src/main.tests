@@ -856,6 +856,19 @@ test "walls and anchors at the ends of their ranges don't overflow" {
   expect report_on(text) is not none
 }
 
+// The space's centre is 1 mm inside the front edge, so it takes 10,197,263.98 kg.
+test "the most bags don't overflow" {
+  (bag, count) = each(("0.1", 101_972_640), ("100", 101_973))
+  text = """
+    push: 10000 N at 10000
+    material heavy: 25000 kg/m3
+    foot: 10000 x 10000 at 0 0
+    board speck: heavy 1 x 1 x 1 at 5000 5000 0
+    ballast space: heavy 10000 x 10000 x 10000 at 0 -4999 1 in {bag} kg bags
+    """
+  expect report_on(text) is some(report) and report.contains("Fix {count} bags of heavy")
+}
+
 test "the heaviest leaves, furthest from their hinges, don't overflow at any angle" {
   (far, swing) = (each(-10_000, 10_000), each("to front", "to back", "to up"))
   (from, last) = if far > 0 { ("right", "left") } else { ("left", "right") }

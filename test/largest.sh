@@ -33,6 +33,10 @@ expect() {
 piece 16 | expect 1 'Checked 65,536 combinations' 'kg of steel in base' 'Extend the feet'
 piece 17 | expect 2 'too many to check'
 
+# Bags are checked over every combination too, whether they're the lightest or the heaviest.
+piece 16 | sed '/^ballast/s/$/ in 0.1 kg bags/' | expect 1 'Checked 65,536' 'bags of steel in base'
+piece 16 | sed '/^ballast/s/$/ in 100 kg bags/' | expect 1 'Checked 65,536' '2 bags of steel in base'
+
 # A wall and a weak anchor add a check without the anchor, and a third remedy.
 anchored() { piece 16; echo 'wall: back at 550'; echo 'anchor: 100 N at 1000'; }
 anchored | expect 1 'Checked 65,536' 'Without its anchor' 'No feet that stop' 'No anchor will do'
