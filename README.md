@@ -70,8 +70,28 @@ height. It's placed `at` its front, left, bottom corner, with every part shut. `
 | `end` | Ends a drawer or a leaf. The boards, fittings and loads since its start move with it. |
 | `interlock: top, middle` | Only one of these parts can be open at a time. It comes after them. |
 | `ballast the plinth: dry sand 762 x 200 x 140 at 19 243 39` | The one empty space where ballast may go, and its material. It has to stay put, so it can't be in a drawer or on a leaf. Optional. |
+| `ballast the plinth: dry sand 762 x 200 x 140 at 19 243 39 in 5 kg bags` | The same, for ballast that comes in bags. A bag weighs from 0.1 to 100 kg, to one place at most. |
 | `wall: back at 320` | The one wall that it stands against: its side, and its Y (`front`, `back`) or X (`left`, `right`). Optional. |
 | `anchor: 200 N at 1750` | One rigid bracket to that wall, with its rating and its height. It needs a fixed board that's 50 mm or less from the wall and spans that height, ends included. Optional. |
+
+## Ballast by the bag
+
+If the ballast line ends with a bag's weight, the ballast is rounded up to whole bags. They're taken
+to lie as loose ballast does: at the material's density, spread evenly over the floor of the space.
+With `in 5 kg bags`, the chest's advice becomes:
+
+    To pass with ballast
+      Fix 4 bags of dry sand in the plinth, 20.0 kg in all, spread evenly.
+      The space holds 33.0 kg. It then takes 49.6 N to tip, to the front.
+
+Rounding up can overfill the space, or tip the piece another way if the space overhangs the feet.
+Then the report says so, and gives the advice for loose ballast. Smaller bags may do. With
+`in 17 kg bags`, the chest gets:
+
+    To pass with ballast
+      Whole bags won't fit, so use loose ballast.
+      Fix 18.9 kg of dry sand in the plinth, spread evenly, 81 mm deep.
+      The space holds 33.0 kg. It then takes 45.1 N to tip, to the front.
 
 ## A wall and an anchor
 
@@ -126,14 +146,16 @@ Proved:
   more tips the piece at some angle of its leaves. Over a slanted edge, it may take a further 0.1%.
 - Those last two allow for a leaf that's part way open. It may be counted as reaching up to 0.01%
   further, and its moment is rounded down, by less than a microgram at a millimetre.
-- Suggested ballast fits inside its space, both by weight and by depth.
+- Suggested ballast fits inside its space, both by weight and by depth, loose or in bags.
+- The weight that's given for bags is exactly that many bags, and with one bag fewer, some allowed
+  combination fails. Bags are only suggested if the description gives a bag's weight.
 - Suggested feet don't pass the wall.
 
 Checked on every run, by checks that are proved to mean this:
 - Each suggested remedy resists the push in any direction, whichever allowed parts are open, at any
   angle of any leaf, and whichever loads are taken off. Ballast is checked at exactly the kilograms
-  that the report is given, and also as a full layer of the depth, if it gives one. An anchor that's
-  rated for more than the one suggested holds too.
+  that the report is given, with all of its bags in, and also as a full layer of the depth, if it
+  gives one. An anchor that's rated for more than the one suggested holds too.
 - Nothing less than a remedy's "It then takes" figure tips the piece, and that's more than the push
   to resist. For ballast, it's the figure for the weight.
 - The outline is a closed loop through corners of the feet, with no corner outside it.
@@ -148,8 +170,10 @@ Only tested:
 - The angle that's printed, and that a leaf which is worst at an end of its swing gets no allowance.
 - Printing the report, and the exit code.
 - Sliding, the list of overhanging loads, the empty weight, and which of several ties is reported.
-- That a remedy is found when there is one, that it's no larger than it needs to be, and the "At
-  least" figure for ballast that won't fit.
+- That a remedy is found when there is one, that any but bags is no larger than it needs to be, and
+  the "At least" figure for ballast that won't fit.
+- That ballast is only left loose when no number of its bags would do, the reason that's given, and
+  that bags change nothing else in the report.
 - That an "It then takes" or "Without its anchor" figure isn't too small, and the side that it or
   "No anchor will do" names.
 - That feet which enclose an area get an outline, and that the largest numbers don't overflow.
@@ -157,5 +181,5 @@ Only tested:
 The tests draw hundreds of random pieces, with every kind of drawer and swing, fittings, interlocks
 that overlap, and walls and anchors on every side. They compare the printed report with a separate,
 slow model, and try its pushes with the leaves at random angles, and in random directions. They also
-build the printed advice into the description, by weight, by depth, by wider feet and by an anchor,
-and see the piece pass.
+build the printed advice into the description, by weight, by depth, by the bag, by wider feet and by
+an anchor, and see the piece pass.
