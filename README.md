@@ -123,42 +123,45 @@ chest's report ends:
 
 ## How sure it is
 
-The proofs start from the piece as it was read, with each part's shut and fully open places worked
-out, and a list of what swings with each leaf. They stop at the figures that are handed to the
-report. They cover runs that finish, and take gravity and the unit of mass from the same constants
-as the code. "Any angle" means any whose sine and cosine are fractions, which come as close as you
-like to every other. Likewise, "any direction" means square to any line between two points in whole
-millimetres. An anchor is taken to hold just as much as the section above says.
+The proofs are about the sums, in runs that finish. Reading the description and printing the report
+are only tested. The sums take gravity as 9.80665 m/s2, and anchors and bags to behave as described
+above. So a bag's own size and shape aren't checked.
+
+Below, "however it's left" means with any allowed parts open, each open leaf at any angle, and any
+loads taken off. **It doesn't cover a drawer that's part way open.** On three feet, a child on such
+a drawer can tip the piece with less than the push that's reported. Nor does it cover a `when open`
+load on a flap or a lid that's part way open.
 
 Proved:
-- The list of combinations has every allowed one exactly once, and none that opens two interlocked
-  parts. A piece is refused for too many exactly when there are more than 65,536.
-- Whichever allowed parts are open, at any angle of any leaf, and whichever loads are taken off,
-  nothing less than the worst push tips the piece in any direction, anchored or not. It passes
-  exactly when that's more than the push to resist. For directions between the edges, this allows
-  for rounding, of less than a microgram at a millimetre for each part.
-- In the same way, nothing less than the "Without its anchor" figure tips the piece without one.
+- Every allowed combination is listed exactly once, and none opens two interlocked parts. A piece is
+  refused for too many exactly when there are more than 65,536.
+- However it's left, nothing less than the worst push tips the piece, in any direction, anchored or
+  not. It passes exactly when that push is more than the one to resist.
+- Likewise, nothing less than the "Without its anchor" figure tips the piece without one.
 - An anchor adds nothing against a fall along its wall, and the wall alone adds nothing at all.
-- The outline's table has a row for each edge, in order, and then for each corner of an anchored
-  piece that points along the wall. Each row names an allowed combination that holds the piece down
-  least about that edge or corner, and the worst arrangement is a row with the least push.
-- No push in the table is too small: with that row's parts open and its overhanging loads on, 0.1 N
-  more tips the piece at some angle of its leaves. Over a slanted edge, it may take a further 0.1%.
-- Those last two allow for a leaf that's part way open. It may be counted as reaching up to 0.01%
-  further, and its moment is rounded down, by less than a microgram at a millimetre.
-- Suggested ballast fits inside its space, both by weight and by depth, loose or in bags.
-- The weight that's given for bags is exactly that many bags, and with one bag fewer, some allowed
-  combination fails. Bags are only suggested if the description gives a bag's weight.
+- The table has a row for each edge, in order, and then for each corner of an anchored piece that
+  points along the wall. Each row gives the worst allowed combination for that edge or corner, and
+  the worst arrangement is a row with the least push.
+- No push in the table is too small: with that row's parts open, its leaves at their worst and its
+  overhanging loads on, 0.1 N more tips the piece.
+- Suggested ballast takes up no more room than its space has, whether it's given by weight, by depth
+  or in bags.
+- The weight that's given for bags is exactly that many bags, and with one bag fewer the piece
+  fails. Bags are only suggested if the description gives a bag's weight.
 - Suggested feet don't pass the wall.
 
 Checked on every run, by checks that are proved to mean this:
-- Each suggested remedy resists the push in any direction, whichever allowed parts are open, at any
-  angle of any leaf, and whichever loads are taken off. Ballast is checked at exactly the kilograms
-  that the report is given, with all of its bags in, and also as a full layer of the depth, if it
-  gives one. An anchor that's rated for more than the one suggested holds too.
+- With any one suggested remedy, the piece resists the push in any direction, however it's left.
+  That holds for ballast by its weight, by its bags, and by its depth if one is given. It holds for
+  a stronger anchor at the same height, too.
 - Nothing less than a remedy's "It then takes" figure tips the piece, and that's more than the push
   to resist. For ballast, it's the figure for the weight.
 - The outline is a closed loop through corners of the feet, with no corner outside it.
+
+All of these allow for a little rounding. A push is rounded down to 0.1 N, and over a slanted edge
+it may be a further 0.1% low. A leaf that's part way open may be counted as reaching 0.01% further.
+Each part's moment may be out by less than a microgram at a millimetre. "Any angle" and "any
+direction" mean those that fractions can give, which come as close as you like to every other.
 
 Only tested:
 - Reading the description, where fully open parts end up, and which loads swing with a leaf.
