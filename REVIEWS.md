@@ -1,5 +1,82 @@
 # Reviews
 
+## 2027-01-07, a second review
+One bug was found.
+
+### The bug: ballast is suggested inside a drawer, if a runner laps the drawer's floor
+**Input.** In examples/chest.txt, replace the ballast line with these two. The space is inside the
+bottom drawer, and wholly over its tray. The runner is under just 6 mm of the space's 736 mm.
+
+    board runner: pine 19 x 400 x 3 at 19 19 197
+    ballast the bottom drawer: dry sand 736 x 400 x 140 at 32 19 200
+
+**The right answer** is the refusal that it gets without the runner, with exit code 2:
+`the space for ballast is in or on "bottom", which moves`. README.md says that ballast "can't be in
+a drawer", and SPEC.md that suggested ballast must pass all the combinations. NOTES.md lets a space
+off if there's a fixed board between it and the part, but over 99% of this one has none, and the
+sand would go out with the drawer.
+
+**What it did.** It accepted the space, with no warning, and exited with 1:
+
+    Fix 29.6 kg of dry sand in the bottom drawer, spread evenly, 65 mm deep.
+    The space holds 63.8 kg. It then takes 45.1 N to tip, to the front.
+
+With that sand in the drawer (`fitting sand: 29.6 kg at 400 219 220`), the chest still "falls to the
+front with no push at all". Without the toddler, following the advice makes it worse. It takes
+28.6 N, is promised 45.1 N for 6.3 kg, and with that in the drawer takes 18.7 N. In another piece,
+a runner that lapped the space by 1 mm was enough.
+
+### What was tried
+- 100,000 random descriptions, from 1 mm to the limits, of which about 36,000 were accepted. None
+  panicked or took 2 s. About 28,500 of those were compared with a copy that was turned or mirrored,
+  moved, and had its lines shuffled. The verdicts, pushes, angles, ballast and anchors agreed, but
+  for two ties between "no push" and "0.0 N".
+- The cases of all three tickets that have any, from the history, and a release built as README.md
+  says.
+- Missing, extra and odd arguments, a folder, closed streams, and pipes that stall for 35 s.
+- A turntable with 360 loads (1.5 s), and 60 drawers interlocked pair by pair (0.4 s). 510 such
+  drawers took 101 s, but that's 64,770 interlock lines, which no builder would write.
+
+### More gaps for the owner to decide
+These follow the six below. Each keeps to the stated rules, and can pass a piece that tips.
+
+7. **A low anchor needs more grip than the feet have.** This piece is told to "Fix it to the wall at
+   60 mm, with an anchor rated for 1980 N or more", and then passes, with 45.1 N. But the anchor
+   then pulls with 491 N, so the feet have to grip with 446 N, and the report itself says that they
+   slide at 137.4 N. By hand, with a bracket that only holds level, the feet kick out at about 34 N.
+   Should an anchor count for no more than the push and the feet's grip together?
+
+       push: 45 N
+       material pine: 500 kg/m3
+       foot: 800 x 300 at 0 0
+       board plinth: pine 800 x 300 x 60 at 0 0 0
+       board panel: pine 800 x 40 x 1740 at 0 130 60
+       wall: back at 350
+
+8. **A `when open` load that's placed with its part shut drops out.** Everything else is placed
+   shut, so it's an easy slip. With `push: 10 N`, the chest falls with no push. With the toddler at
+   `400 10 385`, on the shut drawer's front, it passes, with 28.5 N. Should a `when open` load be
+   refused if it's far from its open part?
+9. **A flap that folds right down never carries its child while it's level.** This passes, with
+   35.7 N. If the flap stops level (`swings up to front`, and the child at `400 -300 400`), it falls
+   with no push. README.md names this gap.
+
+       push: 30 N
+       material pine: 500 kg/m3
+       foot: 800 x 400 at 0 0
+       board box: pine 800 x 400 x 100 at 0 0 400
+       leaf flap: hinge at 0 0 400 swings up to front to down
+         board flap: pine 800 x 19 x 350 at 0 -19 400
+         load child: 15 kg at 400 0 100 when open
+       end
+
+10. **A 1 mm overlap lets a drawer open through the back.** Take the toddler off the chest, push
+    with 30 N, and make the trays 425 deep. It fails, at 29.5 N. With `slides 350 to back`, it
+    passes, with 39.0 N, though with 400 mm trays that's refused. README.md warns of this.
+11. **Ballast in a drawer whose floor isn't a board.** Give the chest the ballast line of the bug
+    above, with no runner, and make the bottom tray `fitting tray: 2.12 kg at 400 219 191`. It gets
+    the same wrong advice, since NOTES.md only refuses a space that's over one of a part's boards.
+
 ## 2027-01-07, after "Ballast by the bag"
 No bug was found.
 
