@@ -1,10 +1,7 @@
 # Notes
 
 ## Open questions about the spec
-- What should the report say when loose ballast would do, but no number of whole bags would?
-  Rounding up can overfill the space, or tip the piece another way if the space overhangs the feet.
-  The ticket says to round up, but rule 6 outranks it. For now, the report says why whole bags won't
-  do, and then gives the advice for loose ballast.
+None.
 
 ## Rules that must always hold
 1. Every allowed combination of open and shut parts is checked exactly once.
