@@ -211,6 +211,24 @@ test "ballast isn't suggested in a drawer" with scenarios {
   })
 }
 
+const plinth_space = "ballast the plinth: dry sand 762 x 200 x 140 at 19 243 39"
+
+test "nor if a fixed runner laps the drawer's tray, or the tray is a fitting" with scenarios {
+  text = chest.utf8_lossy()
+    .replace(plinth_space, "ballast the bottom drawer: dry sand 736 x 400 x 140 at 32 19 200")
+  input = each(
+    "{text}board runner: pine 19 x 400 x 3 at 19 19 197",
+    text.replace(
+      "board tray:  ply 736 x 400 x 12 at 32 19 185",
+      "fitting tray: 2.12 kg at 400 219 191",
+    ),
+  )
+  with_tool(() => {
+    expect run_command("-", input: input)
+      == refused(`-: the space for ballast is in or on "bottom", which moves`)
+  })
+}
+
 test "a table isn't held down by a top that's pasted twice" with scenarios {
   top = "board top: spotted gum 800 x 600 x 19 at 0 0 480\n"
   with_tool(() => {
