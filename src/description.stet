@@ -1,5 +1,6 @@
 // Reads the text that describes a piece. Each line is "KEYWORD NAME: DETAILS", and README.md lists
 // them.
+import ./carrying
 import ./geometry { Block, Direction, Motion, Point, Swing }
 import ./piece {
   Friction, Kind, Newtons, Part, Piece, Push, Space, Sweep, Weight, micrograms_per_gram,
@@ -449,6 +450,11 @@ fn lacking(keyword: Keyword) -> Invalid {
 }
 
 pub fn read(text: Str) -> Piece {
+  // Ballast never goes in or on a shut part.
+  claim if succeeds and result.space is some(space) {
+    every part in result.parts { carrying.stays_put(space.place, part, result.body) }
+  }
+
   var draft = Draft {}
 
   // Windows editors may start a file with a byte-order mark.

@@ -327,6 +327,66 @@ test "a board may be half in each of two others, and a fitting or a load may be 
   expect refusal_of("{each("fitting", "load")} lump: 1 kg at 9 9 430\n{twin}") == "accepted"
 }
 
+type Square = (Int, Int)
+
+// Lists the square millimetres that it covers, seen from above.
+fn Small.squares(self) -> List<Square> {
+  @cubes().filter(cube => cube.2 == @z).map(cube => (cube.0, cube.1))
+}
+
+fn Small.top(self) -> Int { @z + @height + 1 }
+
+// How a space lies to one of a part's boards or fittings.
+type Lie = apart | shelved | lapped | over | around
+
+fn lie_over_board(space: Small, board: Small, shelves: [Small]) -> Lie {
+  shared = board.squares().filter(square => space.squares().has(square))
+  if shared.is_empty() or board.top() > space.z { return :apart }
+  between = shelves.filter(shelf => board.top() < shelf.top() <= space.z)
+  covered = between.map(shelf => shared.count(square => shelf.squares().has(square)))
+  if covered.has(shared.size) { return :shelved }
+  if covered.any(count => count > 0) { :lapped } else { :over }
+}
+
+// A fitting is where four squares meet.
+fn lie_over_fitting(space: Small, at: Point, shelves: [Small]) -> Lie {
+  squares = [(at.x - 1, at.y - 1), (at.x - 1, at.y), (at.x, at.y - 1), (at.x, at.y)]
+  if not squares.all(square => space.squares().has(square)) or at.z >= space.top() { return :apart }
+  if at.z > space.z { return :around }
+  between = shelves.filter(shelf => at.z < shelf.top() <= space.z)
+  is_shelved = between.any(shelf => squares.any(square => shelf.squares().has(square)))
+  if is_shelved { :shelved } else { :over }
+}
+
+test "a space is refused just when it's in or on a part, and no one fixed board covers all of that" {
+  var rng = random.new(3), outcomes = Map<Text, Int>()
+  for _ in 0..6000 {
+    space = Small { ..random_small(edit rng), z: 4 }
+    boards = List.filled_by(1 + rng.below(2), _ => random_small(edit rng, 4))
+    shelves = List.filled_by(rng.below(4), _ => {
+      Small { ..random_small(edit rng), z: rng.below(4) + 8 * (rng.below(6) / 5), height: 0 }
+    })
+
+    at = Point { x: 1 + rng.below(4), y: 1 + rng.below(4), z: rng.below(9) }
+    part = "drawer it: slides 900 to front\n{boards.map(board => board.line("a")).join("")}"
+      + "fitting knob: 1 kg at {at.x} {at.y} {at.z}\nload toy: 1 kg at 2 2 {rng.below(9)}\nend\n"
+    fixed = shelves.map(shelf => shelf.line("shelf")).join("") + "fitting plate: 1 kg at 2 2 4\n"
+    outcome = refusal_of(part + fixed + space.line("box", "ballast"))
+    if outcome.contains("mostly inside") or outcome.contains("the board \"a\" is in") { continue }
+
+    of_fitting = lie_over_fitting(space, at, shelves)
+    of_boards = boards.map(board => lie_over_board(space, board, shelves))
+    reaches = at.z >= space.z or boards.any(board => board.top() >= space.z)
+    moves = reaches and (of_boards + [of_fitting]).any(lie => lie is :lapped | :over | :around)
+    expect outcome
+      == if moves { `the space for ballast is in or on "it", which moves` } else { "accepted" }
+    outcomes.increment("board {of_boards[0]} {reaches}")
+    outcomes.increment("fitting {of_fitting} {reaches}")
+  }
+
+  expect outcomes.size == 15 and outcomes.all((_, count) => count >= 10)
+}
+
 type Cube = (Int, Int, Int)
 
 fn meet(a: [Cube], b: [Cube]) -> Bool { a.any(cube => b.has(cube)) }
