@@ -1,7 +1,10 @@
 # Notes
 
 ## Open questions about the spec
-None.
+- Should a drawer's floor have to be a board? A fitting is only a point, so if a tray is described
+  as one, a ballast space in that drawer is accepted unless it's over or around the tray's centre, or
+  over another of the drawer's boards or fittings. That follows the rule for fittings, but can
+  defeat rule 13. README.md warns of it.
 
 ## Rules that must always hold
 1. Every allowed combination of open and shut parts is checked exactly once.
@@ -18,6 +21,7 @@ None.
 10. The wall alone holds nothing, and an anchor never holds a piece along its wall.
 11. The weight that's printed for bags is exactly that many bags, and one bag fewer would fail.
 12. A bag's weight changes nothing in the report but the ballast that's suggested.
+13. Ballast is never suggested in or on a shut part.
 
 ## Other rules
 - A tipping push is rounded down to 0.1 N, and has to be more than the push to resist. A tie fails.
@@ -60,8 +64,9 @@ None.
   "nothing to fix" give no line, and a piece with both faults gets the first.
 - A board in the ballast's space is refused, whether its part is shut, fully open, or half way
   through a half turn.
-- The ballast's space is refused if it's in or on a shut part: it's over one of the part's boards,
-  with no fixed board between, and starts no higher than the part's top.
+- A fixed board comes between a part and the ballast's space if its top is above the part's board or
+  fitting, and no higher than the space's floor. Its edges count toward what it covers.
+- A part's fitting that touches the floor of the ballast's space is under it, so that's refused.
 - A leaf is refused if it doesn't point the way that its swing starts, or if a board is through the
   floor when it's fully open or half way through a half turn. It points the way that its boards'
   centre of weight lies furthest from the hinge's line.

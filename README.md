@@ -74,6 +74,17 @@ height. It's placed `at` its front, left, bottom corner, with every part shut. `
 | `wall: back at 320` | The one wall that it stands against: its side, and its Y (`front`, `back`) or X (`left`, `right`). Optional. |
 | `anchor: 200 N at 1750` | One rigid bracket to that wall, with its rating and its height. It needs a fixed board that's 50 mm or less from the wall and spans that height, ends included. Optional. |
 
+## Where ballast may go
+
+Ballast has to stay put, so a space that's in or on a shut drawer or leaf is refused. That's a space
+over one of the part's boards, with no fixed board between, that starts no higher than the part's
+top. A fixed board only comes between if, seen from above, that one board covers all of their
+overlap. So a runner isn't enough, and nor is a shelf that's described as several slats.
+
+A part's fitting counts here as a board of no size, at its centre, also for the part's top. One
+that's inside the space gets the same refusal, though touching the space's sides or top is fine.
+Describe a drawer's floor as a board, since a space that's clear of a fitting's centre is missed.
+
 ## Ballast by the bag
 
 If the ballast line ends with a bag's weight, the ballast is rounded up to whole bags. They're taken
@@ -123,9 +134,9 @@ chest's report ends:
 
 ## How sure it is
 
-The proofs are about the sums, in runs that finish. Reading the description and printing the report
-are only tested. The sums take gravity as 9.80665 m/s2, and anchors and bags to behave as described
-above. So a bag's own size and shape aren't checked.
+The proofs are about the sums and a few refusals, in runs that finish. Reading the description's
+lines and printing the report are only tested. The sums take gravity as 9.80665 m/s2, and anchors
+and bags to behave as described above. So a bag's own size and shape aren't checked.
 
 Below, "however it's left" means with any allowed parts open, each open leaf at any angle, and any
 loads taken off. **It doesn't cover a drawer that's part way open.** On three feet, a child on such
@@ -148,6 +159,9 @@ Proved:
   or in bags.
 - The weight that's given for bags is exactly that many bags, and with one bag fewer the piece
   fails. Bags are only suggested if the description gives a bag's weight.
+- No description is accepted whose ballast would be in or on a shut part's boards or fittings. At
+  every point where the space is over one, a fixed board is between, unless the whole space is above
+  the part's top.
 - Suggested feet don't pass the wall.
 
 Checked on every run, by checks that are proved to mean this:
@@ -166,6 +180,8 @@ direction" mean those that fractions can give, which come as close as you like t
 Only tested:
 - Reading the description, where fully open parts end up, and which loads swing with a leaf.
 - Refusing a board that's mostly inside another, and a part that opens through something.
+- That it takes one fixed board to come between ballast and a part, and that no other space is
+  refused as moving.
 - Refusing what's past the wall, which is what keeps ballast clear of it, and refusing an anchor
   with nothing to fix it to.
 - That a suggested anchor has a board to go on, and is as high as it can be.

@@ -2,6 +2,29 @@
 import ./geometry { Block }
 import ./piece { Part, Weight }
 
+// A shut part carries what rests on it or hangs inside it, unless a fixed board comes between. A
+// fitting counts as a board of no size.
+pub fn carries(part: Part, place: Block, body: [Weight]) -> Bool {
+  claim result or stays_put(place, part, body)
+
+  part.shut.any(weight => weight.kind != :load and weight.place.high.z >= place.low.z)
+    and part.shut.any(weight => weight.kind != :load and is_exposed(weight.place, place, body))
+}
+
+// The solid is in the place, or under it with no fixed board between.
+fn is_exposed(solid: Block, place: Block, body: [Weight]) -> Bool {
+  if solid.overlaps(place) { return true }
+  solid.is_under(place) and not body.any(fixed => comes_between(fixed, solid, place))
+}
+
+// It takes one board that covers all of their overlap, since a runner that laps it holds nothing
+// up.
+fn comes_between(fixed: Weight, solid: Block, place: Block) -> Bool {
+  fixed.kind == :board
+    and solid.high.z < fixed.place.high.z <= place.low.z
+    and fixed.place.covers_overlap(solid, place)
+}
+
 // Seen from above, the point is on the block or its edge. `x` and `y` are in half millimetres, so
 // that even the narrowest place has points inside it.
 spec fn is_on(x: Int, y: Int, block: Block) -> Bool {

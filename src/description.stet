@@ -330,30 +330,20 @@ fn Draft.boards(self) -> List<Weight> {
   boards_in(@body + @parts.values().flat_map(part => part.shut + part.open))
 }
 
-// Returns the top of the highest board that's under the place.
-fn floor_under(place: Block, boards: [Weight]) -> Int? {
-  boards.filter(board => board.place.is_under(place)).map(board => board.place.high.z).max()
-}
-
-// A shut part carries what rests on it or hangs inside it, unless a fixed board comes between.
-fn carries(part: Part, place: Block, fixed_floor: Int?) -> Bool {
-  boards = boards_in(part.shut)
-  floor = floor_under(place, boards) else return false
-  if fixed_floor is some(fixed) and fixed > floor { return false }
-  boards.any(board => board.place.high.z >= place.low.z)
-}
-
 // Ballast is sized as part of the body, so its space has to be empty, and stay where it is.
 fn Draft.check_space(self, place: Block) {
+  claim if succeeds {
+    every _, part in @parts { carrying.stays_put(place, part, @body) }
+  }
+
   boards =
     boards_in(@body) + @parts.values().flat_map(part => boards_in(part.shut) + opened_boards(part))
   if boards.first_where(board => board.place.overlaps(place)) is some(board) {
     fail Invalid { line: none, message: "the board \"{board.name}\" is in the space for ballast" }
   }
 
-  fixed_floor = floor_under(place, boards_in(@body))
   for name, part in @parts {
-    if carries(part, place, fixed_floor) {
+    if carrying.carries(part, place, @body) {
       fail Invalid {
         line: none,
         message: "the space for ballast is in or on \"{name}\", which moves",

@@ -46,9 +46,9 @@ pub fn Block.floor_area(self) -> Int { (@high.x - @low.x) * (@high.y - @low.y) }
 pub fn Block.height(self) -> Int { @high.z - @low.z }
 pub fn Block.volume(self) -> Int { @floor_area() * @height() }
 
-// Blocks that only touch don't overlap.
+// Blocks that only touch don't overlap. A point overlaps a block that it's inside.
 pub fn Block.overlaps(self, other: Block) -> Bool {
-  @overlaps_from_above(other) and max(@low.z, other.low.z) < min(@high.z, other.high.z)
+  @overlaps_from_above(other) and @low.z < other.high.z and other.low.z < @high.z
 }
 
 // More than half of this block's volume is in the other.
@@ -66,8 +66,18 @@ pub fn Block.is_under(self, other: Block) -> Bool {
 }
 
 fn Block.overlaps_from_above(self, other: Block) -> Bool {
-  max(@low.x, other.low.x) < min(@high.x, other.high.x)
-    and max(@low.y, other.low.y) < min(@high.y, other.high.y)
+  @low.x < other.high.x
+    and other.low.x < @high.x
+    and @low.y < other.high.y
+    and other.low.y < @high.y
+}
+
+// Seen from above, this block covers all that the other two share. Its edges count.
+pub fn Block.covers_overlap(self, a: Block, b: Block) -> Bool {
+  @low.x <= max(a.low.x, b.low.x)
+    and @low.y <= max(a.low.y, b.low.y)
+    and @high.x >= min(a.high.x, b.high.x)
+    and @high.y >= min(a.high.y, b.high.y)
 }
 
 // A leaf that points `from` its hinge when it's shut points `toward` after a quarter turn.
