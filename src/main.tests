@@ -229,6 +229,16 @@ test "nor if a fixed runner laps the drawer's tray, or the tray is a fitting" wi
   })
 }
 
+test "a chest doesn't pass because its toddler is placed with the drawer shut" with scenarios {
+  text = chest.utf8_lossy().replace("45 N", "10 N")
+  with_tool(() => {
+    expect run_command("-", input: text).stdout.contains("It falls to the front with no push")
+    expect run_command("-", input: text.replace("400 -340 385", "400 10 385")) == refused(
+      `-: line 38: the load "toddler" is on "bottom" when that's shut; give its place with the part fully open`
+    )
+  })
+}
+
 test "a table isn't held down by a top that's pasted twice" with scenarios {
   top = "board top: spotted gum 800 x 600 x 19 at 0 0 480\n"
   with_tool(() => {
