@@ -458,6 +458,40 @@ test "a part is refused just when it opens through the floor, the space or a boa
   expect outcomes.size == 5 and outcomes.all((_, count) => count >= 20)
 }
 
+test "a when open load is refused just when it's on its own part's shut boards, seen from above" {
+  var rng = random.new(4), outcomes = Map<Text, Int>()
+  for _ in 0..6000 {
+    (a, b) = (random_small(edit rng, 7), random_small(edit rng, 7))
+    start = random_mover([], edit rng).line
+    boards = a.line("a") + b.line("b")
+    if refusal_of("{start}\n{boards}end") != "accepted" { continue }
+
+    // It's where four squares meet, so it's on a board's edge if just some of them are the board's.
+    (x, y) = (rng.below(11), rng.below(11))
+    touched = [(x - 1, y - 1), (x - 1, y), (x, y - 1), (x, y)].count(
+      square => a.squares().has(square) or b.squares().has(square)
+    )
+    place = "1 kg at {x} {y} {rng.below(12)}"
+    (cat, dog) = ("load cat: {place} when open\n", "load dog: 1 kg at 50 50 0 when open\n")
+    expected = if touched == 0 {
+      "accepted"
+    } else {
+      `10: the load "cat" is on "it" when that's shut; give its place with the part fully open`
+    }
+
+    expect refusal_of("{start}\n{boards}{dog}{cat}end") == expected
+    expect refusal_of("{start}\n{cat}{dog}{boards}end") == expected
+
+    // It may be over the seat, a fitting or another part, and other loads may be anywhere.
+    expect refusal_of("{start}\n{boards}load cat: {place}\nend") == "accepted"
+    other = tray("other").replace("end", "fitting knob: {place}\n{cat}end")
+    expect refusal_of("{start}\n{boards}end\n{other}") == "accepted"
+    outcomes.increment("{start.cut(' ').0} {touched == 0} {touched == 4}")
+  }
+
+  expect outcomes.size == 6 and outcomes.all((_, count) => count >= 20)
+}
+
 test "there's one wall, which has a side and a position" {
   expect read(stool).wall is none
   expect read("wall: left at -20\n{stool}").wall == Wall { side: :left, at: -20 }
