@@ -70,6 +70,8 @@
 - A leaf is refused if it doesn't point the way that its swing starts, or if a board is through the
   floor when it's fully open or half way through a half turn. It points the way that its boards'
   centre of weight lies furthest from the hinge's line.
+- If several of a part's `when open` loads are on its shut boards, the error names the first. It
+  gives the line of the part's `end`, since a board may come after the load.
 - If a part opens through several boards, the error names the first in the description. It gives no
   line, since the board may come before the part or after it.
 - A line with a control character other than a tab is refused, even in a comment.

@@ -12,6 +12,11 @@ edge is checked with it at its worst. The report gives that angle from shut, to 
 degrees, as `door (30 degrees)`. It says `door (ajar)` if that rounds to 0, and just `door` if it
 rounds to fully open.
 
+A `when open` load is placed with its part fully open, though everything else is placed shut. To
+catch that slip, it's refused if, seen from above, it lies on one of its own part's shut boards,
+edges included. That's so even if it really is there when the part is open. A misplaced load that's
+clear of the shut boards is missed, which can pass a piece that tips.
+
 Boards may overlap at a joint, and both are then weighed in full, which can make a piece seem
 steadier than it is. The limit is half: a board is refused if more than half its volume is inside
 one other board, where both are fixed or both belong to the same part.
@@ -179,7 +184,8 @@ direction" mean those that fractions can give, which come as close as you like t
 
 Only tested:
 - Reading the description, where fully open parts end up, and which loads swing with a leaf.
-- Refusing a board that's mostly inside another, and a part that opens through something.
+- Refusing a board that's mostly inside another, a part that opens through something, and a
+  `when open` load that's on its part's shut boards.
 - That it takes one fixed board to come between ballast and a part, and that no other space is
   refused as moving.
 - Refusing what's past the wall, which is what keeps ballast clear of it, and refusing an anchor

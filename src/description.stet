@@ -106,7 +106,19 @@ fn PartDraft.finish(self) -> Part {
     fail Mistake { message: "\"{@name}\" would open through the floor" }
   }
 
+  @check_open_loads(boards)
   part
+}
+
+// Everything else is placed with its part shut. A `when open` load that's placed that way too would
+// be inside the feet, and wouldn't count.
+fn PartDraft.check_open_loads(self, boards: [Weight]) {
+  for load in @when_open {
+    if boards.any(board => board.place.covers(load.place)) {
+      fault = "the load \"{load.name}\" is on \"{@name}\" when that's shut"
+      fail Mistake { message: "{fault}; give its place with the part fully open" }
+    }
+  }
 }
 
 // An anchor whose wall may still be to come.

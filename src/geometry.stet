@@ -72,6 +72,9 @@ fn Block.overlaps_from_above(self, other: Block) -> Bool {
     and other.low.y < @high.y
 }
 
+// Seen from above, this block covers all of the other. Its edges count.
+pub fn Block.covers(self, other: Block) -> Bool { @covers_overlap(other, other) }
+
 // Seen from above, this block covers all that the other two share. Its edges count.
 pub fn Block.covers_overlap(self, a: Block, b: Block) -> Bool {
   @low.x <= max(a.low.x, b.low.x)

@@ -908,7 +908,7 @@ test "the heaviest leaves, furthest from their hinges, don't overflow at any ang
     foot: 0 x 0 at -9999 -10000
     foot: 10000 x 10000 at 10000 9999
     leaf door: hinge at {-far} {-far} 10000 swings {from} {swing}{each("", " to {last}")}
-      board speck: heavy 1 x 1 x 1 at {far} {-far} 10000
+      board speck: heavy 1 x 1 x 1 at {far} {2 * far.sign() - far} 10000
       {mass} lump: 9999.999 kg at {far} {each(far, -far)} 0{ending}
     end
     """

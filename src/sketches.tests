@@ -113,8 +113,13 @@ fn sine_of(degrees: F64) -> F64 {
   if (degrees / 90.0).round() * 90.0 == degrees { sine.round() } else { sine }
 }
 
-// The body, or one of the parts.
-data Carrier { part: Text?, movement: Movement }
+// The body, or one of the parts, with two opposite corners of its board.
+data Carrier { part: Text?, movement: Movement, board: (Spot, Spot) }
+
+fn Carrier.is_over_board(self, at: Spot) -> Bool {
+  (a, b) = @board
+  min(a.x, b.x) <= at.x <= max(a.x, b.x) and min(a.y, b.y) <= at.y <= max(a.y, b.y)
+}
 
 pub fn random_sketch(seed: u64, has_wall: Bool = false) -> Sketch {
   var rng = random.new(seed)
@@ -126,10 +131,10 @@ pub fn random_sketch(seed: u64, has_wall: Bool = false) -> Sketch {
     sketch.solid += foot.corners()
   }
 
-  body = Carrier { part: none, movement: :still }
-
   // It lies between the ballast's space and the parts, so that none of them opens through it.
-  sketch.add_board(body, spot(0, 0, 400), spot(701, 501, 420 + rng.below(200)))
+  board = (spot(0, 0, 400), spot(701, 501, 420 + rng.below(200)))
+  body = Carrier { part: none, movement: :still, board }
+  sketch.add_board(body)
   sketch.add_extras(body, spot(350, 250, 900), 450, edit rng)
   for name in ["ash", "elm", "fir", "gum"].first_items(rng.below(5)) {
     sketch.add_part(name, edit rng)
@@ -142,9 +147,9 @@ pub fn random_sketch(seed: u64, has_wall: Bool = false) -> Sketch {
   sketch
 }
 
-// `a` and `b` are opposite corners. Until the push is added, `height` is as high as a board
-// reaches.
-fn Sketch.add_board(edit self, carrier: Carrier, a: Spot, b: Spot) {
+// Until the push is added, `height` is as high as a board reaches.
+fn Sketch.add_board(edit self, carrier: Carrier) {
+  (a, b) = carrier.board
   low = Spot { x: min(a.x, b.x), y: min(a.y, b.y), z: min(a.z, b.z) }
   (width, depth, height) = ((a.x - b.x).abs(), (a.y - b.y).abs(), (a.z - b.z).abs())
   @text += "board plank: oak {width} x {depth} x {height} at {low.words()}\n"
@@ -179,8 +184,11 @@ fn Sketch.add_extras(edit self, carrier: Carrier, centre: Spot, spread: Int, edi
   name = "{carrier.part else "body"} load"
   kilograms = F64(1 + rng.below(if carrier.part is none { 30 } else { 15 }))
   mass = Mass { ..carrier.carry(kilograms, near(centre, spread, edit rng)), load: name }
-  if carrier.part is not none and rng.below(3) == 0 {
-    @text += "load {name}: {kilograms} kg at {mass.movement.open(mass.shut).words()} when open\n"
+  opened = mass.movement.open(mass.shut)
+
+  // A `when open` load that's over its part's shut board would be refused.
+  if carrier.part is not none and rng.below(3) == 0 and not carrier.is_over_board(opened) {
+    @text += "load {name}: {kilograms} kg at {opened.words()} when open\n"
     @masses.push(Mass { ..mass, is_when_open: true })
   } else {
     @text += "load {name}: {kilograms} kg at {mass.shut.words()}\n"
@@ -198,8 +206,9 @@ fn Sketch.add_drawer(edit self, name: Str, edit rng: random.Rng) {
   way = one_of(Way.all.filter(each => each.z == 0), edit rng)
   travel = F64(100 + rng.below(400))
   @text += "drawer {name}: slides {travel} to {way.name}\n"
-  drawer = Carrier { part: name, movement: :slide(way, travel) }
-  @add_board(drawer, spot(100, 0, 620), spot(500, 400, 650))
+  board = (spot(100, 0, 620), spot(500, 400, 650))
+  drawer = Carrier { part: name, movement: :slide(way, travel), board }
+  @add_board(drawer)
   @add_extras(drawer, spot(300, 200, 650), 200, edit rng)
 }
 
@@ -213,14 +222,15 @@ fn Sketch.add_leaf(edit self, name: Str, edit rng: random.Rng) {
   @text += "leaf {name}: hinge at {hinge.words()} swings {steps}\n"
 
   axis = from.unit().cross(toward.unit())
+  (length, thickness) = (F64(100 + rng.below(400)), [-20.0, 35.0][rng.below(2)])
+  tip = hinge.plus(from.unit(), length)
   leaf = Carrier {
     part: name,
     movement: :turn(hinge, axis, if is_half_turn { 180.0 } else { 90.0 }),
+    board: (hinge.plus(axis, -200.0), tip.plus(toward.unit(), thickness).plus(axis, 300.0)),
   }
 
-  (length, thickness) = (F64(100 + rng.below(400)), [-20.0, 35.0][rng.below(2)])
-  tip = hinge.plus(from.unit(), length)
-  @add_board(leaf, hinge.plus(axis, -200.0), tip.plus(toward.unit(), thickness).plus(axis, 300.0))
+  @add_board(leaf)
   @add_extras(leaf, tip, 100, edit rng)
 }
 
@@ -262,7 +272,7 @@ fn Sketch.add_wall(edit self, edit rng: random.Rng) {
   (outward, top) = (wall.side.unit(), 300 + rng.below(1200))
   foot = spot(0, 0, 0).plus(outward, touching.distance)
   head = foot.plus(outward, 10.0).plus(outward.cross(Way.up.unit()), 40.0).plus(spot(0, 0, top))
-  @add_board(Carrier { part: none, movement: :still }, foot, head)
+  @add_board(Carrier { part: none, movement: :still, board: (foot, head) })
   if wall.gap(head) > 50.0 or rng.below(5) == 0 { return }
   anchor = Anchor { newtons: 1 + rng.below(400), height: 1 + rng.below(top) }
   @text += "anchor: {anchor.newtons} N at {anchor.height}\n"
