@@ -492,6 +492,103 @@ test "a chest that's 51 mm from the wall can't be anchored" with scenarios {
   })
 }
 
+// With an anchor at 60 mm, its feet would have to grip with 446 N.
+test "a screen isn't told to fix an anchor near the floor" with scenarios {
+  text = """
+    piece: Screen
+    push: 45 N
+    material pine: 500 kg/m3
+    foot: 800 x 300 at 0 0
+    board plinth: pine 800 x 300 x 60 at 0 0 0
+    board panel: pine 800 x 40 x 1740 at 0 130 60
+    wall: back at 350
+    """
+  expected = """
+    Screen
+    FAILS: it doesn't resist a push of 45 N at 1800 mm above the floor.
+    It weighs 35.0 kg empty. Checked 1 combination of open and shut parts.
+
+    Footprint outline
+      Edge   From        To          Tips with  Open
+      front  (0, 0)      (800, 0)       28.6 N  nothing
+      right  (800, 0)    (800, 300)     76.3 N  nothing
+      back   (800, 300)  (0, 300)       28.6 N  nothing
+      left   (0, 300)    (0, 0)         76.3 N  nothing
+
+    Worst arrangement
+      Open: nothing
+      Overhanging loads: nothing
+      It tips to the front with a push of 28.6 N (2.9 kg on a luggage scale).
+      It tips first. Sliding takes 137.4 N, with friction of 0.40.
+
+    To pass with ballast
+      No space is described. Add a ballast line to have it sized.
+
+    To pass with wider feet
+      No feet that stop at the wall will do.
+
+    To pass with an anchor
+      An anchor would be too low. It has to be fixed at 900 mm or higher.
+
+    """
+  with_tool(() => {
+    expect run_command("-", input: text) == CommandResult { exit_code: 1, stdout: expected }
+  })
+}
+
+test "a chest's anchor isn't counted below half the push's height" with scenarios {
+  with_tool(() => {
+    expect run_command("-", input: "{chest.utf8_lossy()}wall: back at 500\nanchor: 120 N at 409")
+      == refused(
+        "-: the anchor is too low; it has to be fixed at 410 mm or higher, which is half the push's height"
+      )
+  })
+}
+
+test "an anchor at half the push's height counts, and so does sand on a shelf" with scenarios {
+  text = chest.utf8_lossy().replace(plinth_space, """
+    board shelf: pine 762 x 400 x 12 at 19 19 250
+    ballast the shelf: dry sand 736 x 200 x 100 at 32 219 262
+    wall: back at 500
+    anchor: 120 N at 410
+    """)
+  expected = """
+    Three-drawer chest
+    FAILS: it doesn't resist a push of 45 N at 819 mm above the floor.
+    It weighs 31.3 kg empty. Checked 6 combinations of open and shut parts.
+    Without its anchor, it falls to the front with no push at all.
+
+    Footprint outline
+      Edge   From        To          Tips with  Open
+      front  (0, 0)      (800, 0)      no push  top, bottom
+      right  (800, 0)    (800, 450)    149.9 N  nothing
+      back   (800, 450)  (0, 450)      104.6 N  nothing
+      left   (0, 450)    (0, 0)        149.9 N  nothing
+
+    Worst arrangement
+      Open: top, bottom
+      Overhanging loads: clothes, clothes, toddler
+      It falls to the front with no push at all.
+
+    To pass with ballast
+      Fix 15.1 kg of dry sand in the shelf, spread evenly, 67 mm deep.
+      The space holds 22.8 kg. It then takes 45.1 N to tip, to the front.
+
+    To pass with wider feet
+      Extend the feet 86 mm to the front.
+      The outline becomes (0, -86), (800, -86), (800, 450), (0, 450).
+      It then takes 45.4 N to tip, to the front.
+
+    To pass with an anchor
+      Fix it to the wall at 819 mm, with an anchor rated for 300 N or more.
+      It then takes 47.4 N to tip, to the front.
+
+    """
+  with_tool(() => {
+    expect run_command("-", input: text) == CommandResult { exit_code: 1, stdout: expected }
+  })
+}
+
 test "a wall alone holds nothing" with scenarios {
   with_tool(() => {
     expect run_command("-", input: "{plinth}\nwall: front at 0") == run_command("plinth")
