@@ -145,6 +145,30 @@ test "any piece passes once its advice is followed" (seed: u64, has_wall: Bool) 
   _ = follow_advice(random_sketch(seed, has_wall).text)
 }
 
+test "an anchor is only suggested at half the push's height or higher" {
+  var too_low = 0, suggested = 0
+  for seed in 0..300 {
+    sketch = random_sketch(u64(seed), has_wall: true)
+    top = model.highest_fixing(sketch) else continue
+    for height in [top, 2 * top - 1, 2 * top, 2 * top + 1, 2 * top + 2, 3 * top] {
+      push = "push: {sketch.newtons} N at {height}"
+      text = sketch.text.replace("anchor:", "#").replace(first_line(sketch.text, "push:"), push)
+      advice = printed.section(report_on(text), "To pass with an anchor")
+      first = advice.first() else continue
+      if 2 * top < height {
+        expect advice
+          == ["An anchor would be too low. It has to be fixed at {(height + 1) / 2} mm or higher."]
+        too_low += 1
+      } else if not first.starts_with("No anchor will do") {
+        expect first.starts_with("Fix it to the wall at {top} mm")
+        suggested += 1
+      }
+    }
+  }
+
+  expect too_low >= 100 and suggested >= 100
+}
+
 type Bagging = no_ballast | bags | overfill | tip
 
 // A builder can do as it says, and one bag fewer fails, by the command and by the slow model.

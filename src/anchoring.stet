@@ -19,10 +19,12 @@ pub type Advice =
   | no_board          // none is near enough to the wall
   | still_tips(Edge)  // this is the worst edge with the strongest anchor
 
-// The anchor is to this wall. With it, or with one that's rated for more, the least push that tips
-// the piece is at least the worst, which is more than it has to resist.
+// The anchor is to this wall, at half the push's height or higher. With it, or with one that's
+// rated for more, the least push that tips the piece is at least the worst, which is more than it
+// has to resist.
 pub spec fn is_enough(fixing: Fixing, piece: Piece, wall: Wall, edges: [Edge]) -> Bool {
   fixing.anchor.side == wall.side
+    and 2 * fixing.anchor.height >= piece.push.height
     and fixing.worst.push > piece.push.force
     and holds_or_stronger(fixing, piece, edges)
 }

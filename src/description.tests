@@ -582,6 +582,24 @@ test "an anchor isn't fixed without a wall, or to a part, a fitting or a board t
   expect refusal_of("{other}\nwall: back at 200\nanchor: 80 N at 385").contains("nothing to fix")
 }
 
+// The seat is from 400 to 420 mm up. Without a height, the push is at the top of the mast.
+test "an anchor is refused just when it's below half the push's height, if it has a board" {
+  (top, height) = (each(797..844), each(399..422))
+  outcome = refusal("""
+    anchor: 80 N at {height}
+    wall: back at 200
+    {stool.replace("50 N", each("50 N", "50 N at {top}"))}
+    board mast: radiata pine 9 x 9 x {top} at 0 -50 0
+    """)
+  if height < 400 or height > 420 {
+    expect outcome.contains("nothing to fix")
+  } else if 2 * height < top {
+    expect outcome.contains("too low") and outcome.contains(" {(top + 1) / 2} mm or higher")
+  } else {
+    expect outcome == "accepted"
+  }
+}
+
 const chest: [u8] = embed "../examples/chest.txt"
 const play_table: [u8] = embed "../examples/play-table.txt"
 

@@ -48,6 +48,9 @@ pub data Piece {
   wall: Wall? = none,
   anchor: Anchor? = none,
 }
+  // The sums take the feet to stay put. With a lower anchor, they'd have to grip with more than the
+  // push.
+  where if anchor is some(fixed) { 2 * fixed.height >= push.height }
 
 pub fn moved(weights: [Weight], motion: Motion) -> List<Weight> {
   weights.map(weight => Weight { ..weight, place: motion.move(weight.place) })
