@@ -22,6 +22,7 @@
 11. The weight that's printed for bags is exactly that many bags, and one bag fewer would fail.
 12. A bag's weight changes nothing in the report but the ballast that's suggested.
 13. Ballast is never suggested in or on a shut part.
+14. No anchor is counted or suggested below half the push's height.
 
 ## Other rules
 - A tipping push is rounded down to 0.1 N, and has to be more than the push to resist. A tie fails.
@@ -59,9 +60,10 @@
   that can't be enough get "No feet that stop at the wall will do."
 - A suggested anchor replaces any that's described. It goes at the top of the highest fixed board
   within 50 mm of the wall, or at 10,000 mm if that's lower. Its rating is the least that passes, in
-  steps of 10 N. If 10,000 N fails, the report names the side that's then worst.
-- The wall and the anchor may come anywhere outside a part, in either order. So "past the wall" and
-  "nothing to fix" give no line, and a piece with both faults gets the first.
+  steps of 10 N. If 10,000 N fails, the report names the side that's then worst. If that height
+  is too low, the report says just that, even if a higher anchor wouldn't do either.
+- The wall and the anchor may come anywhere outside a part, in either order. So "past the wall",
+  "nothing to fix" and "too low" give no line, and a piece with several of them gets the first.
 - A board in the ballast's space is refused, whether its part is shut, fully open, or half way
   through a half turn.
 - A fixed board comes between a part and the ballast's space if its top is above the part's board or

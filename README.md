@@ -77,7 +77,7 @@ height. It's placed `at` its front, left, bottom corner, with every part shut. `
 | `ballast the plinth: dry sand 762 x 200 x 140 at 19 243 39` | The one empty space where ballast may go, and its material. It has to stay put, so it can't be in a drawer or on a leaf. Optional. |
 | `ballast the plinth: dry sand 762 x 200 x 140 at 19 243 39 in 5 kg bags` | The same, for ballast that comes in bags. A bag weighs from 0.1 to 100 kg, to one place at most. |
 | `wall: back at 320` | The one wall that it stands against: its side, and its Y (`front`, `back`) or X (`left`, `right`). Optional. |
-| `anchor: 200 N at 1750` | One rigid bracket to that wall, with its rating and its height. It needs a fixed board that's 50 mm or less from the wall and spans that height, ends included. Optional. |
+| `anchor: 200 N at 1750` | One rigid bracket to that wall, with its rating and its height. It needs a fixed board that's 50 mm or less from the wall and spans that height, ends included. The height has to be at least half the push's. Optional. |
 
 ## Where ballast may go
 
@@ -125,6 +125,11 @@ times the height, times the cosine of the edge's angle to the wall. The table, t
 and wider feet all count it. Anchors get left off, so the report's fourth line says what the piece
 takes without one.
 
+An anchor has to be at half the push's height or higher, and a lower one is refused. The lower it
+is, the harder the feet have to grip to keep from kicking out. **An anchored piece's feet are taken
+to grip as much as the push.** That isn't checked, whatever the friction, so take care on castors or
+a slippery floor.
+
 An anchor can't stop a fall along the wall, so an edge that's square to the wall gains nothing.
 Where the outline ends in a point in such a direction, the piece is also checked about that corner.
 Its row comes last, with the same From and To.
@@ -136,6 +141,10 @@ chest's report ends:
     To pass with an anchor
       Fix it to the wall at 819 mm, with an anchor rated for 320 N or more.
       It then takes 47.5 N to tip, to the front.
+
+If that would be below half the push's height, the advice is one line, with the least height:
+
+    An anchor would be too low. It has to be fixed at 900 mm or higher.
 
 ## How sure it is
 
@@ -155,6 +164,7 @@ Proved:
   not. It passes exactly when that push is more than the one to resist.
 - Likewise, nothing less than the "Without its anchor" figure tips the piece without one.
 - An anchor adds nothing against a fall along its wall, and the wall alone adds nothing at all.
+- No anchor is counted or suggested below half the push's height.
 - The table has a row for each edge, in order, and then for each corner of an anchored piece that
   points along the wall. Each row gives the worst allowed combination for that edge or corner, and
   the worst arrangement is a row with the least push.
@@ -189,8 +199,9 @@ Only tested:
 - That it takes one fixed board to come between ballast and a part, and that no other space is
   refused as moving.
 - Refusing what's past the wall, which is what keeps ballast clear of it, and refusing an anchor
-  with nothing to fix it to.
-- That a suggested anchor has a board to go on, and is as high as it can be.
+  that's too low or has nothing to fix it to.
+- That a suggested anchor has a board to go on, and is as high as it can be, and the least height
+  that's given if that's too low.
 - The order of the corners' rows.
 - The angle that's printed, and that a leaf which is worst at an end of its swing gets no allowance.
 - Printing the report, and the exit code.

@@ -17,6 +17,7 @@ pub data Fixing { anchor: Anchor, worst: Tipping }
 pub type Advice =
   | fix(Fixing)
   | no_board          // none is near enough to the wall
+  | too_low(Int)      // none that's near enough reaches this height, which is the least
   | still_tips(Edge)  // this is the worst edge with the strongest anchor
 
 // The anchor is to this wall, at half the push's height or higher. With it, or with one that's
@@ -45,6 +46,7 @@ spec fn is_as_strong(fitted: Anchor, anchor: Anchor) -> Bool {
 
 fn attempt(piece: Piece, combinations: [Combination], edges: [Edge], anchor: Anchor) -> Fixing {
   proved require is_complete(combinations, piece.parts) and is_loop(edges)
+  proved require 2 * anchor.height >= piece.push.height
   claim result.anchor == anchor and holds_or_stronger(result, piece, edges)
 
   worst = balance.check(Piece { ..piece, anchor }, combinations, edges).worst
@@ -69,8 +71,11 @@ pub fn size(piece: Piece, wall: Wall, combinations: [Combination], edges: [Edge]
   claim if result is :fix(fixing) { is_enough(fixing, piece, wall, edges) }
 
   top = wall.boards_in_reach(piece.body).map(place => place.high.z).max() else return :no_board
+  height = min(top, max_length)
+  if height < piece.push.lowest_anchor() { return :too_low(piece.push.lowest_anchor()) }
+
   var too_few = 0, enough = max_newtons / step_newtons
-  strongest = Anchor { side: wall.side, rating: rating_of(enough), height: min(top, max_length) }
+  strongest = Anchor { side: wall.side, rating: rating_of(enough), height }
   var best = attempt(piece, combinations, edges, strongest)
   if not best.worst.resists(piece.push.force) { return :still_tips(best.worst.edge) }
 

@@ -41,6 +41,11 @@ fn compare_anchor(sketch: Sketch, advice: anchoring.Advice) {
     return
   }
 
+  if 2 * height < sketch.height {
+    expect advice is :too_low(least) and 2 * (least - 1) < sketch.height <= 2 * least
+    return
+  }
+
   newtons = if advice is :fix(fixing) { fixing.anchor.rating.units / 10 } else { 10_000 }
   slow = Model(Sketch { ..sketch, anchor: Anchor { newtons, height } })
   push = slow.least_push()
@@ -50,7 +55,7 @@ fn compare_anchor(sketch: Sketch, advice: anchoring.Advice) {
       expect fixing.anchor.height == height and newtons % 10 == 0
       expect slow.may_pass(push) and slow.may_fail(weaker.least_push())
     }
-    :no_board => panic("a board is near enough")
+    :no_board | :too_low(_) => panic("a board is near enough, and high enough")
     :still_tips(edge) => {
       named = model.pivots(slow.sketch).filter(pivot => pivot.side() == edge.side())
       expect slow.may_fail(push) and named.any(pivot => slow.push_over(pivot) < push + 0.1 + slack)

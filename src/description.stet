@@ -408,11 +408,18 @@ fn first_past(wall: Wall, weights: [Weight]) -> Text? {
 
 fn past_the_wall(start: Str) -> Invalid { Invalid { line: none, message: "{start} past the wall" } }
 
-fn Draft.fixed_anchor(self) -> Anchor? {
+fn Draft.fixed_anchor(self, push: Push) -> Anchor? {
+  claim if succeeds and result is some(anchor) { 2 * anchor.height >= push.height }
+
   AnchorDraft { rating, height } = try @anchor
   wall = @wall else fail nothing_to_fix("there's no wall; add a line like {Keyword.wall.form}")
   if not wall.boards_in_reach(@body).any(place => place.low.z <= height <= place.high.z) {
     fail nothing_to_fix("no fixed board is within {max_gap} mm of the wall at {height} mm up")
+  }
+
+  if height < push.lowest_anchor() {
+    least = "{push.lowest_anchor()} mm or higher, which is half the push's height"
+    fail Invalid { line: none, message: "the anchor is too low; it has to be fixed at {least}" }
   }
 
   Anchor { side: wall.side, rating, height }
@@ -443,7 +450,7 @@ fn Draft.finish(self) -> Piece {
     friction: @friction else piece.timber_on_a_hard_floor,
     space: @space,
     wall: @wall,
-    anchor: @fixed_anchor(),
+    anchor: @fixed_anchor(push),
   }
 }
 

@@ -37,6 +37,9 @@ pub data Part {
 // A level push, from any direction, at a height in millimetres.
 pub data Push { force: Newtons, height: Int } where force > 0 and height > 0
 
+// Returns the least height for an anchor, which is half the push's.
+pub fn Push.lowest_anchor(self) -> Int { @height.ceil_div(2) }
+
 pub data Piece {
   name: Text,
   feet: List<Block>,

@@ -158,6 +158,7 @@ fn anchor_advice(advice: anchoring.Advice) -> List<Text> {
       ]
     }
     :no_board => ["No fixed board is within {max_gap} mm of the wall."]
+    :too_low(least) => ["An anchor would be too low. It has to be fixed at {least} mm or higher."]
     :still_tips(edge) => ["No anchor will do, as it would still tip to the {edge.side()}."]
   }
 }

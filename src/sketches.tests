@@ -142,8 +142,9 @@ pub fn random_sketch(seed: u64, has_wall: Bool = false) -> Sketch {
 
   for _ in 0..rng.below(4) { sketch.add_interlock(edit rng) }
   sketch.add_space(edit rng)
-  if has_wall { sketch.add_wall(edit rng) }
+  post_top = if has_wall { sketch.add_wall(edit rng) } else { none }
   sketch.add_push(edit rng)
+  if post_top is some(top) { sketch.add_anchor(top, edit rng) }
   sketch
 }
 
@@ -261,20 +262,26 @@ pub fn Sketch.nearest_wall(self, side: Way) -> Wall {
   Wall { side, distance }
 }
 
-fn Sketch.add_wall(edit self, edit rng: random.Rng) {
+// Returns the top of a post that's near enough to take an anchor, if it adds one.
+fn Sketch.add_wall(edit self, edit rng: random.Rng) -> Int? {
   touching = @nearest_wall(one_of(Way.all.filter(each => each.z == 0), edit rng))
   wall = Wall { ..touching, distance: touching.distance + F64(10 * rng.below(8)) }
   @text += wall.line()
   @wall = wall
-  if wall.distance == touching.distance { return }
+  if wall.distance == touching.distance { return none }
 
   // A post stands clear of everything else, from 0 to 60 mm short of the wall.
   (outward, top) = (wall.side.unit(), 300 + rng.below(1200))
   foot = spot(0, 0, 0).plus(outward, touching.distance)
   head = foot.plus(outward, 10.0).plus(outward.cross(Way.up.unit()), 40.0).plus(spot(0, 0, top))
   @add_board(Carrier { part: none, movement: :still, board: (foot, head) })
-  if wall.gap(head) > 50.0 or rng.below(5) == 0 { return }
-  anchor = Anchor { newtons: 1 + rng.below(400), height: 1 + rng.below(top) }
+  if wall.gap(head) > 50.0 { none } else { top }
+}
+
+// May add an anchor, from half the push's height up to `top`.
+fn Sketch.add_anchor(edit self, top: Int, edit rng: random.Rng) {
+  if 2 * top < @height or rng.below(5) == 0 { return }
+  anchor = Anchor { newtons: 1 + rng.below(400), height: top - rng.below(top - (@height - 1) / 2) }
   @text += "anchor: {anchor.newtons} N at {anchor.height}\n"
   @anchor = anchor
 }
