@@ -450,6 +450,52 @@ test "each leaf has its own worst angle, and a door may be worst when it's barel
   })
 }
 
+// With its drawer only shut or fully open, it takes 78.5 N.
+test "a stand fails when a child is on its drawer, and that's only part way open" with scenarios {
+  text = """
+    piece: Stand with a drawer
+    push: 70 N
+    material pine: 500 kg/m3
+    foot: 0 x 0 at 150 50
+    foot: 0 x 0 at 650 50
+    foot: 0 x 0 at 400 550
+    board body: pine 800 x 600 x 200 at 0 0 500
+    drawer tray: slides 300 to front
+      board tray: pine 760 x 400 x 10 at 20 0 480
+      load child: 15 kg at 20 -310 490 when open
+    end
+    """
+  expected = """
+    Stand with a drawer
+    FAILS: it doesn't resist a push of 70 N at 700 mm above the floor.
+    It weighs 49.5 kg empty. Checked 2 combinations of open and shut parts.
+
+    Footprint outline
+      Edge        From        To          Tips with  Open
+      front       (150, 50)   (650, 50)      89.2 N  tray
+      back-right  (650, 50)   (400, 550)     78.5 N  nothing
+      back-left   (400, 550)  (150, 50)      59.7 N  tray (ajar)
+
+    Worst arrangement
+      Open: tray (ajar)
+      Overhanging loads: child
+      It tips to the back-left with a push of 59.7 N (6.0 kg on a luggage scale).
+      It tips first. Sliding takes 253.0 N, with friction of 0.40.
+
+    To pass with ballast
+      No space is described. Add a ballast line to have it sized.
+
+    To pass with wider feet
+      Extend the feet 8 mm to the back, 9 mm to the left.
+      The outline becomes (141, 50), (650, 50), (650, 58), (400, 558), (391, 558), (141, 58).
+      It then takes 70.2 N to tip, to the back-left.
+
+    """
+  with_tool(() => {
+    expect run_command("-", input: text) == CommandResult { exit_code: 1, stdout: expected }
+  })
+}
+
 // The child would overhang by more with the flap part way up, but is only on it when it's level.
 test "nobody sits on a falling flap" with scenarios {
   text = play_table.utf8_lossy().replace("300 499 when open", "300 800 when open")
