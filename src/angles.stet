@@ -92,7 +92,7 @@ pub fn least_when_open(part: Part, edge: Edge) -> i128 {
   claim result == arcs.exact_least(part, edge)
 
   fully_open = moments.total(part.open, edge)
-  sweep = part.sweep else return fully_open
+  :sweep(sweep) = part.travel else return fully_open
   least = least_over(sweep, edge, 0, quarter_turn, fully_open)
   if sweep.is_half_turn { least_over(sweep, edge, quarter_turn, half_turn, least) } else { least }
 }
@@ -129,7 +129,7 @@ pub data Opening {
 // Of angles that tie, this takes the widest.
 pub fn worst_opening(part: Part, edge: Edge) -> Opening {
   fully_open = Opening { degrees: none, counted: moments.counted(part.open, edge) }
-  sweep = part.sweep else return fully_open
+  :sweep(sweep) = part.travel else return fully_open
   limit = least_when_open(part, edge) + tie_margin(sweep, edge)
   if moments.total(part.open, edge) <= limit { return fully_open }
 

@@ -46,7 +46,7 @@ pub spec fn least_of_steps(sweep: Sweep, edge: Edge, from: Int, to: Int) -> Int 
 // The moment that's counted for an open part. The next two lemmas say what it means.
 pub spec fn exact_least(part: Part, edge: Edge) -> Int {
   opaque
-  sweep = part.sweep else return exact_total(part.open, edge)
+  :sweep(sweep) = part.travel else return exact_total(part.open, edge)
   least = min(exact_total(part.open, edge), least_of_steps(sweep, edge, 0, quarter_turn))
   if not sweep.is_half_turn { return least }
   min(least, least_of_steps(sweep, edge, quarter_turn, half_turn))
@@ -55,11 +55,11 @@ pub spec fn exact_least(part: Part, edge: Edge) -> Int {
 // It's never too high, whether the part is fully open or at any angle of its swing.
 pub proof fn least_is_never_high(part: Part, edge: Edge, angle: Angle) {
   claim exact_least(part, edge) <= exact_total(part.open, edge)
-  claim if part.sweep is some(sweep) and is_in_swing(angle, sweep) {
+  claim if part.travel is :sweep(sweep) and is_in_swing(angle, sweep) {
     exact_least(part, edge) <= turned_moment(sweep, edge, angle)
   }
 
-  sweep = part.sweep else return
+  :sweep(sweep) = part.travel else return
   if not is_in_swing(angle, sweep) { return }
   prove -angle.scale <= angle.cosine <= angle.scale and angle.sine <= angle.scale
 
@@ -74,9 +74,9 @@ pub proof fn least_is_never_high(part: Part, edge: Edge, angle: Angle) {
 // It's the part's moment when fully open, or at some angle, give or take the allowance.
 pub proof fn least_is_reached(part: Part, edge: Edge) {
   claim exact_least(part, edge) == exact_total(part.open, edge)
-    or (part.sweep is some(sweep) and is_reached(exact_least(part, edge), sweep, edge))
+    or (part.travel is :sweep(sweep) and is_reached(exact_least(part, edge), sweep, edge))
 
-  sweep = part.sweep else return
+  :sweep(sweep) = part.travel else return
   steps_are_reached(sweep, edge, 0, quarter_turn)
 
   // A half turn may be worst in its second quarter.

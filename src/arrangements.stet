@@ -1,16 +1,17 @@
 // What it means for a piece not to tip, however it's left. None of this runs.
 //
 // The code takes three short cuts: it adds up what opening each part changes, it counts just the
-// loads that overhang, and it stands each leaf at one angle. These definitions take none of them,
-// and the lemmas show that all are safe.
+// loads that overhang, and it stands each open part in one place. These definitions take none of
+// them, and the lemmas show that all are safe.
 import ./arcs
 import ./balance { all_withstand, exact_change, holding }
 import ./combinations { Combination, is_allowed }
 import ./directions { stands_every_way }
+import ./drawers { Extent, slid_lever }
 import ./footprint { Edge, is_loop }
 import ./geometry { Swing }
 import ./moments { exact_lever, exact_resistance, exact_total, withstands }
-import ./piece { Newtons, Part, Piece, Weight }
+import ./piece { Newtons, Part, Piece, Slide, Weight }
 import ./pivots
 import ./turning { Angle, is_in_swing, turned_lever, turned_total }
 import ./wall { Anchor }
@@ -41,21 +42,44 @@ pub spec fn turned_without(
     }
 }
 
-// How one part is left. If it's open, it's fully open unless it's a leaf with this angle in its
-// swing.
-pub spec data Setting { angle: Angle?, taken_off: List<Int> }
+// The same, for a drawer's weights when it's so far out, and times that extent's scale.
+pub spec fn slid_without(
+  weights: [Weight],
+  taken_off: [Int],
+  slide: Slide,
+  edge: Edge,
+  extent: Extent,
+) -> Int {
+  last = weights.last() else return 0
+  is_off = last.kind == :load and taken_off.has(weights.size - 1)
+  slid_without(weights[..weights.size - 1], taken_off, slide, edge, extent)
+    + if is_off {
+      0
+    } else {
+      last.micrograms * slid_lever(last.place, slide, edge, extent)
+    }
+}
+
+// How one part is left. An open drawer is out to this extent. An open leaf is fully open, unless
+// this angle is in its swing.
+pub spec data Setting { extent: Extent, angle: Angle?, taken_off: List<Int> }
 
 // The loads that are taken off the body, and a setting for each part.
 pub spec data Settings { taken_off: List<Int>, parts: List<Setting> }
 
 pub spec fn setting_of(settings: Settings, number: Int) -> Setting {
-  settings.parts.get(number) else Setting { angle: none, taken_off: [] }
+  settings.parts.get(number) else Setting { extent: drawers.fully(), angle: none, taken_off: [] }
 }
 
-// A leaf's moment is rounded down, which can only make the piece easier to tip.
+// An open part's moment is rounded down, which can only make the piece easier to tip.
 pub spec fn part_moment(part: Part, is_open: Bool, setting: Setting, edge: Edge) -> Int {
   if not is_open { return moment_without(part.shut, setting.taken_off, edge) }
-  if part.sweep is some(sweep) and setting.angle is some(angle) and is_in_swing(angle, sweep) {
+  if part.travel is :slide(slide) {
+    return slid_without(slide.weights, setting.taken_off, slide, edge, setting.extent)
+      .floor_div(setting.extent.scale)
+  }
+
+  if part.travel is :sweep(sweep) and setting.angle is some(angle) and is_in_swing(angle, sweep) {
     return turned_without(sweep.weights, setting.taken_off, sweep.swing, edge, angle)
       .floor_div(angle.scale)
   }
@@ -87,7 +111,7 @@ pub spec fn is_complete(listed: [Combination], parts: [Part]) -> Bool {
 }
 
 // A push of so many tenths of a newton doesn't tip the piece over any of the edges, whichever parts
-// the interlocks let open, at whatever angles, and whichever loads are taken off.
+// the interlocks let open, however far, and whichever loads are taken off.
 pub spec fn stands_over(
   body: [Weight],
   parts: [Part],
@@ -192,7 +216,7 @@ proof fn no_setting_is_worse(part: Part, setting: Setting, edge: Edge) {
 
   angle = setting.angle else Angle { cosine: 1, sine: 0, scale: 1 }
   arcs.least_is_never_high(part, edge, angle)
-  if part.sweep is some(sweep) and is_in_swing(angle, sweep) {
+  if part.travel is :sweep(sweep) and is_in_swing(angle, sweep) {
     rounding_keeps_order(
       turned_total(sweep.weights, sweep.swing, edge, angle),
       turned_without(sweep.weights, setting.taken_off, sweep.swing, edge, angle),

@@ -53,8 +53,8 @@ pub fn assess(piece: Piece) -> Assessment {
     result.passes() == (result.balance.worst.push > piece.push.force)
   }
 
-  // Nothing tips it in any direction with less than the worst push, whichever parts are open, at
-  // whatever angles, and whichever loads are taken off.
+  // Nothing tips it in any direction with less than the worst push, whichever parts are open,
+  // however far, and whichever loads are taken off.
   claim if succeeds {
     every tenths in 0..=result.balance.worst.push.units {
       never_tips(piece.body, piece.parts, piece.anchor, result.edges, tenths, piece.push.height)

@@ -58,7 +58,7 @@ fn boards_in(weights: [Weight]) -> List<Weight> { weights.filter(weight => weigh
 
 // Returns a part's weights where they need room: fully open, and half way through a half turn.
 fn opened_weights(part: Part) -> List<Weight> {
-  some(Sweep { swing, is_half_turn: true, .. }) = part.sweep else return part.open
+  :sweep(Sweep { swing, is_half_turn: true, .. }) = part.travel else return part.open
   part.open + piece.moved(part.shut, :quarter_turn(swing))
 }
 

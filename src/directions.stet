@@ -6,14 +6,15 @@
 // moment is no more than the same blend, since a side of a triangle is no longer than the other
 // two.
 import ./arrangements {
-  Setting, Settings, can_be_open, moment_of, moment_without, part_moment, setting_of, stands_over,
-  turned_without,
+  Setting, Settings, can_be_open, moment_of, moment_without, part_moment, setting_of, slid_without,
+  stands_over, turned_without,
 }
 import ./combinations { Combination }
+import ./drawers { Extent, slid_lever, slid_point }
 import ./footprint { Edge, exact_inset, is_loop }
 import ./geometry { Block, Direction, Point, Swing }
 import ./moments { exact_hold, exact_lever, exact_resistance, withstands }
-import ./piece { Part, Weight }
+import ./piece { Part, Slide, Weight }
 import ./pivots { are_enough }
 import ./turning { Angle, is_in_swing, turned_lever, turned_point }
 import ./wall { Anchor }
@@ -242,10 +243,22 @@ proof fn part_blends(part: Part, is_open: Bool, setting: Setting, line: Edge, bl
     part_moment(part, is_open, setting, blend.second),
   )
 
-  // The part is shut, fully open, or at an angle.
+  // The part is shut, fully open, slid out, or at an angle.
   weights_blend(part.shut, setting.taken_off, line, blend)
   weights_blend(part.open, setting.taken_off, line, blend)
-  if part.sweep is some(sweep) and setting.angle is some(angle) and is_in_swing(angle, sweep) {
+  if part.travel is :slide(slide) {
+    (weights, off, extent) = (slide.weights, setting.taken_off, setting.extent)
+    slid_weights_blend(weights, off, slide, extent, line, blend)
+    roundings_blend(
+      blend,
+      slid_without(weights, off, slide, line, extent),
+      slid_without(weights, off, slide, blend.first, extent),
+      slid_without(weights, off, slide, blend.second, extent),
+      extent.scale,
+    )
+  }
+
+  if part.travel is :sweep(sweep) and setting.angle is some(angle) and is_in_swing(angle, sweep) {
     (weights, off, swing) = (sweep.weights, setting.taken_off, sweep.swing)
     turned_weights_blend(weights, off, swing, angle, line, blend)
     roundings_blend(
@@ -288,6 +301,43 @@ proof fn levers_blend(place: Block, line: Edge, blend: Blend) {
   require is_blend(line, blend)
   claim blend.whole * exact_lever(line, place)
     == blended(blend, exact_lever(blend.first, place), exact_lever(blend.second, place))
+}
+
+proof fn slid_weights_blend(
+  weights: [Weight],
+  off: [Int],
+  slide: Slide,
+  extent: Extent,
+  line: Edge,
+  blend: Blend,
+) {
+  require is_blend(line, blend)
+  claim blend.whole * slid_without(weights, off, slide, line, extent) == blended(
+    blend,
+    slid_without(weights, off, slide, blend.first, extent),
+    slid_without(weights, off, slide, blend.second, extent),
+  )
+  decreases weights.size
+
+  last = weights.last() else return
+  slid_weights_blend(weights[..weights.size - 1], off, slide, extent, line, blend)
+  slid_levers_blend(last.place, slide, extent, line, blend)
+}
+
+proof fn slid_levers_blend(place: Block, slide: Slide, extent: Extent, line: Edge, blend: Blend) {
+  require is_blend(line, blend)
+  claim blend.whole * slid_lever(place, slide, line, extent) == blended(
+    blend,
+    slid_lever(place, slide, blend.first, extent),
+    slid_lever(place, slide, blend.second, extent),
+  )
+
+  (low, high) = (slid_point(place.low, slide, extent), slid_point(place.high, slide, extent))
+  (x, y, scale) = (low.0 + high.0, low.1 + high.1, 2 * extent.scale)
+  prove slid_lever(place, slide, line, extent) == scaled_inset(line, x, y, scale)
+  prove slid_lever(place, slide, blend.first, extent) == scaled_inset(blend.first, x, y, scale)
+  prove slid_lever(place, slide, blend.second, extent) == scaled_inset(blend.second, x, y, scale)
+  insets_blend(x, y, scale, line, blend)
 }
 
 proof fn turned_weights_blend(

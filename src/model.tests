@@ -1,6 +1,6 @@
 // A slow model of how a sketch tips. It shares no code with the command: it uses floats, finds the
 // centre of mass, and tries every choice of parts, loads and feet. It finds a leaf's worst angle by
-// trigonometry.
+// trigonometry, and tries a drawer all along its travel.
 import math { tau }
 import ./sketches { Mass, Sketch, Spot, Way, spot }
 
@@ -115,40 +115,41 @@ pub fn combinations(sketch: Sketch) -> List<List<Text>> {
     .filter(open => sketch.interlocks.all(locked => locked.count(part => open.has(part)) <= 1))
 }
 
-// How many degrees each open part stands at. A drawer's is 0, and a shut part has none.
-pub type Angles = Map<Text, F64>
+// How far each part is open: millimetres for a drawer, and degrees for a leaf. A shut part has
+// none.
+pub type Openings = Map<Text, F64>
 
 // Returns none if the mass isn't there with the parts left like this.
-fn place(mass: Mass, angles: Angles) -> Spot? {
-  degrees = angles.get(mass.part else "") else {
+fn place(mass: Mass, openings: Openings) -> Spot? {
+  opening = openings.get(mass.part else "") else {
     return if mass.is_when_open { none } else { mass.shut }
   }
 
-  if mass.is_when_open and not mass.movement.is_door() and degrees < mass.movement.widest() {
+  if mass.is_when_open and mass.movement.is_flap() and opening < mass.movement.widest() {
     return none
   }
 
-  mass.movement.apply(mass.shut, degrees)
+  mass.movement.apply(mass.shut, opening)
 }
 
 // Closer pushes or distances than this are a tie, to the model's floats.
 pub const tie = 1e-9
 
 // Returns the names of the loads that are outside the pivot.
-pub fn overhanging(sketch: Sketch, angles: Angles, pivot: Pivot) -> List<Text> {
+pub fn overhanging(sketch: Sketch, openings: Openings, pivot: Pivot) -> List<Text> {
   sketch.masses
-    .filter(mass => place(mass, angles) is some(at) and pivot.distance_inside(at) < -tie)
+    .filter(mass => place(mass, openings) is some(at) and pivot.distance_inside(at) < -tie)
     .filter_map(mass => mass.load)
 }
 
 // One way to leave the piece, with its total mass and the centre of that.
 pub data Arrangement { kilograms: F64, centre: Spot }
 
-pub fn arrange(masses: [Mass], angles: Angles, loads: [Text]) -> Arrangement {
+pub fn arrange(masses: [Mass], openings: Openings, loads: [Text]) -> Arrangement {
   var kilograms = 0.0, x = 0.0, y = 0.0
   for mass in masses {
     if mass.load is some(name) and not loads.has(name) { continue }
-    at = place(mass, angles) else continue
+    at = place(mass, openings) else continue
     kilograms += mass.kilograms
     x += mass.kilograms * at.x
     y += mass.kilograms * at.y
@@ -163,11 +164,10 @@ fn loadings(masses: [Mass]) -> List<List<Text>> { subsets(masses.filter_map(mass
 
 // With any one choice of loads, a leaf's centre of mass moves on a circle. So it's worst at an end
 // of its swing, or where that centre points straight out over the pivot.
-fn worst_angle(sketch: Sketch, part: Text, pivot: Pivot) -> F64 {
-  masses = sketch.masses.filter(mass => mass.part == part)
-  (widest, choices) = (masses[0].movement.widest(), loadings(masses))
+fn likely_angles(masses: [Mass], part: Text, pivot: Pivot) -> List<F64> {
+  widest = masses[0].movement.widest()
   var candidates: List<F64> = [widest, 0.0]
-  for loads in choices {
+  for loads in loadings(masses) {
     [shut, square, flat] = [0.0, 90.0, 180.0].map(degrees => {
       arrange(masses, Map.of_pairs([(part, degrees)]), loads).moment(pivot)
     }) else panic("three angles have three moments")
@@ -177,12 +177,25 @@ fn worst_angle(sketch: Sketch, part: Text, pivot: Pivot) -> F64 {
     if 0.0 < outward < widest { candidates.push(outward) }
   }
 
+  candidates
+}
+
+// Of openings that tie, this takes the widest.
+fn worst_opening(sketch: Sketch, part: Text, pivot: Pivot) -> F64 {
+  masses = sketch.masses.filter(mass => mass.part == part)
+  (widest, choices) = (masses[0].movement.widest(), loadings(masses))
+  candidates = if masses[0].movement is :slide(_, _) {
+    List.filled_by(5, quarters => widest * F64(quarters) / 4.0)
+  } else {
+    likely_angles(masses, part, pivot)
+  }
+
   var worst = widest, least = F64.infinity()
-  for degrees in candidates.sorted_by(degrees => -degrees) {
+  for opening in candidates.sorted_by(opening => -opening) {
     for loads in choices {
-      moment = arrange(masses, Map.of_pairs([(part, degrees)]), loads).moment(pivot)
+      moment = arrange(masses, Map.of_pairs([(part, opening)]), loads).moment(pivot)
       if moment < least - tie {
-        worst = degrees
+        worst = opening
         least = moment
       }
     }
@@ -191,8 +204,8 @@ fn worst_angle(sketch: Sketch, part: Text, pivot: Pivot) -> F64 {
   worst
 }
 
-pub fn worst_angles(sketch: Sketch, open: [Text], pivot: Pivot) -> Angles {
-  Map.of(open, part => (part, worst_angle(sketch, part, pivot)))
+pub fn worst_openings(sketch: Sketch, open: [Text], pivot: Pivot) -> Openings {
+  Map.of(open, part => (part, worst_opening(sketch, part, pivot)))
 }
 
 pub data Model { sketch: Sketch, combinations: List<List<Text>>, loadings: List<List<Text>> }
@@ -218,13 +231,13 @@ pub fn Model.anchor_adds(self, pivot: Pivot) -> F64 {
 
 // Returns the least push over one pivot, with any parts open, or else with just those given.
 pub fn Model.push_over(self, pivot: Pivot, open: List<Text>? = none) -> F64 {
-  worst = worst_angles(@sketch, @sketch.parts, pivot)
+  worst = worst_openings(@sketch, @sketch.parts, pivot)
   var least = F64.infinity()
   for combination in @combinations {
     if open is some(chosen) and chosen != combination { continue }
-    angles = Map.of(combination, part => (part, worst[part]))
+    openings = Map.of(combination, part => (part, worst[part]))
     for loads in @loadings {
-      least = min(least, @push_to_lift(arrange(@sketch.masses, angles, loads), pivot))
+      least = min(least, @push_to_lift(arrange(@sketch.masses, openings, loads), pivot))
     }
   }
 

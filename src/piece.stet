@@ -1,6 +1,6 @@
 // A piece of furniture, as the checks see it.
 import ./combinations { Interlocks }
-import ./geometry { Block, Motion, Swing }
+import ./geometry { Block, Direction, Motion, Swing }
 import ./wall { Anchor, Wall }
 
 pub type Newtons = Decimal(1)
@@ -21,16 +21,22 @@ pub type Micrograms = Int where it >= 0
 // Its mass is spread evenly through its place.
 pub data Weight { name: Text, kind: Kind, micrograms: Micrograms, place: Block }
 
+// A drawer's way from shut to fully open. The weights go with it however far it's out, and are
+// placed as if it were shut.
+pub data Slide { direction: Direction, distance: Int, weights: List<Weight> }
+
 // A leaf's way from shut to fully open. The weights go with it at every angle, and are placed as if
 // it were shut.
 pub data Sweep { swing: Swing, is_half_turn: Bool, weights: List<Weight> }
+
+pub type Travel = slide(Slide) | sweep(Sweep)
 
 // A drawer or a leaf, with all that it carries when it's shut and when it's fully open.
 pub data Part {
   name: Text,
   shut: List<Weight>,
   open: List<Weight>,
-  sweep: Sweep?,  // none for a drawer
+  travel: Travel,
   interlocks: Interlocks = [],
 }
 
@@ -61,18 +67,17 @@ pub fn moved(weights: [Weight], motion: Motion) -> List<Weight> {
 
 // The loads in `when_open` are placed with the part fully open.
 pub fn Part.new(name: Str, motion: Motion, shut: [Weight], when_open: [Weight] = []) -> Part {
-  open = moved(shut, motion) + when_open
-  :quarter_turn(swing) | :half_turn(swing) = motion
-    else return Part { name, shut, open, sweep: none }
-
-  // A child can swing on a door, but nobody sits on a falling flap.
-  riders = if swing.has_upright_hinge() { moved(when_open, motion.reversed()) } else { [] }
-  Part {
-    name,
-    shut,
-    open,
-    sweep: Sweep { swing, is_half_turn: motion is :half_turn(_), weights: shut + riders },
+  riders = moved(when_open, motion.reversed())
+  travel: Travel = match motion {
+    :slide(direction, distance) => :slide(Slide { direction, distance, weights: shut + riders })
+    :quarter_turn(swing) | :half_turn(swing) => {
+      // A child can swing on a door, but nobody sits on a falling flap.
+      weights = shut + if swing.has_upright_hinge() { riders } else { [] }
+      :sweep(Sweep { swing, is_half_turn: motion is :half_turn(_), weights })
+    }
   }
+
+  Part { name, shut, open: moved(shut, motion) + when_open, travel }
 }
 
 pub fn Piece.empty_micrograms(self) -> Int {

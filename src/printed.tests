@@ -25,7 +25,7 @@ pub fn names(listed: Str) -> List<Text> {
   if listed == "nothing" { [] } else { listed.split(',').map(name => "{name.trim()}") }
 }
 
-// A row of the outline's table. `push` is none for "no push". A leaf in `open` may have an angle.
+// A row of the outline's table. `push` is none for "no push". A part in `open` may say how far.
 pub data Row { side: Text, ends: List<F64>, push: F64?, open: List<Text> }
 
 pub fn Row.parts(self) -> List<Text> { @open.map(part => "{part.cut_text(" (").0}") }

@@ -179,7 +179,7 @@ fn open_parts(piece: Piece, tipping: Tipping) -> Text {
 
 // A leaf that's worst part way gets its angle, to the nearest 15 degrees.
 fn open_part(part: Part, edge: Edge) -> Text {
-  sweep = part.sweep else return part.name
+  :sweep(sweep) = part.travel else return part.name
   exact = angles.worst_opening(part, edge).degrees else return part.name
   degrees = (exact / 15.0).round() * 15.0
   if degrees == if sweep.is_half_turn { 180.0 } else { 90.0 } { return part.name }

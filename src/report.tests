@@ -58,9 +58,9 @@ fn check_row(slow: Model, row: Row, edge: Pivot) {
   }
 
   // An angle that's within a hundredth of a degree of half way may be rounded either way.
-  angles = model.worst_angles(slow.sketch, parts, edge)
+  openings = model.worst_openings(slow.sketch, parts, edge)
   for at, part in parts {
-    expect [-0.01, 0.01].any(off => row.open[at] == label(slow.sketch, part, angles[part] + off))
+    expect [-0.01, 0.01].any(off => row.open[at] == label(slow.sketch, part, openings[part] + off))
   }
 }
 
@@ -68,14 +68,15 @@ fn movement_of(sketch: Sketch, part: Text) -> Movement {
   sketch.masses.first_where(mass => mass.part == part)?.movement else panic("a part has a board")
 }
 
-fn label(sketch: Sketch, part: Text, degrees: F64) -> Text {
-  shown = (degrees / 15.0).round() * 15.0
-  if shown == movement_of(sketch, part).widest() { return part }
+fn label(sketch: Sketch, part: Text, opening: F64) -> Text {
+  movement = movement_of(sketch, part)
+  shown = if movement is :slide(_, _) { opening.round() } else { (opening / 15.0).round() * 15.0 }
+  if shown == movement.widest() { return part }
   if shown == 0.0 { "{part} (ajar)" } else { "{part} ({shown} degrees)" }
 }
 
 fn overhanging(sketch: Sketch, row: Row, edge: Pivot) -> List<Text> {
-  model.overhanging(sketch, model.worst_angles(sketch, row.parts(), edge), edge)
+  model.overhanging(sketch, model.worst_openings(sketch, row.parts(), edge), edge)
 }
 
 type Way = falls | tips | slides | held
@@ -107,10 +108,10 @@ fn check_worst(slow: Model, rows: [Row], edges: [Pivot], lines: [Text]) -> Way {
   expect lines.size == if slow.anchor_adds(edges[at]) > tie { 3 } else { 4 }
   if lines.size == 3 { return :held }
 
-  angles = model.worst_angles(slow.sketch, rows[at].parts(), edges[at])
+  openings = model.worst_openings(slow.sketch, rows[at].parts(), edges[at])
   check_sliding(
     slow.sketch,
-    model.arrange(slow.sketch.masses, angles, loads).kilograms,
+    model.arrange(slow.sketch.masses, openings, loads).kilograms,
     push,
     lines[3],
   )
@@ -165,8 +166,21 @@ test "the report matches a slow model, on any piece" (seed: u64, has_wall: Bool)
   _ = compare(random_sketch(seed, has_wall))
 }
 
-// This doesn't rely on the model's idea of the worst angle.
-test "however its leaves are left, a piece doesn't tip with less than the push in the table" {
+test "the sketches have drawers that are worst when they're ajar" {
+  var ajar = 0
+  has_wall = each(false, true)
+  for seed in 0..600 {
+    sketch = random_sketch(u64(seed), has_wall)
+    rows = printed.rows(printed.report_on(sketch.text) else panic("a sketch is never refused"))
+    drawers = sketch.parts.filter(part => movement_of(sketch, part) is :slide(_, _))
+    if drawers.any(part => rows.any(row => row.open.has("{part} (ajar)"))) { ajar += 1 }
+  }
+
+  expect ajar >= 20
+}
+
+// This doesn't rely on the model's idea of the worst opening.
+test "however far its parts are open, a piece doesn't tip with less than the push in the table" {
   var rng = random.new(1)
   for seed in 0..600 {
     sketch = random_sketch(u64(seed))
@@ -174,9 +188,9 @@ test "however its leaves are left, a piece doesn't tip with less than the push i
     (slow, edges) = (Model(sketch), model.outline(sketch))
     for _ in 0..50 {
       open = slow.combinations[rng.below(slow.combinations.size)]
-      angles = Map.of(open, part => (part, rng.float() * movement_of(sketch, part).widest()))
+      openings = Map.of(open, part => (part, rng.float() * movement_of(sketch, part).widest()))
       for at, edge in edges {
-        left = model.arrange(sketch.masses, angles, model.overhanging(sketch, angles, edge))
+        left = model.arrange(sketch.masses, openings, model.overhanging(sketch, openings, edge))
         if rows[at].push is some(push) { expect slow.push_to_lift(left, edge) >= push - tie }
       }
     }

@@ -81,22 +81,26 @@ fn one_of(ways: [Way], edit rng: random.Rng) -> Way { ways[rng.below(ways.size)]
 
 pub type Movement = still | slide(Way, travel: F64) | turn(hinge: Spot, axis: Spot, degrees: F64)
 
-// The angle of a leaf that's fully open. It's 0 for anything else.
+// How far it goes when it's fully open: millimetres for a drawer, and degrees for a leaf.
 pub fn Movement.widest(self) -> F64 {
-  if self is :turn(_, _, degrees) { degrees } else { 0.0 }
+  match self {
+    :still => 0.0
+    :slide(_, travel) => travel
+    :turn(_, _, degrees) => degrees
+  }
 }
 
-pub fn Movement.is_door(self) -> Bool { self is :turn(_, axis, _) and axis.z != 0.0 }
+pub fn Movement.is_flap(self) -> Bool { self is :turn(_, axis, _) and axis.z == 0.0 }
 
-// A leaf opens to this angle, and a drawer opens fully.
-pub fn Movement.apply(self, at: Spot, degrees: F64) -> Spot {
+// Opens it by so many millimetres or degrees.
+pub fn Movement.apply(self, at: Spot, opening: F64) -> Spot {
   match self {
     :still => at
-    :slide(way, travel) => at.plus(way.unit(), travel)
+    :slide(way, _) => at.plus(way.unit(), opening)
 
     // This is Rodrigues' formula.
     :turn(hinge, axis, _) => {
-      (arm, sine, cosine) = (at.plus(hinge, -1.0), sine_of(degrees), sine_of(degrees + 90.0))
+      (arm, sine, cosine) = (at.plus(hinge, -1.0), sine_of(opening), sine_of(opening + 90.0))
       hinge.plus(arm, cosine).plus(axis.cross(arm), sine).plus(axis, axis.dot(arm) * (1.0 - cosine))
     }
   }
@@ -104,7 +108,7 @@ pub fn Movement.apply(self, at: Spot, degrees: F64) -> Spot {
 
 fn Movement.open(self, at: Spot) -> Spot { @apply(at, @widest()) }
 
-// Returns where a spot is when it's shut, after a quarter turn, and fully open.
+// Returns where a spot is when it's shut, after a quarter turn or 90 mm, and fully open.
 fn Movement.stops(self, at: Spot) -> List<Spot> { [at, @apply(at, 90.0), @open(at)] }
 
 // Rounding makes a right angle's sine exact.
@@ -188,7 +192,7 @@ fn Sketch.add_extras(edit self, carrier: Carrier, centre: Spot, spread: Int, edi
   opened = mass.movement.open(mass.shut)
 
   // A `when open` load that's over its part's shut board would be refused.
-  if carrier.part is not none and rng.below(3) == 0 and not carrier.is_over_board(opened) {
+  if carrier.part is not none and rng.below(2) == 0 and not carrier.is_over_board(opened) {
     @text += "load {name}: {kilograms} kg at {opened.words()} when open\n"
     @masses.push(Mass { ..mass, is_when_open: true })
   } else {
@@ -210,7 +214,7 @@ fn Sketch.add_drawer(edit self, name: Str, edit rng: random.Rng) {
   board = (spot(100, 0, 620), spot(500, 400, 650))
   drawer = Carrier { part: name, movement: :slide(way, travel), board }
   @add_board(drawer)
-  @add_extras(drawer, spot(300, 200, 650), 200, edit rng)
+  @add_extras(drawer, spot(300, 200, 650), 400, edit rng)
 }
 
 // Draws any of the 24 quarter turns of flaps, doors and lids, or of the 24 half turns.
