@@ -11,12 +11,13 @@
 2. A piece with too many combinations is refused, and is never half checked.
 3. Interlocked drawers are never opened together.
 4. Anchored or not, no combination tips in any direction with a smaller push than the one that's
-   reported, at any angle of any leaf, and whichever loads are taken off.
+   reported, at any angle of any leaf, however far any drawer is open, and whichever loads are taken
+   off.
 5. The footprint is never drawn larger than the feet make it.
-6. Suggested ballast passes all the combinations at every angle, and fits inside the space provided,
-   whether the builder goes by its printed weight, its printed depth or its number of bags.
-7. Suggested wider feet pass all the combinations at every angle, when they're built as printed.
-8. A suggested anchor passes all the combinations at every angle, when it's fixed as printed.
+6. Suggested ballast passes all the combinations, however far open, and fits inside the space
+   provided, whether the builder goes by its printed weight, its printed depth or its number of bags.
+7. Suggested wider feet pass all the combinations, however far open, when they're built as printed.
+8. A suggested anchor passes all the combinations, however far open, when it's fixed as printed.
 9. No remedy reaches past the wall.
 10. The wall alone holds nothing, and an anchor never holds a piece along its wall.
 11. The weight that's printed for bags is exactly that many bags, and one bag fewer would fail.
@@ -37,8 +38,8 @@
   further. It's never too high.
 - Of a leaf's angles that tie, the widest is reported.
 - A leaf at any angle is simply open, for interlocks, the count of combinations and their limit.
-- A load is never relied on. It counts against an edge that it overhangs, with its leaf at the worst
-  angle for that edge, and is left out for the others.
+- A load is never relied on. It counts against an edge that it overhangs, with its part at its
+  worst for that edge, and is left out for the others.
 - Each part has its own `when open` loads, so a child on each of two drawers is two children.
 - Sliding counts just the worst arrangement's overhanging loads. If sliding and tipping take the
   same push, the piece tips first.

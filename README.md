@@ -7,10 +7,14 @@ it sizes ballast, wider feet and, if it has a wall, an anchor. Any one of them i
 It assumes a rigid piece, a hard, level floor and a steady, level push. It isn't a test to any
 safety standard, and it's no reason to leave tall furniture unanchored.
 
-A drawer is checked shut and fully open. An open leaf may stand at any angle of its swing, and each
-edge is checked with it at its worst. The report gives that angle from shut, to the nearest 15
-degrees, as `door (30 degrees)`. It says `door (ajar)` if that rounds to 0, and just `door` if it
-rounds to fully open.
+An open drawer may stand anywhere from its shut place to fully open, and its `when open` loads slide
+with it. Each edge or corner is checked with it at its worst, for the verdict and every remedy. The
+report says `tray (ajar)` if that's its shut place, and just `tray` if it's fully open, or if the
+two tie. However far it's out, it's simply open, for interlocks and the count of combinations.
+
+Likewise, an open leaf may stand at any angle of its swing. The report gives the worst angle from
+shut, to the nearest 15 degrees, as `door (30 degrees)`. It says `door (ajar)` if that rounds to 0,
+and just `door` if it rounds to fully open.
 
 A `when open` load is placed with its part fully open, though everything else is placed shut. To
 catch that slip, it's refused if, seen from above, it lies on one of its own part's shut boards,
@@ -71,7 +75,7 @@ height. It's placed `at` its front, left, bottom corner, with every part shut. `
 | `load books: 20 kg at 400 200 900` | Something that may be there, placed by its centre. It's never relied on to hold the piece down. |
 | `drawer top: slides 350 to front` | Starts a drawer, which slides to `front`, `back`, `left` or `right`. |
 | `leaf flap: hinge at 0 0 480 swings down to left` | Starts a leaf, a lid or a door. Give any point on the hinge, and the way the leaf points from it when shut and when open. A top that flips over `swings right to up to left`, and a door that folds right back `swings right to front to left`. |
-| `load child: 15 kg at 400 -340 385 when open` | A load that's only on a part when it's open. Give its place with the part fully open. It swings with a door, meaning a leaf whose hinge is upright, and may be on it at any angle. On any other leaf, it's only there when that's fully open. |
+| `load child: 15 kg at 400 -340 385 when open` | A load that's only on a part when it's open. Give its place with the part fully open. It slides with a drawer. It swings with a door, meaning a leaf whose hinge is upright, and may be on it at any angle. On any other leaf, it's only there when that's fully open. |
 | `end` | Ends a drawer or a leaf. The boards, fittings and loads since its start move with it. |
 | `interlock: top, middle` | Only one of these parts can be open at a time. It comes after them. |
 | `ballast the plinth: dry sand 762 x 200 x 140 at 19 243 39` | The one empty space where ballast may go, and its material. It has to stay put, so it can't be in a drawer or on a leaf. Optional. |
@@ -152,10 +156,9 @@ The proofs are about the sums and a few refusals, in runs that finish. Reading t
 lines and printing the report are only tested. The sums take gravity as 9.80665 m/s2, and anchors
 and bags to behave as described above. So a bag's own size and shape aren't checked.
 
-Below, "however it's left" means with any allowed parts open, each open leaf at any angle, and any
-loads taken off. **It doesn't cover a drawer that's part way open.** On three feet, a child on such
-a drawer can tip the piece with less than the push that's reported. Nor does it cover a `when open`
-load on a flap or a lid that's part way open.
+Below, "however it's left" means with any allowed parts open, each open drawer out by any distance,
+each open leaf at any angle, and any loads taken off. **It doesn't cover a `when open` load on a flap
+or a lid that's part way open.**
 
 Proved:
 - Every allowed combination is listed exactly once, and none opens two interlocked parts. A piece is
@@ -168,7 +171,7 @@ Proved:
 - The table has a row for each edge, in order, and then for each corner of an anchored piece that
   points along the wall. Each row gives the worst allowed combination for that edge or corner, and
   the worst arrangement is a row with the least push.
-- No push in the table is too small: with that row's parts open, its leaves at their worst and its
+- No push in the table is too small: with that row's parts open, each at its worst, and its
   overhanging loads on, 0.1 N more tips the piece.
 - Suggested ballast takes up no more room than its space has, whether it's given by weight, by depth
   or in bags.
@@ -189,11 +192,13 @@ Checked on every run, by checks that are proved to mean this:
 
 All of these allow for a little rounding. A push is rounded down to 0.1 N, and over a slanted edge
 it may be a further 0.1% low. A leaf that's part way open may be counted as reaching 0.01% further.
-Each part's moment may be out by less than a microgram at a millimetre. "Any angle" and "any
-direction" mean those that fractions can give, which come as close as you like to every other.
+Each part's moment may be out by less than a microgram at a millimetre. "Any distance", "any angle"
+and "any direction" mean those that fractions can give, which come as close as you like to every
+other.
 
 Only tested:
-- Reading the description, where fully open parts end up, and which loads swing with a leaf.
+- Reading the description, where fully open leaves end up, which loads go with a part, and where a
+  `when open` load is when its part isn't fully open.
 - Refusing a board that's mostly inside another, a part that opens through something, and a
   `when open` load that's on its part's shut boards.
 - That it takes one fixed board to come between ballast and a part, and that no other space is
@@ -203,7 +208,8 @@ Only tested:
 - That a suggested anchor has a board to go on, and is as high as it can be, and the least height
   that's given if that's too low.
 - The order of the corners' rows.
-- The angle that's printed, and that a leaf which is worst at an end of its swing gets no allowance.
+- The angle or the "ajar" that's printed, and that a leaf which is worst at an end of its swing gets
+  no allowance.
 - Printing the report, and the exit code.
 - Sliding, the list of overhanging loads, the empty weight, and which of several ties is reported.
 - That a remedy is found when there is one, that any but bags is no larger than it needs to be, and
@@ -216,6 +222,6 @@ Only tested:
 
 The tests draw hundreds of random pieces, with every kind of drawer and swing, fittings, interlocks
 that overlap, and walls and anchors on every side. They compare the printed report with a separate,
-slow model, and try its pushes with the leaves at random angles, and in random directions. They also
-build the printed advice into the description, by weight, by depth, by the bag, by wider feet and by
-an anchor, and see the piece pass.
+slow model, and try its pushes with the parts open by random amounts, and in random directions. They
+also build the printed advice into the description, by weight, by depth, by the bag, by wider feet
+and by an anchor, and see the piece pass.

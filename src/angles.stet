@@ -6,6 +6,7 @@
 // never lower inside a triangle than at its corners. So the search halves every arc that could be
 // worse than what it has found, until the corner is all but on the arc.
 import ./arcs { at_corner, exact_corner, least_of_steps }
+import ./drawers
 import ./footprint { Edge }
 import ./geometry { Block, Direction, Swing }
 import ./moments
@@ -87,13 +88,16 @@ fn least_over(sweep: Sweep, edge: Edge, from: Step, to: Step, known: i128) -> i1
   least_over(sweep, edge, from, middle, least_over(sweep, edge, middle, to, least))
 }
 
-// Returns the least moment that a part has while it's open, at any angle.
+// Returns the least moment that a part has while it's open, however far.
 pub fn least_when_open(part: Part, edge: Edge) -> i128 {
   claim result == arcs.exact_least(part, edge)
 
-  fully_open = moments.total(part.open, edge)
-  :sweep(sweep) = part.travel else return fully_open
-  least = least_over(sweep, edge, 0, quarter_turn, fully_open)
+  sweep = match part.travel {
+    :slide(slide) => return drawers.least_moment(slide, edge)
+    :sweep(swept) => swept
+  }
+
+  least = least_over(sweep, edge, 0, quarter_turn, moments.total(part.open, edge))
   if sweep.is_half_turn { least_over(sweep, edge, quarter_turn, half_turn, least) } else { least }
 }
 
@@ -122,16 +126,21 @@ fn tie_margin(sweep: Sweep, edge: Edge) -> i128 {
 
 // An open part at its worst for one edge.
 pub data Opening {
-  degrees: F64?,          // from shut, or none if it's fully open
+  degrees: F64?,          // from shut, or none for a drawer or a leaf that's fully open
   counted: List<Weight>,  // all that it then carries, without the loads that don't overhang
 }
 
 // Of angles that tie, this takes the widest.
 pub fn worst_opening(part: Part, edge: Edge) -> Opening {
-  fully_open = Opening { degrees: none, counted: moments.counted(part.open, edge) }
-  :sweep(sweep) = part.travel else return fully_open
+  sweep = match part.travel {
+    :slide(slide) => return Opening { degrees: none, counted: drawers.counted(slide, edge) }
+    :sweep(swept) => swept
+  }
+
   limit = least_when_open(part, edge) + tie_margin(sweep, edge)
-  if moments.total(part.open, edge) <= limit { return fully_open }
+  if moments.total(part.open, edge) <= limit {
+    return Opening { degrees: none, counted: moments.counted(part.open, edge) }
+  }
 
   wider = if sweep.is_half_turn {
     widest_within(sweep, edge, quarter_turn, half_turn, limit)

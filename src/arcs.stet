@@ -1,6 +1,7 @@
 // What the search for a leaf's worst angle works out, and why that's its least moment at any angle.
 // None of this runs.
 import ./angles { half_turn, quarter_turn }
+import ./drawers
 import ./footprint { Edge }
 import ./moments { exact_total }
 import ./piece { Part, Sweep }
@@ -43,18 +44,22 @@ pub spec fn least_of_steps(sweep: Sweep, edge: Edge, from: Int, to: Int) -> Int 
   min(least_of_steps(sweep, edge, from, middle), least_of_steps(sweep, edge, middle, to))
 }
 
-// The moment that's counted for an open part. The next two lemmas say what it means.
+// The moment that's counted for an open part. The next two lemmas say what it means for a leaf.
 pub spec fn exact_least(part: Part, edge: Edge) -> Int {
   opaque
-  :sweep(sweep) = part.travel else return exact_total(part.open, edge)
+  sweep = match part.travel {
+    :slide(slide) => return drawers.exact_least(slide, edge)
+    :sweep(swept) => swept
+  }
+
   least = min(exact_total(part.open, edge), least_of_steps(sweep, edge, 0, quarter_turn))
   if not sweep.is_half_turn { return least }
   min(least, least_of_steps(sweep, edge, quarter_turn, half_turn))
 }
 
-// It's never too high, whether the part is fully open or at any angle of its swing.
+// It's never too high, whether the leaf is fully open or at any angle of its swing.
 pub proof fn least_is_never_high(part: Part, edge: Edge, angle: Angle) {
-  claim exact_least(part, edge) <= exact_total(part.open, edge)
+  claim if part.travel is :sweep(_) { exact_least(part, edge) <= exact_total(part.open, edge) }
   claim if part.travel is :sweep(sweep) and is_in_swing(angle, sweep) {
     exact_least(part, edge) <= turned_moment(sweep, edge, angle)
   }
@@ -71,10 +76,12 @@ pub proof fn least_is_never_high(part: Part, edge: Edge, angle: Angle) {
   }
 }
 
-// It's the part's moment when fully open, or at some angle, give or take the allowance.
+// It's the leaf's moment when fully open, or at some angle, give or take the allowance.
 pub proof fn least_is_reached(part: Part, edge: Edge) {
-  claim exact_least(part, edge) == exact_total(part.open, edge)
-    or (part.travel is :sweep(sweep) and is_reached(exact_least(part, edge), sweep, edge))
+  claim if part.travel is :sweep(sweep) {
+    exact_least(part, edge) == exact_total(part.open, edge)
+      or is_reached(exact_least(part, edge), sweep, edge)
+  }
 
   :sweep(sweep) = part.travel else return
   steps_are_reached(sweep, edge, 0, quarter_turn)

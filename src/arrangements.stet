@@ -210,9 +210,31 @@ proof fn no_load_is_relied_on(weights: [Weight], taken_off: [Int], edge: Edge) {
   claim exact_total(weights, edge) <= moment_without(weights, taken_off, edge)
 }
 
+proof fn slid_load_is_not_relied_on(
+  weights: [Weight],
+  taken_off: [Int],
+  slide: Slide,
+  edge: Edge,
+  extent: Extent,
+) {
+  claim drawers.slid_total(weights, slide, edge, extent)
+    <= slid_without(weights, taken_off, slide, edge, extent)
+}
+
 proof fn no_setting_is_worse(part: Part, setting: Setting, edge: Edge) {
   claim exact_total(part.shut, edge) <= part_moment(part, false, setting, edge)
   claim arcs.exact_least(part, edge) <= part_moment(part, true, setting, edge)
+
+  if part.travel is :slide(slide) {
+    drawers.least_is_never_high(slide, edge, setting.extent)
+    slid_load_is_not_relied_on(slide.weights, setting.taken_off, slide, edge, setting.extent)
+    turning.scaled_bound(
+      slid_without(slide.weights, setting.taken_off, slide, edge, setting.extent),
+      setting.extent.scale,
+      1,
+      drawers.exact_least(slide, edge),
+    )
+  }
 
   angle = setting.angle else Angle { cosine: 1, sine: 0, scale: 1 }
   arcs.least_is_never_high(part, edge, angle)

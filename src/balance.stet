@@ -9,10 +9,10 @@ import ./piece { Newtons, Part, Piece, Weight }
 import ./pivots
 import ./wall { Anchor }
 
-// The combination that tips most easily over one edge, with each open leaf at its worst angle.
+// The combination that tips most easily over one edge, with each open part at its worst.
 pub data Tipping { edge: Edge, open: Combination, moment: i128, resistance: i128, push: Newtons }
 
-// What opening a part adds to the moment, with a leaf at its worst angle.
+// What opening a part adds to the moment, when it's at its worst.
 pub spec fn exact_change(parts: [Part], number: Int, edge: Edge) -> Int {
   part = parts.get(number) else return 0
   arcs.exact_least(part, edge) - exact_total(part.shut, edge)

@@ -5,6 +5,7 @@ import ./angles
 import ./assessment { Assessment }
 import ./balance { Tipping }
 import ./ballast { Filling }
+import ./drawers
 import ./footprint { Edge }
 import ./geometry { Point }
 import ./moments
@@ -177,8 +178,13 @@ fn open_parts(piece: Piece, tipping: Tipping) -> Text {
   listed(tipping.open.map(number => open_part(piece.parts[number], tipping.edge)))
 }
 
-// A leaf that's worst part way gets its angle, to the nearest 15 degrees.
+// A drawer that's worst in its shut place is ajar. A leaf that's worst part way gets its angle, to
+// the nearest 15 degrees.
 fn open_part(part: Part, edge: Edge) -> Text {
+  if part.travel is :slide(slide) and drawers.is_worst_ajar(slide, edge) {
+    return "{part.name} (ajar)"
+  }
+
   :sweep(sweep) = part.travel else return part.name
   exact = angles.worst_opening(part, edge).degrees else return part.name
   degrees = (exact / 15.0).round() * 15.0
