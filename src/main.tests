@@ -496,6 +496,28 @@ test "a stand fails when a child is on its drawer, and that's only part way open
   })
 }
 
+// Each child is 100 mm outside the left edge when its drawer is ajar. The shut plinth has 15.0 kg m
+// there, and the two of them take away 1 and 2.
+test "a drawer is ajar only if that's worse than fully open, and is then open for its interlock"
+    with scenarios {
+  text = """
+    {plinth}
+    drawer along: slides 100 to front
+      board tray: cork 500 x 400 x 25 at 50 0 500
+      load child: 10 kg at -100 100 525 when open
+    end
+    drawer away: slides 100 to right
+      board tray: cork 500 x 400 x 25 at 50 0 600
+      load child: 20 kg at 0 200 625 when open
+    end
+    """
+  with_tool(() => {
+    expect run_command("-", input: text).stdout.contains("117.6 N  along, away (ajar)\n")
+    locked = run_command("-", input: "{text}\ninterlock: along, away").stdout
+    expect locked.contains("127.4 N  away (ajar)\n") and locked.contains("Checked 3 combinations")
+  })
+}
+
 // The child would overhang by more with the flap part way up, but is only on it when it's level.
 test "nobody sits on a falling flap" with scenarios {
   text = play_table.utf8_lossy().replace("300 499 when open", "300 800 when open")
@@ -1005,6 +1027,22 @@ test "numbers at the ends of their ranges don't overflow" {
     drawer tray: slides 10000 to back
       board speck: heavy 1 x 1 x 1 at {far} {-far} 0
       {each("load", "fitting")} lump: {each("0.001", "9999.999")} kg at {far} {each(far, -far)} 10000
+    end
+    """
+  expect report_on(text) is not none
+}
+
+test "the heaviest load on the longest drawer doesn't overflow at either end" {
+  (x, y) = (each(-10_000, 10_000), each(-10_000, 10_000))
+  text = """
+    push: 10000 N at {each(1, 10_000)}
+    material heavy: 25000 kg/m3
+    foot: 0 x 0 at -10000 -10000
+    foot: 0 x 0 at -9999 -10000
+    foot: 10000 x 10000 at 10000 9999
+    drawer tray: slides 10000 to {each("front", "back", "left", "right")}
+      board speck: heavy 1 x 1 x 1 at 0 0 0
+      load lump: 9999.999 kg at {x} {y} 0 when open
     end
     """
   expect report_on(text) is not none

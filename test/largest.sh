@@ -37,6 +37,12 @@ piece 17 | expect 2 'too many to check'
 piece 16 | sed '/^ballast/s/$/ in 0.1 kg bags/' | expect 1 'Checked 65,536' 'bags of steel in base'
 piece 16 | sed '/^ballast/s/$/ in 100 kg bags/' | expect 1 'Checked 65,536' '2 bags of steel in base'
 
+# Each drawer may have a child who's worst when it's ajar, and a knob over the ballast.
+piece 16 | awk '/^end/ {
+  print "load child: 0.1 kg at 50 600 851 when open"
+  print "fitting knob: 0.01 kg at 50 50 850"
+} 1' | expect 1 'Checked 65,536' 'd16 (ajar)' 'kg of steel in base' 'Extend the feet'
+
 # A wall and a weak anchor add a check without the anchor, and a third remedy.
 anchored() { piece 16; echo 'wall: back at 550'; echo 'anchor: 100 N at 1000'; }
 anchored | expect 1 'Checked 65,536' 'Without its anchor' 'No feet that stop' 'No anchor will do'
