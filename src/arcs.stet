@@ -66,7 +66,6 @@ pub proof fn least_is_never_high(part: Part, edge: Edge, angle: Angle) {
 
   :sweep(sweep) = part.travel else return
   if not is_in_swing(angle, sweep) { return }
-  prove -angle.scale <= angle.cosine <= angle.scale and angle.sine <= angle.scale
 
   // The angle is in one quarter of the turn or the other.
   if angle.cosine >= 0 {

@@ -21,7 +21,6 @@ pub fn is_worst_ajar(slide: Slide, edge: Edge) -> Bool { lever_gain(slide, edge)
 fn worst_lever(slide: Slide, edge: Edge, place: Block) -> Int {
   claim result == slid_lever(place, slide, edge, worst_extent(slide, edge))
 
-  proof lever_is_linear(place, slide, edge, worst_extent(slide, edge))
   moments.lever(edge, place) + if is_worst_ajar(slide, edge) { 0 } else { lever_gain(slide, edge) }
 }
 
