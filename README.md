@@ -157,8 +157,8 @@ lines and printing the report are only tested. The sums take gravity as 9.80665 
 and bags to behave as described above. So a bag's own size and shape aren't checked.
 
 Below, "however it's left" means with any allowed parts open, each open drawer out by any distance,
-each open leaf at any angle, and any loads taken off. **It doesn't cover a `when open` load on a flap
-or a lid that's part way open.**
+each open leaf at any angle, and any loads taken off. **It doesn't cover a `when open` load on a
+flap or a lid that's part way open.**
 
 Proved:
 - Every allowed combination is listed exactly once, and none opens two interlocked parts. A piece is
@@ -197,7 +197,7 @@ and "any direction" mean those that fractions can give, which come as close as y
 other.
 
 Only tested:
-- Reading the description, where fully open leaves end up, which loads go with a part, and where a
+- Reading the description, where fully open parts end up, which loads go with a part, and where a
   `when open` load is when its part isn't fully open.
 - Refusing a board that's mostly inside another, a part that opens through something, and a
   `when open` load that's on its part's shut boards.

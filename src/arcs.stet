@@ -44,7 +44,8 @@ pub spec fn least_of_steps(sweep: Sweep, edge: Edge, from: Int, to: Int) -> Int 
   min(least_of_steps(sweep, edge, from, middle), least_of_steps(sweep, edge, middle, to))
 }
 
-// The moment that's counted for an open part. The next two lemmas say what it means for a leaf.
+// The moment that's counted for an open part. The next two lemmas say what it means, along with
+// `drawers.least_is_never_high`.
 pub spec fn exact_least(part: Part, edge: Edge) -> Int {
   opaque
   sweep = match part.travel {
@@ -75,8 +76,14 @@ pub proof fn least_is_never_high(part: Part, edge: Edge, angle: Angle) {
   }
 }
 
-// It's the leaf's moment when fully open, or at some angle, give or take the allowance.
+// It's a drawer's moment at one end of its travel. It's a leaf's when fully open, or at some angle,
+// give or take the allowance.
 pub proof fn least_is_reached(part: Part, edge: Edge) {
+  claim if part.travel is :slide(slide) {
+    exact_least(part, edge) == drawers.slid_total(slide.weights, slide, edge, drawers.ajar())
+      or exact_least(part, edge) == drawers.slid_total(slide.weights, slide, edge, drawers.fully())
+  }
+
   claim if part.travel is :sweep(sweep) {
     exact_least(part, edge) == exact_total(part.open, edge)
       or is_reached(exact_least(part, edge), sweep, edge)

@@ -83,7 +83,7 @@ spec fn worst_extent(slide: Slide, edge: Edge) -> Extent {
   if exact_gain(slide, edge) > 0 { ajar() } else { fully() }
 }
 
-// The moment that's counted for an open drawer. It's one that the drawer really has.
+// The moment that's counted for an open drawer.
 pub spec fn exact_least(slide: Slide, edge: Edge) -> Int {
   slid_total(slide.weights, slide, edge, worst_extent(slide, edge))
 }
