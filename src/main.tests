@@ -965,6 +965,16 @@ test "bags may fill the space, but if they'd overfill it the ballast is loose" w
   })
 }
 
+test "the chest's ballast is loose if its bags are 17 kg" with scenarios {
+  with_tool(() => {
+    expect advice_in_bags(chest.utf8_lossy(), "17") == [
+      "Whole bags won't fit, so use loose ballast.",
+      "Fix 18.9 kg of dry sand in the plinth, spread evenly, 81 mm deep.",
+      "The space holds 33.0 kg. It then takes 45.1 N to tip, to the front.",
+    ]
+  })
+}
+
 // It has 9.6 kg m at the front and 14.4 at the back. The tray's centre is 200 mm behind the feet,
 // so more than 20.9 kg there takes the back under the 10.21 kg m that's needed.
 test "if whole bags would tip the piece another way, the ballast is loose" with scenarios {
