@@ -2,8 +2,8 @@
 
 ## Open questions about the spec
 - Should a drawer's floor have to be a board? A fitting is only a point, so if a tray is described
-  as one, a ballast space in that drawer is accepted unless it's over or around the tray's centre, or
-  over another of the drawer's boards or fittings. That follows the rule for fittings, but can
+  as one, a ballast space in that drawer is accepted unless it's over or around the tray's centre,
+  or over another of the drawer's boards or fittings. That follows the rule for fittings, but can
   defeat rule 13. README.md warns of it.
 
 ## Rules that must always hold
@@ -15,7 +15,8 @@
    off.
 5. The footprint is never drawn larger than the feet make it.
 6. Suggested ballast passes all the combinations, however far open, and fits inside the space
-   provided, whether the builder goes by its printed weight, its printed depth or its number of bags.
+   provided, whether the builder goes by its printed weight, its printed depth or its number of
+   bags.
 7. Suggested wider feet pass all the combinations, however far open, when they're built as printed.
 8. A suggested anchor passes all the combinations, however far open, when it's fixed as printed.
 9. No remedy reaches past the wall.
@@ -61,8 +62,8 @@
   that can't be enough get "No feet that stop at the wall will do."
 - A suggested anchor replaces any that's described. It goes at the top of the highest fixed board
   within 50 mm of the wall, or at 10,000 mm if that's lower. Its rating is the least that passes, in
-  steps of 10 N. If 10,000 N fails, the report names the side that's then worst. If that height
-  is too low, the report says just that, even if a higher anchor wouldn't do either.
+  steps of 10 N. If 10,000 N fails, the report names the side that's then worst. If the anchor would
+  be too low, the report says just that, even if a higher anchor wouldn't do either.
 - The wall and the anchor may come anywhere outside a part, in either order. So "past the wall",
   "nothing to fix" and "too low" give no line, and a piece with several of them gets the first.
 - A board in the ballast's space is refused, whether its part is shut, fully open, or half way
