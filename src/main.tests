@@ -1015,6 +1015,277 @@ test "a piece whose bags have an impossible weight gets no report" with scenario
   })
 }
 
+test "a stand whose bags would tip it backward is told to use loose ballast" with scenarios {
+  text = """
+    piece: Stand with a rear box
+    push: 60 N
+    material pine: 500 kg/m3
+    material dry sand: 1500 kg/m3
+    foot: 600 x 400 at 0 0
+    board carcass: pine 600 x 400 x 200 at 0 0 600
+    fitting lock: 4 kg at 300 0 700
+    ballast the rear box: dry sand 600 x 200 x 200 at 0 400 0 in 20 kg bags
+    """
+  expected = """
+    Stand with a rear box
+    FAILS: it doesn't resist a push of 60 N at 800 mm above the floor.
+    It weighs 28.0 kg empty. Checked 1 combination of open and shut parts.
+
+    Footprint outline
+      Edge   From        To          Tips with  Open
+      front  (0, 0)      (600, 0)       58.8 N  nothing
+      right  (600, 0)    (600, 400)    102.9 N  nothing
+      back   (600, 400)  (0, 400)       78.4 N  nothing
+      left   (0, 400)    (0, 0)        102.9 N  nothing
+
+    Worst arrangement
+      Open: nothing
+      Overhanging loads: nothing
+      It tips to the front with a push of 58.8 N (5.9 kg on a luggage scale).
+      It tips first. Sliding takes 109.8 N, with friction of 0.40.
+
+    To pass with ballast
+      With whole bags it would tip to the back, so use loose ballast.
+      Fix 0.3 kg of dry sand in the rear box, spread evenly, 2 mm deep.
+      The space holds 36.0 kg. It then takes 60.6 N to tip, to the front.
+
+    To pass with wider feet
+      Extend the feet 4 mm to the front.
+      The outline becomes (0, -4), (600, -4), (600, 400), (0, 400).
+      It then takes 60.2 N to tip, to the front.
+
+    """
+  with_tool(() => {
+    expect run_command("-", input: text) == CommandResult { exit_code: 1, stdout: expected }
+  })
+}
+
+test "a stand whose ballast would fail at a whole millimetre's depth is told to weigh it"
+    with scenarios {
+  text = """
+    piece: Stand with a rear tray
+    push: 60 N
+    material pine: 500 kg/m3
+    material dry sand: 1500 kg/m3
+    foot: 600 x 400 at 0 0
+    board carcass: pine 600 x 400 x 200 at 0 0 600
+    material steel: 7850 kg/m3
+    fitting lock: 1 kg at 300 0 700
+    ballast the rear tray: steel 1000 x 600 x 10 at -200 400 0
+    """
+  expected = """
+    Stand with a rear tray
+    FAILS: it doesn't resist a push of 60 N at 800 mm above the floor.
+    It weighs 25.0 kg empty. Checked 1 combination of open and shut parts.
+
+    Footprint outline
+      Edge   From        To          Tips with  Open
+      front  (0, 0)      (600, 0)       58.8 N  nothing
+      right  (600, 0)    (600, 400)     91.9 N  nothing
+      back   (600, 400)  (0, 400)       63.7 N  nothing
+      left   (0, 400)    (0, 0)         91.9 N  nothing
+
+    Worst arrangement
+      Open: nothing
+      Overhanging loads: nothing
+      It tips to the front with a push of 58.8 N (5.9 kg on a luggage scale).
+      It tips first. Sliding takes 98.0 N, with friction of 0.40.
+
+    To pass with ballast
+      Fix 0.2 kg of steel in the rear tray, spread evenly. Weigh it, as a little more would fail.
+      The space holds 47.1 kg. It then takes 60.5 N to tip, to the front.
+
+    To pass with wider feet
+      Extend the feet 5 mm to the front.
+      The outline becomes (0, -5), (600, -5), (600, 400), (0, 400).
+      It then takes 60.3 N to tip, to the front.
+
+    """
+  with_tool(() => {
+    expect run_command("-", input: text) == CommandResult { exit_code: 1, stdout: expected }
+  })
+}
+
+test "a stand that's read from a file slides first, and its ballast won't fit" with scenarios {
+  text = """
+    push: 80 N
+    friction: 0.2
+    material pine: 500 kg/m3
+    material dry sand: 1500 kg/m3
+    foot: 600 x 400 at 0 0
+    board carcass: pine 600 x 400 x 200 at 0 0 600
+    ballast the base: dry sand 400 x 200 x 50 at 100 100 0
+    """
+  expected = """
+    The piece
+    FAILS: it doesn't resist a push of 80 N at 800 mm above the floor.
+    It weighs 24.0 kg empty. Checked 1 combination of open and shut parts.
+
+    Footprint outline
+      Edge   From        To          Tips with  Open
+      front  (0, 0)      (600, 0)       58.8 N  nothing
+      right  (600, 0)    (600, 400)     88.2 N  nothing
+      back   (600, 400)  (0, 400)       58.8 N  nothing
+      left   (0, 400)    (0, 0)         88.2 N  nothing
+
+    Worst arrangement
+      Open: nothing
+      Overhanging loads: nothing
+      It tips to the front with a push of 58.8 N (5.9 kg on a luggage scale).
+      It slides first, unless a foot catches. Sliding takes 47.0 N, with friction of 0.20.
+
+    To pass with ballast
+      It won't fit. At least 8.7 kg is needed, and the base holds 6.0 kg of dry sand.
+
+    To pass with wider feet
+      Extend the feet 73 mm to the front, 73 mm to the back.
+      The outline becomes (0, -73), (600, -73), (600, 473), (0, 473).
+      It then takes 80.3 N to tip, to the front.
+
+    """
+  with_tool(() => {
+    write_file("stand.txt", text)
+    expect run_command("stand.txt") == CommandResult { exit_code: 1, stdout: expected }
+  })
+}
+
+test "a stand that's pushed far too hard has no remedy" with scenarios {
+  text = """
+    piece: Stand, pushed far too hard
+    push: 4500 N
+    material pine: 500 kg/m3
+    material dry sand: 1500 kg/m3
+    foot: 600 x 400 at 0 0
+    board carcass: pine 600 x 400 x 200 at 0 0 600
+    ballast the front step: dry sand 600 x 200 x 100 at 0 -100 0
+    """
+  expected = """
+    Stand, pushed far too hard
+    FAILS: it doesn't resist a push of 4500 N at 800 mm above the floor.
+    It weighs 24.0 kg empty. Checked 1 combination of open and shut parts.
+
+    Footprint outline
+      Edge   From        To          Tips with  Open
+      front  (0, 0)      (600, 0)       58.8 N  nothing
+      right  (600, 0)    (600, 400)     88.2 N  nothing
+      back   (600, 400)  (0, 400)       58.8 N  nothing
+      left   (0, 400)    (0, 0)         88.2 N  nothing
+
+    Worst arrangement
+      Open: nothing
+      Overhanging loads: nothing
+      It tips to the front with a push of 58.8 N (5.9 kg on a luggage scale).
+      It tips first. Sliding takes 94.1 N, with friction of 0.40.
+
+    To pass with ballast
+      No amount in the front step will do, as its centre isn't inside the front edge.
+
+    To pass with wider feet
+      Even 10000 mm more on every side wouldn't do.
+
+    """
+  with_tool(() => {
+    expect run_command("-", input: text) == CommandResult { exit_code: 1, stdout: expected }
+  })
+}
+
+test "one row may have a drawer that's ajar, one that's fully open and a door" with scenarios {
+  text = """
+    piece: Craft stand
+    push: 45 N
+    material pine: 500 kg/m3
+    material dry sand: 1500 kg/m3
+    foot: 600 x 400 at 0 0
+    board carcass: pine 600 x 400 x 200 at 0 0 600
+    drawer along: slides 200 to front
+      board tray: pine 500 x 400 x 10 at 50 0 500
+      load cat: 4 kg at -100 -100 510 when open
+    end
+    drawer away: slides 200 to right
+      board tray: pine 500 x 400 x 10 at 50 0 550
+      load basket: 3 kg at 0 200 560 when open
+    end
+    leaf door: hinge at 0 0 600 swings right to front to left
+      board door: pine 300 x 20 x 200 at 0 -20 600
+    end
+    """
+  expected = """
+    Craft stand
+    PASSES: it resists a push of 45 N at 800 mm above the floor.
+    It weighs 26.6 kg empty. Checked 8 combinations of open and shut parts.
+
+    Footprint outline
+      Edge   From        To          Tips with  Open
+      front  (0, 0)      (600, 0)       55.2 N  along, door (90 degrees)
+      right  (600, 0)    (600, 400)     96.4 N  away
+      back   (600, 400)  (0, 400)       66.6 N  door
+      left   (0, 400)    (0, 0)         82.2 N  along, away (ajar), door
+
+    Worst arrangement
+      Open: along, door (90 degrees)
+      Overhanging loads: cat
+      It tips to the front with a push of 55.2 N (5.6 kg on a luggage scale).
+      It tips first. Sliding takes 120.0 N, with friction of 0.40.
+
+    """
+  with_tool(() => {
+    expect run_command("-", input: text) == CommandResult { stdout: expected }
+  })
+}
+
+test "three feet on a slanted line are refused" with scenarios {
+  text = """
+    push: 45 N
+    material pine: 500 kg/m3
+    foot: 0 x 0 at 0 0
+    foot: 0 x 0 at 300 200
+    foot: 0 x 0 at 600 400
+    board carcass: pine 600 x 400 x 200 at 0 0 600
+    """
+  with_tool(() => {
+    expect run_command("-", input: text)
+      == refused("-: the feet are all in one line, so the piece can't stand")
+  })
+}
+
+test "seventeen drawers, one above another, are too many" with scenarios {
+  var text = """
+    push: 45 N
+    material pine: 500 kg/m3
+    material dry sand: 1500 kg/m3
+    foot: 600 x 400 at 0 0
+    board carcass: pine 600 x 400 x 200 at 0 0 600
+    """
+  for number in 1..=17 {
+    text += "\ndrawer d{number}: slides 300 to front"
+    text += "\n  board tray: pine 500 x 400 x 5 at 50 0 {30 * number}\nend"
+  }
+
+  with_tool(() => {
+    expect run_command("-", input: text) == refused(
+      "-: there are more than 65,536 combinations of open and shut parts, which is too many to check"
+    )
+  })
+}
+
+test "a part that opens past the wall is reported before an anchor that's too low" with scenarios {
+  text = """
+    anchor: 200 N at 700
+    wall: back at 420
+    push: 45 N at 1500
+    material pine: 500 kg/m3
+    material dry sand: 1500 kg/m3
+    foot: 600 x 400 at 0 0
+    board carcass: pine 600 x 400 x 200 at 0 0 600
+    drawer rear: slides 100 to back
+      board tray: pine 500 x 400 x 10 at 50 0 500
+    end
+    """
+  with_tool(() => {
+    expect run_command("-", input: text) == refused(`-: "rear" would open past the wall`)
+  })
+}
+
 test "damaged input is reported on or refused" (is_chest: Bool, position: u16, new_byte: u8?) {
   var input = if is_chest { copy chest } else { copy play_table }
   index = Int(position) % input.size
