@@ -67,7 +67,7 @@ fn moment_at(sweep: Sweep, edge: Edge, a: Step, b: Step) -> i128 {
       == turning.turned_total(sweep.weights[..at], sweep.swing, edge, exact_corner(a, b))
 
     lever = lever_at(sweep, edge, weight.place, a, b)
-    if weight.kind != :load or lever < 0 { sum += weight.micrograms * lever }
+    if moments.counts(weight, lever) { sum += weight.micrograms * lever }
   }
 
   sum.floor_div(corner(a, b).2)
@@ -155,7 +155,7 @@ pub fn worst_opening(part: Part, edge: Edge) -> Opening {
   Opening {
     degrees: F64(sine).atan2(F64(cosine)).to_degrees(),
     counted: sweep.weights.filter(
-      weight => weight.kind != :load or lever_at(sweep, edge, weight.place, step, step) < 0
+      weight => moments.counts(weight, lever_at(sweep, edge, weight.place, step, step))
     ),
   }
 }

@@ -4,9 +4,8 @@
 // shut place, since its `when open` loads are on it as soon as it's ajar.
 import ./footprint { Edge }
 import ./geometry { Block, Point }
-import ./moments { exact_lever }
+import ./moments { counted_moment, exact_lever }
 import ./piece { Slide, Weight }
-import ./turning { counted_moment }
 
 // What opening the drawer fully adds to each of its levers.
 fn lever_gain(slide: Slide, edge: Edge) -> Int {
@@ -33,7 +32,7 @@ pub fn least_moment(slide: Slide, edge: Edge) -> i128 {
     invariant sum == slid_total(slide.weights[..at], slide, edge, worst_extent(slide, edge))
 
     lever = worst_lever(slide, edge, weight.place)
-    if weight.kind != :load or lever < 0 { sum += i128(weight.micrograms) * lever }
+    if moments.counts(weight, lever) { sum += i128(weight.micrograms) * lever }
   }
 
   sum
@@ -41,7 +40,7 @@ pub fn least_moment(slide: Slide, edge: Edge) -> i128 {
 
 // Returns all that it carries at its worst, without the loads that don't overhang.
 pub fn counted(slide: Slide, edge: Edge) -> List<Weight> {
-  slide.weights.filter(weight => weight.kind != :load or worst_lever(slide, edge, weight.place) < 0)
+  slide.weights.filter(weight => moments.counts(weight, worst_lever(slide, edge, weight.place)))
 }
 
 // The drawer is out by this fraction of its travel. The numbers have no limit, so there's one as

@@ -34,22 +34,21 @@ pub fn lever(edge: Edge, place: Block) -> Int {
   edge.inset(place.low) + edge.inset(place.high)
 }
 
-pub spec fn exact_moment(weight: Weight, edge: Edge) -> Int {
-  if weight.kind == :load and exact_lever(edge, weight.place) >= 0 { return 0 }
-  weight.micrograms * exact_lever(edge, weight.place)
+// A load only counts where it overhangs. This is what the claims hold `counts` to, so it mustn't
+// call that.
+pub spec fn counted_moment(weight: Weight, lever: Int) -> Int {
+  if weight.kind == :load and lever >= 0 { 0 } else { weight.micrograms * lever }
 }
 
 pub spec fn exact_total(weights: [Weight], edge: Edge) -> Int {
-  weights.sum(weight => exact_moment(weight, edge))
+  weights.sum(weight => counted_moment(weight, exact_lever(edge, weight.place)))
 }
 
 // A load can't be relied on to hold the piece down, so it only counts where it overhangs.
-fn counts_against(weight: Weight, edge: Edge) -> Bool {
-  weight.kind != :load or lever(edge, weight.place) < 0
-}
+pub fn counts(weight: Weight, lever: i128) -> Bool { weight.kind != :load or lever < 0 }
 
 pub fn counted(weights: [Weight], edge: Edge) -> List<Weight> {
-  weights.filter(weight => counts_against(weight, edge))
+  weights.filter(weight => counts(weight, lever(edge, weight.place)))
 }
 
 pub fn total(weights: [Weight], edge: Edge) -> i128 {
@@ -57,7 +56,8 @@ pub fn total(weights: [Weight], edge: Edge) -> i128 {
 
   var sum: i128 = 0
   for weight in weights {
-    if counts_against(weight, edge) { sum += i128(weight.micrograms) * lever(edge, weight.place) }
+    arm = lever(edge, weight.place)
+    if counts(weight, arm) { sum += i128(weight.micrograms) * arm }
   }
 
   sum

@@ -1,7 +1,7 @@
 // What a leaf's moment is at any angle. None of this runs.
 import ./footprint { Edge }
 import ./geometry { Block, Direction, Point, Swing }
-import ./moments { exact_lever }
+import ./moments { counted_moment, exact_lever }
 import ./piece { Sweep, Weight }
 
 // An angle from shut, whose cosine and sine are these fractions of `scale`. The numbers have no
@@ -71,11 +71,6 @@ pub proof fn lever_is_linear(place: Block, swing: Swing, edge: Edge, angle: Angl
     == exact_lever(edge, place) * angle.scale
       + lever_gains(place, swing, edge).0 * (angle.cosine - angle.scale)
       + lever_gains(place, swing, edge).1 * angle.sine
-}
-
-// A load only counts where it overhangs.
-pub spec fn counted_moment(weight: Weight, lever: Int) -> Int {
-  if weight.kind == :load and lever >= 0 { 0 } else { weight.micrograms * lever }
 }
 
 // The moment of these weights at this angle, times its scale.
