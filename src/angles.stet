@@ -6,11 +6,10 @@
 // never lower inside a triangle than at its corners. So the search halves every arc that could be
 // worse than what it has found, until the corner is all but on the arc.
 import ./arcs { at_corner, exact_corner, least_of_steps }
-import ./drawers
 import ./footprint { Edge }
 import ./geometry { Block, Direction, Swing }
 import ./moments
-import ./piece { Part, Sweep, Weight }
+import ./piece { Sweep, Weight }
 import ./turning
 
 // Angles are counted in steps from shut. Step n is the angle whose half has a tangent of
@@ -88,16 +87,12 @@ fn least_over(sweep: Sweep, edge: Edge, from: Step, to: Step, known: i128) -> i1
   least_over(sweep, edge, from, middle, least_over(sweep, edge, middle, to, least))
 }
 
-// Returns the least moment that a part has while it's open, however far.
-pub fn least_when_open(part: Part, edge: Edge) -> i128 {
-  claim result == arcs.exact_least(part, edge)
+// Returns the least moment that the leaf has while it's open. `fully_open` is what it carries at
+// the end of its swing, which for a flap may be more than it does on the way.
+pub fn least_moment(sweep: Sweep, fully_open: [Weight], edge: Edge) -> i128 {
+  claim result == arcs.exact_least(sweep, fully_open, edge)
 
-  sweep = match part.travel {
-    :slide(slide) => return drawers.least_moment(slide, edge)
-    :sweep(swept) => swept
-  }
-
-  least = least_over(sweep, edge, 0, quarter_turn, moments.total(part.open, edge))
+  least = least_over(sweep, edge, 0, quarter_turn, moments.total(fully_open, edge))
   if sweep.is_half_turn { least_over(sweep, edge, quarter_turn, half_turn, least) } else { least }
 }
 
@@ -124,38 +119,29 @@ fn tie_margin(sweep: Sweep, edge: Edge) -> i128 {
   swing / (half_turn * half_turn) + 1
 }
 
-// An open part at its worst for one edge.
-pub data Opening {
-  degrees: F64?,          // from shut, or none for a drawer or a leaf that's fully open
-  counted: List<Weight>,  // all that it then carries, without the loads that don't overhang
+// Returns none if the leaf is worst fully open. Of steps that tie, this takes the widest.
+fn worst_step(sweep: Sweep, fully_open: [Weight], edge: Edge) -> Step? {
+  limit = least_moment(sweep, fully_open, edge) + tie_margin(sweep, edge)
+  if moments.total(fully_open, edge) <= limit { return none }
+  if sweep.is_half_turn
+      and widest_within(sweep, edge, quarter_turn, half_turn, limit) is some(step) {
+    return step
+  }
+
+  widest_within(sweep, edge, 0, quarter_turn, limit) else panic("the least moment is in the swing")
 }
 
-// Of angles that tie, this takes the widest.
-pub fn worst_opening(part: Part, edge: Edge) -> Opening {
-  sweep = match part.travel {
-    :slide(slide) => return Opening { degrees: none, counted: drawers.counted(slide, edge) }
-    :sweep(swept) => swept
-  }
-
-  limit = least_when_open(part, edge) + tie_margin(sweep, edge)
-  if moments.total(part.open, edge) <= limit {
-    return Opening { degrees: none, counted: moments.counted(part.open, edge) }
-  }
-
-  wider = if sweep.is_half_turn {
-    widest_within(sweep, edge, quarter_turn, half_turn, limit)
-  } else {
-    none
-  }
-
-  step = wider
-    else widest_within(sweep, edge, 0, quarter_turn, limit)
-    else panic("the least moment is in the swing")
+// Returns the leaf's worst angle from shut, or none if it's worst fully open.
+pub fn worst_degrees(sweep: Sweep, fully_open: [Weight], edge: Edge) -> F64? {
+  step = try worst_step(sweep, fully_open, edge)
   (cosine, sine, _) = corner(step, step)
-  Opening {
-    degrees: F64(sine).atan2(F64(cosine)).to_degrees(),
-    counted: sweep.weights.filter(
-      weight => moments.counts(weight, lever_at(sweep, edge, weight.place, step, step))
-    ),
-  }
+  F64(sine).atan2(F64(cosine)).to_degrees()
+}
+
+// Returns all that it carries at its worst, without the loads that don't overhang.
+pub fn counted(sweep: Sweep, fully_open: [Weight], edge: Edge) -> List<Weight> {
+  step = worst_step(sweep, fully_open, edge) else return moments.counted(fully_open, edge)
+  sweep.weights.filter(
+    weight => moments.counts(weight, lever_at(sweep, edge, weight.place, step, step))
+  )
 }

@@ -1,10 +1,9 @@
 // What the search for a leaf's worst angle works out, and why that's its least moment at any angle.
 // None of this runs.
 import ./angles { half_turn, quarter_turn }
-import ./drawers
 import ./footprint { Edge }
 import ./moments { exact_total }
-import ./piece { Part, Sweep }
+import ./piece { Sweep, Weight }
 import ./turning { Angle, Mix, is_in_swing, is_within_allowance, turned_moment }
 
 pub spec fn exact_corner(a: Int, b: Int) -> Angle {
@@ -44,28 +43,22 @@ pub spec fn least_of_steps(sweep: Sweep, edge: Edge, from: Int, to: Int) -> Int 
   min(least_of_steps(sweep, edge, from, middle), least_of_steps(sweep, edge, middle, to))
 }
 
-// The moment that's counted for an open part. The next two lemmas say what it means, along with
-// `drawers.least_is_never_high`.
-pub spec fn exact_least(part: Part, edge: Edge) -> Int {
+// The moment that's counted for an open leaf, which carries `fully_open` at the end of its swing.
+// The next two lemmas say what it means.
+pub spec fn exact_least(sweep: Sweep, fully_open: [Weight], edge: Edge) -> Int {
   opaque
-  sweep = match part.travel {
-    :slide(slide) => return drawers.exact_least(slide, edge)
-    :sweep(swept) => swept
-  }
-
-  least = min(exact_total(part.open, edge), least_of_steps(sweep, edge, 0, quarter_turn))
+  least = min(exact_total(fully_open, edge), least_of_steps(sweep, edge, 0, quarter_turn))
   if not sweep.is_half_turn { return least }
   min(least, least_of_steps(sweep, edge, quarter_turn, half_turn))
 }
 
 // It's never too high, whether the leaf is fully open or at any angle of its swing.
-pub proof fn least_is_never_high(part: Part, edge: Edge, angle: Angle) {
-  claim if part.travel is :sweep(_) { exact_least(part, edge) <= exact_total(part.open, edge) }
-  claim if part.travel is :sweep(sweep) and is_in_swing(angle, sweep) {
-    exact_least(part, edge) <= turned_moment(sweep, edge, angle)
+pub proof fn least_is_never_high(sweep: Sweep, fully_open: [Weight], edge: Edge, angle: Angle) {
+  claim exact_least(sweep, fully_open, edge) <= exact_total(fully_open, edge)
+  claim if is_in_swing(angle, sweep) {
+    exact_least(sweep, fully_open, edge) <= turned_moment(sweep, edge, angle)
   }
 
-  :sweep(sweep) = part.travel else return
   if not is_in_swing(angle, sweep) { return }
 
   // The angle is in one quarter of the turn or the other.
@@ -76,20 +69,11 @@ pub proof fn least_is_never_high(part: Part, edge: Edge, angle: Angle) {
   }
 }
 
-// It's a drawer's moment at one end of its travel. It's a leaf's when fully open, or at some angle,
-// give or take the allowance.
-pub proof fn least_is_reached(part: Part, edge: Edge) {
-  claim if part.travel is :slide(slide) {
-    exact_least(part, edge) == drawers.slid_total(slide.weights, slide, edge, drawers.ajar())
-      or exact_least(part, edge) == drawers.slid_total(slide.weights, slide, edge, drawers.fully())
-  }
+// It's the leaf's moment when fully open, or at some angle, give or take the allowance.
+pub proof fn least_is_reached(sweep: Sweep, fully_open: [Weight], edge: Edge) {
+  claim exact_least(sweep, fully_open, edge) == exact_total(fully_open, edge)
+    or is_reached(exact_least(sweep, fully_open, edge), sweep, edge)
 
-  claim if part.travel is :sweep(sweep) {
-    exact_least(part, edge) == exact_total(part.open, edge)
-      or is_reached(exact_least(part, edge), sweep, edge)
-  }
-
-  :sweep(sweep) = part.travel else return
   steps_are_reached(sweep, edge, 0, quarter_turn)
 
   // A half turn may be worst in its second quarter.

@@ -11,6 +11,7 @@ import ./drawers { Extent, slid_lever }
 import ./footprint { Edge, is_loop }
 import ./geometry { Swing }
 import ./moments { exact_lever, exact_resistance, exact_total, withstands }
+import ./openings
 import ./piece { Newtons, Part, Piece, Slide, Weight }
 import ./pivots
 import ./turning { Angle, is_in_swing, turned_lever, turned_total }
@@ -223,7 +224,7 @@ proof fn slid_load_is_not_relied_on(
 
 proof fn no_setting_is_worse(part: Part, setting: Setting, edge: Edge) {
   claim exact_total(part.shut, edge) <= part_moment(part, false, setting, edge)
-  claim arcs.exact_least(part, edge) <= part_moment(part, true, setting, edge)
+  claim openings.exact_least(part, edge) <= part_moment(part, true, setting, edge)
 
   if part.travel is :slide(slide) {
     drawers.least_is_never_high(slide, edge, setting.extent)
@@ -236,9 +237,10 @@ proof fn no_setting_is_worse(part: Part, setting: Setting, edge: Edge) {
     )
   }
 
+  :sweep(sweep) = part.travel else return
   angle = setting.angle else Angle { cosine: 1, sine: 0, scale: 1 }
-  arcs.least_is_never_high(part, edge, angle)
-  if part.travel is :sweep(sweep) and is_in_swing(angle, sweep) {
+  arcs.least_is_never_high(sweep, part.open, edge, angle)
+  if is_in_swing(angle, sweep) {
     rounding_keeps_order(
       turned_total(sweep.weights, sweep.swing, edge, angle),
       turned_without(sweep.weights, setting.taken_off, sweep.swing, edge, angle),
@@ -257,7 +259,7 @@ spec fn at_worst(body: [Weight], parts: [Part], open: [Int], edge: Edge) -> Int 
   last = parts.last() else return exact_total(body, edge)
   at_worst(body, parts[..parts.size - 1], open, edge)
     + if open.has(parts.size - 1) {
-      arcs.exact_least(last, edge)
+      openings.exact_least(last, edge)
     } else {
       exact_total(last.shut, edge)
     }

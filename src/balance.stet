@@ -1,10 +1,9 @@
 // Balances every combination about every edge, and finds the worst.
-import ./angles
-import ./arcs
 import ./arrangements { is_complete, never_tips }
 import ./combinations { Combination }
 import ./footprint { Edge, is_loop }
 import ./moments { exact_resistance, exact_total }
+import ./openings
 import ./piece { Newtons, Part, Piece, Weight }
 import ./pivots
 import ./wall { Anchor }
@@ -15,7 +14,7 @@ pub data Tipping { edge: Edge, open: Combination, moment: i128, resistance: i128
 // What opening a part adds to the moment, when it's at its worst.
 pub spec fn exact_change(parts: [Part], number: Int, edge: Edge) -> Int {
   part = parts.get(number) else return 0
-  arcs.exact_least(part, edge) - exact_total(part.shut, edge)
+  openings.exact_least(part, edge) - exact_total(part.shut, edge)
 }
 
 // The moment that holds the piece down when just these parts are open.
@@ -84,7 +83,7 @@ fn weakest(piece: Piece, combinations: [Combination], edge: Edge) -> Tipping {
 
     shut = moments.total(part.shut, edge)
     all_shut += shut
-    changes.push(angles.least_when_open(part, edge) - shut)
+    changes.push(openings.least_moment(part, edge) - shut)
   }
 
   var worst = 0, least = moment_when(combinations[0], all_shut, changes)

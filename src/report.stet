@@ -1,14 +1,13 @@
 // Puts an assessment into words.
 import unicode
 import ./anchoring { Fixing }
-import ./angles
 import ./assessment { Assessment }
 import ./balance { Tipping }
 import ./ballast { Filling }
-import ./drawers
 import ./footprint { Edge }
 import ./geometry { Point }
 import ./moments
+import ./openings
 import ./piece { Newtons, Part, Piece, Space, micrograms_per_gram }
 import ./sliding
 import ./wall { max_gap }
@@ -178,18 +177,17 @@ fn open_parts(piece: Piece, tipping: Tipping) -> Text {
   listed(tipping.open.map(number => open_part(piece.parts[number], tipping.edge)))
 }
 
-// A drawer that's worst in its shut place is ajar. A leaf that's worst part way gets its angle, to
-// the nearest 15 degrees.
+// A leaf's angle is rounded to the nearest 15 degrees, which may make it ajar or fully open.
 fn open_part(part: Part, edge: Edge) -> Text {
-  if part.travel is :slide(slide) and drawers.is_worst_ajar(slide, edge) {
-    return "{part.name} (ajar)"
+  match openings.worst_position(part, edge) {
+    :fully_open => part.name
+    :ajar => "{part.name} (ajar)"
+    :swung(exact, widest) => {
+      degrees = (exact / 15.0).round() * 15.0
+      if degrees == widest { return part.name }
+      if degrees == 0.0 { "{part.name} (ajar)" } else { "{part.name} ({degrees} degrees)" }
+    }
   }
-
-  :sweep(sweep) = part.travel else return part.name
-  exact = angles.worst_opening(part, edge).degrees else return part.name
-  degrees = (exact / 15.0).round() * 15.0
-  if degrees == if sweep.is_half_turn { 180.0 } else { 90.0 } { return part.name }
-  if degrees == 0.0 { "{part.name} (ajar)" } else { "{part.name} ({degrees} degrees)" }
 }
 
 fn listed(names: [Text]) -> Text {

@@ -1,7 +1,7 @@
 // Whether a growing push slides the piece along the floor before it tips it.
-import ./angles
 import ./balance { Tipping }
 import ./moments
+import ./openings
 import ./piece { Newtons, Piece, Weight }
 
 // Returns what's in the piece as it tips, which leaves out the loads that would hold it down.
@@ -9,7 +9,7 @@ pub fn weights_in(piece: Piece, tipping: Tipping) -> List<Weight> {
   var weights = moments.counted(piece.body, tipping.edge)
   for number, part in piece.parts {
     weights += if tipping.open.has(number) {
-      angles.worst_opening(part, tipping.edge).counted
+      openings.counted(part, tipping.edge)
     } else {
       moments.counted(part.shut, tipping.edge)
     }

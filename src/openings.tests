@@ -1,6 +1,6 @@
 import random
-import ./geometry { Motion, Point }
-import ./samples { kilograms_at, spot }
+import ./geometry { Direction, Motion, Point, Swing }
+import ./samples { drawer, kilograms_at, spot }
 
 // It's hinged at the origin, and swings from the right toward the front.
 const door = Swing { hinge: Point { x: 0, y: 0, z: 0 }, from: :right, toward: :front }
@@ -9,21 +9,29 @@ const door = Swing { hinge: Point { x: 0, y: 0, z: 0 }, from: :right, toward: :f
 fn front(distance: Int) -> Edge { Edge { from: spot(0, -distance), to: spot(1, -distance) } }
 
 fn degrees(part: Part, edge: Edge) -> Text {
-  worst_opening(part, edge).degrees?.to_fixed(2) else "fully"
+  match worst_position(part, edge) {
+    :fully_open => "fully"
+    :ajar => "ajar"
+    :swung(angle, _) => angle.to_fixed(2)
+  }
 }
 
-fn counted(part: Part, edge: Edge) -> List<Text> {
-  worst_opening(part, edge).counted.map(weight => weight.name)
-}
+fn carried(part: Part, edge: Edge) -> List<Text> { counted(part, edge).map(weight => weight.name) }
 
 // The moment of a kilogram that's a millimetre inside an edge that's a millimetre long.
 const kilogram_millimetre = 2_000_000_000
+
+test "a drawer is worst ajar just when it slides away from the edge" {
+  direction = each(Direction.front, :back, :left, :right)
+  tray = drawer("tray", direction, 300, kilograms_at(:board, 1, 0, 0))
+  expect degrees(tray, front(0)) == if direction == :back { "ajar" } else { "fully" }
+}
 
 test "a leaf is worst where its weight points straight out over the edge" {
   leaf = Part("door", :quarter_turn(door), [kilograms_at(:board, 1, 300, -400)])
   expect degrees(leaf, front(0)) == "36.87"
   expect -500 * kilogram_millimetre - 2
-    <= least_when_open(leaf, front(0))
+    <= least_moment(leaf, front(0))
     <= -500 * kilogram_millimetre
 }
 
@@ -37,15 +45,14 @@ test "a leaf that's worst at an end, or square to its start, gets no allowance" 
     (half, front(0), "90.00"),
     (half, right, "0.00"),
   ] {
-    expect degrees(leaf, edge) == angle
-      and least_when_open(leaf, edge) == -300 * kilogram_millimetre
+    expect degrees(leaf, edge) == angle and least_moment(leaf, edge) == -300 * kilogram_millimetre
   }
 }
 
 test "a door carries a child at any angle, and a flap only when it's fully open" {
   (board, child) = (kilograms_at(:board, 1, 300, 0), kilograms_at(:load, 10, -300, 0))
   swung = Part("door", :half_turn(door), [board], when_open: [child])
-  expect degrees(swung, front(0)) == "90.00" and counted(swung, front(0)) == ["board", "load"]
+  expect degrees(swung, front(0)) == "90.00" and carried(swung, front(0)) == ["board", "load"]
 
   // This one starts upright, and lies out to the front half way.
   flip = Swing { ..door, from: :up }
@@ -56,7 +63,7 @@ test "a door carries a child at any angle, and a flap only when it's fully open"
 
   for (y, angle, names) in [(-29, "90.00", 1), (-30, "fully", 2)] {
     flap = Part("flap", :half_turn(flip), [upright], when_open: [kilograms_at(:load, 10, 0, y)])
-    expect degrees(flap, front(0)) == angle and counted(flap, front(0)).size == names
+    expect degrees(flap, front(0)) == angle and carried(flap, front(0)).size == names
   }
 }
 
@@ -65,7 +72,7 @@ test "a load counts if it overhangs at the worst angle, and not if it only reach
     kilograms_at(:board, 1, 300, 0),
     kilograms_at(:load, 9, 200, 0),
   ])
-  expect counted(leaf, front(199)) == ["board", "load"] and counted(leaf, front(200)) == ["board"]
+  expect carried(leaf, front(199)) == ["board", "load"] and carried(leaf, front(200)) == ["board"]
 }
 
 // The loads are mirror images, and are too far apart to overhang together.
@@ -76,7 +83,7 @@ test "of two angles that tie, the wider is taken, however the edge slants" {
   distance = (450.0 * F64(run).hypot(F64(rise)) / F64(run)).to_int_clamped(0, 1000)
   edge = Edge { from: spot(0, -distance), to: spot(run, rise - distance) }
   wider = 90.0 - F64(rise).atan2(F64(run)).to_degrees() + 3.0.atan2(4.0).to_degrees()
-  expect worst_opening(leaf, edge).degrees is some(found) and (found - wider).abs() < 0.001
+  expect worst_position(leaf, edge) is :swung(found, _) and (found - wider).abs() < 0.001
 }
 
 // Returns a door's moment, if it reached so many times as far from its hinge.
@@ -112,16 +119,16 @@ test "with many loads, no sampled angle is worse than the one that's found" {
     leaf = Part("door", motion, weights)
 
     // The floats are good to far less than this, and the moments are some 10^15.
-    (least, noise) = (F64(Int(least_when_open(leaf, edge))), 1000.0)
+    (least, noise) = (F64(Int(least_moment(leaf, edge))), 1000.0)
     for fifth in 0..=5 * widest {
       expect sampled(weights, edge, F64(fifth) / 5.0) >= least - noise
     }
 
-    angle = worst_opening(leaf, edge).degrees
-    worst = angle else F64(widest)
+    position = worst_position(leaf, edge)
+    worst = if position is :swung(angle, _) { angle } else { F64(widest) }
     expect min(sampled(weights, edge, worst), sampled(weights, edge, worst, 1.0001))
       <= least + noise
-    if angle is some(found) and found > 1.0 { part_way += 1 }
+    if position is :swung(found, _) and found > 1.0 { part_way += 1 }
   }
 
   expect part_way >= 100
