@@ -35,7 +35,7 @@ fn inward(edge: Edge, direction: Direction) -> Int {
 fn lever_gains(sweep: Sweep, edge: Edge, place: Block) -> (Int, Int) {
   claim result == turning.lever_gains(place, sweep.swing, edge)
 
-  Swing { hinge, from, toward } = sweep.swing
+  Swing { hinge, from, toward, is_half_turn: _ } = sweep.swing
   along = place.low.distance_past(hinge, from) + place.high.distance_past(hinge, from)
   across = place.low.distance_past(hinge, toward) + place.high.distance_past(hinge, toward)
   (
@@ -93,7 +93,11 @@ pub fn least_moment(sweep: Sweep, fully_open: [Weight], edge: Edge) -> i128 {
   claim result == arcs.exact_least(sweep, fully_open, edge)
 
   least = least_over(sweep, edge, 0, quarter_turn, moments.total(fully_open, edge))
-  if sweep.is_half_turn { least_over(sweep, edge, quarter_turn, half_turn, least) } else { least }
+  if sweep.swing.is_half_turn {
+    least_over(sweep, edge, quarter_turn, half_turn, least)
+  } else {
+    least
+  }
 }
 
 // Returns the widest step of an arc where the moment gets down to `limit`, if there is one.
@@ -123,7 +127,7 @@ fn tie_margin(sweep: Sweep, edge: Edge) -> i128 {
 fn worst_step(sweep: Sweep, fully_open: [Weight], edge: Edge) -> Step? {
   limit = least_moment(sweep, fully_open, edge) + tie_margin(sweep, edge)
   if moments.total(fully_open, edge) <= limit { return none }
-  if sweep.is_half_turn
+  if sweep.swing.is_half_turn
       and widest_within(sweep, edge, quarter_turn, half_turn, limit) is some(step) {
     return step
   }

@@ -48,7 +48,7 @@ pub spec fn least_of_steps(sweep: Sweep, edge: Edge, from: Int, to: Int) -> Int 
 pub spec fn exact_least(sweep: Sweep, fully_open: [Weight], edge: Edge) -> Int {
   opaque
   least = min(exact_total(fully_open, edge), least_of_steps(sweep, edge, 0, quarter_turn))
-  if not sweep.is_half_turn { return least }
+  if not sweep.swing.is_half_turn { return least }
   min(least, least_of_steps(sweep, edge, quarter_turn, half_turn))
 }
 
@@ -77,7 +77,7 @@ pub proof fn least_is_reached(sweep: Sweep, fully_open: [Weight], edge: Edge) {
   steps_are_reached(sweep, edge, 0, quarter_turn)
 
   // A half turn may be worst in its second quarter.
-  if sweep.is_half_turn { steps_are_reached(sweep, edge, quarter_turn, half_turn) }
+  if sweep.swing.is_half_turn { steps_are_reached(sweep, edge, quarter_turn, half_turn) }
 }
 
 pub spec fn is_reached(moment: Int, sweep: Sweep, edge: Edge) -> Bool {
@@ -88,7 +88,7 @@ pub spec fn is_reached(moment: Int, sweep: Sweep, edge: Edge) -> Bool {
 }
 
 proof fn steps_are_reached(sweep: Sweep, edge: Edge, from: Int, to: Int) {
-  require is_arc(from, to) and (sweep.is_half_turn or to <= quarter_turn)
+  require is_arc(from, to) and (sweep.swing.is_half_turn or to <= quarter_turn)
   claim is_reached(least_of_steps(sweep, edge, from, to), sweep, edge)
   decreases to - from
 
@@ -104,7 +104,9 @@ proof fn steps_are_reached(sweep: Sweep, edge: Edge, from: Int, to: Int) {
 }
 
 proof fn corner_is_reached(sweep: Sweep, edge: Edge, a: Int, b: Int) {
-  require 0 <= a <= b <= half_turn and b <= a + 1 and (sweep.is_half_turn or b <= quarter_turn)
+  require 0 <= a <= b <= half_turn
+    and b <= a + 1
+    and (sweep.swing.is_half_turn or b <= quarter_turn)
   claim is_reached(at_corner(sweep, edge, a, b), sweep, edge)
 
   prove if a < b { is_within_allowance(exact_corner(a, a + 1), sweep) }

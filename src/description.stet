@@ -2,9 +2,7 @@
 // them.
 import ./carrying
 import ./geometry { Block, Direction, Motion, Point, Swing }
-import ./piece {
-  Friction, Kind, Newtons, Part, Piece, Push, Space, Sweep, Weight, micrograms_per_gram,
-}
+import ./piece { Friction, Kind, Newtons, Part, Piece, Push, Space, Weight, micrograms_per_gram }
 import ./values { Mistake }
 import ./wall { Anchor, Wall, max_gap }
 
@@ -57,10 +55,7 @@ fn tidy(name: Str) -> Text { name.words().list().join(" ") }
 fn boards_in(weights: [Weight]) -> List<Weight> { weights.filter(weight => weight.kind == :board) }
 
 // Returns a part's weights where they need room: fully open, and half way through a half turn.
-fn opened_weights(part: Part) -> List<Weight> {
-  :sweep(Sweep { swing, is_half_turn: true, .. }) = part.travel else return part.open
-  part.open + piece.moved(part.shut, :quarter_turn(swing))
-}
+fn opened_weights(part: Part) -> List<Weight> { part.open + part.half_way() }
 
 fn opened_boards(part: Part) -> List<Weight> { boards_in(opened_weights(part)) }
 
@@ -95,7 +90,7 @@ fn points_from_hinge(boards: [Weight], swing: Swing) -> Bool {
 fn PartDraft.finish(self) -> Part {
   boards = boards_in(@carried)
   if boards.is_empty() { fail Mistake { message: "\"{@name}\" has no boards" } }
-  if @motion is :quarter_turn(swing) | :half_turn(swing) and not points_from_hinge(boards, swing) {
+  if @motion is :swing(swing) and not points_from_hinge(boards, swing) {
     fail Mistake {
       message: "\"{@name}\" doesn't point {swing.from.name} from its hinge when it's shut",
     }

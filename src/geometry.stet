@@ -83,38 +83,41 @@ pub fn Block.covers_overlap(self, a: Block, b: Block) -> Bool {
     and @high.y >= min(a.high.y, b.high.y)
 }
 
-// A leaf that points `from` its hinge when it's shut points `toward` after a quarter turn.
-pub data Swing { hinge: Point, from: Direction, toward: Direction }
+// A leaf that points `from` its hinge when it's shut points `toward` after a quarter turn. It's
+// then fully open, unless it makes a half turn.
+pub data Swing { hinge: Point, from: Direction, toward: Direction, is_half_turn: Bool = false }
 
 pub fn Swing.has_upright_hinge(self) -> Bool { @from.is_level() and @toward.is_level() }
 
-fn Swing.quarter_turn(self, point: Point) -> Point {
+fn Swing.turn_point(self, point: Point) -> Point {
   along = point.distance_past(@hinge, @from)
   across = point.distance_past(@hinge, @toward)
   point.shifted(@from, -across - along).shifted(@toward, along - across)
 }
 
-// How a part gets from shut to open.
-pub type Motion = slide(Direction, Int) | quarter_turn(Swing) | half_turn(Swing)
-
-fn Motion.move_point(self, point: Point) -> Point {
-  match self {
-    :slide(direction, distance) => point.shifted(direction, distance)
-    :quarter_turn(swing) => swing.quarter_turn(point)
-    :half_turn(swing) => swing.quarter_turn(swing.quarter_turn(point))
-  }
+pub fn Swing.after_quarter_turn(self, block: Block) -> Block {
+  Block.between(@turn_point(block.low), @turn_point(block.high))
 }
+
+// How a part gets from shut to open.
+pub type Motion = slide(Direction, Int) | swing(Swing)
 
 // Returns where a block of the shut part is once the part is open.
 pub fn Motion.move(self, block: Block) -> Block {
-  Block.between(@move_point(block.low), @move_point(block.high))
+  match self {
+    :slide(direction, distance) =>
+      Block.between(block.low.shifted(direction, distance), block.high.shifted(direction, distance))
+    :swing(swing) => {
+      turned = swing.after_quarter_turn(block)
+      if swing.is_half_turn { swing.after_quarter_turn(turned) } else { turned }
+    }
+  }
 }
 
 // Returns the motion that shuts the part again.
 pub fn Motion.reversed(self) -> Motion {
   match self {
     :slide(direction, distance) => :slide(direction, -distance)
-    :quarter_turn(swing) => :quarter_turn(Swing { ..swing, from: swing.toward, toward: swing.from })
-    :half_turn(_) => self
+    :swing(swing) => :swing(Swing { ..swing, from: swing.toward, toward: swing.from })
   }
 }

@@ -39,7 +39,7 @@ pub fn worst_position(part: Part, edge: Edge) -> Position {
     :slide(slide) => if drawers.is_worst_ajar(slide, edge) { :ajar } else { :fully_open }
     :sweep(sweep) => {
       degrees = angles.worst_degrees(sweep, part.open, edge) else return :fully_open
-      :swung(degrees, if sweep.is_half_turn { 180.0 } else { 90.0 })
+      :swung(degrees, if sweep.swing.is_half_turn { 180.0 } else { 90.0 })
     }
   }
 }

@@ -4,6 +4,7 @@ import ./samples { drawer, kilograms_at, spot }
 
 // It's hinged at the origin, and swings from the right toward the front.
 const door = Swing { hinge: Point { x: 0, y: 0, z: 0 }, from: :right, toward: :front }
+const folding_door = Swing { ..door, is_half_turn: true }
 
 // The front edge, this far in front of the hinge.
 fn front(distance: Int) -> Edge { Edge { from: spot(0, -distance), to: spot(1, -distance) } }
@@ -28,7 +29,7 @@ test "a drawer is worst ajar just when it slides away from the edge" {
 }
 
 test "a leaf is worst where its weight points straight out over the edge" {
-  leaf = Part("door", :quarter_turn(door), [kilograms_at(:board, 1, 300, -400)])
+  leaf = Part("door", :swing(door), [kilograms_at(:board, 1, 300, -400)])
   expect degrees(leaf, front(0)) == "36.87"
   expect -500 * kilogram_millimetre - 2
     <= least_moment(leaf, front(0))
@@ -38,7 +39,7 @@ test "a leaf is worst where its weight points straight out over the edge" {
 test "a leaf that's worst at an end, or square to its start, gets no allowance" {
   board = kilograms_at(:board, 1, 300, 0)
   (quarter, half) =
-    (Part("door", :quarter_turn(door), [board]), Part("door", :half_turn(door), [board]))
+    (Part("door", :swing(door), [board]), Part("door", :swing(folding_door), [board]))
   right = Edge { from: spot(0, 0), to: spot(0, 1) }
   for (leaf, edge, angle) in [
     (quarter, front(0), "fully"),
@@ -51,24 +52,21 @@ test "a leaf that's worst at an end, or square to its start, gets no allowance" 
 
 test "a door carries a child at any angle, and a flap only when it's fully open" {
   (board, child) = (kilograms_at(:board, 1, 300, 0), kilograms_at(:load, 10, -300, 0))
-  swung = Part("door", :half_turn(door), [board], when_open: [child])
+  swung = Part("door", :swing(folding_door), [board], when_open: [child])
   expect degrees(swung, front(0)) == "90.00" and carried(swung, front(0)) == ["board", "load"]
 
   // This one starts upright, and lies out to the front half way.
-  flip = Swing { ..door, from: :up }
-  upright = Weight {
-    ..board,
-    place: Motion.quarter_turn(Swing { ..door, toward: :up }).move(board.place),
-  }
+  flip = Swing { ..folding_door, from: :up }
+  upright = Weight { ..board, place: Swing { ..door, toward: :up }.after_quarter_turn(board.place) }
 
   for (y, angle, names) in [(-29, "90.00", 1), (-30, "fully", 2)] {
-    flap = Part("flap", :half_turn(flip), [upright], when_open: [kilograms_at(:load, 10, 0, y)])
+    flap = Part("flap", :swing(flip), [upright], when_open: [kilograms_at(:load, 10, 0, y)])
     expect degrees(flap, front(0)) == angle and carried(flap, front(0)).size == names
   }
 }
 
 test "a load counts if it overhangs at the worst angle, and not if it only reaches the edge" {
-  leaf = Part("door", :half_turn(door), [
+  leaf = Part("door", :swing(folding_door), [
     kilograms_at(:board, 1, 300, 0),
     kilograms_at(:load, 9, 200, 0),
   ])
@@ -79,7 +77,7 @@ test "a load counts if it overhangs at the worst angle, and not if it only reach
 test "of two angles that tie, the wider is taken, however the edge slants" {
   (run, rise) = (each(5, 7, 100), each(-4, -3, -1, 0, 1, 2))
   loads = [kilograms_at(:load, 7, 400, 300), kilograms_at(:load, 7, 400, -300)]
-  leaf = Part("door", :half_turn(door), [kilograms_at(:board, 1, 0, 0)] + loads)
+  leaf = Part("door", :swing(folding_door), [kilograms_at(:board, 1, 0, 0)] + loads)
   distance = (450.0 * F64(run).hypot(F64(rise)) / F64(run)).to_int_clamped(0, 1000)
   edge = Edge { from: spot(0, -distance), to: spot(run, rise - distance) }
   wider = 90.0 - F64(rise).atan2(F64(run)).to_degrees() + 3.0.atan2(4.0).to_degrees()
@@ -114,8 +112,7 @@ test "with many loads, no sampled angle is worse than the one that's found" {
 
     from = spot(within(400, edit rng), within(400, edit rng))
     edge = Edge { from, to: spot(from.x + within(500, edit rng), from.y + within(500, edit rng)) }
-    (motion, widest) =
-      [(Motion.quarter_turn(door), 90), (Motion.half_turn(door), 180)][rng.below(2)]
+    (motion, widest) = [(Motion.swing(door), 90), (Motion.swing(folding_door), 180)][rng.below(2)]
     leaf = Part("door", motion, weights)
 
     // The floats are good to far less than this, and the moments are some 10^15.

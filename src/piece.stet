@@ -27,7 +27,7 @@ pub data Slide { direction: Direction, distance: Int, weights: List<Weight> }
 
 // A leaf's way from shut to fully open. The weights go with it at every angle, and are placed as if
 // it were shut.
-pub data Sweep { swing: Swing, is_half_turn: Bool, weights: List<Weight> }
+pub data Sweep { swing: Swing, weights: List<Weight> }
 
 pub type Travel = slide(Slide) | sweep(Sweep)
 
@@ -61,7 +61,7 @@ pub data Piece {
   // push.
   where if anchor is some(fixed) { 2 * fixed.height >= push.height }
 
-pub fn moved(weights: [Weight], motion: Motion) -> List<Weight> {
+fn moved(weights: [Weight], motion: Motion) -> List<Weight> {
   weights.map(weight => Weight { ..weight, place: motion.move(weight.place) })
 }
 
@@ -70,14 +70,23 @@ pub fn Part.new(name: Str, motion: Motion, shut: [Weight], when_open: [Weight] =
   riders = moved(when_open, motion.reversed())
   travel: Travel = match motion {
     :slide(direction, distance) => :slide(Slide { direction, distance, weights: shut + riders })
-    :quarter_turn(swing) | :half_turn(swing) => {
+    :swing(swing) => {
       // A child can swing on a door, but nobody sits on a falling flap.
       weights = shut + if swing.has_upright_hinge() { riders } else { [] }
-      :sweep(Sweep { swing, is_half_turn: motion is :half_turn(_), weights })
+      :sweep(Sweep { swing, weights })
     }
   }
 
   Part { name, shut, open: moved(shut, motion) + when_open, travel }
+}
+
+// Returns what a leaf carries half way through its half turn. Any other part has no such stop.
+pub fn Part.half_way(self) -> List<Weight> {
+  if @travel is :sweep(Sweep { swing, .. }) and swing.is_half_turn {
+    return @shut.map(weight => Weight { ..weight, place: swing.after_quarter_turn(weight.place) })
+  }
+
+  []
 }
 
 pub fn Piece.empty_micrograms(self) -> Int {

@@ -16,7 +16,7 @@ pub spec fn is_in_swing(angle: Angle, sweep: Sweep) -> Bool {
   angle.scale > 0
     and reach_squared(angle) == angle.scale * angle.scale
     and angle.sine >= 0
-    and (sweep.is_half_turn or angle.cosine >= 0)
+    and (sweep.swing.is_half_turn or angle.cosine >= 0)
 }
 
 // The leaf is strictly between the ends of its swing, and reaches up to 0.01% further than it does.
@@ -25,7 +25,7 @@ pub spec fn is_within_allowance(angle: Angle, sweep: Sweep) -> Bool {
     and angle.scale * angle.scale <= reach_squared(angle)
     and 10_000 * 10_000 * reach_squared(angle) <= 10_001 * 10_001 * angle.scale * angle.scale
     and angle.sine > 0
-    and (sweep.is_half_turn or angle.cosine > 0)
+    and (sweep.swing.is_half_turn or angle.cosine > 0)
 }
 
 spec fn past_hinge(point: Point, swing: Swing, way: Direction) -> Int {

@@ -121,7 +121,7 @@ pub fn swing(words: [Str]) -> Motion? {
   }
 
   match words[9..] {
-    [] => :quarter_turn(turn)
+    [] => :swing(turn)
     ["to", last] => half_turn(turn, direction(last))
     else => none
   }
@@ -132,5 +132,5 @@ fn half_turn(turn: Swing, last: Direction) -> Motion {
     fail Mistake { message: "a half turn must end opposite to where it starts" }
   }
 
-  :half_turn(turn)
+  :swing(Swing { ..turn, is_half_turn: true })
 }
