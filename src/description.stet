@@ -1,13 +1,17 @@
 // Reads the text that describes a piece. Each line is "KEYWORD NAME: DETAILS", and README.md lists
-// them.
+// them. This refuses lines that are misworded, repeated or missing, and asks vetting.stet whether
+// what they describe makes sense.
 import ./carrying
-import ./geometry { Block, Direction, Motion, Point, Swing }
-import ./piece { Friction, Kind, Newtons, Part, Piece, Push, Space, Weight, micrograms_per_gram }
+import ./geometry { Block, Motion }
+import ./piece {
+  Friction, Kind, Newtons, Part, Piece, Push, Space, Weight, boards_in, micrograms_per_gram,
+}
 import ./values { Mistake }
-import ./wall { Anchor, Wall, max_gap }
+import ./vetting
+import ./wall { Anchor, Wall }
 
 // Why a description can't be used. It has no line if the fault is in the whole.
-pub data Invalid { line: Int?, message: Text }
+pub data Invalid { line: Int? = none, message: Text }
 
 table Keyword | is_named: Bool | form: Str {
   piece       | false          | "piece: NAME"
@@ -52,68 +56,12 @@ fn Line.misshapen(self) -> Mistake { Mistake { message: "expected {@keyword.form
 
 fn tidy(name: Str) -> Text { name.words().list().join(" ") }
 
-fn boards_in(weights: [Weight]) -> List<Weight> { weights.filter(weight => weight.kind == :board) }
-
-// Returns a part's weights where they need room: fully open, and half way through a half turn.
-fn opened_weights(part: Part) -> List<Weight> { part.open + part.half_way() }
-
-fn opened_boards(part: Part) -> List<Weight> { boards_in(opened_weights(part)) }
-
 // A drawer or a leaf whose `end` hasn't been reached.
 data PartDraft {
   name: Text,
   motion: Motion,
   carried: List<Weight> = [],    // placed with the part shut
   when_open: List<Weight> = [],  // placed with the part open
-}
-
-// Measures how far the boards' weight lies from the hinge, in one direction.
-fn moment_toward(boards: [Weight], hinge: Point, direction: Direction) -> i128 {
-  var moment: i128 = 0
-  for board in boards {
-    for corner in [board.place.low, board.place.high] {
-      moment += i128(board.micrograms) * corner.distance_past(hinge, direction)
-    }
-  }
-
-  moment
-}
-
-// A leaf's thickness puts it a little to one side of its hinge, which isn't pointing that way.
-fn points_from_hinge(boards: [Weight], swing: Swing) -> Bool {
-  along = moment_toward(boards, swing.hinge, swing.from)
-  along > 0 and along >= moment_toward(boards, swing.hinge, swing.toward).abs()
-}
-
-// These refusals catch a swing that's written backward, which could swing a leaf inward and so pass
-// a piece that tips.
-fn PartDraft.finish(self) -> Part {
-  boards = boards_in(@carried)
-  if boards.is_empty() { fail Mistake { message: "\"{@name}\" has no boards" } }
-  if @motion is :swing(swing) and not points_from_hinge(boards, swing) {
-    fail Mistake {
-      message: "\"{@name}\" doesn't point {swing.from.name} from its hinge when it's shut",
-    }
-  }
-
-  part = Part(@name, @motion, @carried, @when_open)
-  if opened_boards(part).any(board => board.place.low.z < 0) {
-    fail Mistake { message: "\"{@name}\" would open through the floor" }
-  }
-
-  @check_open_loads(boards)
-  part
-}
-
-// Everything else is placed with its part shut. A `when open` load that's placed that way too would
-// be inside the feet, and wouldn't count.
-fn PartDraft.check_open_loads(self, boards: [Weight]) {
-  for load in @when_open {
-    if boards.any(board => board.place.covers(load.place)) {
-      fault = "the load \"{load.name}\" is on \"{@name}\" when that's shut"
-      fail Mistake { message: "{fault}; give its place with the part fully open" }
-    }
-  }
 }
 
 // An anchor whose wall may still be to come.
@@ -239,22 +187,8 @@ fn Draft.add_load(edit self, line: Line, words: [Str]) {
 fn Draft.add_weight(edit self, take weight: Weight) {
   @count_mass(weight)
   edit weights = if edit @current_part is some(part) { part.carried } else { @body }
-  if weight.kind == :board { check_joints(weight, weights) }
+  if weight.kind == :board { vetting.check_joints(weight, weights) }
   weights.push(weight)
-}
-
-// Boards that overlap are both weighed in full, so more than a joint would hold the piece down with
-// timber that isn't there.
-fn check_joints(board: Weight, earlier: [Weight]) {
-  for other in earlier {
-    if other.kind != :board { continue }
-    if board.place.is_mostly_inside(other.place) { fail mostly_inside(board, other) }
-    if other.place.is_mostly_inside(board.place) { fail mostly_inside(other, board) }
-  }
-}
-
-fn mostly_inside(inner: Weight, outer: Weight) -> Mistake {
-  Mistake { message: "the board \"{inner.name}\" is mostly inside the board \"{outer.name}\"" }
 }
 
 fn Draft.count_mass(edit self, weight: Weight) {
@@ -275,8 +209,10 @@ fn Draft.start_part(edit self, line: Line, motion: Motion) {
 
 fn Draft.end_part(edit self, line: Line) {
   if not line.details.is_blank() { fail line.misshapen() }
-  part = @current_part.take() else fail Mistake { message: "there's no drawer or leaf to end" }
-  @parts[part.name] = part.finish()
+  draft = @current_part.take() else fail Mistake { message: "there's no drawer or leaf to end" }
+  part = Part(draft.name, draft.motion, draft.carried, draft.when_open)
+  vetting.check_part(part, draft.when_open)
+  @parts[draft.name] = part
 }
 
 fn Draft.add_interlock(edit self, line: Line) {
@@ -332,115 +268,27 @@ fn Draft.set_anchor(edit self, line: Line, words: [Str]) {
   }
 }
 
-// Returns every board, both shut and fully open.
-fn Draft.boards(self) -> List<Weight> {
-  boards_in(@body + @parts.values().flat_map(part => part.shut + part.open))
-}
-
-// Ballast is sized as part of the body, so its space has to be empty, and stay where it is.
-fn Draft.check_space(self, place: Block) {
-  claim if succeeds {
-    every _, part in @parts { carrying.stays_put(place, part, @body) }
-  }
-
-  boards =
-    boards_in(@body) + @parts.values().flat_map(part => boards_in(part.shut) + opened_boards(part))
-  if boards.first_where(board => board.place.overlaps(place)) is some(board) {
-    fail Invalid { line: none, message: "the board \"{board.name}\" is in the space for ballast" }
-  }
-
-  for name, part in @parts {
-    if carrying.carries(part, place, @body) {
-      fail Invalid {
-        line: none,
-        message: "the space for ballast is in or on \"{name}\", which moves",
-      }
-    }
-  }
-}
-
-// A part that's said to open the wrong way would be counted as holding the piece down. A board that
-// it overlaps when it's shut is let off, as that's just a rough drawing.
-fn Draft.check_openings(self) {
-  fixed = boards_in(@body)
-  for name, part in @parts {
-    (shut, opened) = (boards_in(part.shut), opened_boards(part))
-    for board in fixed {
-      if any_overlaps(opened, board.place) and not any_overlaps(shut, board.place) {
-        fail Invalid {
-          line: none,
-          message: "\"{name}\" would open through the board \"{board.name}\"",
-        }
-      }
-    }
-  }
-}
-
-fn any_overlaps(boards: [Weight], place: Block) -> Bool {
-  boards.any(board => board.place.overlaps(place))
-}
-
-fn Draft.check_wall(self, wall: Wall) {
-  if @feet.any(foot => wall.gap(foot) < 0) { fail past_the_wall("a foot is") }
-  if first_past(wall, @body) is some(what) { fail past_the_wall("{what} is") }
-  for name, part in @parts {
-    if first_past(wall, part.shut) is some(what) { fail past_the_wall("{what} of \"{name}\" is") }
-    if first_past(wall, opened_weights(part)) is not none {
-      fail past_the_wall("\"{name}\" would open")
-    }
-  }
-
-  if @space is some(space) and wall.gap(space.place) < 0 {
-    fail past_the_wall("the space for ballast is")
-  }
-}
-
-// Names the first board or fitting that's past the wall.
-fn first_past(wall: Wall, weights: [Weight]) -> Text? {
-  weight = try weights.first_where(weight => weight.kind != :load and wall.gap(weight.place) < 0)
-  "the {weight.kind.name} \"{weight.name}\""
-}
-
-fn past_the_wall(start: Str) -> Invalid { Invalid { line: none, message: "{start} past the wall" } }
-
-fn Draft.fixed_anchor(self, push: Push) -> Anchor? {
-  claim if succeeds and result is some(anchor) { 2 * anchor.height >= push.height }
-
-  AnchorDraft { rating, height } = try @anchor
-  wall = @wall else fail nothing_to_fix("there's no wall; add a line like {Keyword.wall.form}")
-  if not wall.boards_in_reach(@body).any(place => place.low.z <= height <= place.high.z) {
-    fail nothing_to_fix("no fixed board is within {max_gap} mm of the wall at {height} mm up")
-  }
-
-  if height < push.lowest_anchor() {
-    least = "{push.lowest_anchor()} mm or higher, which is half the push's height"
-    fail Invalid { line: none, message: "the anchor is too low; it has to be fixed at {least}" }
-  }
-
-  Anchor { side: wall.side, rating, height }
-}
-
-fn nothing_to_fix(reason: Str) -> Invalid {
-  Invalid { line: none, message: "there's nothing to fix the anchor to, as {reason}" }
+// The default height for the push. It goes by where parts come to rest, shut or fully open, so it
+// leaves out a half turn's upright position.
+fn top_of_boards(body: [Weight], parts: [Part]) -> Int? {
+  weights = body + parts.flat_map(part => part.shut + part.open)
+  boards_in(weights).map(board => board.place.high.z).max()
 }
 
 fn Draft.finish(self) -> Piece {
-  if @current_part is some(part) {
-    fail Invalid { line: none, message: "\"{part.name}\" has no end" }
-  }
+  if @current_part is some(part) { fail Mistake { message: "\"{part.name}\" has no end" } }
 
-  if @space is some(space) { @check_space(space.place) }
-  @check_openings()
-  if @wall is some(wall) { @check_wall(wall) }
+  parts = @parts.values()
+  vetting.check_layout(@feet, @body, parts, @space, @wall)
 
-  top = @boards().map(board => board.place.high.z).max() else fail lacking(:board)
+  top = top_of_boards(@body, parts) else fail lacking(:board)
   if @feet.is_empty() { fail lacking(:foot) }
   push = Push { force: @force else fail lacking(:push), height: @push_height else top }
   Piece {
     name: @name else "The piece",
     feet: @feet,
     body: @body,
-    parts: @parts.values(),
+    parts,
     push,
     friction: @friction else piece.timber_on_a_hard_floor,
     space: @space,
@@ -449,8 +297,18 @@ fn Draft.finish(self) -> Piece {
   }
 }
 
-fn lacking(keyword: Keyword) -> Invalid {
-  Invalid { line: none, message: "there's no {keyword.name}; add a line like {keyword.form}" }
+fn Draft.fixed_anchor(self, push: Push) -> Anchor? {
+  claim if succeeds and result is some(anchor) { 2 * anchor.height >= push.height }
+
+  AnchorDraft { rating, height } = try @anchor
+  wall =
+    @wall else fail vetting.nothing_to_fix("there's no wall; add a line like {Keyword.wall.form}")
+  vetting.check_anchor(height, wall, @body, push)
+  Anchor { side: wall.side, rating, height }
+}
+
+fn lacking(keyword: Keyword) -> Mistake {
+  Mistake { message: "there's no {keyword.name}; add a line like {keyword.form}" }
 }
 
 pub fn read(text: Str) -> Piece {
@@ -470,5 +328,5 @@ pub fn read(text: Str) -> Piece {
     }
   }
 
-  draft.finish()
+  draft.finish() catch mistake { fail Invalid { message: mistake.message } }
 }

@@ -1,4 +1,5 @@
 import random
+import ./geometry { Direction, Point }
 import ./sketches { Way, random_sketch }
 
 // It has four lines, so a test's own lines start at the fifth.

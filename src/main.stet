@@ -26,7 +26,7 @@ table Outcome | exit_code: u8 {
 
 fn read_text(file: cli.FileOrDash) -> Text {
   bytes = io.reader_or_stdin(file.path()).read_all()
-  bytes.into_text() else fail Invalid { line: none, message: "it isn't text; save it as UTF-8" }
+  bytes.into_text() else fail Invalid { message: "it isn't text; save it as UTF-8" }
 }
 
 // Returns the report, and whether the piece passes.

@@ -21,6 +21,10 @@ pub type Micrograms = Int where it >= 0
 // Its mass is spread evenly through its place.
 pub data Weight { name: Text, kind: Kind, micrograms: Micrograms, place: Block }
 
+pub fn boards_in(weights: [Weight]) -> List<Weight> {
+  weights.filter(weight => weight.kind == :board)
+}
+
 // A drawer's way from shut to fully open. The weights go with it however far it's out, and are
 // placed as if it were shut.
 pub data Slide { direction: Direction, distance: Int, weights: List<Weight> }

@@ -12,7 +12,7 @@ pub const max_newtons = 10_000
 
 type Kilograms = Decimal(3)
 
-// What's wrong with one line, in words for its author.
+// What's wrong with a description, in words for its author.
 pub data Mistake { message: Text }
 
 fn whole_number(word: Str, what: Str, low: Int, high: Int, unit: Str) -> Int {
