@@ -2,10 +2,9 @@
 // again.
 import random
 import ./model { Model, tie }
-import ./printed { figures }
+import ./pieces { chest }
+import ./printed { figures, report_on }
 import ./sketches { Sketch, random_sketch }
-
-fn report_on(text: Str) -> Text { printed.report_on(text) else panic("refused:\n{text}") }
 
 fn first_line(text: Str, keyword: Str) -> Str {
   text.lines().first_where(line => line.starts_with(keyword)) else panic("no {keyword}")
@@ -97,7 +96,7 @@ fn follow_anchor(text: Str, advice: [Text]) -> List<Remedy> {
   expect report_on(with_anchor(text, 10_000.0, height)).lines()[1].starts_with("PASSES")
   expect rating == 10.0
     or report_on(with_anchor(text, rating - 10.0, height)).lines()[1].starts_with("FAILS")
-  expect printed.report_on(with_anchor(text, rating, height + 1.0)) is none
+  expect printed.try_report_on(with_anchor(text, rating, height + 1.0)) is none
   [:anchor]
 }
 
@@ -110,11 +109,9 @@ fn follow_advice(described: Str) -> List<Remedy> {
     + follow_anchor(text, printed.section(report, "To pass with an anchor"))
 }
 
-const chest: [u8] = embed "../examples/chest.txt"
-
 test "the chest passes once its advice is followed" {
-  expect follow_advice(chest.utf8_lossy()) == [:ballast_by_weight, :ballast_by_depth, :feet]
-  expect follow_advice("{chest.utf8_lossy()}wall: back at 500") == Remedy.all
+  expect follow_advice(chest) == [:ballast_by_weight, :ballast_by_depth, :feet]
+  expect follow_advice("{chest}wall: back at 500") == Remedy.all
 }
 
 // It needs 0.1 kg in the box. But a layer 1 mm deep is 4.7 kg, which tips it backward at 87.6 N.

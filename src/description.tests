@@ -1,4 +1,5 @@
 import ./geometry { Point }
+import ./pieces { chest, play_table }
 import ./stool { flap, refusal, refusal_of, stool, tray }
 
 test "a board's mass comes from its size and its timber" {
@@ -181,16 +182,12 @@ test "there's one anchor, whose rating and height are limited as a push's are" {
   expect refusal_of("anchor: 1 N at 410\nanchor: 1 N at 410") == "6: there's already an anchor"
 }
 
-const chest: [u8] = embed "../examples/chest.txt"
-
-const play_table: [u8] = embed "../examples/play-table.txt"
-
 fn is_read_as(text: Str, piece: Piece) -> Bool {
   (read(text) catch _ { return false }) == piece
 }
 
 test "a word that's added anywhere outside a comment changes the piece, or is refused" {
-  text = each(chest, play_table).utf8_lossy()
+  text = each(chest, play_table)
   piece = read(text)
   var ignored = Set<Text>()
   for at, byte in text.bytes {
@@ -206,7 +203,7 @@ test "a word that's added anywhere outside a comment changes the piece, or is re
 }
 
 test "whichever of Unicode's line breaks ends a line, the next is read or the piece is refused" {
-  text = each(chest, play_table).utf8_lossy().replace("\n", "  # note\n")
+  text = each(chest, play_table).replace("\n", "  # note\n")
   line_break = each("\r\n", "\r", "\u{b}", "\u{c}", "\u{85}", "\u{2028}", "\u{2029}")
   piece = read(text)
   for at, byte in text.bytes {

@@ -1,4 +1,5 @@
-fn spot(x: Int, y: Int) -> Point { Point { x, y, z: 0 } }
+import ./samples { spot }
+
 fn pad(x: Int, y: Int, size: Int) -> Block { Block.between(spot(x, y), spot(x + size, y + size)) }
 
 fn traced(feet: [Block]) -> List<Text> {

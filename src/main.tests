@@ -1,15 +1,7 @@
 // These tests run the real main on a simulated machine.
 import server/scenarios { CommandResult, run_command, start_command, write_file }
-import ./printed { report_on }
-
-// It weighs 48 kg, with its centre 200 mm inside the front edge: 9.6 kg m, or 94.14 N at a metre.
-const plinth = """
-  piece: Plinth
-  push: 90 N
-  material cork: 200 kg/m3
-  foot: 600 x 400 at 0 0
-  board block: cork 600 x 400 x 1000 at 0 0 0
-  """
+import ./pieces { chest, cupboard, play_table, plinth, plinth_with, stand }
+import ./printed { try_report_on }
 
 fn with_tool(scene: fn()) {
   scenarios.run(main, autostart: false, files: [("plinth", plinth)], scene)
@@ -114,11 +106,7 @@ test "sliding first is reported, and doesn't make a piece pass" with scenarios {
   })
 }
 
-// The plinth has 9.6 kg m, and needs 10.21 kg m for this push.
-fn ballast_report(space: Str) -> Text {
-  piece = "{plinth.replace("90 N", "100 N at 1000")}\nmaterial sand: 1500 kg/m3\n{space}"
-  run_command("-", input: piece).stdout
-}
+fn ballast_report(line: Str) -> Text { run_command("-", input: plinth_with(line)).stdout }
 
 test "a piece that fails is told what ballast would do, or why none would" with scenarios {
   with_tool(() => {
@@ -159,9 +147,6 @@ test "feet aren't suggested past the wall" with scenarios {
   })
 }
 
-const chest: [u8] = embed "../examples/chest.txt"
-const play_table: [u8] = embed "../examples/play-table.txt"
-
 test "the examples" with scenarios {
   with_tool(() => {
     // The frame's 12.88 kg at 400 mm hold 5.151 kg m. The shut flap adds 2.284, and the open one
@@ -179,7 +164,7 @@ test "the examples" with scenarios {
 
 // The flaps hang down, and tip the table at 90.0 N. Written backward, they'd swing in under it.
 test "a table doesn't pass because its swings are written backward" with scenarios {
-  text = play_table.utf8_lossy().replace("45 N", "95 N")
+  text = play_table.replace("45 N", "95 N")
   backward = text.replace("down to left", "left to down").replace("down to right", "right to down")
   with_tool(() => {
     expect run_command("-", input: text).exit_code == 1
@@ -189,7 +174,7 @@ test "a table doesn't pass because its swings are written backward" with scenari
 }
 
 test "a table doesn't pass because its flaps are said to swing in through its legs" with scenarios {
-  text = play_table.utf8_lossy()
+  text = play_table
     .replace("45 N", "95 N")
     .replace("at 0 0 480 swings down to left", "at 0 0 480 swings down to right")
     .replace("at 800 0 480 swings down to right", "at 800 0 480 swings down to left")
@@ -201,7 +186,7 @@ test "a table doesn't pass because its flaps are said to swing in through its le
 
 // Sand that's sized as if it stayed put goes out with the drawer, and the chest still fails.
 test "ballast isn't suggested in a drawer" with scenarios {
-  text = chest.utf8_lossy().replace(
+  text = chest.replace(
     "the plinth: dry sand 762 x 200 x 140 at 19 243 39",
     "the bottom drawer: dry sand 700 x 170 x 180 at 40 243 197",
   )
@@ -214,8 +199,8 @@ test "ballast isn't suggested in a drawer" with scenarios {
 const plinth_space = "ballast the plinth: dry sand 762 x 200 x 140 at 19 243 39"
 
 test "nor if a fixed runner laps the drawer's tray, or the tray is a fitting" with scenarios {
-  text = chest.utf8_lossy()
-    .replace(plinth_space, "ballast the bottom drawer: dry sand 736 x 400 x 140 at 32 19 200")
+  text =
+    chest.replace(plinth_space, "ballast the bottom drawer: dry sand 736 x 400 x 140 at 32 19 200")
   input = each(
     "{text}board runner: pine 19 x 400 x 3 at 19 19 197",
     text.replace(
@@ -230,7 +215,7 @@ test "nor if a fixed runner laps the drawer's tray, or the tray is a fitting" wi
 }
 
 test "a chest doesn't pass because its toddler is placed with the drawer shut" with scenarios {
-  text = chest.utf8_lossy().replace("45 N", "10 N")
+  text = chest.replace("45 N", "10 N")
   with_tool(() => {
     expect run_command("-", input: text).stdout.contains("It falls to the front with no push")
     expect run_command("-", input: text.replace("400 -340 385", "400 10 385")) == refused(
@@ -242,14 +227,14 @@ test "a chest doesn't pass because its toddler is placed with the drawer shut" w
 test "a table isn't held down by a top that's pasted twice" with scenarios {
   top = "board top: spotted gum 800 x 600 x 19 at 0 0 480\n"
   with_tool(() => {
-    expect run_command("-", input: play_table.utf8_lossy().replace(top, top + top))
+    expect run_command("-", input: play_table.replace(top, top + top))
       == refused(`-: line 17: the board "top" is mostly inside the board "top"`)
   })
 }
 
 // The legs run through the top, and exactly half of the rail is in it.
 test "boards that meet in a joint are both weighed in full" with scenarios {
-  text = play_table.utf8_lossy().replace("45 x 45 x 480", "45 x 45 x 499")
+  text = play_table.replace("45 x 45 x 480", "45 x 45 x 499")
     + "board rail: spotted gum 710 x 20 x 20 at 45 290 470"
   with_tool(() => {
     result = run_command("-", input: text)
@@ -257,29 +242,6 @@ test "boards that meet in a joint are both weighed in full" with scenarios {
     expect result.stdout.contains("It tips to the right with a push of 93.4 N")
   })
 }
-
-const stand = """
-  piece: Three-footed stand
-  push: 45 N
-  material jarrah: 820 kg/m3
-  material steel: 7850 kg/m3
-  foot: 40 x 40 at 230 0
-  foot: 40 x 40 at 0 460
-  foot: 40 x 40 at 460 460
-  board leg: jarrah 40 x 40 x 60 at 230 0 0
-  board leg: jarrah 40 x 40 x 60 at 0 460 0
-  board leg: jarrah 40 x 40 x 60 at 460 460 0
-  board base: jarrah 500 x 500 x 40 at 0 0 60
-  board left side: jarrah 30 x 470 x 500 at 0 0 100
-  board right side: jarrah 30 x 470 x 500 at 470 0 100
-  board back: jarrah 500 x 30 x 500 at 0 470 100
-  board top: jarrah 500 x 500 x 40 at 0 0 600
-  leaf door: hinge at 250 0 100 swings left to front
-    board door: jarrah 250 x 19 x 500 at 0 -19 100
-    load child: 12 kg at 235 -240 500 when open
-  end
-  ballast the base: steel 200 x 200 x 40 at 150 250 20
-  """
 
 // With its door fully open, it takes 57.3 N.
 test "a stand fails when its door is worst part way open" with scenarios {
@@ -345,24 +307,6 @@ test "an anchor saves the stand, and the report says what it takes without one" 
       == CommandResult { stdout: expected }
   })
 }
-
-const cupboard = """
-  piece: Cupboard
-  push: 45 N
-  material pine: 510 kg/m3
-  material dry sand: 1550 kg/m3
-  foot: 600 x 450 at 0 0
-  board left side: pine 19 x 450 x 800 at 0 0 0
-  board right side: pine 19 x 450 x 800 at 581 0 0
-  board top: pine 600 x 450 x 19 at 0 0 800
-  board base: pine 562 x 431 x 19 at 19 0 100
-  board back: pine 562 x 19 x 800 at 19 431 0
-  leaf door: hinge at 0 0 100 swings right to front to left
-    board door: pine 300 x 19 x 700 at 0 -19 100
-    load child: 12 kg at -270 20 600 when open
-  end
-  ballast the plinth: dry sand 562 x 400 x 95 at 19 19 5
-  """
 
 test "a door that folds right back is checked in one run" with scenarios {
   expected = """
@@ -520,7 +464,7 @@ test "a drawer is ajar only if that's worse than fully open, and is then open fo
 
 // The child would overhang by more with the flap part way up, but is only on it when it's level.
 test "nobody sits on a falling flap" with scenarios {
-  text = play_table.utf8_lossy().replace("300 499 when open", "300 800 when open")
+  text = play_table.replace("300 499 when open", "300 800 when open")
   with_tool(() => {
     expect run_command("-", input: text) == run_command("-", input: play_table)
   })
@@ -552,7 +496,7 @@ test "a toy box is refused if its lid would open into the wall" with scenarios {
 }
 
 test "a chest that's 51 mm from the wall can't be anchored" with scenarios {
-  text = "{chest.utf8_lossy()}wall: back at 501\nanchor: 400 N at 819"
+  text = "{chest}wall: back at 501\nanchor: 400 N at 819"
   with_tool(() => {
     expect run_command("-", input: text) == refused(
       "-: there's nothing to fix the anchor to, as no fixed board is within 50 mm of the wall at 819 mm up"
@@ -606,15 +550,14 @@ test "a screen isn't told to fix an anchor near the floor" with scenarios {
 
 test "a chest's anchor isn't counted below half the push's height" with scenarios {
   with_tool(() => {
-    expect run_command("-", input: "{chest.utf8_lossy()}wall: back at 500\nanchor: 120 N at 409")
-      == refused(
-        "-: the anchor is too low; it has to be fixed at 410 mm or higher, which is half the push's height"
-      )
+    expect run_command("-", input: "{chest}wall: back at 500\nanchor: 120 N at 409") == refused(
+      "-: the anchor is too low; it has to be fixed at 410 mm or higher, which is half the push's height"
+    )
   })
 }
 
 test "an anchor at half the push's height counts, and so does sand on a shelf" with scenarios {
-  text = chest.utf8_lossy().replace(plinth_space, """
+  text = chest.replace(plinth_space, """
     board shelf: pine 762 x 400 x 12 at 19 19 250
     ballast the shelf: dry sand 736 x 200 x 100 at 32 219 262
     wall: back at 500
@@ -829,7 +772,7 @@ test "a weak anchor counts toward ballast and feet, or is replaced" with scenari
 
     """
   with_tool(() => {
-    expect run_command("-", input: "{chest.utf8_lossy()}wall: back at 500\nanchor: 120 N at 700")
+    expect run_command("-", input: "{chest}wall: back at 500\nanchor: 120 N at 700")
       == CommandResult { exit_code: 1, stdout: expected }
   })
 }
@@ -908,11 +851,11 @@ fn ballast_lines(report: Str) -> List<Text> { printed.section(report, "To pass w
 // The chest needs 18.9 kg.
 test "ballast is rounded up to whole bags, and an exact multiple gets no extra one" with scenarios {
   with_tool(() => {
-    expect advice_in_bags(chest.utf8_lossy(), "5") == [
+    expect advice_in_bags(chest, "5") == [
       "Fix 4 bags of dry sand in the plinth, 20.0 kg in all, spread evenly.",
       "The space holds 33.0 kg. It then takes 49.6 N to tip, to the front.",
     ]
-    expect advice_in_bags(chest.utf8_lossy(), "6.3") == [
+    expect advice_in_bags(chest, "6.3") == [
       "Fix 3 bags of dry sand in the plinth, 18.9 kg in all, spread evenly.",
       "The space holds 33.0 kg. It then takes 45.1 N to tip, to the front.",
     ]
@@ -925,7 +868,7 @@ test "ballast is rounded up to whole bags, and an exact multiple gets no extra o
 
 test "bags count a weak anchor, and a door at its worst angle" with scenarios {
   with_tool(() => {
-    anchored = "wall: back at 500\nanchor: 120 N at 700\n{chest.utf8_lossy()}"
+    anchored = "wall: back at 500\nanchor: 120 N at 700\n{chest}"
     expect advice_in_bags(anchored, "2.5") == [
       "Fix 6 bags of dry sand in the plinth, 15.0 kg in all, spread evenly.",
       "The space holds 33.0 kg. It then takes 54.7 N to tip, to the front.",
@@ -937,13 +880,8 @@ test "bags count a weak anchor, and a door at its worst angle" with scenarios {
   })
 }
 
-// The plinth needs 3.1 kg at its centre for this push.
-fn plinth_with(space: Str) -> Text {
-  "{plinth.replace("90 N", "100 N at 1000")}\nmaterial sand: 1500 kg/m3\nballast the tray: {space}"
-}
-
 test "a number of bags has no comma" with scenarios {
-  text = plinth_with("sand 600 x 400 x 500 at 0 0 1000").replace("100 N", "300 N")
+  text = plinth_with("ballast the tray: sand 600 x 400 x 500 at 0 0 1000").replace("100 N", "300 N")
   with_tool(() => {
     expect advice_in_bags(text, "0.1")[0]
       == "Fix 1051 bags of sand in the tray, 105.1 kg in all, spread evenly."
@@ -951,7 +889,7 @@ test "a number of bags has no comma" with scenarios {
 }
 
 test "bags may fill the space, but if they'd overfill it the ballast is loose" with scenarios {
-  text = plinth_with("sand 200 x 200 x 60 at 200 100 1000")
+  text = plinth_with("ballast the tray: sand 200 x 200 x 60 at 200 100 1000")
   with_tool(() => {
     expect advice_in_bags(text, "1.8") == [
       "Fix 2 bags of sand in the tray, 3.6 kg in all, spread evenly.",
@@ -967,7 +905,7 @@ test "bags may fill the space, but if they'd overfill it the ballast is loose" w
 
 test "the chest's ballast is loose if its bags are 17 kg" with scenarios {
   with_tool(() => {
-    expect advice_in_bags(chest.utf8_lossy(), "17") == [
+    expect advice_in_bags(chest, "17") == [
       "Whole bags won't fit, so use loose ballast.",
       "Fix 18.9 kg of dry sand in the plinth, spread evenly, 81 mm deep.",
       "The space holds 33.0 kg. It then takes 45.1 N to tip, to the front.",
@@ -978,8 +916,8 @@ test "the chest's ballast is loose if its bags are 17 kg" with scenarios {
 // It has 9.6 kg m at the front and 14.4 at the back. The tray's centre is 200 mm behind the feet,
 // so more than 20.9 kg there takes the back under the 10.21 kg m that's needed.
 test "if whole bags would tip the piece another way, the ballast is loose" with scenarios {
-  text =
-    plinth_with("sand 500 x 200 x 200 at 50 600 0").replace("foot: 600 x 400", "foot: 600 x 500")
+  text = plinth_with("ballast the tray: sand 500 x 200 x 200 at 50 600 0")
+    .replace("foot: 600 x 400", "foot: 600 x 500")
   with_tool(() => {
     expect advice_in_bags(text, "20.9") == [
       "Fix 1 bag of sand in the tray, 20.9 kg in all, spread evenly.",
@@ -997,8 +935,8 @@ test "if whole bags would tip the piece another way, the ballast is loose" with 
 test "bags change nothing where no ballast is suggested" with scenarios {
   (text, exit_code) = each(
     (cupboard.replace("45 N", "10 N"), 0),
-    (plinth_with("sand 200 x 200 x 50 at 200 100 1000"), 1),
-    (plinth_with("sand 200 x 200 x 900 at 200 400 0"), 1),
+    (plinth_with("ballast the tray: sand 200 x 200 x 50 at 200 100 1000"), 1),
+    (plinth_with("ballast the tray: sand 200 x 200 x 900 at 200 400 0"), 1),
   )
   with_tool(() => {
     loose = run_command("-", input: text)
@@ -1010,7 +948,7 @@ test "bags change nothing where no ballast is suggested" with scenarios {
 test "a piece whose bags have an impossible weight gets no report" with scenarios {
   weight = each("0", "2.55")
   with_tool(() => {
-    expect run_command("-", input: in_bags(chest.utf8_lossy(), weight))
+    expect run_command("-", input: in_bags(chest, weight))
       == refused("-: line 42: a bag must be 0.1 to 100 kg, to one place at most, not \"{weight}\"")
   })
 }
@@ -1287,10 +1225,10 @@ test "a part that opens past the wall is reported before an anchor that's too lo
 }
 
 test "damaged input is reported on or refused" (is_chest: Bool, position: u16, new_byte: u8?) {
-  var input = if is_chest { copy chest } else { copy play_table }
+  var input = if is_chest { copy chest.bytes } else { copy play_table.bytes }
   index = Int(position) % input.size
   if new_byte is some(byte) { input[index] = byte } else { input.truncate(index) }
-  _ = report_on(input.utf8_lossy())
+  _ = try_report_on(input.utf8_lossy())
 }
 
 test "numbers at the ends of their ranges don't overflow" {
@@ -1310,7 +1248,7 @@ test "numbers at the ends of their ranges don't overflow" {
       {each("load", "fitting")} lump: {each("0.001", "9999.999")} kg at {far} {each(far, -far)} 10000
     end
     """
-  expect report_on(text) is not none
+  expect try_report_on(text) is not none
 }
 
 test "the heaviest load on the longest drawer doesn't overflow at either end" {
@@ -1326,7 +1264,7 @@ test "the heaviest load on the longest drawer doesn't overflow at either end" {
       load lump: 9999.999 kg at {x} {y} 0 when open
     end
     """
-  expect report_on(text) is not none
+  expect try_report_on(text) is not none
 }
 
 test "walls and anchors at the ends of their ranges don't overflow" {
@@ -1343,7 +1281,7 @@ test "walls and anchors at the ends of their ranges don't overflow" {
     wall: {side} at -10000
     anchor: {each("0.1", "10000")} N at 10000
     """
-  expect report_on(text) is not none
+  expect try_report_on(text) is not none
 }
 
 // The space's centre is 1 mm inside the front edge, so it takes 10,197,263.98 kg.
@@ -1356,7 +1294,7 @@ test "the most bags don't overflow" {
     board speck: heavy 1 x 1 x 1 at 5000 5000 0
     ballast space: heavy 10000 x 10000 x 10000 at 0 -4999 1 in {bag} kg bags
     """
-  expect report_on(text) is some(report) and report.contains("Fix {count} bags of heavy")
+  expect try_report_on(text) is some(report) and report.contains("Fix {count} bags of heavy")
 }
 
 test "the heaviest leaves, furthest from their hinges, don't overflow at any angle" {
@@ -1374,5 +1312,5 @@ test "the heaviest leaves, furthest from their hinges, don't overflow at any ang
       {mass} lump: 9999.999 kg at {far} {each(far, -far)} 0{ending}
     end
     """
-  expect report_on(text) is not none
+  expect try_report_on(text) is not none
 }

@@ -5,11 +5,13 @@ import ./assessment
 import ./report
 
 // Returns none if the description is refused. A panic fails the test that calls this.
-pub fn report_on(text: Str) -> Text? {
+pub fn try_report_on(text: Str) -> Text? {
   piece = description.read(text) catch _ { return none }
   found = assessment.assess(piece) catch _ { return none }
   report.write(piece, found)
 }
+
+pub fn report_on(text: Str) -> Text { try_report_on(text) else panic("refused:\n{text}") }
 
 pub fn figures(text: Str) -> List<F64> {
   text.words().filter_map(word => word.trim_chars(ascii_set("(),.")).to_float())

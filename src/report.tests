@@ -2,7 +2,7 @@
 import math { tau }
 import random
 import ./model { Model, Pivot, gravity, slack, tie }
-import ./printed { Row, figures }
+import ./printed { Row, figures, report_on }
 import ./sketches { Movement, Sketch, random_sketch }
 
 // A door that's worst when it's barely ajar gains far less than a `tie` by opening.
@@ -33,7 +33,7 @@ fn check_unanchored(sketch: Sketch, line: Str) {
     return
   }
 
-  left_off = printed.report_on(sketch.text.replace("anchor:", "#")) else panic("it's optional")
+  left_off = report_on(sketch.text.replace("anchor:", "#"))
   ending = printed.section(left_off, "Worst arrangement")[2]
   expect line == match ending.words().list() {
     ["It", "falls", ..] => ending.replace("It", "Without its anchor, it")
@@ -139,7 +139,7 @@ fn check_at_least(slow: Model, report: Str) -> Bool {
 
 // Returns how the piece goes over, and whether its ballast won't fit.
 fn compare(sketch: Sketch) -> (Way, Bool) {
-  report = printed.report_on(sketch.text) else panic("a sketch is never refused")
+  report = report_on(sketch.text)
   (slow, rows, edges) = (Model(sketch), printed.rows(report), model.outline(sketch))
   check_summary(slow, report)
   check_unanchored(sketch, report.lines()[3])
@@ -171,7 +171,7 @@ test "the sketches have drawers that are worst when they're ajar" {
   has_wall = each(false, true)
   for seed in 0..600 {
     sketch = random_sketch(u64(seed), has_wall)
-    rows = printed.rows(printed.report_on(sketch.text) else panic("a sketch is never refused"))
+    rows = printed.rows(report_on(sketch.text))
     drawers = sketch.parts.filter(part => movement_of(sketch, part) is :slide(_, _))
     if drawers.any(part => rows.any(row => row.open.has("{part} (ajar)"))) { ajar += 1 }
   }
@@ -184,7 +184,7 @@ test "however far its parts are open, a piece doesn't tip with less than the pus
   var rng = random.new(1)
   for seed in 0..600 {
     sketch = random_sketch(u64(seed))
-    rows = printed.rows(printed.report_on(sketch.text) else panic("a sketch is never refused"))
+    rows = printed.rows(report_on(sketch.text))
     (slow, edges) = (Model(sketch), model.outline(sketch))
     for _ in 0..50 {
       open = slow.combinations[rng.below(slow.combinations.size)]
@@ -202,7 +202,7 @@ test "anchored or not, a piece doesn't tip in any direction with less than the w
   var rng = random.new(2)
   for seed in 0..600 {
     sketch = random_sketch(u64(seed), has_wall: true)
-    rows = printed.rows(printed.report_on(sketch.text) else panic("a sketch is never refused"))
+    rows = printed.rows(report_on(sketch.text))
     if rows.any(row => row.push is none) { continue }
     worst = rows.filter_map(row => row.push).min_by(push => push) else panic("an outline has rows")
     slow = Model(sketch)
