@@ -3,6 +3,9 @@
 pub const chest: Str = embed "../examples/chest.txt"
 pub const play_table: Str = embed "../examples/play-table.txt"
 
+// The chest's last line.
+pub const plinth_space = "ballast the plinth: dry sand 762 x 200 x 140 at 19 243 39"
+
 // It weighs 48 kg, with its centre 200 mm inside the front edge: 9.6 kg m, or 94.14 N at a metre.
 pub const plinth = """
   piece: Plinth
