@@ -65,13 +65,14 @@ fn compare_anchor(sketch: Sketch, advice: anchoring.Advice) {
 
 fn compare_ballast(slow: Model, advice: ballast.Advice) -> Ending {
   if advice is :add(filling) {
-    kilograms = F64(filling.weighed.micrograms) / 1e9
+    kilograms = F64(filling.weighed.ballast.micrograms) / 1e9
     expect kilograms <= slow.sketch.space_kilograms + 1e-9
     expect slow.may_pass(slow.least_push(kilograms))
     expect slow.may_fail(slow.least_push(kilograms - 0.1))
-    layer = F64(filling.weighed.place.volume() * slow.sketch.space_density) / 1e9
+    layer = F64(filling.weighed.ballast.place.volume() * slow.sketch.space_density) / 1e9
     push = slow.least_push(layer)
-    expect if filling.layer is none { slow.may_fail(push) } else { slow.may_pass(push) }
+    :loose(loose) = filling.packing else panic("a sketch has no bags")
+    expect if loose.layer is none { slow.may_fail(push) } else { slow.may_pass(push) }
     return :ballasted
   }
 

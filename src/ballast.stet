@@ -5,30 +5,37 @@ import ./combinations { Combination }
 import ./footprint { Edge, is_loop }
 import ./geometry { Block, Point }
 import ./moments
-import ./piece { Bag, Kilograms, Piece, Space, Weight, micrograms_per_gram }
+import ./piece { Kilograms, Piece, Space, Weight, micrograms_per_gram }
 
 const step_micrograms = 100 * micrograms_per_gram
 
 fn in_micrograms(kilograms: Kilograms) -> i128 { i128(kilograms.units) * step_micrograms }
 
-pub data Filling {
-  kilograms: Kilograms,
-  weighed: Weight,
-  worst: Tipping,  // with `weighed` in
+// Some ballast that's spread over the floor of the space, and the piece's worst with it in.
+pub data Ballasted { ballast: Weight, worst: Tipping }
 
+// Why some amount of ballast won't do.
+pub type Snag = overfills | tips(Edge)
+
+pub data Filling { kilograms: Kilograms, weighed: Ballasted, packing: Packing }
+
+pub type Packing = bags(count: Int) | loose(Loose)
+
+pub data Loose {
   // What a builder gets by filling to a depth in whole millimetres, which can weigh much more. It's
-  // none if that would fail, or if the ballast is in bags.
-  layer: Weight?,
-  packing: Packing = :loose,
+  // none if that would fail.
+  layer: Ballasted?,
+  why_not_bags: Snag? = none,  // none if the description gives no bag's weight
 }
-
-// The last two are loose as well, since no number of bags would do.
-pub type Packing = loose | bags(count: Int) | bags_overfill | bags_tip(Edge)
 
 pub type Advice =
   | add(Filling)
   | too_much(Kilograms)  // this is the least that would pass, and it doesn't fit
   | badly_placed(Edge)   // the space isn't inside this edge, so no amount would do
+
+// The micrograms in so many tenths of a kilogram. The claims don't use `step_micrograms`, so that
+// they'd catch a slip in it.
+spec fn exact_micrograms(tenths: Int) -> Int { tenths * 100_000_000 }
 
 // What this much of the space's material weighs, in micrograms.
 pub spec fn when_full(place: Block, space: Space) -> Int {
@@ -61,11 +68,17 @@ pub spec fn is_enough(ballast: Weight, piece: Piece, space: Space, edges: [Edge]
 
 // A builder may go by either figure that's printed: the weight, or the depth if there is one.
 pub spec fn is_sound(filling: Filling, piece: Piece, space: Space, edges: [Edge]) -> Bool {
-  filling.weighed.micrograms == filling.kilograms.units * 100_000_000
-    and is_enough(filling.weighed, piece, space, edges)
-    and passes_with(piece.body + [filling.weighed], piece, edges, filling.worst.push)
-    and if filling.layer is some(layer) {
-      layer.micrograms == when_full(layer.place, space) and is_enough(layer, piece, space, edges)
+  filling.weighed.ballast.micrograms == exact_micrograms(filling.kilograms.units)
+    and is_enough(filling.weighed.ballast, piece, space, edges)
+    and passes_with(
+      piece.body + [filling.weighed.ballast],
+      piece,
+      edges,
+      filling.weighed.worst.push,
+    )
+    and if filling.packing is :loose(loose) and loose.layer is some(layer) {
+      layer.ballast.micrograms == when_full(layer.ballast.place, space)
+        and is_enough(layer.ballast, piece, space, edges)
     }
 }
 
@@ -81,23 +94,25 @@ pub spec fn is_too_little(micrograms: Int, row: Tipping, piece: Piece, space: Sp
 
 // The row fails with any ballast that's less than so many steps.
 spec fn needs(steps: Int, row: Tipping, piece: Piece, space: Space) -> Bool {
-  every fewer in 0..steps { is_too_little(fewer * 100_000_000, row, piece, space) }
+  every fewer in 0..steps { is_too_little(exact_micrograms(fewer), row, piece, space) }
 }
 
 pub spec fn fails_bare(row: Tipping, piece: Piece, space: Space) -> Bool {
   not row.resists(piece.push.force) and is_too_little(0, row, piece, space)
 }
 
-// Bags come with no depth, and weigh just what's printed. One fewer would fail.
+// Bags weigh just what's printed, and one fewer would fail. They're only suggested if the space has
+// a bag's weight, and then loose ballast has to come with a reason.
 pub spec fn is_well_packed(filling: Filling, piece: Piece, space: Space, bare: Balance) -> Bool {
-  bag = space.bag else return filling.packing is :loose
-  :bags(count) = filling.packing else return filling.packing is not :loose
-  count >= 1
-    and filling.kilograms.units == count * bag.units
-    and filling.layer is none
-    and any row in bare.by_edge {
-      is_too_little((count - 1) * bag.units * 100_000_000, row, piece, space)
-    }
+  match filling.packing {
+    :loose(loose) => (loose.why_not_bags is none) == (space.bag is none)
+    :bags(count) => space.bag is some(bag)
+      and count >= 1
+      and filling.kilograms.units == count * bag.units
+      and any row in bare.by_edge {
+        is_too_little(exact_micrograms((count - 1) * bag.units), row, piece, space)
+      }
+  }
 }
 
 // Spreads the ballast over the floor of the space. Returns none if it would overflow.
@@ -166,52 +181,73 @@ pub fn size(
   }
 
   kilograms = Kilograms.units(Int(steps))
-  weighed =
-    fill(space, in_micrograms(kilograms)) else return without_room(piece, space, bare, kilograms)
+  weighed = attempt(piece, space, combinations, edges, in_micrograms(kilograms)) catch snag {
+    return match snag {
+      :overfills => without_room(piece, space, bare, kilograms)
+      :tips(edge) => :badly_placed(edge)
+    }
+  }
 
-  // Ballast that overhangs an edge can tip the piece that way, so everything is checked afresh.
-  worst = worst_with(weighed, piece, combinations, edges)
-  if not worst.resists(piece.push.force) { return :badly_placed(worst.edge) }
-
-  layer = Weight { ..weighed, micrograms: weighed.place.volume() * space.density }
-  is_safe = worst_with(layer, piece, combinations, edges).resists(piece.push.force)
-  loose = Filling { kilograms, weighed, worst, layer: if is_safe { layer } else { none } }
-  bag = space.bag else return :add(loose)
-  :add(in_bags(loose, bag, piece, space, combinations, edges))
+  :add(pack(piece, space, combinations, edges, kilograms, weighed))
 }
 
-// Rounds the ballast up to whole bags. It stays loose if the extra weight wouldn't fit or pass.
-fn in_bags(
-  take loose: Filling,
-  bag: Bag,
+// Rounds the least ballast up to whole bags, if it comes in them and they'd do. Otherwise it's
+// loose.
+fn pack(
   piece: Piece,
   space: Space,
   combinations: [Combination],
   edges: [Edge],
+  least: Kilograms,
+  weighed: Ballasted,
 ) -> Filling {
   proved require is_complete(combinations, piece.parts) and is_loop(edges)
 
-  count = loose.kilograms.units.ceil_div(bag.units)
-  kilograms: Kilograms = bag * count
-  weighed = fill(space, in_micrograms(kilograms))
-    else return Filling { ..loose, packing: :bags_overfill }
+  full = Weight { ..weighed.ballast, micrograms: weighed.ballast.place.volume() * space.density }
+  to_depth = with_ballast(piece, combinations, edges, full)
+  layer: Ballasted? = if to_depth.worst.resists(piece.push.force) { to_depth } else { none }
+  bag = space.bag
+    else return Filling { kilograms: least, weighed, packing: :loose(Loose { layer }) }
 
-  worst = worst_with(weighed, piece, combinations, edges)
-  if not worst.resists(piece.push.force) {
-    return Filling { ..loose, packing: :bags_tip(worst.edge) }
+  count = least.units.ceil_div(bag.units)
+  kilograms: Kilograms = bag * count
+  bagged = attempt(piece, space, combinations, edges, in_micrograms(kilograms)) catch snag {
+    return Filling {
+      kilograms: least,
+      weighed,
+      packing: :loose(Loose { layer, why_not_bags: snag }),
+    }
   }
 
-  Filling { kilograms, weighed, worst, layer: none, packing: :bags(count) }
+  Filling { kilograms, weighed: bagged, packing: :bags(count) }
 }
 
-fn worst_with(
-  ballast: Weight,
+// Fails with a Snag unless this much ballast fits and passes.
+fn attempt(
+  piece: Piece,
+  space: Space,
+  combinations: [Combination],
+  edges: [Edge],
+  micrograms: i128,
+) -> Ballasted {
+  proved require is_complete(combinations, piece.parts) and is_loop(edges)
+
+  ballast = fill(space, micrograms) else fail Snag.overfills
+  found = with_ballast(piece, combinations, edges, ballast)
+  if not found.worst.resists(piece.push.force) { fail Snag.tips(found.worst.edge) }
+  found
+}
+
+// Ballast that overhangs an edge can tip the piece that way, so everything is checked afresh.
+fn with_ballast(
   piece: Piece,
   combinations: [Combination],
   edges: [Edge],
-) -> Tipping {
+  ballast: Weight,
+) -> Ballasted {
   proved require is_complete(combinations, piece.parts) and is_loop(edges)
-  claim if result.resists(piece.push.force) {
+  claim result.ballast == ballast
+  claim if result.worst.resists(piece.push.force) {
     never_tips(
       piece.body + [ballast],
       piece.parts,
@@ -219,9 +255,9 @@ fn worst_with(
       edges,
       piece.push.force.units,
       piece.push.height,
-    ) and passes_with(piece.body + [ballast], piece, edges, result.push)
+    ) and passes_with(piece.body + [ballast], piece, edges, result.worst.push)
   }
 
   ballasted = Piece { ..piece, body: piece.body + [ballast] }
-  balance.check(ballasted, combinations, edges).worst
+  Ballasted { ballast, worst: balance.check(ballasted, combinations, edges).worst }
 }

@@ -13,8 +13,8 @@ fn space_at(y: Int, height: Int = 1000) -> Space {
 fn advice(piece: Piece, space: Space) -> Text {
   (combinations, edges) = (combinations_of(piece), edges_of(piece))
   match size(piece, space, combinations, edges, balance.check(piece, combinations, edges)) {
-    :add(Filling { weighed, worst, .. }) =>
-      "{weighed.micrograms / micrograms_per_gram} g, {weighed.place.high.z} mm, {worst.push} N"
+    :add(Filling { weighed: Ballasted { ballast, worst }, .. }) =>
+      "{ballast.micrograms / micrograms_per_gram} g, {ballast.place.high.z} mm, {worst.push} N"
     :too_much(kilograms) => "no room for {kilograms.units * 100} g"
     :badly_placed(edge) => "tips to the {edge.side()}"
   }

@@ -3,7 +3,7 @@ import unicode
 import ./anchoring { Fixing }
 import ./assessment { Assessment }
 import ./balance { Tipping }
-import ./ballast { Filling }
+import ./ballast { Filling, Loose, Snag }
 import ./footprint { Edge }
 import ./geometry { Point }
 import ./moments
@@ -98,8 +98,8 @@ fn ballast_advice(piece: Piece, found: ballast.Advice?) -> List<Text> {
   space = piece.space else panic("ballast is only sized for a space")
   capacity = kilograms(space.capacity())
   match advice {
-    :add(filling) =>
-      what_to_fix(filling, space) + ["The space holds {capacity}. {then_tips(filling.worst)}"]
+    :add(filling) => what_to_fix(filling, space)
+      + ["The space holds {capacity}. {then_tips(filling.weighed.worst)}"]
     :too_much(needed) => {
       room = "{space.name} holds {capacity} of {space.material}"
       ["It won't fit. At least {needed} kg is needed, and {room}."]
@@ -112,20 +112,25 @@ fn ballast_advice(piece: Piece, found: ballast.Advice?) -> List<Text> {
 
 fn what_to_fix(filling: Filling, space: Space) -> List<Text> {
   match filling.packing {
-    :loose => [fix_loose(filling, space)]
     :bags(count) => [fix_bags(count, filling, space)]
-    :bags_overfill => ["Whole bags won't fit, so use loose ballast.", fix_loose(filling, space)]
-    :bags_tip(edge) => [
-      "With whole bags it would tip to the {edge.side()}, so use loose ballast.",
-      fix_loose(filling, space),
-    ]
+    :loose(loose) => {
+      order = fix_loose(loose, filling, space)
+      if loose.why_not_bags is some(snag) { [why_not_bags(snag), order] } else { [order] }
+    }
   }
 }
 
-fn fix_loose(filling: Filling, space: Space) -> Text {
+fn why_not_bags(snag: Snag) -> Text {
+  match snag {
+    :overfills => "Whole bags won't fit, so use loose ballast."
+    :tips(edge) => "With whole bags it would tip to the {edge.side()}, so use loose ballast."
+  }
+}
+
+fn fix_loose(loose: Loose, filling: Filling, space: Space) -> Text {
   order = "Fix {filling.kilograms} kg of {space.material} in {space.name}, spread evenly"
-  layer = filling.layer else return "{order}. Weigh it, as a little more would fail."
-  "{order}, {layer.place.height()} mm deep."
+  layer = loose.layer else return "{order}. Weigh it, as a little more would fail."
+  "{order}, {layer.ballast.place.height()} mm deep."
 }
 
 fn fix_bags(count: Int, filling: Filling, space: Space) -> Text {
