@@ -1,5 +1,5 @@
 // Finds the anchor that makes a piece resist its push.
-import ./arrangements { Settings, is_complete, moment_of, never_tips }
+import ./arrangements { Settings, is_complete, moment_of, never_tips, passes_with, stands_up_to }
 import ./balance { Tipping }
 import ./combinations { Combination }
 import ./footprint { Edge, is_loop }
@@ -20,24 +20,16 @@ pub type Advice =
   | too_low(Int)      // none that's near enough reaches this height, which is the least
   | still_tips(Edge)  // this is the worst edge with the strongest anchor
 
-// The anchor is to this wall, at half the push's height or higher. With it, or with one that's
-// rated for more, the least push that tips the piece is at least the worst, which is more than it
-// has to resist.
+// The anchor is to this wall, at half the push's height or higher. The piece passes with it, or
+// with one that's rated for more.
 pub spec fn is_enough(fixing: Fixing, piece: Piece, wall: Wall, edges: [Edge]) -> Bool {
   fixing.anchor.side == wall.side
     and 2 * fixing.anchor.height >= piece.push.height
-    and fixing.worst.push > piece.push.force
-    and holds_or_stronger(fixing, piece, edges)
-}
-
-spec fn holds_or_stronger(fixing: Fixing, piece: Piece, edges: [Edge]) -> Bool {
-  every fitted: Anchor {
-    every tenths in 0..=fixing.worst.push.units {
+    and every fitted: Anchor {
       if is_as_strong(fitted, fixing.anchor) {
-        never_tips(piece.body, piece.parts, fitted, edges, tenths, piece.push.height)
+        passes_with(piece, piece.body, fitted, edges, fixing.worst.push)
       }
     }
-  }
 }
 
 spec fn is_as_strong(fitted: Anchor, anchor: Anchor) -> Bool {
@@ -47,7 +39,12 @@ spec fn is_as_strong(fitted: Anchor, anchor: Anchor) -> Bool {
 fn attempt(piece: Piece, combinations: [Combination], edges: [Edge], anchor: Anchor) -> Fixing {
   proved require is_complete(combinations, piece.parts) and is_loop(edges)
   proved require 2 * anchor.height >= piece.push.height
-  claim result.anchor == anchor and holds_or_stronger(result, piece, edges)
+  claim result.anchor == anchor
+  claim every fitted: Anchor {
+    if is_as_strong(fitted, anchor) {
+      stands_up_to(piece, piece.body, fitted, edges, result.worst.push)
+    }
+  }
 
   worst = balance.check(Piece { ..piece, anchor }, combinations, edges).worst
   prove every fitted: Anchor {

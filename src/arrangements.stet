@@ -146,10 +146,29 @@ pub spec fn never_tips(
     and stands_every_way(body, parts, anchor, edges, tenths, height)
 }
 
-// The least push that tips the piece is at least `worst`, which is more than it has to resist.
-pub spec fn passes_with(body: [Weight], piece: Piece, edges: [Edge], worst: Newtons) -> Bool {
-  worst > piece.push.force
-    and never_tips(body, piece.parts, piece.anchor, edges, worst.units, piece.push.height)
+// With this body and anchor in place of its own, no push up to `worst` tips the piece.
+pub spec fn stands_up_to(
+  piece: Piece,
+  body: [Weight],
+  anchor: Anchor?,
+  edges: [Edge],
+  worst: Newtons,
+) -> Bool {
+  every tenths in 0..=worst.units {
+    never_tips(body, piece.parts, anchor, edges, tenths, piece.push.height)
+  }
+}
+
+// And `worst` is more than it has to resist. Every remedy claims this, with its own body, anchor or
+// edges.
+pub spec fn passes_with(
+  piece: Piece,
+  body: [Weight],
+  anchor: Anchor?,
+  edges: [Edge],
+  worst: Newtons,
+) -> Bool {
+  worst > piece.push.force and stands_up_to(piece, body, anchor, edges, worst)
 }
 
 // The code's check of the listed combinations and pivots covers every arrangement and direction.

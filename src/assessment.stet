@@ -1,6 +1,6 @@
 // Everything that the command finds out about a piece.
 import ./anchoring
-import ./arrangements { is_complete, never_tips }
+import ./arrangements { is_complete, stands_up_to }
 import ./balance { Balance, Tipping }
 import ./ballast
 import ./combinations { Combination }
@@ -28,18 +28,14 @@ pub fn Assessment.passes(self) -> Bool { @remedies is none }
 
 pub type Refusal = too_many_combinations | feet_in_a_line
 
+// The claims give the numbers of the rules in NOTES.md that they keep.
 pub fn assess(piece: Piece) -> Assessment {
-  // The claims below are about every allowed combination, and the outline of the piece's own feet.
-  claim if succeeds {
-    result.combinations
-        == combinations.allowed(piece.parts.map(part => part.interlocks), piece.parts.size)
-      and footprint.wraps(result.edges, piece.feet)
-  }
+  // Rule 1: the combinations are all those that are allowed, unless there are too many.
+  spec allowed = combinations.allowed(piece.parts.map(part => part.interlocks), piece.parts.size)
+  claim if succeeds { result.combinations == allowed }
+  claim (fails :too_many_combinations) == (allowed.size > 65_536)
 
-  claim (fails :too_many_combinations)
-    == (combinations.allowed(piece.parts.map(part => part.interlocks), piece.parts.size).size
-      > 65_536)
-
+  // Rule 1: each row of the table is the worst of all those combinations.
   claim if succeeds {
     balance.is_balance(
       result.balance,
@@ -49,26 +45,25 @@ pub fn assess(piece: Piece) -> Assessment {
     )
   }
 
+  // Rule 2: nothing tips it with less than the worst push, which decides the verdict.
+  claim if succeeds {
+    stands_up_to(piece, piece.body, piece.anchor, result.edges, result.balance.worst.push)
+  }
+
   claim if succeeds {
     result.passes() == (result.balance.worst.push > piece.push.force)
   }
 
-  // Nothing tips it in any direction with less than the worst push, whichever parts are open,
-  // however far, and whichever loads are taken off.
-  claim if succeeds {
-    every tenths in 0..=result.balance.worst.push.units {
-      never_tips(piece.body, piece.parts, piece.anchor, result.edges, tenths, piece.push.height)
-    }
+  // Rule 2: an anchored piece also gets a push for when that's left off, and nothing less tips it.
+  claim if succeeds { (result.unanchored is none) == (piece.anchor is none) }
+  claim if succeeds and result.unanchored is some(worst) {
+    stands_up_to(piece, piece.body, none, result.edges, worst.push)
   }
 
-  // A piece that passes doesn't tip.
-  claim if succeeds and result.remedies is none {
-    never_tips(
-      piece.body, piece.parts, piece.anchor, result.edges, piece.push.force.units,
-      piece.push.height,
-    )
-  }
+  // Rule 3: the outline is that of the piece's own feet.
+  claim if succeeds { footprint.wraps(result.edges, piece.feet) }
 
+  // Rules 4 and 8: ballast fits and passes, and its bags are no more than it takes.
   claim if succeeds
       and result.remedies is some(remedies)
       and remedies.ballast is some(:add(filling)) {
@@ -77,22 +72,16 @@ pub fn assess(piece: Piece) -> Assessment {
       and ballast.is_well_packed(filling, piece, space, result.balance)
   }
 
+  // Rules 4 and 5: wider feet pass, and stop at the wall.
   claim if succeeds and result.remedies is some(remedies) and remedies.feet is some(feet) {
     wider_feet.is_enough(feet, piece) and wider_feet.stops_at_wall(feet.reach, piece)
   }
 
+  // Rules 4 and 7: an anchor passes, and is high enough.
   claim if succeeds
       and result.remedies is some(remedies)
       and remedies.anchor is some(:fix(fixing)) {
     piece.wall is some(wall) and anchoring.is_enough(fixing, piece, wall, result.edges)
-  }
-
-  // If its anchor is left off, nothing tips it with less than the push that's given for that.
-  claim if succeeds { (result.unanchored is none) == (piece.anchor is none) }
-  claim if succeeds and result.unanchored is some(worst) {
-    every tenths in 0..=worst.push.units {
-      never_tips(piece.body, piece.parts, none, result.edges, tenths, piece.push.height)
-    }
   }
 
   combinations = combinations.list(piece.parts.map(part => part.interlocks))

@@ -1,5 +1,5 @@
 // Balances every combination about every edge, and finds the worst.
-import ./arrangements { is_complete, never_tips }
+import ./arrangements { is_complete, never_tips, stands_up_to }
 import ./combinations { Combination }
 import ./footprint { Edge, is_loop }
 import ./moments { exact_resistance, exact_total }
@@ -160,9 +160,7 @@ pub fn check(piece: Piece, combinations: [Combination], edges: [Edge]) -> Balanc
   )
 
   // No arrangement tips in any direction with a smaller push than the worst one's.
-  claim every tenths in 0..=result.worst.push.units {
-    never_tips(piece.body, piece.parts, piece.anchor, edges, tenths, piece.push.height)
-  }
+  claim stands_up_to(piece, piece.body, piece.anchor, edges, result.worst.push)
 
   checked = pivots.list(edges, piece.anchor)
   by_edge = checked.map(edge => weakest(piece, combinations, edge))

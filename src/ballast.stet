@@ -1,5 +1,5 @@
 // Sizes the ballast that makes a piece resist its push.
-import ./arrangements { is_complete, never_tips, passes_with }
+import ./arrangements { is_complete, passes_with }
 import ./balance { Balance, Tipping }
 import ./combinations { Combination }
 import ./footprint { Edge, is_loop }
@@ -53,32 +53,19 @@ pub spec fn fits(ballast: Weight, space: Space) -> Bool {
     and 0 <= ballast.micrograms <= when_full(ballast.place, space)
 }
 
-// The ballast fits, and with it in, the piece's push doesn't tip it, however it's left.
-pub spec fn is_enough(ballast: Weight, piece: Piece, space: Space, edges: [Edge]) -> Bool {
-  fits(ballast, space)
-    and never_tips(
-      piece.body + [ballast],
-      piece.parts,
-      piece.anchor,
-      edges,
-      piece.push.force.units,
-      piece.push.height,
-    )
+// The ballast fits, and the piece passes with it in.
+pub spec fn is_enough(found: Ballasted, piece: Piece, space: Space, edges: [Edge]) -> Bool {
+  fits(found.ballast, space)
+    and passes_with(piece, piece.body + [found.ballast], piece.anchor, edges, found.worst.push)
 }
 
 // A builder may go by either figure that's printed: the weight, or the depth if there is one.
 pub spec fn is_sound(filling: Filling, piece: Piece, space: Space, edges: [Edge]) -> Bool {
   filling.weighed.ballast.micrograms == exact_micrograms(filling.kilograms.units)
-    and is_enough(filling.weighed.ballast, piece, space, edges)
-    and passes_with(
-      piece.body + [filling.weighed.ballast],
-      piece,
-      edges,
-      filling.weighed.worst.push,
-    )
+    and is_enough(filling.weighed, piece, space, edges)
     and if filling.packing is :loose(loose) and loose.layer is some(layer) {
       layer.ballast.micrograms == when_full(layer.ballast.place, space)
-        and is_enough(layer.ballast, piece, space, edges)
+        and is_enough(layer, piece, space, edges)
     }
 }
 
@@ -248,14 +235,7 @@ fn with_ballast(
   proved require is_complete(combinations, piece.parts) and is_loop(edges)
   claim result.ballast == ballast
   claim if result.worst.resists(piece.push.force) {
-    never_tips(
-      piece.body + [ballast],
-      piece.parts,
-      piece.anchor,
-      edges,
-      piece.push.force.units,
-      piece.push.height,
-    ) and passes_with(piece.body + [ballast], piece, edges, result.worst.push)
+    passes_with(piece, piece.body + [ballast], piece.anchor, edges, result.worst.push)
   }
 
   ballasted = Piece { ..piece, body: piece.body + [ballast] }

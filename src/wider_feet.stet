@@ -1,5 +1,5 @@
 // Finds how much further the feet have to reach for a piece to resist its push.
-import ./arrangements { is_complete, never_tips, passes_with }
+import ./arrangements { is_complete, passes_with }
 import ./balance { Tipping }
 import ./combinations { Combination }
 import ./footprint { Edge }
@@ -33,14 +33,11 @@ pub fn extended(feet: [Block], reach: Reach) -> List<Block> {
   })
 }
 
-// The extended feet have these edges, and the piece's push doesn't tip it, however it's left.
+// The extended feet have these edges, and the piece passes on them.
 pub spec fn is_enough(found: Widened, piece: Piece) -> Bool {
   (every length in found.reach { length >= 0 })
     and footprint.wraps(found.edges, extended(piece.feet, found.reach))
-    and never_tips(
-      piece.body, piece.parts, piece.anchor, found.edges, piece.push.force.units, piece.push.height,
-    )
-    and passes_with(piece.body, piece, found.edges, found.worst.push)
+    and passes_with(piece, piece.body, piece.anchor, found.edges, found.worst.push)
 }
 
 // With this reach, no foot is past the piece's wall.
