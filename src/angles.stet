@@ -13,16 +13,16 @@ import ./piece { Sweep, Weight }
 import ./turning
 
 // Angles are counted in steps from shut. Step n is the angle whose half has a tangent of
-// n / (half_turn - n), so that its sine and cosine are exact fractions.
-pub const half_turn = 1_048_576
-pub const quarter_turn = 524_288
+// n / (half_turn_steps - n), so that its sine and cosine are exact fractions.
+pub const half_turn_steps = 1_048_576
+pub const quarter_turn_steps = 524_288
 
-type Step = Int where 0 <= it <= half_turn
+type Step = Int where 0 <= it <= half_turn_steps
 
 // Returns the corner where the tangents at two steps meet, as a cosine and a sine over a common
 // scale. For the same step twice, it's that step's own angle.
 fn corner(a: Step, b: Step) -> (Int, Int, Int) {
-  (rest_a, rest_b) = (half_turn - a, half_turn - b)
+  (rest_a, rest_b) = (half_turn_steps - a, half_turn_steps - b)
   (rest_a * rest_b - a * b, a * rest_b + b * rest_a, rest_a * rest_b + a * b)
 }
 
@@ -92,9 +92,9 @@ fn least_over(sweep: Sweep, edge: Edge, from: Step, to: Step, known: i128) -> i1
 pub fn least_moment(sweep: Sweep, fully_open: [Weight], edge: Edge) -> i128 {
   claim result == arcs.exact_least(sweep, fully_open, edge)
 
-  least = least_over(sweep, edge, 0, quarter_turn, moments.total(fully_open, edge))
+  least = least_over(sweep, edge, 0, quarter_turn_steps, moments.total(fully_open, edge))
   if sweep.swing.is_half_turn {
-    least_over(sweep, edge, quarter_turn, half_turn, least)
+    least_over(sweep, edge, quarter_turn_steps, half_turn_steps, least)
   } else {
     least
   }
@@ -120,7 +120,7 @@ fn tie_margin(sweep: Sweep, edge: Edge) -> i128 {
     swing += i128(weight.micrograms) * (per_cosine.abs() + per_sine.abs())
   }
 
-  swing / (half_turn * half_turn) + 1
+  swing / (half_turn_steps * half_turn_steps) + 1
 }
 
 // Returns none if the leaf is worst fully open. Of steps that tie, this takes the widest.
@@ -128,11 +128,12 @@ fn worst_step(sweep: Sweep, fully_open: [Weight], edge: Edge) -> Step? {
   limit = least_moment(sweep, fully_open, edge) + tie_margin(sweep, edge)
   if moments.total(fully_open, edge) <= limit { return none }
   if sweep.swing.is_half_turn
-      and widest_within(sweep, edge, quarter_turn, half_turn, limit) is some(step) {
+      and widest_within(sweep, edge, quarter_turn_steps, half_turn_steps, limit) is some(step) {
     return step
   }
 
-  widest_within(sweep, edge, 0, quarter_turn, limit) else panic("the least moment is in the swing")
+  widest_within(sweep, edge, 0, quarter_turn_steps, limit)
+    else panic("the least moment is in the swing")
 }
 
 // Returns the leaf's worst angle from shut, or none if it's worst fully open.

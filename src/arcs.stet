@@ -1,13 +1,13 @@
 // What the search for a leaf's worst angle works out, and why that's its least moment at any angle.
 // None of this runs.
-import ./angles { half_turn, quarter_turn }
+import ./angles { half_turn_steps, quarter_turn_steps }
 import ./footprint { Edge }
 import ./moments { exact_total }
 import ./piece { Sweep, Weight }
 import ./turning { Angle, Mix, is_in_swing, is_within_allowance, turned_moment }
 
 pub spec fn exact_corner(a: Int, b: Int) -> Angle {
-  (rest_a, rest_b) = (half_turn - a, half_turn - b)
+  (rest_a, rest_b) = (half_turn_steps - a, half_turn_steps - b)
   Angle {
     cosine: rest_a * rest_b - a * b,
     sine: a * rest_b + b * rest_a,
@@ -17,7 +17,7 @@ pub spec fn exact_corner(a: Int, b: Int) -> Angle {
 
 // The steps are in order, and in the same quarter of a turn.
 pub spec fn is_arc(from: Int, to: Int) -> Bool {
-  0 <= from < to <= quarter_turn or quarter_turn <= from < to <= half_turn
+  0 <= from < to <= quarter_turn_steps or quarter_turn_steps <= from < to <= half_turn_steps
 }
 
 pub spec fn at_corner(sweep: Sweep, edge: Edge, a: Int, b: Int) -> Int {
@@ -47,9 +47,9 @@ pub spec fn least_of_steps(sweep: Sweep, edge: Edge, from: Int, to: Int) -> Int 
 // The next two lemmas say what it means.
 pub spec fn exact_least(sweep: Sweep, fully_open: [Weight], edge: Edge) -> Int {
   opaque
-  least = min(exact_total(fully_open, edge), least_of_steps(sweep, edge, 0, quarter_turn))
+  least = min(exact_total(fully_open, edge), least_of_steps(sweep, edge, 0, quarter_turn_steps))
   if not sweep.swing.is_half_turn { return least }
-  min(least, least_of_steps(sweep, edge, quarter_turn, half_turn))
+  min(least, least_of_steps(sweep, edge, quarter_turn_steps, half_turn_steps))
 }
 
 // It's never too high, whether the leaf is fully open or at any angle of its swing.
@@ -63,9 +63,9 @@ pub proof fn least_is_never_high(sweep: Sweep, fully_open: [Weight], edge: Edge,
 
   // The angle is in one quarter of the turn or the other.
   if angle.cosine >= 0 {
-    steps_cover_angle(sweep, edge, 0, quarter_turn, angle)
+    steps_cover_angle(sweep, edge, 0, quarter_turn_steps, angle)
   } else {
-    steps_cover_angle(sweep, edge, quarter_turn, half_turn, angle)
+    steps_cover_angle(sweep, edge, quarter_turn_steps, half_turn_steps, angle)
   }
 }
 
@@ -74,10 +74,12 @@ pub proof fn least_is_reached(sweep: Sweep, fully_open: [Weight], edge: Edge) {
   claim exact_least(sweep, fully_open, edge) == exact_total(fully_open, edge)
     or is_reached(exact_least(sweep, fully_open, edge), sweep, edge)
 
-  steps_are_reached(sweep, edge, 0, quarter_turn)
+  steps_are_reached(sweep, edge, 0, quarter_turn_steps)
 
   // A half turn may be worst in its second quarter.
-  if sweep.swing.is_half_turn { steps_are_reached(sweep, edge, quarter_turn, half_turn) }
+  if sweep.swing.is_half_turn {
+    steps_are_reached(sweep, edge, quarter_turn_steps, half_turn_steps)
+  }
 }
 
 pub spec fn is_reached(moment: Int, sweep: Sweep, edge: Edge) -> Bool {
@@ -88,7 +90,7 @@ pub spec fn is_reached(moment: Int, sweep: Sweep, edge: Edge) -> Bool {
 }
 
 proof fn steps_are_reached(sweep: Sweep, edge: Edge, from: Int, to: Int) {
-  require is_arc(from, to) and (sweep.swing.is_half_turn or to <= quarter_turn)
+  require is_arc(from, to) and (sweep.swing.is_half_turn or to <= quarter_turn_steps)
   claim is_reached(least_of_steps(sweep, edge, from, to), sweep, edge)
   decreases to - from
 
@@ -104,9 +106,9 @@ proof fn steps_are_reached(sweep: Sweep, edge: Edge, from: Int, to: Int) {
 }
 
 proof fn corner_is_reached(sweep: Sweep, edge: Edge, a: Int, b: Int) {
-  require 0 <= a <= b <= half_turn
+  require 0 <= a <= b <= half_turn_steps
     and b <= a + 1
-    and (sweep.swing.is_half_turn or b <= quarter_turn)
+    and (sweep.swing.is_half_turn or b <= quarter_turn_steps)
   claim is_reached(at_corner(sweep, edge, a, b), sweep, edge)
 
   prove if a < b { is_within_allowance(exact_corner(a, a + 1), sweep) }
@@ -147,7 +149,10 @@ proof fn triangle_covers_corner(sweep: Sweep, edge: Edge, from: Int, to: Int, a:
 }
 
 // The angle is at step `position(angle) / span(angle)`, which needn't be a whole number.
-spec fn position(angle: Angle) -> Int { half_turn * (angle.scale + angle.sine - angle.cosine) }
+spec fn position(angle: Angle) -> Int {
+  half_turn_steps * (angle.scale + angle.sine - angle.cosine)
+}
+
 spec fn span(angle: Angle) -> Int { 2 * (angle.scale + angle.sine) }
 
 proof fn steps_cover_angle(sweep: Sweep, edge: Edge, from: Int, to: Int, angle: Angle) {
@@ -168,7 +173,7 @@ proof fn steps_cover_angle(sweep: Sweep, edge: Edge, from: Int, to: Int, angle: 
       after * after,
       2 * before * after,
       before * before,
-      2 * half_turn * half_turn * span(angle),
+      2 * half_turn_steps * half_turn_steps * span(angle),
     )
   } else if position(angle) <= middle * span(angle) {
     steps_cover_angle(sweep, edge, from, middle, angle)

@@ -111,17 +111,17 @@ pub spec fn is_complete(listed: [Combination], parts: [Part]) -> Bool {
   }
 }
 
-// A push of so many tenths of a newton doesn't tip the piece over any of the edges, whichever parts
-// the interlocks let open, however far, and whichever loads are taken off.
+// A push of so many tenths of a newton doesn't tip the piece over any of the pivots, whichever
+// parts the interlocks let open, however far, and whichever loads are taken off.
 pub spec fn stands_over(
   body: [Weight],
   parts: [Part],
   anchor: Anchor?,
-  edges: [Edge],
+  pivot_lines: [Edge],
   tenths: Int,
   height: Int,
 ) -> Bool {
-  every edge in edges {
+  every edge in pivot_lines {
     every open: Combination {
       every settings: Settings {
         if can_be_open(open, parts) {
@@ -176,33 +176,33 @@ pub proof fn check_is_enough(
   piece: Piece,
   listed: [Combination],
   edges: [Edge],
-  checked: [Edge],
+  pivot_lines: [Edge],
   tenths: Int,
 ) {
   require is_complete(listed, piece.parts) and tenths >= 0
-  require is_loop(edges) and pivots.are_enough(checked, edges, piece.anchor)
+  require is_loop(edges) and pivots.are_enough(pivot_lines, edges, piece.anchor)
   require all_withstand(
-    piece.body, piece.parts, piece.anchor, listed, checked, tenths, piece.push.height,
+    piece.body, piece.parts, piece.anchor, listed, pivot_lines, tenths, piece.push.height,
   )
   claim never_tips(piece.body, piece.parts, piece.anchor, edges, tenths, piece.push.height)
 
-  list_is_enough(piece, listed, checked, tenths)
+  list_is_enough(piece, listed, pivot_lines, tenths)
   directions.pivots_cover_every_way(
-    piece.body, piece.parts, piece.anchor, edges, checked, tenths, piece.push.height,
+    piece.body, piece.parts, piece.anchor, edges, pivot_lines, tenths, piece.push.height,
   )
 }
 
-proof fn list_is_enough(piece: Piece, listed: [Combination], edges: [Edge], tenths: Int) {
+proof fn list_is_enough(piece: Piece, listed: [Combination], pivot_lines: [Edge], tenths: Int) {
   require is_complete(listed, piece.parts) and tenths >= 0
   claim if all_withstand(
-    piece.body, piece.parts, piece.anchor, listed, edges, tenths, piece.push.height,
+    piece.body, piece.parts, piece.anchor, listed, pivot_lines, tenths, piece.push.height,
   ) {
-    stands_over(piece.body, piece.parts, piece.anchor, edges, tenths, piece.push.height)
+    stands_over(piece.body, piece.parts, piece.anchor, pivot_lines, tenths, piece.push.height)
   }
 
   (body, parts, anchor, height) = (piece.body, piece.parts, piece.anchor, piece.push.height)
-  if not all_withstand(body, parts, anchor, listed, edges, tenths, height) { return }
-  prove every edge in edges {
+  if not all_withstand(body, parts, anchor, listed, pivot_lines, tenths, height) { return }
+  prove every edge in pivot_lines {
     every open: Combination {
       every settings: Settings {
         if can_be_open(open, parts) {

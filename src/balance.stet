@@ -1,4 +1,4 @@
-// Balances every combination about every edge, and finds the worst.
+// Balances every combination about every pivot, and finds the worst.
 import ./arrangements { is_complete, never_tips, stands_up_to }
 import ./combinations { Combination }
 import ./footprint { Edge, is_loop }
@@ -24,17 +24,17 @@ pub spec fn holding(body: [Weight], parts: [Part], open: [Int], edge: Edge) -> I
     + open.sum(number => exact_change(parts, number, edge))
 }
 
-// A push of this size doesn't tip any of the combinations over any of the edges.
+// A push of this size doesn't tip any of the combinations over any of the pivots.
 pub spec fn all_withstand(
   body: [Weight],
   parts: [Part],
   anchor: Anchor?,
   combinations: [Combination],
-  edges: [Edge],
+  pivot_lines: [Edge],
   tenths: Int,
   height: Int,
 ) -> Bool {
-  every edge in edges {
+  every edge in pivot_lines {
     every open in combinations {
       resistance = exact_resistance(holding(body, parts, open, edge), anchor, edge)
       moments.withstands(resistance, edge, tenths, height)
@@ -136,19 +136,19 @@ fn moment_when(open: [Int], all_shut: i128, changes: [i128]) -> i128 {
   moment
 }
 
-pub data Balance { by_edge: List<Tipping>, worst: Tipping }
+pub data Balance { rows: List<Tipping>, worst: Tipping }
 
-// There's one row for each edge, in their order, and the worst is the row with the least push.
+// There's one row for each pivot, in their order, and the worst is the row with the least push.
 pub spec fn is_balance(
   found: Balance,
   piece: Piece,
   combinations: [Combination],
-  edges: [Edge],
+  pivot_lines: [Edge],
 ) -> Bool {
-  found.by_edge.size == edges.size
-    and (every at, row in found.by_edge { is_weakest(row, edges[at], piece, combinations) })
-    and found.by_edge.has(found.worst)
-    and every row in found.by_edge { found.worst.push <= row.push }
+  found.rows.size == pivot_lines.size
+    and (every at, row in found.rows { is_weakest(row, pivot_lines[at], piece, combinations) })
+    and found.rows.has(found.worst)
+    and every row in found.rows { found.worst.push <= row.push }
 }
 
 // The edges are the outline's. An anchored piece's corners are added here.
@@ -162,16 +162,16 @@ pub fn check(piece: Piece, combinations: [Combination], edges: [Edge]) -> Balanc
   // No arrangement tips in any direction with a smaller push than the worst one's.
   claim stands_up_to(piece, piece.body, piece.anchor, edges, result.worst.push)
 
-  checked = pivots.list(edges, piece.anchor)
-  by_edge = checked.map(edge => weakest(piece, combinations, edge))
-  worst = by_edge.min_by(tipping => tipping.push) else panic("an outline has edges")
+  pivot_lines = pivots.list(edges, piece.anchor)
+  rows = pivot_lines.map(edge => weakest(piece, combinations, edge))
+  worst = rows.min_by(tipping => tipping.push) else panic("an outline has edges")
   prove every tenths in 0..=worst.push.units {
     never_tips(piece.body, piece.parts, piece.anchor, edges, tenths, piece.push.height)
   } by {
-    arrangements.check_is_enough(piece, combinations, edges, checked, tenths)
+    arrangements.check_is_enough(piece, combinations, edges, pivot_lines, tenths)
   }
 
-  Balance { worst, by_edge }
+  Balance { rows, worst }
 }
 
 // A push that exactly balances the piece counts as tipping it.

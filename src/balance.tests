@@ -9,13 +9,13 @@ fn front_drawer() -> Part {
 
 test "a plain cabinet tips most easily across its depth" {
   balance = balanced(cabinet())
-  expect balance.by_edge.map(tipping => tipping.push) == [98.0, 147.0, 98.0, 147.0]
+  expect balance.rows.map(tipping => tipping.push) == [98.0, 147.0, 98.0, 147.0]
   expect balance.worst.edge.side() == "front"
 }
 
 test "each edge has its own worst combination" {
   balance = balanced(cabinet([front_drawer(), front_drawer()]))
-  expect balance.by_edge.map(tipping => tipping.open) == [[0, 1], [], [], []]
+  expect balance.rows.map(tipping => tipping.open) == [[0, 1], [], [], []]
   expect balance.worst.push == 78.4  // 50 x 0.2 - 20 x 0.1 = 8 kg m
 }
 

@@ -96,7 +96,7 @@ pub spec fn is_well_packed(filling: Filling, piece: Piece, space: Space, bare: B
     :bags(count) => space.bag is some(bag)
       and count >= 1
       and filling.kilograms.units == count * bag.units
-      and any row in bare.by_edge {
+      and any row in bare.rows {
         is_too_little(exact_micrograms((count - 1) * bag.units), row, piece, space)
       }
   }
@@ -134,7 +134,7 @@ fn steps_needed(piece: Piece, space: Space, tipping: Tipping) -> i128? {
 
 // More room, or a denser material, is only worth finding if that much ballast would then pass.
 fn without_room(piece: Piece, space: Space, bare: Balance, kilograms: Kilograms) -> Advice {
-  for tipping in bare.by_edge {
+  for tipping in bare.rows {
     moment = tipping.moment + in_micrograms(kilograms) * moments.lever(tipping.edge, space.place)
     if moment < moments.least_to_resist(piece.push, piece.anchor, tipping.edge) {
       return :badly_placed(tipping.edge)
@@ -153,15 +153,14 @@ pub fn size(
   bare: Balance,
 ) -> Advice {
   proved require is_complete(combinations, piece.parts) and is_loop(edges)
-  proved require bare.by_edge.has(bare.worst) and fails_bare(bare.worst, piece, space)
+  proved require bare.rows.has(bare.worst) and fails_bare(bare.worst, piece, space)
   claim if result is :add(filling) { is_sound(filling, piece, space, edges) }
   claim if result is :add(filling) { is_well_packed(filling, piece, space, bare) }
 
   var steps: i128 = 0
-  for at, tipping in bare.by_edge {
-    invariant steps == 0
-      or (steps > 0 and any row in bare.by_edge { needs(steps, row, piece, space) })
-    invariant if bare.by_edge[..at].has(bare.worst) { steps > 0 }
+  for at, tipping in bare.rows {
+    invariant steps == 0 or (steps > 0 and any row in bare.rows { needs(steps, row, piece, space) })
+    invariant if bare.rows[..at].has(bare.worst) { steps > 0 }
 
     needed = steps_needed(piece, space, tipping) else return :badly_placed(tipping.edge)
     steps = max(steps, needed)

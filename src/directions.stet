@@ -55,12 +55,12 @@ pub proof fn pivots_cover_every_way(
   parts: [Part],
   anchor: Anchor?,
   edges: [Edge],
-  listed: [Edge],
+  pivot_lines: [Edge],
   tenths: Int,
   height: Int,
 ) {
-  require is_loop(edges) and are_enough(listed, edges, anchor)
-  require stands_over(body, parts, anchor, listed, tenths, height)
+  require is_loop(edges) and are_enough(pivot_lines, edges, anchor)
+  require stands_over(body, parts, anchor, pivot_lines, tenths, height)
   claim stands_every_way(body, parts, anchor, edges, tenths, height)
 
   prove every line: Edge {
@@ -76,7 +76,7 @@ pub proof fn pivots_cover_every_way(
     round_a_corner(
       Trial { body, parts, anchor, open, settings, tenths, height },
       edges,
-      listed,
+      pivot_lines,
       line,
     )
   }
@@ -122,9 +122,9 @@ spec fn spans_agree(first: Edge, second: Edge, anchor: Anchor?) -> Bool {
     or (span(first, anchor) <= 0 and span(second, anchor) <= 0)
 }
 
-proof fn round_a_corner(trial: Trial, edges: [Edge], listed: [Edge], line: Edge) {
-  require is_loop(edges) and are_enough(listed, edges, trial.anchor) and touches(line, edges)
-  require every pivot in listed { stands(trial, pivot, 0) }
+proof fn round_a_corner(trial: Trial, edges: [Edge], pivot_lines: [Edge], line: Edge) {
+  require is_loop(edges) and are_enough(pivot_lines, edges, trial.anchor) and touches(line, edges)
+  require every pivot in pivot_lines { stands(trial, pivot, 0) }
   claim stands(trial, line, trial.parts.size)
 
   at = edges.find_where(edge => edge.to == line.from) else return
@@ -145,8 +145,8 @@ proof fn round_a_corner(trial: Trial, edges: [Edge], listed: [Edge], line: Edge)
   }
 
   prove pivots.is_along_wall(side, trial.anchor) and pivots.is_point(edges, at, side)
-  found = listed.find_where(pivot => pivots.faces(pivot, line.from, side)) else return
-  point = listed[found]
+  found = pivot_lines.find_where(pivot => pivots.faces(pivot, line.from, side)) else return
+  point = pivot_lines[found]
   if turn(line, point) >= 0 {
     between(trial, before, line, point)
   } else {

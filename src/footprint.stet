@@ -38,7 +38,7 @@ table side_name(step_x: Int, step_y: Int) -> Str {
   _  | _  => "left"
 }
 
-spec fn is_corner(point: Point, foot: Block) -> Bool {
+spec fn is_corner_of(point: Point, foot: Block) -> Bool {
   point.z == 0
     and (point.x == foot.low.x or point.x == foot.high.x)
     and (point.y == foot.low.y or point.y == foot.high.y)
@@ -48,7 +48,7 @@ spec fn is_corner(point: Point, foot: Block) -> Bool {
 // than the feet make it. No corner is outside an edge, so it's no smaller either.
 pub spec fn wraps(edges: [Edge], feet: [Block]) -> Bool {
   is_loop(edges) and every edge in edges {
-    (any foot in feet { is_corner(edge.from, foot) })
+    (any foot in feet { is_corner_of(edge.from, foot) })
       and every foot in feet { is_inside(foot, edge) }
   }
 }
@@ -64,13 +64,13 @@ pub spec fn is_loop(edges: [Edge]) -> Bool {
 
 spec fn is_inside(foot: Block, edge: Edge) -> Bool {
   every corner: Point {
-    if is_corner(corner, foot) { exact_inset(edge, corner) >= 0 }
+    if is_corner_of(corner, foot) { exact_inset(edge, corner) >= 0 }
   }
 }
 
 fn corners_of(feet: [Block]) -> List<Point> {
   claim every point: Point {
-    result.has(point) == any foot in feet { is_corner(point, foot) }
+    result.has(point) == any foot in feet { is_corner_of(point, foot) }
   }
 
   feet.flat_map(foot => [

@@ -69,7 +69,7 @@ pub fn pivots(sketch: Sketch, reach: [Int; 4] = [0; 4]) -> List<Pivot> {
 }
 
 // Returns the longest pivot along each side, anticlockwise from the front, and then the points.
-pub fn outline(sketch: Sketch) -> List<Pivot> {
+pub fn table_pivots(sketch: Sketch) -> List<Pivot> {
   every_pivot = edges(corners_of(sketch))
   longest = every_pivot.filter(pivot => every_pivot.all(other => {
     is_in_line = [other.from, other.to].all(end => pivot.distance_inside(end) == 0.0)

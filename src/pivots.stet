@@ -2,6 +2,9 @@
 //
 // Between two edges, a piece is never easier to tip than over one of them. An anchor changes that,
 // since it holds both edges that meet in a point, but can't stop a fall along its wall.
+//
+// In every module, `edges` are just the outline's, and `pivot_lines` may have corners too. Either
+// kind of pivot is an Edge.
 import ./footprint { Edge }
 import ./geometry { Direction, Point }
 import ./wall { Anchor }
@@ -33,10 +36,10 @@ pub spec fn is_along_wall(side: Direction, anchor: Anchor?) -> Bool {
 }
 
 // If the outline ends in a point on this side, that corner is among the pivots.
-pub spec fn has_point(listed: [Edge], edges: [Edge], side: Direction) -> Bool {
+pub spec fn has_point(pivot_lines: [Edge], edges: [Edge], side: Direction) -> Bool {
   every at, edge in edges {
     if is_point(edges, at, side) {
-      any pivot in listed { faces(pivot, edge.to, side) }
+      any pivot in pivot_lines { faces(pivot, edge.to, side) }
     }
   }
 }
@@ -46,9 +49,9 @@ spec fn is_at_point(pivot: Edge, edges: [Edge], side: Direction) -> Bool {
 }
 
 // The pivots have every edge, and every corner that points along the anchor's wall.
-pub spec fn are_enough(listed: [Edge], edges: [Edge], anchor: Anchor?) -> Bool {
-  (every edge in edges { listed.has(edge) }) and every side: Direction {
-    if is_along_wall(side, anchor) { has_point(listed, edges, side) }
+pub spec fn are_enough(pivot_lines: [Edge], edges: [Edge], anchor: Anchor?) -> Bool {
+  (every edge in edges { pivot_lines.has(edge) }) and every side: Direction {
+    if is_along_wall(side, anchor) { has_point(pivot_lines, edges, side) }
   }
 }
 

@@ -52,7 +52,7 @@ fn without_anchor(worst: Tipping) -> Text {
 
 fn outline(piece: Piece, found: Assessment) -> Text {
   var rows: List<List<Text>> = [["Edge", "From", "To", "Tips with", "Open"]]
-  for tipping in found.balance.by_edge {
+  for tipping in found.balance.rows {
     edge = tipping.edge
     rows.push([
       edge.side(),

@@ -43,22 +43,22 @@ fn check_unanchored(sketch: Sketch, line: Str) {
   }
 }
 
-fn check_row(slow: Model, row: Row, edge: Pivot) {
-  to = if edge.is_corner { edge.from } else { edge.to }
-  expect row.side == edge.side() and row.ends == [edge.from.x, edge.from.y, to.x, to.y]
-  least = slow.push_over(edge)
+fn check_row(slow: Model, row: Row, pivot: Pivot) {
+  to = if pivot.is_corner { pivot.from } else { pivot.to }
+  expect row.side == pivot.side() and row.ends == [pivot.from.x, pivot.from.y, to.x, to.y]
+  least = slow.push_over(pivot)
   expect if row.push is some(push) { is_rounded_down(push, least) } else { least <= tie }
   expect row.push is none or least > -tie
 
   // The parts are an allowed combination, and the worst, and each of them has to be open for that.
   parts = row.parts()
-  expect slow.push_over(edge, parts) <= least + tie
+  expect slow.push_over(pivot, parts) <= least + tie
   for part in parts {
-    expect slow.push_over(edge, parts.filter(other => other != part)) > least + slightest_gain
+    expect slow.push_over(pivot, parts.filter(other => other != part)) > least + slightest_gain
   }
 
   // An angle that's within a hundredth of a degree of half way may be rounded either way.
-  openings = model.worst_openings(slow.sketch, parts, edge)
+  openings = model.worst_openings(slow.sketch, parts, pivot)
   for at, part in parts {
     expect [-0.01, 0.01].any(off => row.open[at] == label(slow.sketch, part, openings[part] + off))
   }
@@ -75,14 +75,14 @@ fn label(sketch: Sketch, part: Text, opening: F64) -> Text {
   if shown == 0.0 { "{part} (ajar)" } else { "{part} ({shown} degrees)" }
 }
 
-fn overhanging(sketch: Sketch, row: Row, edge: Pivot) -> List<Text> {
-  model.overhanging(sketch, model.worst_openings(sketch, row.parts(), edge), edge)
+fn overhanging(sketch: Sketch, row: Row, pivot: Pivot) -> List<Text> {
+  model.overhanging(sketch, model.worst_openings(sketch, row.parts(), pivot), pivot)
 }
 
-type Way = falls | tips | slides | held
+type HowItGoes = falls | tips | slides | held
 
 // The worst arrangement is one of the rows. If none falls, it's the first with the least push.
-fn check_worst(slow: Model, rows: [Row], edges: [Pivot], lines: [Text]) -> Way {
+fn check_worst(slow: Model, rows: [Row], pivots: [Pivot], lines: [Text]) -> HowItGoes {
   open = printed.names(lines[0].trim_prefix("Open: "))
   loads = printed.names(lines[1].trim_prefix("Overhanging loads: "))
   if rows.any(row => row.push is none) {
@@ -92,8 +92,8 @@ fn check_worst(slow: Model, rows: [Row], edges: [Pivot], lines: [Text]) -> Way {
         or (lines[2..] == ["It falls to the {row.side} with no push at all."]
           and row.push is none
           and row.open == open
-          and loads == overhanging(slow.sketch, row, edges[at])
-          and slow.push_over(edges[at]) < slow.least_push() + 0.1 + slack)
+          and loads == overhanging(slow.sketch, row, pivots[at])
+          and slow.push_over(pivots[at]) < slow.least_push() + 0.1 + slack)
     }
 
     expect is_a_row
@@ -101,14 +101,14 @@ fn check_worst(slow: Model, rows: [Row], edges: [Pivot], lines: [Text]) -> Way {
   }
 
   at = rows.find_min_by(row => row.push else 0.0) else panic("an outline has rows")
-  expect open == rows[at].open and loads == overhanging(slow.sketch, rows[at], edges[at])
+  expect open == rows[at].open and loads == overhanging(slow.sketch, rows[at], pivots[at])
   expect lines[2].starts_with("It tips to the {rows[at].side} with a push of ")
   [push, on_a_scale] = figures(lines[2]) else panic("a push is given in two units")
   expect rows[at].push == push and is_rounded_down(on_a_scale, push / gravity, tie)
-  expect lines.size == if slow.anchor_adds(edges[at]) > tie { 3 } else { 4 }
+  expect lines.size == if slow.anchor_adds(pivots[at]) > tie { 3 } else { 4 }
   if lines.size == 3 { return :held }
 
-  openings = model.worst_openings(slow.sketch, rows[at].parts(), edges[at])
+  openings = model.worst_openings(slow.sketch, rows[at].parts(), pivots[at])
   check_sliding(
     slow.sketch,
     model.arrange(slow.sketch.masses, openings, loads).kilograms,
@@ -117,7 +117,7 @@ fn check_worst(slow: Model, rows: [Row], edges: [Pivot], lines: [Text]) -> Way {
   )
 }
 
-fn check_sliding(sketch: Sketch, kilograms: F64, tipping: F64, line: Str) -> Way {
+fn check_sliding(sketch: Sketch, kilograms: F64, tipping: F64, line: Str) -> HowItGoes {
   [sliding, friction] = figures(line) else panic("sliding has two figures")
   expect friction == sketch.friction
   expect is_rounded_down(sliding, kilograms * gravity * friction, 1e-6)
@@ -138,27 +138,30 @@ fn check_at_least(slow: Model, report: Str) -> Bool {
 }
 
 // Returns how the piece goes over, and whether its ballast won't fit.
-fn compare(sketch: Sketch) -> (Way, Bool) {
+fn compare(sketch: Sketch) -> (HowItGoes, Bool) {
   report = report_on(sketch.text)
-  (slow, rows, edges) = (Model(sketch), printed.rows(report), model.outline(sketch))
+  (slow, rows, pivots) = (Model(sketch), printed.rows(report), model.table_pivots(sketch))
   check_summary(slow, report)
   check_unanchored(sketch, report.lines()[3])
-  expect rows.size == edges.size
-  for at, row in rows { check_row(slow, row, edges[at]) }
-  way = check_worst(slow, rows, edges, printed.section(report, "Worst arrangement"))
-  (way, check_at_least(slow, report))
+  expect rows.size == pivots.size
+  for at, row in rows { check_row(slow, row, pivots[at]) }
+  how = check_worst(slow, rows, pivots, printed.section(report, "Worst arrangement"))
+  (how, check_at_least(slow, report))
 }
 
 test "the report matches a slow model, on pieces that go over in every way" {
-  var ways = Map<Way, Int>(), without_room = 0
+  var seen = Map<HowItGoes, Int>(), without_room = 0
   has_wall = each(false, true)
   for seed in 0..600 {
-    (way, has_no_room) = compare(random_sketch(u64(seed), has_wall))
-    ways.increment(way)
+    (how, has_no_room) = compare(random_sketch(u64(seed), has_wall))
+    seen.increment(how)
     if has_no_room { without_room += 1 }
   }
 
-  for way in Way.all.filter(way => has_wall or way != :held) { expect (ways.get(way) else 0) >= 20 }
+  for how in HowItGoes.all.filter(how => has_wall or how != :held) {
+    expect (seen.get(how) else 0) >= 20
+  }
+
   expect without_room >= 20
 }
 
@@ -185,13 +188,13 @@ test "however far its parts are open, a piece doesn't tip with less than the pus
   for seed in 0..600 {
     sketch = random_sketch(u64(seed))
     rows = printed.rows(report_on(sketch.text))
-    (slow, edges) = (Model(sketch), model.outline(sketch))
+    (slow, pivots) = (Model(sketch), model.table_pivots(sketch))
     for _ in 0..50 {
       open = slow.combinations[rng.below(slow.combinations.size)]
       openings = Map.of(open, part => (part, rng.float() * movement_of(sketch, part).widest()))
-      for at, edge in edges {
-        left = model.arrange(sketch.masses, openings, model.overhanging(sketch, openings, edge))
-        if rows[at].push is some(push) { expect slow.push_to_lift(left, edge) >= push - tie }
+      for at, pivot in pivots {
+        left = model.arrange(sketch.masses, openings, model.overhanging(sketch, openings, pivot))
+        if rows[at].push is some(push) { expect slow.push_to_lift(left, pivot) >= push - tie }
       }
     }
   }

@@ -328,7 +328,7 @@ test "the sketches have anchors on every side, with outlines that end in a point
   var pointed = Map<Way, Int>()
   for seed in 0..600 {
     sketch = random_sketch(u64(seed), has_wall: true)
-    if sketch.wall is some(wall) and model.outline(sketch).any(pivot => pivot.is_corner) {
+    if sketch.wall is some(wall) and model.table_pivots(sketch).any(pivot => pivot.is_corner) {
       pointed.increment(wall.side)
     }
   }

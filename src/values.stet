@@ -1,7 +1,7 @@
 // Reads the numbers and places in a description. Their ranges are far beyond any furniture. They
 // catch slips of unit, and keep the exact arithmetic from overflowing.
 import ./geometry { Block, Direction, Motion, Point, Swing }
-import ./piece { Bag, Friction, Newtons, micrograms_per_gram }
+import ./piece { Bag, Friction, Kilograms, Newtons, micrograms_per_gram }
 import ./wall { Wall }
 
 pub const max_length = 10_000
@@ -10,7 +10,8 @@ const max_bag_kilograms = 100
 const max_density = 25_000
 pub const max_newtons = 10_000
 
-type Kilograms = Decimal(3)
+// A fitting or a load is weighed to the gram.
+type PreciseKilograms = Decimal(3)
 
 // What's wrong with a description, in words for its author.
 pub data Mistake { message: Text }
@@ -29,7 +30,7 @@ pub fn length(word: Str, what: Str, least: Int) -> Int {
 pub fn density(word: Str) -> Int { whole_number(word, "a density", 1, max_density, "kg/m3") }
 
 pub fn micrograms(word: Str) -> Int {
-  if Kilograms.read(word) is some(mass) and 0 < mass <= max_kilograms {
+  if PreciseKilograms.read(word) is some(mass) and 0 < mass <= max_kilograms {
     return mass.units * micrograms_per_gram
   }
 
@@ -42,7 +43,7 @@ pub fn micrograms(word: Str) -> Int {
 pub fn bag(words: [Str]) -> Bag {
   ["in", word, "kg", "bags"] = words
     else fail Mistake { message: "expected the line to end with: in MASS kg bags" }
-  if piece.Kilograms.read(word) is some(mass) and 0 < mass <= max_bag_kilograms { return mass }
+  if Kilograms.read(word) is some(mass) and 0 < mass <= max_bag_kilograms { return mass }
   fail Mistake {
     message: "a bag must be 0.1 to {max_bag_kilograms} kg, to one place at most, not \"{word}\"",
   }

@@ -2,7 +2,8 @@
 # Runs pieces at the limit of 65,536 combinations, and just past it, through the built program.
 set -eu
 
-# Describes a piece that fails, so that both remedies are sized, with this many drawers.
+# Describes a piece that fails, with this many drawers. Ballast and wider feet are sized for it, and
+# an anchor too once it has a wall.
 piece() {
   cat <<END
 push: 500 N
