@@ -99,9 +99,9 @@ proof fn steps_are_reached(sweep: Sweep, edge: Edge, from: Int, to: Int) {
     steps_are_reached(sweep, edge, (from + to) / 2, to)
   } else {
     // The least may be at any of the triangle's corners.
-    corner_is_reached(sweep, edge, from, from)
-    corner_is_reached(sweep, edge, from, to)
-    corner_is_reached(sweep, edge, to, to)
+    corner_is_reached(sweep, edge, from, from)  // the start of the step
+    corner_is_reached(sweep, edge, from, to)    // where the tangents meet
+    corner_is_reached(sweep, edge, to, to)      // its end
   }
 }
 

@@ -248,12 +248,6 @@ proof fn no_setting_is_worse(part: Part, setting: Setting, edge: Edge) {
   if part.travel is :slide(slide) {
     drawers.least_is_never_high(slide, edge, setting.extent)
     slid_load_is_not_relied_on(slide.weights, setting.taken_off, slide, edge, setting.extent)
-    turning.scaled_bound(
-      slid_without(slide.weights, setting.taken_off, slide, edge, setting.extent),
-      setting.extent.scale,
-      1,
-      drawers.exact_least(slide, edge),
-    )
   }
 
   :sweep(sweep) = part.travel else return

@@ -153,9 +153,9 @@ proof fn levers_mix(place: Block, swing: Swing, edge: Edge, angle: Angle, mix: M
 
   // All four levers are the same linear function of their angles.
   lever_is_linear(place, swing, edge, angle)
-  lever_is_linear(place, swing, edge, mix.a)
-  lever_is_linear(place, swing, edge, mix.b)
-  lever_is_linear(place, swing, edge, mix.c)
+  lever_is_linear(place, swing, edge, mix.a)  // the first corner
+  lever_is_linear(place, swing, edge, mix.b)  // the second
+  lever_is_linear(place, swing, edge, mix.c)  // the third
 }
 
 // A load that overhangs at a corner counts there, even where it doesn't overhang in between.
