@@ -23,8 +23,7 @@ None.
 
 ## Other rules
 The verdict and the table:
-- A piece whose rounded push ties with the push to resist fails. So does one that would slide before
-  it tips with too small a push, since a foot can catch on a rug.
+- Sliding first doesn't pass a piece, since a foot can catch on a rug.
 - If combinations tie, the one reported has no part open that needn't be. Of a leaf's angles that
   tie, it's the widest. If rows tie, it's the first in the table: the outline anticlockwise from the
   front, and then an anchored piece's corners, left before right and front before back.
@@ -42,7 +41,8 @@ Remedies:
   space. Its depth is rounded up to a millimetre. If that much would tip the piece another way, no
   depth is given, and the builder is told to weigh it.
 - If loose ballast won't fit, the "At least" figure would pass, given room for it at the space's
-  centre. If it would tip the piece another way, the report says that no amount will do.
+  centre. If it would tip the piece another way, the report says that no amount will do. Both go by
+  loose ballast, even if it comes in bags.
 - If whole bags would both overfill the space and tip the piece, the report says that they won't
   fit.
 - Wider feet extend every foot, by up to 10,000 mm toward each side. No one side could be shorter.
@@ -64,8 +64,8 @@ Refusals:
 - A fixed board comes between a part and the ballast's space if its top is above the part's board or
   fitting, and no higher than the space's floor. Its edges count toward what it covers. A part's
   fitting that touches the space's floor is under the space, so that's refused.
-- If several loads or boards are at fault in the same way, the error names the first. A `when open`
-  load that's on its part's shut boards gets the line of the part's `end`.
+- If a part opens through several boards, or several of its `when open` loads are on its shut
+  boards, the error names the first. For a load, it gives the line of the part's `end`.
 - The wall and the anchor may come anywhere outside a part, in either order. "Would open through the
   board", "past the wall", "nothing to fix" and "too low" give no line, and a piece with several of
   them gets the first of those.
